@@ -1,0 +1,19 @@
+# Notes
+
+## Open questions about the spec
+- **Do locks stop only moves?** The spec names only moves. Here a lock stops every edit that would
+  alter the chance, such as a new weight or a deletion, since a lock that those get past protects
+  little.
+- **Does "without repeats" mean children or items?** Here it means children. A draw never takes the
+  same child twice, but two children that both list an item can both give it.
+
+## Rules that must always hold
+1. Every chance and average that I see is worked out exactly, and a rounded one never looks
+   impossible or certain when it isn't.
+2. An item that I list in several branches counts once in its chance of appearing.
+3. A chance that I've locked stays as it is. An edit that would alter it is refused, changes
+   nothing, and shows me the before and after.
+4. The number of chests is enough for nine players in ten, and one fewer isn't.
+5. Moving an entry never loses it, doubles it or leaves its contents behind.
+6. My work isn't lost: a save is whole or doesn't happen, and never overwrites someone else's.
+7. Each save comes with a report of everything that differs from the save before it.

@@ -1,0 +1,82 @@
+// The treasure tables, as an outline of chests, groups and items. This module knows nothing about
+// chances.
+import unicode
+
+// An id stays with an entry or an item when it's moved or renamed. Ids last for one run.
+pub type EntryId = distinct Int
+pub type ItemId = distinct Int
+
+pub const max_weight = 1_000_000_000
+
+pub type Name = Text
+  where is_name(it), "must be printable, not blank, and have no space at its ends"
+
+pub type Weight = Int where 1 <= it <= max_weight
+pub type Gold = Int where it >= 0
+pub type DrawCount = Int where it >= 1
+
+// Which of its children a group gives: one by weight, all of them, or several without repeats.
+pub type Rule = one | all | draw(DrawCount)
+
+pub data Group { name: Name, rule: Rule }
+pub data Item { name: Name, value: Gold }
+pub type Content = group(Group) | item(ItemId) | nothing
+
+// One line of the outline. A group's contents are the deeper lines that follow it, and a group at
+// depth 0 is a chest.
+pub data Entry { id: EntryId, depth: Size, weight: Weight, content: Content }
+
+pub type Tables { pub readonly entries: List<Entry>, pub readonly items: Map<ItemId, Item> }
+
+fn is_name(text: Str) -> Bool {
+  not text.is_empty()
+    and unicode.trim(text) == text
+    and not text.char_list().any(char => char.is_unsafe_to_print() or char is '\t' | '\n' | '\r')
+}
+
+pub fn Rule.describe(self) -> Text {
+  match self {
+    :one => "pick one"
+    :all => "give all"
+    :draw(count) => "draw {count}"
+  }
+}
+
+pub fn Entry.is_group(self) -> Bool { @content is :group(_) }
+
+// Returns the greatest depth that a line put at this position can have.
+fn max_depth_at(entries: [Entry], at: Size) -> Int {
+  if at == 0 { return 0 }
+  above = entries[at - 1]
+  if above.is_group() { above.depth + 1 } else { above.depth }
+}
+
+fn fits_outline(entries: [Entry], at: Size) -> Bool {
+  entries[at].depth <= max_depth_at(entries, at)
+    and (entries[at].depth > 0 or entries[at].is_group())
+}
+
+// Why a list of entries isn't an outline. `at` is the position of the first wrong one.
+pub type Malformed = no_chest | misplaced(at: Size) | unknown_item(at: Size)
+
+pub fn Tables.of(take entries: List<Entry>, take items: Map<ItemId, Item>) -> Tables {
+  if entries.is_empty() { fail Malformed.no_chest }
+  for at, entry in entries {
+    if not fits_outline(entries, at) { fail Malformed.misplaced(at) }
+    if entry.content is :item(id) and not items.has(id) { fail Malformed.unknown_item(at) }
+  }
+
+  Tables { entries, items }
+}
+
+pub fn Tables.item(self, id: ItemId) -> read Item {
+  @items.get(id) else panic("every item that's listed is in the catalog")
+}
+
+pub fn Tables.name_of(self, entry: Entry) -> Text {
+  match entry.content {
+    :group(group) => group.name
+    :item(id) => @item(id).name
+    :nothing => "Nothing"
+  }
+}

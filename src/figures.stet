@@ -1,0 +1,57 @@
+// How exact numbers are written for people.
+import big { Nat }
+import ./fraction { Fraction, nat }
+
+// A fraction with more bits than this takes over 50 columns.
+const max_short_bits = 160
+
+// Returns number × 10^places, rounded to the nearest whole number, with a half going up.
+fn scaled(number: Fraction, places: Size) -> Nat {
+  doubled = number.top.mul(nat(10).pow(places)).shl(1).add(number.bottom)
+  division = doubled.div_rem(number.bottom.shl(1)) else panic("a fraction's bottom isn't zero")
+  division.quotient
+}
+
+fn with_point(units: Nat, places: Size) -> Text {
+  digits = units.decimal().pad_start(places + 1, '0')
+  "{digits[..digits.size - places]}.{digits[digits.size - places..]}"
+}
+
+pub fn decimal(number: Fraction, places: Size = 2) -> Text {
+  with_point(scaled(number, places), places)
+}
+
+// Only an impossible chance is "0%", and only a certain one is "100%".
+pub fn percent(chance: Fraction, places: Size = 2) -> Text {
+  if chance.is_zero() { return "0%" }
+  if chance.is_one() { return "100%" }
+
+  units = scaled(chance, places + 2)
+  if units.is_zero() { return "<{with_point(nat(1), places)}%" }
+  if units == nat(10).pow(places + 2) { return ">99.{"9".repeat(places)}%" }
+  "{with_point(units, places)}%"
+}
+
+pub fn is_short(number: Fraction) -> Bool {
+  number.top.bit_length() + number.bottom.bit_length() <= max_short_bits
+}
+
+// Returns the fraction if it fits, since a part of one would read as another number.
+pub fn exact_within(number: Fraction, columns: Size) -> Text? {
+  if not is_short(number) { return none }
+  text = number.exact()
+  if text.size <= columns { text } else { none }
+}
+
+// Writes a change, such as "3/100 (3.00%) → 1/40 (2.50%)", with enough places to tell the two sides
+// apart. A long fraction is left out.
+pub fn change(before: Fraction, after: Fraction, rounded: fn(Fraction, Size) -> Text) -> Text {
+  var places: Size = 2
+  while before != after and rounded(before, places) == rounded(after, places) { places *= 2 }
+  "{both_forms(before, rounded(before, places))} → {both_forms(after, rounded(after, places))}"
+}
+
+fn both_forms(number: Fraction, rounded: Str) -> Text {
+  if number.bottom == nat(1) { return rounded }
+  if is_short(number) { "{number.exact()} ({rounded})" } else { rounded }
+}

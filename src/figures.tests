@@ -1,0 +1,24 @@
+expect decimal(Fraction(2, 3)) == "0.67" and decimal(Fraction(1234)) == "1234.00"
+expect percent(Fraction(1, 8)) == "12.50%" and percent(Fraction(1, 800)) == "0.13%"
+
+test "rounding never makes a chance look impossible or certain" {
+  expect percent(Fraction(0)) == "0%" and percent(Fraction(1)) == "100%"
+  expect percent(Fraction(1, 20_001)) == "<0.01%" and percent(Fraction(1, 20_000)) == "0.01%"
+  expect percent(Fraction(19_999, 20_000)) == ">99.99%"
+  expect percent(Fraction(19_998, 19_999)) == "99.99%"
+}
+
+test "a fraction is never cut short" {
+  expect exact_within(Fraction(11, 120), 6) == "11/120"
+  expect exact_within(Fraction(11, 120), 5) is none
+}
+
+test "the two sides of a change never read the same" {
+  expect change(Fraction(3, 100), Fraction(0), percent) == "3/100 (3.00%) → 0%"
+  expect change(Fraction(1, 3), Fraction(33_333, 100_000), percent)
+    == "1/3 (33.3333%) → 33333/100000 (33.3330%)"
+
+  tiny = Fraction.of(nat(1), nat(10).pow(60))
+  expect change(Fraction(1, 2), Fraction(1, 2).plus(tiny), decimal)
+    == "1/2 (0.5{"0".repeat(63)}) → 0.5{"0".repeat(58)}10000"
+}

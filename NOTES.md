@@ -17,3 +17,9 @@
 5. Moving an entry never loses it, doubles it or leaves its contents behind.
 6. My work isn't lost: a save is whole or doesn't happen, and never overwrites someone else's.
 7. Each save comes with a report of everything that differs from the save before it.
+
+## Other rules
+- A weight is a whole number from 1 to 1,000,000,000. A value is a whole number of gold, 0 or more.
+- A draw's exact fractions can be too long to work out. It's refused if its children's weights make
+  over 10,000 different sums, if its common denominator has over 40,000 bits, or if it takes over
+  5 million steps. Drawing 10 of 30 children with weights up to 1,000 is within these limits.

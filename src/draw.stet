@@ -1,0 +1,184 @@
+// Exact chances for drawing several children by weight, without repeats.
+//
+// Listing every order of draws is hopeless beyond a dozen children, so this uses a race instead.
+// Give each child a random finishing time, exponential with its weight w as the rate. The first k
+// to finish are then distributed just as k draws are.
+//
+// Say that child i holds an item with chance p[i]. The item appears if some child j is the first to
+// finish that holds it, and fewer than k finished before j. Integrating over j's finishing time
+// gives
+//
+//     chance = sum over j of  p[j] w[j] × product over i ≠ j of (1 + (1 - p[i]) z (x^w[i] - 1))
+//
+// where the product is multiplied out, each term with z^k or higher is dropped, and each remaining
+// z^d x^s is read as 1 / (total weight - s). So the work depends on how many different sums of
+// weights there are, and not on how many orders.
+import big { Integer, Nat }
+import ./fraction { Fraction, nat, without_factor }
+import ./tables { Weight }
+
+// Each different sum of weights adds digits to the answer, and their number can double with each
+// child. A draw that's past one of these limits is refused, so that it can't freeze the editor.
+const max_sums = 10_000
+const max_steps = 5_000_000
+const max_bits = 40_000
+
+pub data TooIntricate {}
+
+// The chance that the child at this position holds some item, given that it's drawn.
+pub data Holder { child: Size, chance: Fraction }
+
+// A polynomial in x and z. `rows[d]` maps s to the coefficient of z^d x^s, and higher powers of z
+// than it has rows for are dropped.
+type Series { rows: List<Map<Int, Integer>> }
+
+fn Series.zero(row_count: Size) -> Series { Series { rows: List.filled_by(row_count, _ => Map()) } }
+
+fn add_term(edit row: Map<Int, Integer>, sum: Int, amount: Integer) {
+  edit coefficient = row.get_or_insert(sum, Integer.from_int(0))
+  coefficient = coefficient.add(amount)
+  if coefficient.is_zero() { _ = row.swap_remove(sum) }
+}
+
+// Adds amount × (x^weight - 1) × `lower` to the row.
+fn add_shifted(
+  edit row: Map<Int, Integer>,
+  lower: Map<Int, Integer>,
+  weight: Int,
+  amount: Integer,
+) {
+  for sum, coefficient in lower {
+    term = coefficient.mul(amount)
+    add_term(edit row, sum + weight, term)
+    add_term(edit row, sum, term.neg())
+  }
+}
+
+// Multiplies by the factor of a child that never holds the item, 1 + z (x^weight - 1).
+fn Series.include(edit self, weight: Weight) {
+  for d in reverse 1..@rows.size {
+    add_shifted(edit @rows[d], @rows[d - 1], weight, Integer.from_int(1))
+  }
+}
+
+// Undoes `include`.
+fn Series.exclude(edit self, weight: Weight) {
+  for d in 1..@rows.size {
+    add_shifted(edit @rows[d], @rows[d - 1], weight, Integer.from_int(-1))
+  }
+}
+
+// Multiplies by the factor of a child that may hold the item. To keep to whole numbers, the factor
+// is scaled up by the bottom of the chance.
+fn Series.include_holder(edit self, weight: Weight, chance: Fraction) {
+  scale = chance.bottom.to_integer()
+  misses = scale.sub(chance.top.to_integer())
+  for d in reverse 0..@rows.size {
+    for _, edit coefficient in @rows[d] { coefficient = coefficient.mul(scale) }
+    if d > 0 { add_shifted(edit @rows[d], @rows[d - 1], weight, misses) }
+  }
+}
+
+fn Series.add_multiple(edit self, other: Series, amount: Integer) {
+  for d, row in other.rows {
+    for sum, coefficient in row { add_term(edit @rows[d], sum, coefficient.mul(amount)) }
+  }
+}
+
+pub type Draw {
+  weights: List<Weight>,
+  // The product of every child's factor, for an item that none of them holds.
+  product: Series,
+  // For each sum s, 1 / (total weight - s) is `parts[s] / common_bottom`.
+  parts: Map<Int, Integer>,
+  common_bottom: Nat,
+}
+
+// Returns every sum of fewer than `count` of the weights. It also measures the work that a draw
+// takes, before any is done, by counts that don't depend on the order of the weights.
+fn sums_of_fewer(weights: [Weight], count: Size) -> List<Int> {
+  // For each sum, the fewest weights that make it.
+  var fewest = Map.of_pairs([(0, 0)])
+  var terms = count
+  for weight in weights {
+    for sum, used in copy fewest {
+      if used + 1 == count { continue }
+      edit best = fewest.get_or_insert(sum + weight, count)
+      terms += max(best - (used + 1), 0)
+      best = min(best, used + 1)
+    }
+
+    if fewest.size > max_sums or terms > max_steps / weights.size { fail TooIntricate {} }
+  }
+
+  fewest.keys()
+}
+
+fn least_common_multiple(numbers: [Int]) -> Nat {
+  var multiple = nat(1)
+  for number in numbers {
+    multiple = multiple.mul(without_factor(nat(number), multiple.gcd(nat(number))))
+    if multiple.bit_length() > max_bits { fail TooIntricate {} }
+  }
+
+  multiple
+}
+
+pub fn Draw.new(weights: [Weight], count: Size) -> Draw {
+  require 1 <= count <= weights.size
+
+  sums = sums_of_fewer(weights, count)
+  total = weights.sum(weight => Int(weight))
+  common_bottom = least_common_multiple(sums.map(sum => total - sum))
+  parts = Map.of(sums, sum => (sum, without_factor(common_bottom, nat(total - sum)).to_integer()))
+
+  var product = Series.zero(count)
+  product.rows[0][0] = Integer.from_int(1)
+  for weight in weights { product.include(weight) }
+
+  Draw { weights: copy weights, product, parts, common_bottom }
+}
+
+// Reads each z^d x^s as 1 / (total weight - s), and divides the sum by `scale`.
+fn Draw.evaluate(self, series: Series, scale: Nat) -> Fraction {
+  var by_sum = Map<Int, Integer>(), top = Integer.from_int(0)
+  for row in series.rows {
+    for sum, coefficient in row { add_term(edit by_sum, sum, coefficient) }
+  }
+
+  for sum, coefficient in by_sum { top = top.add(coefficient.mul(@parts[sum])) }
+
+  if top.negative { panic("a chance isn't negative") }
+  Fraction.of(top.magnitude, @common_bottom.mul(scale))
+}
+
+// Returns the chance that at least one of these children is drawn and holds the item. Each child
+// can be listed only once.
+pub fn Draw.chance_of_any(self, holders: [Holder]) -> Fraction {
+  var product = copy @product
+  for holder in holders { product.exclude(@weights[holder.child]) }
+
+  // The sum over j grows by one holder at a time, as the derivative of a product does.
+  var sum = Series.zero(product.rows.size), scale = nat(1)
+  for at, holder in holders {
+    weight = @weights[holder.child]
+    sum.include_holder(weight, holder.chance)
+    sum.add_multiple(product, holder.chance.top.to_integer().mul_int(weight))
+    if at + 1 < holders.size { product.include_holder(weight, holder.chance) }
+    scale = scale.mul(holder.chance.bottom)
+  }
+
+  @evaluate(sum, scale)
+}
+
+// Returns each child's chance of being drawn.
+pub fn Draw.shares(self) -> List<Fraction> {
+  var by_weight = Map<Weight, Fraction>()
+  for child, weight in @weights {
+    if not by_weight.has(weight) {
+      by_weight[weight] = @chance_of_any([Holder { child, chance: Fraction(1) }])
+    }
+  }
+
+  @weights.map(weight => by_weight[weight])
+}

@@ -26,12 +26,6 @@ fn expect_slow_answer(children: [(Weight, Fraction)]) {
   }
 }
 
-fn total(shares: [Fraction]) -> Fraction {
-  var sum = Fraction(0)
-  for share in shares { sum = sum.plus(share) }
-  sum
-}
-
 test "two draws from weights of 5, 3 and 2" {
   // The last child is left out after 5 then 3, or 3 then 5: 5/10 × 3/5 + 3/10 × 5/7 = 18/35.
   expect Draw([5, 3, 2], 2).shares() == [Fraction(47, 56), Fraction(27, 40), Fraction(17, 35)]
@@ -49,7 +43,7 @@ test "it agrees with trying every order, for any weights" (children: List<(Weigh
 
 test "a large draw gives just as many children as it should" {
   shares = Draw(List.filled_by(40, at => Weight(1 + at * 7 % 50)), 8).shares()
-  expect total(shares) == Fraction(8)
+  expect fraction.total(shares) == Fraction(8)
 }
 
 test "a draw is refused if its exact answer is out of reach" {

@@ -56,6 +56,12 @@ pub fn Fraction.plus(self, other: Fraction) -> Fraction {
   Fraction.of(@top.mul(other.bottom).add(other.top.mul(@bottom)), @bottom.mul(other.bottom))
 }
 
+pub fn total(numbers: [Fraction]) -> Fraction {
+  var sum = Fraction(0)
+  for number in numbers { sum = sum.plus(number) }
+  sum
+}
+
 pub fn Fraction.times(self, other: Fraction) -> Fraction {
   claim result.equals(@top.value() * other.top.value(), @bottom.value() * other.bottom.value())
 

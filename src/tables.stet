@@ -80,3 +80,36 @@ pub fn Tables.name_of(self, entry: Entry) -> Text {
     :nothing => "Nothing"
   }
 }
+
+// Returns the position after the last line of the entry at this position and its contents.
+pub fn Tables.end_of(self, at: Size) -> Size {
+  require at < @entries.size
+
+  var end: Size = at + 1
+  while end < @entries.size and @entries[end].depth > @entries[at].depth { end += 1 }
+  end
+}
+
+pub fn Tables.chest_positions(self) -> List<Size> {
+  var positions = List<Size>()
+  for at, entry in @entries {
+    if entry.depth == 0 { positions.push(at) }
+  }
+
+  positions
+}
+
+// All that one chest's odds depend on: its lines, and the values of the items that they list.
+pub data Chest { entries: List<Entry>, values: Map<ItemId, Gold> }
+
+pub fn Tables.chest(self, at: Size) -> Chest {
+  require at < @entries.size and @entries[at].depth == 0
+
+  entries = @entries[at..@end_of(at)]
+  var values = Map<ItemId, Gold>()
+  for entry in entries {
+    if entry.content is :item(id) { values[id] = @item(id).value }
+  }
+
+  Chest { entries: copy entries, values }
+}

@@ -51,7 +51,30 @@ pub fn change(before: Fraction, after: Fraction, rounded: fn(Fraction, Size) -> 
   "{both_forms(before, rounded(before, places))} → {both_forms(after, rounded(after, places))}"
 }
 
-fn both_forms(number: Fraction, rounded: Str) -> Text {
+fn both_forms(number: Fraction, rounded: Str, is_full: Bool = false) -> Text {
   if number.bottom == nat(1) { return rounded }
-  if is_short(number) { "{number.exact()} ({rounded})" } else { rounded }
+  if is_full or is_short(number) { "{number.exact()} ({rounded})" } else { rounded }
+}
+
+// With `is_full`, the fraction is written out however long it is.
+pub fn chance(number: Fraction, is_full: Bool = false) -> Text {
+  both_forms(number, percent(number), is_full)
+}
+
+pub fn gold(number: Fraction, is_full: Bool = false) -> Text {
+  "{both_forms(number, decimal(number), is_full)} gold"
+}
+
+pub fn chest_count(count: Nat) -> Text {
+  if count == nat(1) { "1 chest" } else { "{count.decimal().with_commas()} chests" }
+}
+
+// Fits a count in a narrow column.
+pub fn brief_count(count: Nat) -> Text {
+  digits = count.decimal()
+  if digits.size <= 7 {
+    digits.with_commas()
+  } else {
+    "~{digits[..1]}.{digits[1..2]}e{digits.size - 1}"
+  }
 }

@@ -22,3 +22,6 @@ test "the two sides of a change never read the same" {
   expect change(Fraction(1, 2), Fraction(1, 2).plus(tiny), decimal)
     == "1/2 (0.5{"0".repeat(63)}) → 0.5{"0".repeat(58)}10000"
 }
+
+expect brief_count(nat(9_999_999)) == "9,999,999" and brief_count(nat(23_025_850)) == "~2.3e7"
+expect gold(Fraction(7, 2)) == "7/2 (3.50) gold" and gold(Fraction(7)) == "7.00 gold"

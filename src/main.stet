@@ -8,6 +8,7 @@ import terminal
 import extra/term_ui as ui
 import ./app { App }
 import ./sample { sample_tables }
+import ./survey { Survey }
 import ./view
 
 // Edits a game's treasure tables, and shows the exact chance of each item.
@@ -31,7 +32,7 @@ fn run_on_screen(edit app: App) -> ui.Ending {
 
 fn main() -> u8 {
   _ = cli.read<Options>("treasure") catch e { return cli.report(e) }
-  var app = App.new(sample_tables())
+  var app = App.new(Survey(sample_tables()))
   ending = run_on_screen(edit app) catch e {
     return io.report(1, "treasure: can't use the terminal: {e}")
   }

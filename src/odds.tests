@@ -3,7 +3,7 @@ import ./sample { sample_tables }
 
 fn chance(text: Str, name: Str) -> Text {
   written = outline(text)
-  Odds.of(written.chest(0)).chance_of(item_named(written, name)).exact()
+  Odds.of(written.chests()[0]).chance_of(item_named(written, name)).exact()
 }
 
 test "chances multiply down the outline" {
@@ -21,7 +21,7 @@ test "an item in several branches is counted once in its chance, and each time i
         1 -
     """
   expect chance(twice, "Sword") == "3/4"
-  expect Odds.of(outline(twice).chest(0)).average == Fraction(5)
+  expect Odds.of(outline(twice).chests()[0]).average == Fraction(5)
   expect chance("1 Chest all\n  1 Sword\n  1 Sword", "Sword") == "1"
   expect chance("1 Chest one\n  1 Sword\n  1 Sword\n  1 -", "Sword") == "2/3"
 
@@ -35,14 +35,14 @@ test "a draw of more children than there are gives them all" {
 
 test "an empty group can be picked, and gives nothing" {
   expect chance("1 Chest one\n  1 Sword\n  2 Empty one", "Sword") == "1/3"
-  expect Odds.of(outline("1 Chest 2").chest(0)).average.is_zero()
+  expect Odds.of(outline("1 Chest 2").chests()[0]).average.is_zero()
 }
 
 test "the sample's potion is in both the gear and the supplies" {
   sample = sample_tables()
 
   // 1 - (1 - 3/10) × (1 - 17/35)
-  expect Odds.of(sample.chest(0)).chance_of(item_named(sample, "Potion")) == Fraction(16, 25)
+  expect Odds.of(sample.chests()[0]).chance_of(item_named(sample, "Potion")) == Fraction(16, 25)
 }
 
 // The model below follows the spec's words, by listing every way that a chest can turn out.
@@ -114,10 +114,9 @@ fn expect_model_odds(chest: Chest) {
 }
 
 test "the odds are those of listing every outcome" (root: Kind, lines: [Line; 12]) {
-  expect_model_odds(outline(generated_chest(root, lines)).chest(0))
+  expect_model_odds(outline(generated_chest(root, lines)).chests()[0])
 }
 
 test "so are the sample's" {
-  sample = sample_tables()
-  for at in sample.chest_positions() { expect_model_odds(sample.chest(at)) }
+  for chest in sample_tables().chests() { expect_model_odds(chest) }
 }

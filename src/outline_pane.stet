@@ -2,26 +2,43 @@
 import extra/term_ui as ui
 import extra/tui { Run, Style }
 import ./app { App }
+import ./figures
 import ./tables { Entry, Tables }
 
 const columns = [
   ui.TableColumn { title: "Entry" },
   ui.TableColumn { title: "Wt", width: :fit, align: :right },
+  ui.TableColumn { title: "Chosen", width: :fit, align: :right },
 ]
 
-pub fn show(edit app: App) {
-  ui.panel("Tables", () => {
-    entries = app.tables.entries
-    row = ui.table_list("outline", columns, entries.size, app.cursor, (at, column) => {
-      if column == 0 {
-        ui.styled_text(title(app.tables.value, entries[at]), wraps: false)
-      } else {
-        ui.label("{entries[at].weight}", align: :right)
-      }
-    })
+// A pane that's narrower than this leaves out the last column.
+const wide = 44
 
-    app.select(row)
+pub fn show(edit app: App, width: Size) {
+  ui.panel("Tables", width: :fixed(width), () => {
+    headings = columns.first_items(if width >= wide { 3 } else { 2 })
+    row = ui.table_list(
+      "outline",
+      headings,
+      app.tables().entries.size,
+      app.cursor,
+      (at, column) => {
+        match column {
+          0 => ui.styled_text(title(app.tables(), app.tables().entries[at]), wraps: false)
+          1 => weight(app.tables(), at)
+          else => ui.label(figures.percent(app.survey.reach(at)), align: :right)
+        }
+      },
+    )
+    if row != app.cursor { app.select(row) }
   })
+}
+
+// A weight is dimmed in a group that gives every child, where it counts for nothing.
+fn weight(tables: Tables, at: Size) {
+  parent = tables.parent_of(at) else return ui.label("")
+  is_unused = tables.entries[parent].content is :group(group) and group.rule is :all
+  ui.label("{tables.entries[at].weight}", style: Style { dim: is_unused }, align: :right)
 }
 
 fn title(tables: Tables, entry: Entry) -> List<Run> {

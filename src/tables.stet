@@ -90,26 +90,30 @@ pub fn Tables.end_of(self, at: Size) -> Size {
   end
 }
 
-pub fn Tables.chest_positions(self) -> List<Size> {
-  var positions = List<Size>()
-  for at, entry in @entries {
-    if entry.depth == 0 { positions.push(at) }
-  }
+// Returns the position of the group that holds the entry at this position, or none for a chest.
+pub fn Tables.parent_of(self, at: Size) -> Size? {
+  @entries[..at].find_last_where(entry => entry.depth < @entries[at].depth)
+}
 
-  positions
+// Returns the position of the chest that the entry at this position is in, or is.
+pub fn Tables.chest_start(self, at: Size) -> Size {
+  @entries[..at + 1].find_last_where(entry => entry.depth == 0) else panic("a chest comes first")
 }
 
 // All that one chest's odds depend on: its lines, and the values of the items that they list.
-pub data Chest { entries: List<Entry>, values: Map<ItemId, Gold> }
+pub data Chest { id: EntryId, entries: List<Entry>, values: Map<ItemId, Gold> }
 
-pub fn Tables.chest(self, at: Size) -> Chest {
-  require at < @entries.size and @entries[at].depth == 0
+pub fn Tables.chests(self) -> List<Chest> {
+  var chests = List<Chest>()
+  for entry in @entries {
+    if entry.depth == 0 {
+      chests.push(Chest { id: entry.id, entries: [], values: Map() })
+    }
 
-  entries = @entries[at..@end_of(at)]
-  var values = Map<ItemId, Gold>()
-  for entry in entries {
-    if entry.content is :item(id) { values[id] = @item(id).value }
+    edit chest = chests[chests.size - 1]
+    chest.entries.push(entry)
+    if entry.content is :item(id) { chest.values[id] = @item(id).value }
   }
 
-  Chest { entries: copy entries, values }
+  chests
 }

@@ -1,5 +1,7 @@
 // The treasure tables, as an outline of chests, groups and items. This module knows nothing about
 // chances.
+part moving
+
 import unicode
 
 // An id stays with an entry or an item when it's moved or renamed. Ids last for one run.
@@ -27,6 +29,8 @@ pub type Content = group(Group) | item(ItemId) | nothing
 pub data Entry { id: EntryId, depth: Size, weight: Weight, content: Content }
 
 pub type Tables { pub readonly entries: List<Entry>, pub readonly items: Map<ItemId, Item> }
+  // It starts with a chest, and every other line is in a group.
+  claim @entries.size > 0 and every at in 0..@entries.size { is_in_outline(@entries, at) }
 
 fn is_name(text: Str) -> Bool {
   not text.is_empty()
@@ -43,6 +47,15 @@ pub fn Rule.describe(self) -> Text {
 }
 
 pub fn Entry.is_group(self) -> Bool { @content is :group(_) }
+
+// A line that isn't a chest is either beside or above the line before it, or that group's first
+// child.
+spec fn is_in_outline(entries: [Entry], at: Int) -> Bool {
+  depth = entries[at].depth
+  if depth == 0 { return entries[at].content is :group(_) }
+  at > 0
+    and depth <= entries[at - 1].depth + (if entries[at - 1].content is :group(_) { 1 } else { 0 })
+}
 
 // Returns the greatest depth that a line put at this position can have.
 fn max_depth_at(entries: [Entry], at: Size) -> Int {
@@ -62,6 +75,8 @@ pub type Malformed = no_chest | misplaced(at: Size) | unknown_item(at: Size)
 pub fn Tables.of(take entries: List<Entry>, take items: Map<ItemId, Item>) -> Tables {
   if entries.is_empty() { fail Malformed.no_chest }
   for at, entry in entries {
+    invariant every done in 0..at { is_in_outline(entries, done) }
+
     if not fits_outline(entries, at) { fail Malformed.misplaced(at) }
     if entry.content is :item(id) and not items.has(id) { fail Malformed.unknown_item(at) }
   }
@@ -84,6 +99,10 @@ pub fn Tables.name_of(self, entry: Entry) -> Text {
 // Returns the position after the last line of the entry at this position and its contents.
 pub fn Tables.end_of(self, at: Size) -> Size {
   require at < @entries.size
+
+  claim at < result <= @entries.size
+  claim every inside in at + 1..result { @entries[inside].depth > @entries[at].depth }
+  claim result == @entries.size or @entries[result].depth <= @entries[at].depth
 
   var end: Size = at + 1
   while end < @entries.size and @entries[end].depth > @entries[at].depth { end += 1 }

@@ -1,3 +1,5 @@
+import ./helpers { Kind, Line, generated_chest, outline }
+
 fn line(depth: Size, take content: Content) -> Entry {
   Entry { id: EntryId(depth), depth, weight: 1, content }
 }
@@ -17,4 +19,65 @@ test "an outline starts with a chest, and only groups hold entries" {
 test "a name is one printable line" {
   expect is_name("Épée +1")
   expect not is_name(each("", " ", " a", "a ", "a\nb", "a\tb", "a\x1b[2J"))
+}
+
+// Writes the outline's shape, such as "Chest( Bag( Axe ) Ring )".
+fn shape(whole: Tables) -> Text {
+  var words = List<Text>(), open = 0
+  for entry in whole.entries {
+    while open > entry.depth {
+      words.push(")")
+      open -= 1
+    }
+
+    words.push("{whole.name_of(entry)}{if entry.is_group() { "(" } else { "" }}")
+    if entry.is_group() { open += 1 }
+  }
+
+  words.join(" ") + " )".repeat(open)
+}
+
+test "an entry can be moved to each place in each group, in the order of the outline" {
+  before = outline("1 A all\n  1 Axe\n  1 Bag one\n    1 Ring\n1 B all")
+  expect before.slots_for(1).map(slot => shape(before.moved(1, slot))) == [
+    "A( Axe Bag( Ring ) ) B( )",
+    "A( Bag( Axe Ring ) ) B( )",
+    "A( Bag( Ring Axe ) ) B( )",
+    "A( Bag( Ring ) Axe ) B( )",
+    "A( Bag( Ring ) ) B( Axe )",
+  ]
+}
+
+test "a group takes its contents along, and can't go inside itself" {
+  before = outline("1 A all\n  1 Bag one\n    1 Box one\n      1 Ring\n  1 Sack one")
+  expect before.slots_for(1).map(slot => shape(before.moved(1, slot))) == [
+    "A( Bag( Box( Ring ) ) Sack( ) )",
+    "A( Sack( Bag( Box( Ring ) ) ) )",
+    "A( Sack( ) Bag( Box( Ring ) ) )",
+  ]
+}
+
+// Returns each entry's weight, content and parent.
+fn facts(whole: Tables) -> Map<EntryId, (Weight, Content, EntryId?)> {
+  var known = Map<EntryId, (Weight, Content, EntryId?)>()
+  for at, entry in whole.entries {
+    known[entry.id] =
+      (entry.weight, entry.content, whole.parent_of(at).map(up => whole.entries[up].id))
+  }
+
+  known
+}
+
+test "a move changes no more than one entry's parent" (root: Kind, lines: [Line; 10], choice: u8) {
+  before = outline(generated_chest(root, lines[..6]) + "\n" + generated_chest(root, lines[6..]))
+  at = choice % before.entries.size
+  entry = before.entries[at]
+  if entry.depth == 0 { return }
+  expect before.slots_for(at).has(Slot { at, depth: entry.depth })
+
+  for slot in before.slots_for(at) {
+    var found = facts(before.moved(at, slot))
+    found[entry.id].2 = facts(before)[entry.id].2
+    expect found == facts(before)
+  }
 }

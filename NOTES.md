@@ -26,3 +26,7 @@
 - A group with no children can still be chosen, and gives nothing. A draw of more children than the
   group has gives all of them.
 - The average value counts every copy of an item, though its chance counts it once.
+- An item has one name and one value, however often it's listed. Names that differ only in case are
+  the same item. An item that's no longer listed keeps its value, for when it's added again, until
+  another item is renamed to its name.
+- There's always at least one chest. A chest can't be moved, and a group can't become one.

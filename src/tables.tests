@@ -81,3 +81,40 @@ test "a move changes no more than one entry's parent" (root: Kind, lines: [Line;
     expect found == facts(before)
   }
 }
+
+test "an entry is added first in a group, or after an item, and a chest at the end" {
+  var edited = outline("1 A all\n  1 Bag one\n    1 Axe\n  1 Ring"), ids = Ids.after(edited)
+  cape = edited.define_item(Item { name: "Cape", value: 3 }, edit ids)
+  expect edited.add(2, :item(cape), edit ids) == 3 and edited.add(1, :nothing, edit ids) == 2
+  expect edited.add_chest("B", edit ids) == 6
+  expect shape(edited) == "A( Bag( Nothing Axe Cape ) Ring ) B( )"
+  expect Set.of(edited.entries.map(entry => entry.id)).size == 7
+}
+
+test "a group is deleted with its contents, but the last chest stays" {
+  var edited = outline("1 A all\n  1 Axe\n1 B all\n  1 Bag one\n    1 Axe\n  1 Ring")
+  edited.delete(3)
+  edited.delete(0)
+  expect edited.delete(0) fails :last_chest
+  expect shape(edited) == "B( Ring )"
+}
+
+test "an item is renamed everywhere, but not to another listed item's name" {
+  var edited = outline("1 A all\n  1 Axe\n  1 Axe\n  1 Ring")
+  edited.rename_item(ItemId(0), "AXE")
+  expect edited.rename_item(ItemId(0), "ring") fails :name_taken
+  expect shape(edited) == "A( AXE AXE Ring )"
+
+  edited.delete(3)
+  edited.rename_item(ItemId(0), "ring")
+  expect shape(edited) == "A( ring ring )" and edited.items.size == 1
+}
+
+test "only a group has a rule, and a chest has no weight" {
+  var edited = outline("1 A all\n  1 Axe")
+  expect edited.set_rule(1, :one) fails :not_a_group
+  expect edited.set_weight(0, 2) fails :chest_weight
+  edited.set_rule(0, :draw(2))
+  edited.set_weight(1, 7)
+  expect edited == outline("1 A 2\n  7 Axe")
+}

@@ -1,0 +1,86 @@
+// Adding, deleting and changing entries.
+part of tables
+
+pub table Mistake | message: Str {
+  last_chest      | "The last chest can't be deleted."
+  name_taken      | "Another item already has that name."
+  not_a_group     | "Only a group has a rule."
+  chest_weight    | "A chest has no weight."
+}
+
+// Hands out ids. It's kept apart from the tables so that an undo doesn't free an id to be reused.
+pub type Ids { next: Int }
+
+pub fn Ids.after(known: Tables) -> Ids {
+  used = known.entries.map(entry => Int(entry.id)) + known.items.map((id, _) => Int(id))
+  Ids { next: (used.max() else panic("there's always a chest")) + 1 }
+}
+
+fn Ids.fresh(edit self) -> Int { replace(edit @next, @next + 1) }
+
+// Names that differ only in case are the same item's.
+pub fn Tables.item_named(self, name: Str) -> ItemId? {
+  key = unicode.name_key(name)
+  @items.keys().first_where(id => unicode.name_key(@item(id).name) == key)
+}
+
+// Puts a new item in the catalog. It isn't listed anywhere yet.
+pub fn Tables.define_item(edit self, take item: Item, edit ids: Ids) -> ItemId {
+  if @item_named(item.name) is not none { fail Mistake.name_taken }
+  id = ItemId(ids.fresh())
+  @items[id] = item
+  id
+}
+
+// Adds an entry first in the group at this position, or else after the entry there. Returns its
+// position.
+pub fn Tables.add(edit self, near: Size, take content: Content, edit ids: Ids) -> Size {
+  require near < @entries.size
+
+  depth = max_depth_at(@entries, near + 1)
+  @entries.insert(near + 1, Entry { id: EntryId(ids.fresh()), depth, weight: 1, content })
+  near + 1
+}
+
+// Adds an empty chest at the end, and returns its position.
+pub fn Tables.add_chest(edit self, take name: Name, edit ids: Ids) -> Size {
+  content: Content = :group(Group { name, rule: :all })
+  @entries.push(Entry { id: EntryId(ids.fresh()), depth: 0, weight: 1, content })
+  @entries.size - 1
+}
+
+// Deletes the entry and its contents. Its items stay in the catalog, with their values.
+pub fn Tables.delete(edit self, at: Size) {
+  rest = @lines_without(at)
+  if rest.is_empty() { fail Mistake.last_chest }
+  @entries = rest
+}
+
+pub fn Tables.set_weight(edit self, at: Size, weight: Weight) {
+  if @entries[at].depth == 0 { fail Mistake.chest_weight }
+  @entries[at].weight = weight
+}
+
+pub fn Tables.set_rule(edit self, at: Size, rule: Rule) {
+  :group(group) = edit @entries[at].content else fail Mistake.not_a_group
+  group.rule = rule
+}
+
+pub fn Tables.rename_group(edit self, at: Size, take name: Name) {
+  :group(group) = edit @entries[at].content else fail Mistake.not_a_group
+  group.name = name
+}
+
+// An item has one value and one name, wherever it's listed.
+pub fn Tables.set_value(edit self, item: ItemId, value: Gold) { @items[item].value = value }
+
+pub fn Tables.rename_item(edit self, item: ItemId, take name: Name) {
+  if @item_named(name) is some(other) and other != item {
+    if @entries.any(entry => entry.content == :item(other)) { fail Mistake.name_taken }
+
+    // The designer can't see an item that isn't listed, so it doesn't get to keep its name.
+    @items.retain((id, _) => id != other)
+  }
+
+  @items[item].name = name
+}

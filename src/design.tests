@@ -1,0 +1,71 @@
+import ./helpers { item_named, outline }
+import ./tables { Slot, Tables }
+
+const two_chests = """
+  1 Chest all
+    1 Gear one
+      1 Sword
+      1 Axe
+    1 Pouch one
+      1 Ring
+      2 Gem
+  1 Hoard one
+    1 Sword
+  """
+
+const chest = EntryId(0)
+
+fn surveyed(take proposed: Tables) -> Frozen<Survey> {
+  Frozen.of(Survey(proposed) catch _ { panic("these draws are small") })
+}
+
+// The sword's chance in the first chest is locked at 1/2.
+fn locked() -> Design {
+  start = outline(two_chests)
+  Design(surveyed(start)).with_lock_toggled(chest, item_named(start, "Sword"))
+}
+
+fn edited(current: Design, change: fn(edit Tables) fails tables.Mistake) -> Design {
+  var draft = copy current.survey.tables
+  change(edit draft) catch mistake { panic("{mistake.message}") }
+  current.revised(surveyed(draft))
+}
+
+fn moved(current: Design, at: Size, slot: Slot) -> Design {
+  current.revised(surveyed(current.survey.tables.moved(at, slot)))
+}
+
+fn refusal(after: Fraction) -> Refusal {
+  Refusal {
+    breaches: [Breach { lock: Lock { chest, item: ItemId(0), chance: Fraction(1, 2) }, after }],
+  }
+}
+
+test "a move that alters a locked chance is refused, with the before and after" {
+  // The locked sword itself, a neighbor that leaves, and a stranger from another chest.
+  expect moved(locked(), 2, Slot { at: 4, depth: 2 }) fails refusal(Fraction(1, 4))
+  expect moved(locked(), 3, Slot { at: 4, depth: 2 }) fails refusal(Fraction(1))
+  expect moved(locked(), 8, Slot { at: 2, depth: 2 }) fails refusal(Fraction(2, 3))
+}
+
+test "a move that leaves locked chances alone is accepted" {
+  // Within its group, out of another group, and with its whole group to where it's still half.
+  expect moved(locked(), 2, Slot { at: 3, depth: 2 }).locks == locked().locks
+  expect moved(locked(), 5, Slot { at: 7, depth: 1 }).locks == locked().locks
+  expect moved(locked(), 1, Slot { at: 4, depth: 1 }).locks == locked().locks
+}
+
+test "other edits can't get past a lock" {
+  expect edited(locked(), (edit draft) => draft.set_weight(3, 2)) fails refusal(Fraction(1, 3))
+  expect edited(locked(), (edit draft) => draft.set_rule(0, :one)) fails refusal(Fraction(1, 4))
+  expect edited(locked(), (edit draft) => draft.delete(2)) fails refusal(Fraction(0))
+  expect edited(locked(), (edit draft) => draft.delete(0)) fails refusal(Fraction(0))
+}
+
+test "a lock follows a renamed item, is for one chest, and can be lifted" {
+  renamed = edited(locked(), (edit draft) => draft.rename_item(ItemId(0), "Blade"))
+  expect renamed.is_locked(chest, ItemId(0))
+  expect edited(renamed, (edit draft) => draft.delete(8)).locks.size == 1
+  expect moved(locked().with_lock_toggled(chest, ItemId(0)), 2, Slot { at: 4, depth: 2 }).locks
+    == []
+}

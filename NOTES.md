@@ -30,3 +30,5 @@
   the same item. An item that's no longer listed keeps its value, for when it's added again, until
   another item is renamed to its name.
 - There's always at least one chest. A chest can't be moved, and a group can't become one.
+- A lock is on one item's chance in one chest. It follows the item when that's renamed.
+- A moved entry keeps its weight. Locks are checked where it's dropped, and not on the way there.

@@ -1,25 +1,102 @@
 // The state of the editor, and what the designer can do to it. There are no ports here.
-import ./survey { Survey }
-import ./tables { Entry, EntryId, ItemId, Tables }
+part carrying
 
+import ./design { Breach, Design }
+import ./figures
+import ./odds { IntricateGroup }
+import ./survey { Survey }
+import ./tables { Entry, EntryId, ItemId, Place, Tables }
+
+// Text that's shown in a dialog until it's dismissed.
+pub data Page { title: Text, lines: List<Text> }
+
+// The view copies this for each key, so whatever is large in it is Frozen.
 pub type App {
-  pub readonly survey: Frozen<Survey>,
-  // The position of the selected entry in the outline.
+  pub readonly design: Frozen<Design>,
+  // The design that changes are measured from.
+  pub readonly saved: Frozen<Design>,
+  // The position of the selected entry in the outline that's shown.
   pub readonly cursor: Size = 0,
   // The item that's selected in the list of odds.
   pub item: ItemId? = none,
+  pub readonly move: Move? = none,
+  pub page: Frozen<Page>? = none,
+  // A line that's shown until the next key.
+  pub notice: Text = "",
 }
 
-pub fn App.new(take survey: Survey) -> App { App { survey: Frozen.of(survey) } }
+pub fn App.new(take opened: Design) -> App {
+  shared = Frozen.of(opened)
+  App { design: shared, saved: shared }
+}
 
-pub fn App.tables(self) -> read Tables { @survey.tables }
+// Returns what's on the screen, which is a preview while an entry is being moved.
+pub fn App.shown(self) -> read Frozen<Survey> {
+  if @move is some(move) { move.preview } else { @design.survey }
+}
+
+// Returns what the odds on the screen are compared with.
+pub fn App.baseline(self) -> read Frozen<Survey> {
+  if @move is none { @saved.survey } else { @design.survey }
+}
+
+pub fn App.tables(self) -> read Tables { @shown().tables }
 
 pub fn App.selected(self) -> read Entry { @tables().entries[@cursor] }
 
 // Returns the chest that holds the selected entry.
-pub fn App.chest(self) -> EntryId { @tables().entries[@tables().chest_start(@cursor)].id }
+pub fn App.chest(self) -> EntryId { @tables().chest_of(@cursor) }
 
 pub fn App.select(edit self, at: Size) {
   @cursor = at
   if @selected().content is :item(item) { @item = item }
+}
+
+pub fn App.open_page(edit self, take title: Text, take lines: List<Text>) {
+  @page = Frozen.of(Page { title, lines })
+}
+
+// Adopts the proposed tables, or else shows the locks that they would break and returns false.
+fn App.propose(edit self, take proposed: Frozen<Survey>, action: Str) -> Bool {
+  @design = Frozen.of(@design.revised(proposed) catch refusal {
+    @show_refusal(refusal.breaches, action)
+    return false
+  })
+
+  true
+}
+
+fn App.show_refusal(edit self, breaches: [Breach], action: Str) {
+  var lines: List<Text> = ["This {action} would alter a locked chance."]
+  for breach in breaches {
+    lines.append([
+      "",
+      @design.describe(breach.lock),
+      "  Before: {figures.chance(breach.lock.chance, is_full: true)}",
+      "  After:  {figures.chance(breach.after, is_full: true)}",
+    ])
+  }
+
+  @open_page("Refused", lines + ["", "To allow it, select the item and press l to unlock it."])
+}
+
+fn too_intricate(group: IntricateGroup) -> Text {
+  "{group.name} would be too big a draw to work out exactly."
+}
+
+pub fn App.toggle_lock(edit self, item: ItemId) {
+  chest = @chest()
+  chance = @design.survey.chance(chest, item)
+  name = @tables().item(item).name
+  if chance.is_zero() {
+    @notice = "{name} isn't in this chest."
+    return
+  }
+
+  @design = Frozen.of(@design.with_lock_toggled(chest, item))
+  @notice = if @design.is_locked(chest, item) {
+    "Locked {name} at {figures.chance(chance)}."
+  } else {
+    "Unlocked {name}."
+  }
 }

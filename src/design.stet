@@ -63,8 +63,13 @@ pub fn Design.with_lock_toggled(self, chest: EntryId, item: ItemId) -> Design {
   locks = if @is_locked(chest, item) {
     @locks.filter(lock => lock.chest != chest or lock.item != item)
   } else {
-    @locks + [Lock { chest, item, chance: @survey.chance(chest, item) }]
+    copy @locks + [Lock { chest, item, chance: @survey.chance(chest, item) }]
   }
 
   Design { survey: @survey, locks }
+}
+
+// Returns text such as "Flame sword in Goblin chest".
+pub fn Design.describe(self, lock: Lock) -> Text {
+  "{@survey.tables.item(lock.item).name} in {@survey.tables.chest_name(lock.chest)}"
 }

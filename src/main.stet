@@ -7,8 +7,7 @@ import screen_io { ScreenIo }
 import terminal
 import extra/term_ui as ui
 import ./app { App }
-import ./sample { sample_tables }
-import ./survey { Survey }
+import ./sample { sample_design }
 import ./view
 
 // Edits a game's treasure tables, and shows the exact chance of each item.
@@ -17,10 +16,13 @@ data Options is cli.Cli {}
 // How long the program has to finish after a signal such as SIGTERM.
 const time_to_stop = 5s
 
+// With the mouse off, a fraction can be selected and copied.
+const screen_options = ui.Options { uses_mouse: false, uses_alt: false }
+
 // Takes over the terminal, runs the view until it ends, and then puts the terminal back.
 fn run_on_screen(edit app: App) -> ui.Ending {
   (ending, received) = terminal.full_screen(time_to_stop, screen => with ScreenIo = screen.io() {
-    ui.run(edit app, (edit draft, edit provider) => with ui.View = edit provider {
+    ui.run(edit app, screen_options, (edit draft, edit provider) => with ui.View = edit provider {
       view.show(edit draft)
     })
   })
@@ -32,7 +34,7 @@ fn run_on_screen(edit app: App) -> ui.Ending {
 
 fn main() -> u8 {
   _ = cli.read<Options>("treasure") catch e { return cli.report(e) }
-  var app = App.new(Survey(sample_tables()))
+  var app = App.new(sample_design())
   ending = run_on_screen(edit app) catch e {
     return io.report(1, "treasure: can't use the terminal: {e}")
   }

@@ -20,19 +20,25 @@ fn Tables.lines_without(self, at: Size) -> List<Entry> {
   @entries[..at] + @entries[@end_of(at)..]
 }
 
+// A slot, the group that it's in, and whether it comes before all of that group's children.
+pub data Place { slot: Slot, group: EntryId, is_top: Bool }
+
 // Returns every place that the entry at this position can be moved to, from the top down. They're
 // places in the outline without it, so none is inside it.
-pub fn Tables.slots_for(self, at: Size) -> List<Slot> {
+pub fn Tables.places_for(self, at: Size) -> List<Place> {
   rest = @lines_without(at)
-  var slots = List<Slot>()
-  for gap in 1..=rest.size {
-    shallowest = if rest.get(gap) is some(below) { max(below.depth, 1) } else { 1 }
-    for depth in reverse shallowest..=max_depth_at(rest, gap) {
-      slots.push(Slot { at: gap, depth })
+  var places = List<Place>(), ancestors = List<EntryId>()
+  for line, above in rest {
+    ancestors.truncate(above.depth)
+    ancestors.push(above.id)
+    shallowest = if rest.get(line + 1) is some(below) { max(below.depth, 1) } else { 1 }
+    for depth in reverse shallowest..=max_depth_at(rest, line + 1) {
+      slot = Slot { at: line + 1, depth }
+      places.push(Place { slot, group: ancestors[depth - 1], is_top: depth > above.depth })
     }
   }
 
-  slots
+  places
 }
 
 // Returns the lines with the first at this depth, and the others as far below it as they were.
@@ -51,7 +57,7 @@ spec fn is_same_entry(a: Entry, b: Entry) -> Bool {
   a.id == b.id and a.weight == b.weight and a.content == b.content
 }
 
-// Returns the tables with the entry at this position in one of its `slots_for`.
+// Returns the tables with the entry at this position in the slot of one of its `places_for`.
 pub fn Tables.moved(self, at: Size, slot: Slot) -> Tables {
   require at < @entries.size and is_open(@lines_without(at), slot)
   spec end = @end_of(at)

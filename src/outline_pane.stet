@@ -3,7 +3,7 @@ import extra/term_ui as ui
 import extra/tui { Run, Style }
 import ./app { App }
 import ./figures
-import ./tables { Entry, Tables }
+import ./tables { Tables }
 
 const columns = [
   ui.TableColumn { title: "Entry" },
@@ -24,13 +24,13 @@ pub fn show(edit app: App, width: Size) {
       app.cursor,
       (at, column) => {
         match column {
-          0 => ui.styled_text(title(app.tables(), app.tables().entries[at]), wraps: false)
+          0 => ui.styled_text(title(app, at), wraps: false)
           1 => weight(app.tables(), at)
-          else => ui.label(figures.percent(app.survey.reach(at)), align: :right)
+          else => ui.label(figures.percent(app.shown().reach(at)), align: :right)
         }
       },
     )
-    if row != app.cursor { app.select(row) }
+    if row != app.cursor and app.move is none { app.select(row) }
   })
 }
 
@@ -41,9 +41,11 @@ fn weight(tables: Tables, at: Size) {
   ui.label("{tables.entries[at].weight}", style: Style { dim: is_unused }, align: :right)
 }
 
-fn title(tables: Tables, entry: Entry) -> List<Run> {
-  indent = "  ".repeat(entry.depth)
-  name = tables.name_of(entry)
+fn title(app: App, at: Size) -> List<Run> {
+  entry = app.tables().entries[at]
+  indent =
+    "  ".repeat(entry.depth) + (if app.move is not none and at == app.cursor { "↕ " } else { "" })
+  name = app.tables().name_of(entry)
   match entry.content {
     :group(group) => [
       Run { text: "{indent}{name} ", style: Style { bold: true } },

@@ -1,4 +1,6 @@
 // The tables that a new folder starts with.
+import ./design { Design }
+import ./survey { Survey }
 import ./tables { Content, Entry, EntryId, Gold, Group, Item, ItemId, Name, Rule, Tables, Weight }
 
 type Builder { entries: List<Entry> = [], items: Map<ItemId, Item> = Map() }
@@ -45,4 +47,10 @@ pub fn sample_tables() -> Tables {
   sample.item(2, 1, "Dragon egg", 9000)
 
   Tables.of(sample.entries, sample.items) catch _ { panic("the sample is an outline") }
+}
+
+pub fn sample_design() -> Design {
+  Design(Frozen.of(Survey(sample_tables()))) catch _ {
+    panic("the sample is small, and has no locks")
+  }
 }

@@ -34,6 +34,14 @@ pub fn Survey.chance(self, chest: EntryId, item: ItemId) -> Fraction {
   if @rated(chest) is some(rated) { rated.odds.chance_of(item) } else { Fraction(0) }
 }
 
+pub fn Survey.average(self, chest: EntryId) -> Fraction {
+  if @rated(chest) is some(rated) { rated.odds.average } else { Fraction(0) }
+}
+
+pub fn Survey.items_in(self, chest: EntryId) -> List<ItemId> {
+  if @rated(chest) is some(rated) { rated.chest.values.keys() } else { [] }
+}
+
 // Returns the chance that a chest gives the entry at this position in the outline.
 pub fn Survey.reach(self, at: Size) -> Fraction {
   start = @tables.chest_start(at)

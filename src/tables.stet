@@ -119,6 +119,12 @@ pub fn Tables.chest_start(self, at: Size) -> Size {
   @entries[..at + 1].find_last_where(entry => entry.depth == 0) else panic("a chest comes first")
 }
 
+pub fn Tables.chest_of(self, at: Size) -> EntryId { @entries[@chest_start(at)].id }
+
+pub fn Tables.chest_name(self, chest: EntryId) -> Text {
+  @name_of(@entries.first_where(entry => entry.id == chest) else panic("the chest exists"))
+}
+
 // All that one chest's odds depend on: its lines, and the values of the items that they list.
 pub data Chest { id: EntryId, entries: List<Entry>, values: Map<ItemId, Gold> }
 

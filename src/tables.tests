@@ -39,7 +39,7 @@ fn shape(whole: Tables) -> Text {
 
 test "an entry can be moved to each place in each group, in the order of the outline" {
   before = outline("1 A all\n  1 Axe\n  1 Bag one\n    1 Ring\n1 B all")
-  expect before.slots_for(1).map(slot => shape(before.moved(1, slot))) == [
+  expect before.places_for(1).map(place => shape(before.moved(1, place.slot))) == [
     "A( Axe Bag( Ring ) ) B( )",
     "A( Bag( Axe Ring ) ) B( )",
     "A( Bag( Ring Axe ) ) B( )",
@@ -50,7 +50,7 @@ test "an entry can be moved to each place in each group, in the order of the out
 
 test "a group takes its contents along, and can't go inside itself" {
   before = outline("1 A all\n  1 Bag one\n    1 Box one\n      1 Ring\n  1 Sack one")
-  expect before.slots_for(1).map(slot => shape(before.moved(1, slot))) == [
+  expect before.places_for(1).map(place => shape(before.moved(1, place.slot))) == [
     "A( Bag( Box( Ring ) ) Sack( ) )",
     "A( Sack( Bag( Box( Ring ) ) ) )",
     "A( Sack( ) Bag( Box( Ring ) ) )",
@@ -73,12 +73,12 @@ test "a move changes no more than one entry's parent" (root: Kind, lines: [Line;
   at = choice % before.entries.size
   entry = before.entries[at]
   if entry.depth == 0 { return }
-  expect before.slots_for(at).has(Slot { at, depth: entry.depth })
+  expect before.places_for(at).any(place => place.slot == Slot { at, depth: entry.depth })
 
-  for slot in before.slots_for(at) {
-    var found = facts(before.moved(at, slot))
-    found[entry.id].2 = facts(before)[entry.id].2
-    expect found == facts(before)
+  for place in before.places_for(at) {
+    var expected = facts(before)
+    expected[entry.id].2 = place.group
+    expect facts(before.moved(at, place.slot)) == expected
   }
 }
 

@@ -1,13 +1,16 @@
-import ./sample { sample_tables }
-import ./survey { Survey }
+import ./sample { sample_design }
 
+const up = "\x1b[A"
 const down = "\x1b[B"
+const right = "\x1b[C"
+const left = "\x1b[D"
+const escape = "\x1b"
 
 // An editor on the sample tables, with a screen but no terminal.
 type Editor { app: App, session: ui.Session }
 
 fn Editor.new(size: (Int, Int) = (80, 24)) -> Editor {
-  Editor { app: App.new(Survey(sample_tables())), session: ui.Session.new(size) }
+  Editor { app: App.new(sample_design()), session: ui.Session.new(size) }
 }
 
 // Types the keys, and returns the screen with each run of spaces squeezed to one.
@@ -37,7 +40,7 @@ test "the odds are those of the chest that holds the selected entry" {
   var editor = Editor()
   screen = editor.press("")
   expect screen.contains("Potion 64.00% 16/25 3") and screen.contains("Flame sword 3.00% 3/100 76")
-  expect screen.contains("Average value")
+  expect screen.contains("Average 45.94 gold (64321/1400)")
   expect editor.press("\x1b[F").contains("Dragon egg 2.00% 1/50 114")
 }
 
@@ -52,4 +55,59 @@ test "the selected item is described, in either pane" {
 test "a screen of any size can be drawn" (columns: u8, rows: u8) {
   var editor = Editor((columns, rows % 50))
   _ = editor.press(down)
+}
+
+test "the odds follow an entry as it's carried, and change for good when it's dropped" {
+  var editor = Editor()
+  preview = editor.press("{down.repeat(7)}m{left}")
+  expect preview.contains("Moving Iron sword into Gear.")
+  expect preview.contains("Iron sword 9.00% 23.08% 3/13 9")
+  expect preview.contains("Flame sword 3.00% 3.30% 3/91 69")
+  expect editor.app.design == editor.app.saved
+
+  expect editor.press("\r").contains("Iron sword 9.00% 23.08% 3/13 9")
+  expect editor.app.move is none and editor.selected_name() == "Iron sword"
+}
+
+test "Esc puts a carried entry back" {
+  var editor = Editor()
+  before = editor.press(down.repeat(7))
+  expect editor.press("m{up}{up}{up}{escape}") == before
+}
+
+test "a move between chests shows both" {
+  var editor = Editor((100, 40))
+  screen = editor.press("{down.repeat(7)}m\x1b[F")
+  expect screen.contains("Iron sword 0% 100% 1 1")
+    and screen.contains("Iron sword 9.00% 0% 0 never")
+}
+
+test "a move that would alter a locked chance is refused, with the before and after" {
+  var editor = Editor()
+  expect editor.press("{down.repeat(8)}l").contains("Locked Flame sword at 3/100 (3.00%).")
+  locked = copy editor.app.design
+  expect editor.press("{up}m{left}").contains("Locked: Flame sword 3/100 (3.00%) → 3/91 (3.30%)")
+
+  refusal = editor.press("\r")
+  expect refusal.contains("Flame sword in Goblin chest")
+  expect refusal.contains("Before: 3/100 (3.00%)") and refusal.contains("After: 3/91 (3.30%)")
+  _ = editor.press("\r{escape}")
+  expect editor.app.design == locked and editor.app.move is none
+
+  _ = editor.press("{down}l{up}m{left}\r")
+  expect editor.app.page is none and editor.app.design.survey != locked.survey
+}
+
+test "an entry can be carried past a locked group" {
+  var editor = Editor()
+  _ = editor.press("{down.repeat(8)}l{up.repeat(7)}m{right}{right}{right}")
+  expect editor.press("").contains("Moving Copper coins into Supplies.")
+  _ = editor.press("\r")
+  expect editor.app.move is none
+}
+
+test "a chest can't be carried, and a group can't be locked" {
+  var editor = Editor()
+  expect editor.press("m").contains("A chest can't be moved")
+  expect editor.press("l").contains("Select an item to lock.")
 }

@@ -1,0 +1,76 @@
+// Carrying an entry through the outline. The odds are previewed at each place on the way, and locks
+// apply only where it's dropped.
+part of app
+
+pub data Move {
+  // Where the entry is in the design, which doesn't change until it's dropped.
+  origin: Size,
+  places: Frozen<List<Place>>,
+  // Which of the places it's at.
+  index: Size,
+  preview: Frozen<Survey>,
+}
+
+pub type Direction = up | down
+
+// How far to carry an entry: by so many places, or to the top of another group.
+pub type Stride = places(Size) | group
+
+pub fn App.pick_up(edit self) {
+  if @move is not none { return }
+  depth = @selected().depth
+  if depth == 0 {
+    @notice = "A chest can't be moved, but anything in it can."
+    return
+  }
+
+  places = @tables().places_for(@cursor)
+  index = places.find_where(place => place.slot.at == @cursor and place.slot.depth == depth)
+    else panic("an entry can stay where it is")
+  @move = Move { origin: @cursor, places: Frozen.of(places), index, preview: @design.survey }
+}
+
+// Returns the places to try, in order.
+fn Move.candidates(self, direction: Direction, stride: Stride) -> List<Size> {
+  all = List.filled_by(@places.size, index => Size(index))
+  ahead = match direction {
+    :up => all[..@index].reversed()
+    :down => copy all[@index + 1..]
+  }
+
+  match stride {
+    :places(count) => copy ahead[max(min(count, ahead.size) - 1, 0)..]
+    :group =>
+      ahead.filter(index => @places[index].is_top and @places[index].group != @places[@index].group)
+  }
+}
+
+// A group whose draw would be too intricate with the entry in it is passed over.
+pub fn App.carry(edit self, direction: Direction, stride: Stride) {
+  move = copy @move else return
+  known = move.preview.chests + @design.survey.chests
+  var passed_over = Set<EntryId>()
+  for index in move.candidates(direction, stride) {
+    place = move.places[index]
+    if passed_over.has(place.group) { continue }
+    moved = @design.survey.tables.moved(move.origin, place.slot)
+    preview = Survey(moved, known) catch group {
+      _ = passed_over.add(place.group)
+      @notice = too_intricate(group)
+      continue
+    }
+
+    @move = Move { ..move, index, preview: Frozen.of(preview) }
+    return @select(place.slot.at)
+  }
+}
+
+// If the move is refused, the entry is still being carried, so that it can go somewhere else.
+pub fn App.drop(edit self) {
+  move = copy @move else return
+  if @propose(move.preview, "move") { @move = none }
+}
+
+pub fn App.cancel_move(edit self) {
+  if @move.take() is some(move) { @select(move.origin) }
+}

@@ -2,8 +2,7 @@
 import big { Nat }
 
 // A fraction in its lowest terms, so `==` compares values.
-pub type Fraction { pub readonly top: Nat, pub readonly bottom: Nat }
-  claim @bottom.value() > 0
+pub type Fraction { pub readonly top: Nat, pub readonly bottom: Nat } where not bottom.is_zero()
 
 pub fn nat(number: Int) -> Nat {
   require number >= 0
@@ -14,7 +13,6 @@ pub fn nat(number: Int) -> Nat {
 // Divides by a number that's known to be a factor.
 pub fn without_factor(number: Nat, factor: Nat) -> Nat {
   claim factor.value() > 0 and result.value() * factor.value() == number.value()
-  claim (result.value() > 0) == (number.value() > 0)
 
   division = number.div_rem(factor) else panic("a factor isn't zero")
   if not division.remainder.is_zero() { panic("a factor leaves no remainder") }

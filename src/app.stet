@@ -1,11 +1,15 @@
 // The state of the editor, and what the designer can do to it. There are no ports here.
-part carrying
+part carrying, prompts
 
+import unicode
 import ./design { Breach, Design }
 import ./figures
 import ./odds { IntricateGroup }
 import ./survey { Survey }
-import ./tables { Entry, EntryId, ItemId, Place, Tables }
+import ./tables {
+  DrawCount, Entry, EntryId, Gold, Group, Ids, Item, ItemId, Mistake, Name, Place, Rule, Tables,
+  Weight, max_weight,
+}
 
 // Text that's shown in a dialog until it's dismissed.
 pub data Page { title: Text, lines: List<Text> }
@@ -20,14 +24,16 @@ pub type App {
   // The item that's selected in the list of odds.
   pub item: ItemId? = none,
   pub readonly move: Move? = none,
+  pub prompt: Prompt? = none,
   pub page: Frozen<Page>? = none,
   // A line that's shown until the next key.
   pub notice: Text = "",
+  ids: Ids,
 }
 
 pub fn App.new(take opened: Design) -> App {
   shared = Frozen.of(opened)
-  App { design: shared, saved: shared }
+  App { design: shared, saved: shared, ids: Ids.after(shared.survey.tables) }
 }
 
 // Returns what's on the screen, which is a preview while an entry is being moved.
@@ -82,6 +88,53 @@ fn App.show_refusal(edit self, breaches: [Breach], action: Str) {
 
 fn too_intricate(group: IntricateGroup) -> Text {
   "{group.name} would be too big a draw to work out exactly."
+}
+
+// Adopts edited tables and selects the entry at `cursor`, unless the edit has to be refused.
+fn App.apply(edit self, take draft: Tables, cursor: Size) {
+  proposed = Survey(draft, @design.survey.chests) catch group {
+    @notice = too_intricate(group)
+    return
+  }
+
+  if @propose(Frozen.of(proposed), "edit") { @select(cursor) }
+}
+
+// Applies an edit that needs no prompt. `change` returns the position to select.
+fn App.try_edit(edit self, change: fn(edit Tables, edit Ids) -> Size fails Mistake) {
+  var draft = copy @tables()
+  cursor = change(edit draft, edit @ids) catch mistake {
+    @notice = mistake.message
+    return
+  }
+
+  @apply(draft, cursor)
+}
+
+pub fn App.add_nothing(edit self) {
+  near = @cursor
+  @try_edit((edit draft, edit ids) => draft.add(near, :nothing, edit ids))
+}
+
+pub fn App.delete(edit self) {
+  at = @cursor
+  @try_edit((edit draft, edit _ids) => {
+    draft.delete(at)
+    Size(min(at, draft.entries.size - 1))
+  })
+}
+
+pub fn App.nudge_weight(edit self, step: Int) {
+  at = @cursor
+  weight = Weight.of(@selected().weight + step) else {
+    @notice = "A weight is from 1 to {max_weight}."
+    return
+  }
+
+  @try_edit((edit draft, edit _ids) => {
+    draft.set_weight(at, weight)
+    at
+  })
 }
 
 pub fn App.toggle_lock(edit self, item: ItemId) {

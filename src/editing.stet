@@ -4,7 +4,7 @@ part of tables
 pub table Mistake | message: Str {
   last_chest      | "The last chest can't be deleted."
   name_taken      | "Another item already has that name."
-  not_a_group     | "Only a group has a rule."
+  not_a_group     | "Select a group first."
   chest_weight    | "A chest has no weight."
 }
 

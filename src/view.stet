@@ -10,6 +10,19 @@ import ./tables { ItemId }
 // How many places Page Up and Page Down carry an entry.
 const page_stride = 10
 
+const all_keys = """
+  ↑ ↓    select                 Tab  switch between outline and odds
+  Enter  fractions in full
+  m      move an entry          l    lock or unlock an item's chance
+  a      add an item            g    add a group
+  n      add a Nothing          c    add a chest
+  w + -  set the weight         t    pick one, give all or draw some
+  v      set an item's value    r    rename
+  x      delete                 q    quit
+
+  "9 in 10" is the chests that nine players in ten need to find it.
+  """
+
 // This runs again after every key, so it changes the state only inside a handler.
 pub fn show(edit app: App) {
   ui.intercept_keys(event => {
@@ -29,28 +42,41 @@ pub fn show(edit app: App) {
   ui.column(padding: (1, 0), () => footer(app))
 
   if app.move is none { browsing_keys(edit app) }
+  if app.prompt is not none { prompt_dialog(edit app) }
   if copy app.page is some(page) { page_dialog(edit app, page.value) }
 }
 
 fn browsing_keys(edit app: App) {
-  if ui.is_pressed(:char('m')) {
-    ui.focus("outline")
-    app.pick_up()
+  if ui.has_focus("outline") { entry_keys(edit app) }
+  if ui.is_pressed(:char('l')) and needed_item(edit app) is some(item) { app.toggle_lock(item) }
+  if ui.is_pressed(:char('v')) and needed_item(edit app) is some(item) {
+    app.ask(:item_value(item))
   }
 
-  if ui.is_pressed(:char('l')) {
-    if focused_item(app) is some(item) {
-      app.toggle_lock(item)
-    } else {
-      app.notice = "Select an item to lock."
-    }
+  if ui.is_pressed(:char('r')) {
+    app.ask(if focused_item(app) is some(item) { :item_name(item) } else { :group_name })
   }
 
+  if ui.is_pressed(:char('c')) { app.ask(:new_chest) }
   if ui.is_pressed(:enter) {
     app.open_page("Details", describe_selection(app, is_full: true))
   }
 
+  if ui.is_pressed(:char('?')) { app.open_page("Keys", [all_keys]) }
   if ui.is_pressed(:char('q')) { ui.quit() }
+}
+
+// These act on the outline's selected entry, so they do nothing in the other pane.
+fn entry_keys(edit app: App) {
+  if ui.is_pressed(:char('m')) { app.pick_up() }
+  if ui.is_pressed(:char('a')) { app.ask(:new_item) }
+  if ui.is_pressed(:char('g')) { app.ask(:new_group) }
+  if ui.is_pressed(:char('n')) { app.add_nothing() }
+  if ui.is_pressed(:char('w')) { app.ask(:weight) }
+  if ui.is_pressed(:char('+')) or ui.is_pressed(:char('=')) { app.nudge_weight(1) }
+  if ui.is_pressed(:char('-')) { app.nudge_weight(-1) }
+  if ui.is_pressed(:char('t')) { app.ask(:rule) }
+  if ui.is_pressed(:char('x')) or ui.is_pressed(:delete) { app.delete() }
 }
 
 // Returns whether the key means something while an entry is being carried.
@@ -79,6 +105,12 @@ fn focused_item(app: App) -> ItemId? {
   if app.selected().content is :item(item) { item } else { none }
 }
 
+fn needed_item(edit app: App) -> ItemId? {
+  item = focused_item(app)
+  if item is none { app.notice = "Select an item first." }
+  item
+}
+
 fn describe_selection(app: App, is_full: Bool = false) -> List<Text> {
   match focused_item(app) {
     some(item) => details.of_item(app, item, is_full)
@@ -98,13 +130,27 @@ fn footer(app: App) {
     return ui.label(app.notice, style: Style { color: :yellow, bold: true })
   }
 
-  hints = if app.move is none {
-    "m move  l lock  Enter details  q quit"
-  } else {
+  hints = if app.move is not none {
     "↑↓ next place  ←→ next group  Enter drop  Esc cancel"
+  } else if ui.has_focus("odds") {
+    "l lock  v value  r rename  Tab outline  ? all keys  q quit"
+  } else {
+    "m move  l lock  a add  w weight  t rule  Tab odds  ? all keys  q quit"
   }
 
   ui.label(hints, style: Style { dim: true })
+}
+
+fn prompt_dialog(edit app: App) {
+  var prompt = copy app.prompt else return
+  ui.dialog("prompt {prompt.title}", copy prompt.title, width: :fixed(60), () => {
+    is_submitted = ui.text_input("answer", edit prompt.typed)
+    if not prompt.problem.is_empty() { ui.text(prompt.problem, style: ui.theme().error) }
+    ui.label("Enter accept  Esc cancel", style: Style { dim: true }, align: :right)
+    app.prompt = prompt
+    if is_submitted { app.submit() }
+    if ui.is_pressed(:escape) { app.prompt = none }
+  })
 }
 
 fn page_dialog(edit app: App, page: Page) {

@@ -109,5 +109,64 @@ test "an entry can be carried past a locked group" {
 test "a chest can't be carried, and a group can't be locked" {
   var editor = Editor()
   expect editor.press("m").contains("A chest can't be moved")
-  expect editor.press("l").contains("Select an item to lock.")
+  expect editor.press("l").contains("Select an item first.")
+}
+
+test "a chest is built from nothing" {
+  var editor = Editor()
+  _ = editor.press("cCrate\rgJunk\rt2\raBone\r3\rn+")
+
+  // A name that's known needs no value.
+  screen = editor.press("a potion \rw3\r")
+  expect screen.contains("Junk draw 2") and screen.contains("Nothing 2")
+  expect screen.contains("Bone 0% 41.67% 5/12 5") and screen.contains("Potion 0% 85.00% 17/20 2")
+  expect screen.contains("18.25 gold (73/4)")
+}
+
+test "a bad answer is explained, and changes nothing" {
+  var editor = Editor()
+  (keys, problem): (Text, Text) = each(
+    ("w0\r", "from 1 to 1000000000"),
+    ("w1000000001\r", "from 1 to 1000000000"),
+    ("v-1\r", "whole number from 0"),
+    ("v99999999999999999999\r", "whole number from 0"),
+    ("a  \r", "Type a name"),
+    ("r\x15TORCH\r", "Another item already has that name."),
+    ("-", "A weight is from 1"),
+    ("t", "Select a group first."),
+    ("{up}t0\r", "Type one, all, or how many"),
+    ("{up}w", "A chest has no weight."),
+  )
+  expect editor.press("{down}{keys}").contains(problem)
+  _ = editor.press(escape)
+  expect editor.app.design == editor.app.saved and editor.app.prompt is none
+}
+
+test "an item's name and value change everywhere, from either pane" {
+  var editor = Editor((120, 30))
+  _ = editor.press("\t{down}v1000\rr\x15Sunblade\r")
+  expect editor.press("").contains("Sunblade, worth 1,000 gold")
+  expect editor.press("\t\x1b[F").contains("Sunblade 20.00% 1/5 11 1,000")
+}
+
+test "a lock stops a deletion and a new weight" {
+  var editor = Editor()
+  _ = editor.press("{down.repeat(8)}l")
+  locked = copy editor.app.design
+  expect editor.press(each("x", "+", "{up}w9\r", "{up.repeat(8)}x")).contains("Before: 3/100")
+  expect editor.app.design == locked
+}
+
+test "a draw that's too intricate is refused" {
+  var editor = Editor()
+  _ = editor.press("cCrate\r")
+  for power in 0..20 { _ = editor.press("nw{1 << power}\r") }
+  before = copy editor.app.design
+  expect editor.press("{up.repeat(20)}t10\r").contains("Crate would be too big a draw")
+  expect editor.app.design == before
+}
+
+test "the keys are listed" {
+  var editor = Editor()
+  expect editor.press("?").contains("t pick one, give all or draw some")
 }

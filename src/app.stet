@@ -1,5 +1,5 @@
 // The state of the editor, and what the designer can do to it. There are no ports here.
-part carrying, prompts
+part carrying, history, prompts
 
 import unicode
 import ./design { Breach, Design }
@@ -29,6 +29,8 @@ pub type App {
   // A line that's shown until the next key.
   pub notice: Text = "",
   ids: Ids,
+  past: List<Version> = [],
+  future: List<Version> = [],
 }
 
 pub fn App.new(take opened: Design) -> App {
@@ -58,17 +60,20 @@ pub fn App.select(edit self, at: Size) {
   if @selected().content is :item(item) { @item = item }
 }
 
+pub fn App.notify(edit self, take message: Text) { @notice = message }
+
 pub fn App.open_page(edit self, take title: Text, take lines: List<Text>) {
   @page = Frozen.of(Page { title, lines })
 }
 
 // Adopts the proposed tables, or else shows the locks that they would break and returns false.
 fn App.propose(edit self, take proposed: Frozen<Survey>, action: Str) -> Bool {
-  @design = Frozen.of(@design.revised(proposed) catch refusal {
+  revised = @design.revised(proposed) catch refusal {
     @show_refusal(refusal.breaches, action)
     return false
-  })
+  }
 
+  @adopt(revised)
   true
 }
 
@@ -93,20 +98,17 @@ fn too_intricate(group: IntricateGroup) -> Text {
 // Adopts edited tables and selects the entry at `cursor`, unless the edit has to be refused.
 fn App.apply(edit self, take draft: Tables, cursor: Size) {
   proposed = Survey(draft, @design.survey.chests) catch group {
-    @notice = too_intricate(group)
-    return
+    return @notify(too_intricate(group))
   }
 
-  if @propose(Frozen.of(proposed), "edit") { @select(cursor) }
+  selects_another = proposed.tables.entries[cursor].id != @selected().id
+  if @propose(Frozen.of(proposed), "edit") and selects_another { @select(cursor) }
 }
 
 // Applies an edit that needs no prompt. `change` returns the position to select.
 fn App.try_edit(edit self, change: fn(edit Tables, edit Ids) -> Size fails Mistake) {
   var draft = copy @tables()
-  cursor = change(edit draft, edit @ids) catch mistake {
-    @notice = mistake.message
-    return
-  }
+  cursor = change(edit draft, edit @ids) catch mistake { return @notify(mistake.message) }
 
   @apply(draft, cursor)
 }
@@ -126,10 +128,8 @@ pub fn App.delete(edit self) {
 
 pub fn App.nudge_weight(edit self, step: Int) {
   at = @cursor
-  weight = Weight.of(@selected().weight + step) else {
-    @notice = "A weight is from 1 to {max_weight}."
-    return
-  }
+  weight =
+    Weight.of(@selected().weight + step) else return @notify("A weight is from 1 to {max_weight}.")
 
   @try_edit((edit draft, edit _ids) => {
     draft.set_weight(at, weight)
@@ -141,12 +141,9 @@ pub fn App.toggle_lock(edit self, item: ItemId) {
   chest = @chest()
   chance = @design.survey.chance(chest, item)
   name = @tables().item(item).name
-  if chance.is_zero() {
-    @notice = "{name} isn't in this chest."
-    return
-  }
+  if chance.is_zero() { return @notify("{name} isn't in this chest.") }
 
-  @design = Frozen.of(@design.with_lock_toggled(chest, item))
+  @adopt(@design.with_lock_toggled(chest, item))
   @notice = if @design.is_locked(chest, item) {
     "Locked {name} at {figures.chance(chance)}."
   } else {

@@ -20,8 +20,7 @@ pub fn App.pick_up(edit self) {
   if @move is not none { return }
   depth = @selected().depth
   if depth == 0 {
-    @notice = "A chest can't be moved, but anything in it can."
-    return
+    return @notify("A chest can't be moved, but anything in it can.")
   }
 
   places = @tables().places_for(@cursor)

@@ -69,6 +69,13 @@ pub fn Design.with_lock_toggled(self, chest: EntryId, item: ItemId) -> Design {
   Design { survey: @survey, locks }
 }
 
+// Compares what would be saved, whatever order the locks were made in.
+pub fn Design.is_same_as(self, other: Design) -> Bool {
+  @survey.tables == other.survey.tables
+    and @locks.size == other.locks.size
+    and @locks.all(lock => other.locks.has(lock))
+}
+
 // Returns text such as "Flame sword in Goblin chest".
 pub fn Design.describe(self, lock: Lock) -> Text {
   "{@survey.tables.item(lock.item).name} in {@survey.tables.chest_name(lock.chest)}"

@@ -27,10 +27,7 @@ fn App.objection(self, question: Question) -> Mistake? {
 }
 
 pub fn App.ask(edit self, take question: Question) {
-  if @objection(question) is some(mistake) {
-    @notice = mistake.message
-    return
-  }
+  if @objection(question) is some(mistake) { return @notify(mistake.message) }
 
   entry = @selected()
   name = @tables().name_of(entry)

@@ -18,7 +18,8 @@ const all_keys = """
   n      add a Nothing          c    add a chest
   w + -  set the weight         t    pick one, give all or draw some
   v      set an item's value    r    rename
-  x      delete                 q    quit
+  x      delete                 u U  undo, redo
+  q      quit
 
   "9 in 10" is the chests that nine players in ten need to find it.
   """
@@ -57,6 +58,8 @@ fn browsing_keys(edit app: App) {
     app.ask(if focused_item(app) is some(item) { :item_name(item) } else { :group_name })
   }
 
+  if ui.is_pressed(:char('u')) { app.undo() }
+  if ui.is_pressed(:char('U')) { app.redo() }
   if ui.is_pressed(:char('c')) { app.ask(:new_chest) }
   if ui.is_pressed(:enter) {
     app.open_page("Details", describe_selection(app, is_full: true))
@@ -135,7 +138,7 @@ fn footer(app: App) {
   } else if ui.has_focus("odds") {
     "l lock  v value  r rename  Tab outline  ? all keys  q quit"
   } else {
-    "m move  l lock  a add  w weight  t rule  Tab odds  ? all keys  q quit"
+    "m move  l lock  a add  w weight  u undo  Tab odds  ? all keys  q quit"
   }
 
   ui.label(hints, style: Style { dim: true })

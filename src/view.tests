@@ -1,4 +1,5 @@
 import ./sample { sample_design }
+import ./survey { Survey }
 
 const up = "\x1b[A"
 const down = "\x1b[B"
@@ -169,4 +170,66 @@ test "a draw that's too intricate is refused" {
 test "the keys are listed" {
   var editor = Editor()
   expect editor.press("?").contains("t pick one, give all or draw some")
+}
+
+test "edits, moves and locks are undone and redone, one at a time" {
+  var editor = Editor()
+  var screens: List<Text> = [editor.press(down.repeat(7))]
+  for keys in ["l", "l", "m{left}\r", "+", "x"] {
+    _ = editor.press(keys)
+    screens.push(editor.press("#"))  // A key that does nothing clears the notice.
+  }
+
+  for screen in screens[..5].reversed() { expect editor.press("u") == screen }
+  expect editor.press("u").contains("nothing to undo")
+  for screen in screens[1..] { expect editor.press("U") == screen }
+  expect editor.press("u+U").contains("nothing to redo")
+}
+
+// The keys of a whole action, so that generated runs get somewhere.
+table Action  | keys: Str {
+  up          | "\x1b[A"
+  down        | "\x1b[B"
+  far_down    | "\x1b[B\x1b[B\x1b[B\x1b[B"
+  left        | "\x1b[D"
+  right       | "\x1b[C"
+  end         | "\x1b[F"
+  home        | "\x1b[H"
+  tab         | "\t"
+  enter       | "\r"
+  escape      | "\x1b"
+  pick_up     | "m"
+  move_on     | "m\x1b[C\r"
+  move_back   | "m\x1b[D\r"
+  lock        | "l"
+  add_known   | "aPotion\r"
+  add_new     | "aBone\r7\r"
+  add_group   | "gBag\r"
+  add_chest   | "cBox\r"
+  add_nothing | "n"
+  delete      | "x"
+  heavier     | "+"
+  draw        | "t2\r"
+  give_all    | "tall\r"
+  value       | "v9\r"
+  rename      | "r\x15Bone\r"
+  undo        | "u"
+  redo        | "U"
+}
+
+test "whatever is pressed, locked chances hold, and undo leads back to the start" (
+  actions: [Action; 25],
+) {
+  var editor = Editor()
+  _ = editor.press("{down.repeat(4)}l")
+  for action in actions {
+    _ = editor.press(action.keys)
+    fresh = Survey(editor.app.design.survey.tables)
+    expect editor.app.design.locks.all(lock => fresh.chance(lock.chest, lock.item) == lock.chance)
+    expect Set.of(fresh.tables.entries.map(entry => entry.id)).size == fresh.tables.entries.size
+  }
+
+  for _ in 0..2 { _ = editor.press(escape) }
+  _ = editor.press("u".repeat(30))
+  expect editor.app.design.is_same_as(editor.app.saved.value)
 }

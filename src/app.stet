@@ -1,5 +1,5 @@
 // The state of the editor, and what the designer can do to it. There are no ports here.
-part carrying, history, prompts
+part carrying, folding, history, prompts
 
 import unicode
 import ./design { Breach, Design }
@@ -28,6 +28,7 @@ pub type App {
   pub page: Frozen<Page>? = none,
   // A line that's shown until the next key.
   pub notice: Text = "",
+  folded: Set<EntryId> = Set(),
   ids: Ids,
   past: List<Version> = [],
   future: List<Version> = [],
@@ -57,6 +58,7 @@ pub fn App.chest(self) -> EntryId { @tables().chest_of(@cursor) }
 
 pub fn App.select(edit self, at: Size) {
   @cursor = at
+  if @move is none { @unfold_around_cursor() }
   if @selected().content is :item(item) { @item = item }
 }
 

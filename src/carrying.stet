@@ -67,7 +67,10 @@ pub fn App.carry(edit self, direction: Direction, stride: Stride) {
 // If the move is refused, the entry is still being carried, so that it can go somewhere else.
 pub fn App.drop(edit self) {
   move = copy @move else return
-  if @propose(move.preview, "move") { @move = none }
+  if @propose(move.preview, "move") {
+    @move = none
+    @unfold_around_cursor()
+  }
 }
 
 pub fn App.cancel_move(edit self) {

@@ -17,20 +17,17 @@ const wide = 44
 pub fn show(edit app: App, width: Size) {
   ui.panel("Tables", width: :fixed(width), () => {
     headings = columns.first_items(if width >= wide { 3 } else { 2 })
-    row = ui.table_list(
-      "outline",
-      headings,
-      app.tables().entries.size,
-      app.cursor,
-      (at, column) => {
-        match column {
-          0 => ui.styled_text(title(app, at), wraps: false)
-          1 => weight(app.tables(), at)
-          else => ui.label(figures.percent(app.shown().reach(at)), align: :right)
-        }
-      },
-    )
-    if row != app.cursor and app.move is none { app.select(row) }
+    visible = app.visible()
+    selected = visible.find(app.cursor) else panic("the selected entry isn't folded away")
+    chosen = ui.table_list("outline", headings, visible.size, selected, (row, column) => {
+      match column {
+        0 => ui.styled_text(title(app, visible[row]), wraps: false)
+        1 => weight(app.tables(), visible[row])
+        else => ui.label(figures.percent(app.shown().reach(visible[row])), align: :right)
+      }
+    })
+
+    if chosen != selected and app.move is none { app.select(visible[chosen]) }
   })
 }
 
@@ -41,10 +38,15 @@ fn weight(tables: Tables, at: Size) {
   ui.label("{tables.entries[at].weight}", style: Style { dim: is_unused }, align: :right)
 }
 
+fn marker(app: App, at: Size) -> Str {
+  if app.move is not none and at == app.cursor { return "↕ " }
+  if not app.tables().entries[at].is_group() { return "" }
+  if app.is_folded(at) { "▸ " } else { "▾ " }
+}
+
 fn title(app: App, at: Size) -> List<Run> {
   entry = app.tables().entries[at]
-  indent =
-    "  ".repeat(entry.depth) + (if app.move is not none and at == app.cursor { "↕ " } else { "" })
+  indent = "  ".repeat(entry.depth) + marker(app, at)
   name = app.tables().name_of(entry)
   match entry.content {
     :group(group) => [

@@ -11,14 +11,14 @@ import ./tables { ItemId }
 const page_stride = 10
 
 const all_keys = """
-  ↑ ↓    select                 Tab  switch between outline and odds
-  Enter  fractions in full
-  m      move an entry          l    lock or unlock an item's chance
-  a      add an item            g    add a group
-  n      add a Nothing          c    add a chest
-  w + -  set the weight         t    pick one, give all or draw some
-  v      set an item's value    r    rename
-  x      delete                 u U  undo, redo
+  ↑ ↓    select                Tab    switch between outline and odds
+  ← →    fold, unfold          Enter  show fractions in full
+  m      move an entry         l      lock or unlock an item's chance
+  a      add an item           g      add a group
+  n      add a Nothing         c      add a chest
+  w + -  set the weight        t      pick one, give all or draw some
+  v      set an item's value   r      rename
+  x      delete                u U    undo, redo
   q      quit
 
   "9 in 10" is the chests that nine players in ten need to find it.
@@ -71,6 +71,8 @@ fn browsing_keys(edit app: App) {
 
 // These act on the outline's selected entry, so they do nothing in the other pane.
 fn entry_keys(edit app: App) {
+  if ui.is_pressed(:left) { app.fold() }
+  if ui.is_pressed(:right) { app.unfold() }
   if ui.is_pressed(:char('m')) { app.pick_up() }
   if ui.is_pressed(:char('a')) { app.ask(:new_item) }
   if ui.is_pressed(:char('g')) { app.ask(:new_group) }

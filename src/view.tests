@@ -186,6 +186,19 @@ test "edits, moves and locks are undone and redone, one at a time" {
   expect editor.press("u+U").contains("nothing to redo")
 }
 
+test "a folded group hides its contents until something is put in it" {
+  var editor = Editor()
+
+  // Left goes from the dagger to its group, and then folds that.
+  folded = editor.press("{down.repeat(6)}{left}{left}")
+  expect folded.contains("▸ Weapons") and not folded.contains("Rusty dagger 6")
+  expect editor.press(right).contains("Rusty dagger 6")
+
+  expect editor.press("{left}{up}m{right}").contains("Rusty dagger 6")
+  expect editor.press(right).contains("▸ Weapons")
+  expect editor.press("{left}\r{up.repeat(3)}").contains("Rusty dagger 6")
+}
+
 // The keys of a whole action, so that generated runs get somewhere.
 table Action  | keys: Str {
   up          | "\x1b[A"

@@ -32,3 +32,5 @@
 - There's always at least one chest. A chest can't be moved, and a group can't become one.
 - A lock is on one item's chance in one chest. It follows the item when that's renamed.
 - A moved entry keeps its weight. Locks are checked where it's dropped, and not on the way there.
+- A report lists the net differences, so an edit that was undone isn't in it. It gives a fraction of
+  more than about 50 digits as a decimal, with enough places to show the change.

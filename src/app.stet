@@ -5,6 +5,7 @@ import unicode
 import ./design { Breach, Design }
 import ./figures
 import ./odds { IntricateGroup }
+import ./report
 import ./survey { Survey }
 import ./tables {
   DrawCount, Entry, EntryId, Gold, Group, Ids, Item, ItemId, Mistake, Name, Place, Rule, Tables,
@@ -137,6 +138,15 @@ pub fn App.nudge_weight(edit self, step: Int) {
     draft.set_weight(at, weight)
     at
   })
+}
+
+pub fn App.has_changes(self) -> Bool { not @design.is_same_as(@saved.value) }
+
+pub fn App.changes(self) -> List<Text> { report.changes(@saved.value, @design.value) }
+
+pub fn App.show_changes(edit self) {
+  if not @has_changes() { return @notify("Nothing has changed.") }
+  @open_page("Unsaved changes", @changes())
 }
 
 pub fn App.toggle_lock(edit self, item: ItemId) {

@@ -19,7 +19,7 @@ const all_keys = """
   w + -  set the weight        t      pick one, give all or draw some
   v      set an item's value   r      rename
   x      delete                u U    undo, redo
-  q      quit
+  d      show what changed     q      quit
 
   "9 in 10" is the chests that nine players in ten need to find it.
   """
@@ -60,6 +60,7 @@ fn browsing_keys(edit app: App) {
 
   if ui.is_pressed(:char('u')) { app.undo() }
   if ui.is_pressed(:char('U')) { app.redo() }
+  if ui.is_pressed(:char('d')) { app.show_changes() }
   if ui.is_pressed(:char('c')) { app.ask(:new_chest) }
   if ui.is_pressed(:enter) {
     app.open_page("Details", describe_selection(app, is_full: true))

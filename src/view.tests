@@ -199,6 +199,13 @@ test "a folded group hides its contents until something is put in it" {
   expect editor.press("{left}\r{up.repeat(3)}").contains("Rusty dagger 6")
 }
 
+test "the changes so far can be read, and leave out what was undone" {
+  var editor = Editor()
+  expect editor.press("{down}+ud").contains("Nothing has changed.")
+  expect editor.press("m{right}\rd")
+    .contains("Moved Copper coins from Goblin chest to Goblin chest > Gear")
+}
+
 // The keys of a whole action, so that generated runs get somewhere.
 table Action  | keys: Str {
   up          | "\x1b[A"
@@ -230,13 +237,14 @@ table Action  | keys: Str {
   redo        | "U"
 }
 
-test "whatever is pressed, locked chances hold, and undo leads back to the start" (
+test "whatever is pressed, locks hold, any change is reported, and undo leads back to the start" (
   actions: [Action; 25],
 ) {
   var editor = Editor()
   _ = editor.press("{down.repeat(4)}l")
   for action in actions {
     _ = editor.press(action.keys)
+    expect editor.app.changes().is_empty() != editor.app.has_changes()
     fresh = Survey(editor.app.design.survey.tables)
     expect editor.app.design.locks.all(lock => fresh.chance(lock.chest, lock.item) == lock.chance)
     expect Set.of(fresh.tables.entries.map(entry => entry.id)).size == fresh.tables.entries.size

@@ -34,3 +34,5 @@
 - A moved entry keeps its weight. Locks are checked where it's dropped, and not on the way there.
 - A report lists the net differences, so an edit that was undone isn't in it. It gives a fraction of
   more than about 50 digits as a decimal, with enough places to show the change.
+- A file that's damaged, has an unknown field, or was edited by hand so that a locked chance is wrong
+  isn't opened, and is left as it is.

@@ -32,10 +32,8 @@ pub fn breaches(locks: [Lock], proposed: Survey) -> List<Breach> {
     .filter(breach => breach.after != breach.lock.chance)
 }
 
-pub fn Design.new(take proposed: Frozen<Survey>, take locks: List<Lock> = []) -> Design {
-  broken = breaches(locks, proposed.value)
-  if not broken.is_empty() { fail Refusal { breaches: broken } }
-  Design { survey: proposed, locks }
+pub fn Design.new(take unlocked: Frozen<Survey>) -> Design {
+  Design { survey: unlocked, locks: [] }
 }
 
 // Returns this design with other tables, unless they alter a locked chance.
@@ -46,7 +44,9 @@ pub fn Design.revised(self, take proposed: Frozen<Survey>) -> Design {
   claim if fails Refusal { breaches: shown } { shown == breaches(@locks, proposed.value) }
   claim if succeeds { result.locks == @locks and result.survey == proposed }
 
-  Design(proposed, @locks)
+  broken = breaches(@locks, proposed.value)
+  if not broken.is_empty() { fail Refusal { breaches: broken } }
+  Design { survey: proposed, locks: @locks }
 }
 
 pub fn Design.is_locked(self, chest: EntryId, item: ItemId) -> Bool {

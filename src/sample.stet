@@ -50,7 +50,5 @@ pub fn sample_tables() -> Tables {
 }
 
 pub fn sample_design() -> Design {
-  Design(Frozen.of(Survey(sample_tables()))) catch _ {
-    panic("the sample is small, and has no locks")
-  }
+  Design(Frozen.of(Survey(sample_tables()))) catch _ { panic("the sample's draws are small") }
 }

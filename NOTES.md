@@ -36,3 +36,6 @@
   more than about 50 digits as a decimal, with enough places to show the change.
 - A file that's damaged, has an unknown field, or was edited by hand so that a locked chance is wrong
   isn't opened, and is left as it is.
+- The Was column compares with the last save, or during a move, with the odds before it.
+- A save with no changes adds no report. The first report in a new folder compares with the sample.
+- Undo lasts for the run, and goes back past a save.

@@ -18,7 +18,7 @@ pub data Page { title: Text, lines: List<Text> }
 // The view copies this for each key, so whatever is large in it is Frozen.
 pub type App {
   pub readonly design: Frozen<Design>,
-  // The design that changes are measured from.
+  // The design as it was opened or last saved.
   pub readonly saved: Frozen<Design>,
   // The position of the selected entry in the outline that's shown.
   pub readonly cursor: Size = 0,
@@ -26,6 +26,7 @@ pub type App {
   pub item: ItemId? = none,
   pub readonly move: Move? = none,
   pub prompt: Prompt? = none,
+  pub is_confirming_quit: Bool = false,
   pub page: Frozen<Page>? = none,
   // A line that's shown until the next key.
   pub notice: Text = "",
@@ -143,6 +144,8 @@ pub fn App.nudge_weight(edit self, step: Int) {
 pub fn App.has_changes(self) -> Bool { not @design.is_same_as(@saved.value) }
 
 pub fn App.changes(self) -> List<Text> { report.changes(@saved.value, @design.value) }
+
+pub fn App.mark_saved(edit self) { @saved = @design }
 
 pub fn App.show_changes(edit self) {
   if not @has_changes() { return @notify("Nothing has changed.") }

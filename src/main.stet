@@ -1,17 +1,23 @@
-// treasure
+// treasure FOLDER
 //
-// Edits treasure tables on the terminal until the designer quits.
+// Edits the treasure tables in FOLDER on the terminal, until the designer quits.
 import cli
 import io
 import screen_io { ScreenIo }
+import system
 import terminal
 import extra/term_ui as ui
 import ./app { App }
+import ./document
 import ./sample { sample_design }
+import ./storage { Storage, report_file, tables_file }
 import ./view
 
-// Edits a game's treasure tables, and shows the exact chance of each item.
-data Options is cli.Cli {}
+// Edits a game's treasure tables, and shows the exact chance of each item. They're kept in FOLDER,
+// and a new one starts with a sample. Press ? for the keys.
+data Options { folder: cli.File }
+
+Options is cli.Cli { folder as "FOLDER" }
 
 // How long the program has to finish after a signal such as SIGTERM.
 const time_to_stop = 5s
@@ -19,11 +25,56 @@ const time_to_stop = 5s
 // With the mouse off, a fraction can be selected and copied.
 const screen_options = ui.Options { uses_mouse: false, uses_alt: false }
 
+type State { app: App, storage: Storage }
+
+// Returns whether the tables are now in the folder that they were meant for, with nothing to tell.
+fn save(edit app: App, edit storage: Storage) -> Bool {
+  changes = app.changes()
+  var warnings = List<Text>()
+  {
+    storage.save(app.design.value, changes) catch io.Error { reason: :changed, .. } {
+      storage.save_aside(app.design.value, changes)
+      warnings.push(
+        "Someone else has changed {tables_file}, so it was left alone. Your tables are in {storage.place()}, and will be saved there from now on."
+      )
+    }
+  } catch e {
+    app.open_page("Not saved", ["{e}"])
+    return false
+  }
+
+  app.mark_saved()
+  storage.copy_reports() catch e {
+    warnings.push("The report is in {tables_file}, but its copy couldn't be written: {e}")
+  }
+
+  if warnings.is_empty() {
+    app.notify("Saved. The report is in {storage.place()}/{report_file}.")
+  } else {
+    app.open_page("Saved, with a warning", warnings)
+  }
+
+  warnings.is_empty()
+}
+
+// Keeps changes that the designer had no chance to save, without replacing the saved tables.
+fn rescue(edit state: State) {
+  state.storage.save_aside(state.app.design.value, state.app.changes()) catch e {
+    Console.print(document.encode(state.app.design.value, []))
+    return io.print_error(
+      "treasure: your unsaved tables are printed above, since they can't be kept: {e}"
+    )
+  }
+
+  io.print_error("treasure: your unsaved tables are in {state.storage.place()}")
+  state.storage.copy_reports() catch e { io.print_error("treasure: can't copy the report: {e}") }
+}
+
 // Takes over the terminal, runs the view until it ends, and then puts the terminal back.
-fn run_on_screen(edit app: App) -> ui.Ending {
+fn run_on_screen(edit state: State) -> ui.Ending {
   (ending, received) = terminal.full_screen(time_to_stop, screen => with ScreenIo = screen.io() {
-    ui.run(edit app, screen_options, (edit draft, edit provider) => with ui.View = edit provider {
-      view.show(edit draft)
+    ui.run(edit state, screen_options, (edit draft, edit provider) => with ui.View = edit provider {
+      view.show(edit draft.app, (edit app) => save(edit app, edit draft.storage))
     })
   })
 
@@ -33,15 +84,26 @@ fn run_on_screen(edit app: App) -> ui.Ending {
 }
 
 fn main() -> u8 {
-  _ = cli.read<Options>("treasure") catch e { return cli.report(e) }
-  var app = App.new(sample_design())
-  ending = run_on_screen(edit app) catch e {
+  options = cli.read<Options>("treasure") catch e { return cli.report(e) }
+  (opened, loaded) = storage.open(options.folder.path()) catch e {
+    return match e {
+      io.Error(failure) => io.report(1, "treasure: {failure}")
+      document.Invalid(invalid) =>
+        io.report(1, "treasure: can't open {tables_file}: {system.unquoted_line(invalid.reason)}")
+    }
+  }
+
+  var state = State { app: App.new(loaded else sample_design()), storage: opened }
+  ending = run_on_screen(edit state) catch e {
+    if state.app.has_changes() { rescue(edit state) }
     return io.report(1, "treasure: can't use the terminal: {e}")
   }
 
-  // Save the user's work however it ended, but act on what they chose only after a quit.
   match ending {
     :quit => 0
-    :interrupted => 130  // as a shell reports Ctrl-C
+    :interrupted => {
+      if state.app.has_changes() { rescue(edit state) }
+      130  // as a shell reports Ctrl-C
+    }
   }
 }

@@ -1,34 +1,83 @@
 // These tests run the real main on a fake terminal. Time is simulated, so waiting takes no time.
 import sockets { FakeSignals }
-import system { FakeEnv, FakeLog, FakeStdin, FakeStdout }
+import system { FakeDisk, FakeEnv, FakeLog, FakeStdin, FakeStdout }
 import unix { FakeTerminal }
 
-with Env = FakeEnv.new(),
+with Env = FakeEnv { vars: Map(), arguments: ["loot"] },
+  Fs, Disk, FileInfo, FileControl = FakeDisk.new(),
   Log = FakeLog.new(),
   Signals = FakeSignals.new(),
   Stdin = FakeStdin { input: [], stays_open: true },
   Stdout, Console = FakeStdout.new(),
   Terminal = FakeTerminal.new()
 
-test "q quits, and the terminal is put back" {
-  // If the q were lost, the program would rightly keep running.
-  run_as_written()
-  Stdin.after(2s, "q")
-  expect main() == 0 and Terminal.mode is :normal
-  expect Stdout.out.contains("Goblin chest")
+// Adds one to the weight of the sample's copper coins.
+const small_edit = "\x1b[B+"
+
+fn run_with(keys: Str) -> u8 {
+  run_as_written()  // If a key were lost, the program would rightly keep running.
+  Stdin.after(1s, keys)
+  main()
 }
 
-test "Ctrl-C isn't a success" {
-  run_as_written()
-  Stdin.after(1s, "\x03")
-  expect main() == 130
+fn coin_weight(folder: Str) -> Int {
+  document.decode(Fs.files["{folder}/tables.json"]).0.survey.tables.entries[1].weight
 }
 
-test "the terminal is put back after SIGTERM" {
-  run_as_written()  // If the signal were lost, the program would rightly keep running.
-  Signals.after(1s, :term)
-  _ = main()
+test "q quits without writing anything, and the terminal is put back" {
+  expect run_with("q") == 0 and Terminal.mode is :normal
+  expect Stdout.out.contains("Goblin chest") and Fs.files.is_empty()
+}
+
+test "each save has a report of what changed since the one before" {
+  expect run_with("s{small_edit}ssq") == 0 and run_with("{small_edit}+qy") == 0
+  expect coin_weight("loot") == 4
+
+  lines = Fs.files["loot/tables-report.txt"].utf8_lossy().lines().map(line => "{line}")
+  expect lines.count(line => line.starts_with("Saved at")) == 3
+  expect lines.filter(line => not line.is_empty() and not line.starts_with("Saved at")) == [
+    "Entries",
+    "  Weight of Goblin chest > Copper coins: 2 → 4",
+    "Entries",
+    "  Weight of Goblin chest > Copper coins: 1 → 2",
+    "The sample tables, unchanged",
+  ]
+}
+
+test "a lock lasts from one run to the next" {
+  expect run_with("\x1b[Blsq") == 0
+  Stdin.after(2s, "\rq")
+  expect run_with("\x1b[Bx") == 0 and Stdout.out.contains("Refused")
+}
+
+test "changes can be discarded" {
+  expect run_with("s{small_edit}qn") == 0 and coin_weight("loot") == 1
+  expect not Fs.files.has("loot/recovered-1/tables.json")
+}
+
+test "Ctrl-C isn't a success, and keeps unsaved changes beside the saved ones" {
+  expect run_with("s{small_edit}\x03") == 130 and run_with("{small_edit}+\x03") == 130
+  expect ["loot", "loot/recovered-1", "loot/recovered-2"].map(coin_weight) == [1, 2, 3]
+}
+
+test "after SIGTERM, changes are kept and the terminal is put back" {
+  Signals.after(2s, :term)
+  _ = run_with(small_edit)
   expect Terminal.mode is :normal and Signals.exit_signal == :term
+  expect coin_weight("loot/recovered-1") == 2
+}
+
+test "a failed save doesn't quit, and tables that can't be kept are printed" {
+  Fs.free_bytes = 0
+  Stdin.after(2s, "\x03")
+  expect run_with("{small_edit}qy") == 130
+  expect Stdout.out.contains("Not saved") and Stdout.out.contains(`"name": "Copper coins"`)
+}
+
+test "a file that isn't tables is left alone" {
+  Fs.files["loot/tables.json"] = copy "shopping list".bytes
+  expect run_with("sq") == 1 and Fs.files["loot/tables.json"] == "shopping list"
+  expect Log.lines.any(line => line.contains("can't open tables.json"))
 }
 
 test "it says so if there's no terminal" {

@@ -15,20 +15,24 @@ const columns = [
 const wide = 44
 
 pub fn show(edit app: App, width: Size) {
-  ui.panel("Tables", width: :fixed(width), () => {
-    headings = columns.first_items(if width >= wide { 3 } else { 2 })
-    visible = app.visible()
-    selected = visible.find(app.cursor) else panic("the selected entry isn't folded away")
-    chosen = ui.table_list("outline", headings, visible.size, selected, (row, column) => {
-      match column {
-        0 => ui.styled_text(title(app, visible[row]), wraps: false)
-        1 => weight(app.tables(), visible[row])
-        else => ui.label(figures.percent(app.shown().reach(visible[row])), align: :right)
-      }
-    })
+  ui.panel(
+    if app.has_changes() { "Tables (unsaved)" } else { "Tables" },
+    width: :fixed(width),
+    () => {
+      headings = columns.first_items(if width >= wide { 3 } else { 2 })
+      visible = app.visible()
+      selected = visible.find(app.cursor) else panic("the selected entry isn't folded away")
+      chosen = ui.table_list("outline", headings, visible.size, selected, (row, column) => {
+        match column {
+          0 => ui.styled_text(title(app, visible[row]), wraps: false)
+          1 => weight(app.tables(), visible[row])
+          else => ui.label(figures.percent(app.shown().reach(visible[row])), align: :right)
+        }
+      })
 
-    if chosen != selected and app.move is none { app.select(visible[chosen]) }
-  })
+      if chosen != selected and app.move is none { app.select(visible[chosen]) }
+    },
+  )
 }
 
 // A weight is dimmed in a group that gives every child, where it counts for nothing.

@@ -19,13 +19,15 @@ const all_keys = """
   w + -  set the weight        t      pick one, give all or draw some
   v      set an item's value   r      rename
   x      delete                u U    undo, redo
-  d      show what changed     q      quit
+  d      show what changed     s      save, with a report
+  q      quit
 
   "9 in 10" is the chests that nine players in ten need to find it.
   """
 
-// This runs again after every key, so it changes the state only inside a handler.
-pub fn show(edit app: App) {
+// This runs again after every key, so it changes the state only inside a handler. `save` returns
+// false if it has left the designer something to read.
+pub fn show(edit app: App, save: fn(edit App) -> Bool) {
   ui.intercept_keys(event => {
     app.notice.clear()
     app.move is not none
@@ -43,6 +45,8 @@ pub fn show(edit app: App) {
   ui.column(padding: (1, 0), () => footer(app))
 
   if app.move is none { browsing_keys(edit app) }
+  if app.move is none and ui.is_pressed(:char('s')) { _ = save(edit app) }
+  if app.is_confirming_quit { quit_dialog(edit app, save) }
   if app.prompt is not none { prompt_dialog(edit app) }
   if copy app.page is some(page) { page_dialog(edit app, page.value) }
 }
@@ -67,7 +71,9 @@ fn browsing_keys(edit app: App) {
   }
 
   if ui.is_pressed(:char('?')) { app.open_page("Keys", [all_keys]) }
-  if ui.is_pressed(:char('q')) { ui.quit() }
+  if ui.is_pressed(:char('q')) {
+    if app.has_changes() { app.is_confirming_quit = true } else { ui.quit() }
+  }
 }
 
 // These act on the outline's selected entry, so they do nothing in the other pane.
@@ -139,12 +145,25 @@ fn footer(app: App) {
   hints = if app.move is not none {
     "↑↓ next place  ←→ next group  Enter drop  Esc cancel"
   } else if ui.has_focus("odds") {
-    "l lock  v value  r rename  Tab outline  ? all keys  q quit"
+    "l lock  v value  r rename  u undo  s save  Tab outline  ? all keys  q quit"
   } else {
-    "m move  l lock  a add  w weight  u undo  Tab odds  ? all keys  q quit"
+    "m move  l lock  a add  w weight  u undo  s save  Tab odds  ? all keys  q quit"
   }
 
   ui.label(hints, style: Style { dim: true })
+}
+
+fn quit_dialog(edit app: App, save: fn(edit App) -> Bool) {
+  ui.dialog("quit", "Save your changes before quitting?", () => {
+    if ui.is_pressed(:char('y'), help: "save") {
+      app.is_confirming_quit = false
+      if save(edit app) { ui.quit() }
+    }
+
+    if ui.is_pressed(:char('n'), help: "discard") { ui.quit() }
+    if ui.is_pressed(:escape, help: "go back") { app.is_confirming_quit = false }
+    ui.key_help()
+  })
 }
 
 fn prompt_dialog(edit app: App) {

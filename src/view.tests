@@ -18,7 +18,10 @@ fn Editor.new(size: (Int, Int) = (80, 24)) -> Editor {
 fn Editor.press(edit self, keys: Str) -> Text {
   @session.send_keys(keys, uses_alt: false)
   edit app = @app
-  frame = @session.render((edit provider) => with ui.View = edit provider { show(edit app) })
+  frame = @session.render((edit provider) => with ui.View = edit provider {
+    show(edit app, (edit _app) => false)
+  })
+
   frame.text().lines().map(line => line.words().list().join(" ")).join("\n")
 }
 

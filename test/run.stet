@@ -1,37 +1,23 @@
-// Types into the built program, PROGRAM, on a terminal of its own, and checks what it draws.
-//
-// Keep this to starting, a key or two and quitting. Test whole screens with a ui.Session.
-import exec
-import net
-import settings
-import tasks
-import extra/tui
+// Two designers open the same folder in the built program, and both save.
+import io
+import ./editor { Editor, down, left }
 
-// Plays the program's output on `screen`, which is a terminal emulator, until that shows `text`.
-fn wait_for(terminal: net.Conn, edit screen: tui.Pane, text: Str) {
-  while not screen.frame(0).text().contains(text) {
-    output = tasks.limit_waits(10s, () => terminal.next()) catch _ { none }
-    _ = screen.push(output else panic("it didn't show {text}, but {screen.frame(0).text()}"))
-  }
+fn expect_in(file: Path, text: Str) {
+  if not io.read_text(file).contains(text) { panic("the report doesn't have {text}") }
 }
 
 fn main() {
-  program = settings.program("PROGRAM") else panic("PROGRAM isn't set")
-  options = exec.Start {
-    input: :terminal,
-    output: :terminal,
-    rows: 24,
-    columns: 80,
-    input_permit: exec.any_input(),
-  }
+  var first = Editor(), second = Editor()
+  first.press("{down.repeat(8)}l", "Locked Flame sword")
+  first.press("m{left}\r", "Before: 3/100")
+  first.press("\r\x1b", "q quit")
+  first.press("lm{left}\rs", "Saved.")
+  first.quit()
 
-  :started(child) = exec.start("{program} loot", options) else panic("it didn't start")
-  terminal = Exec.stream(child, :input) else panic("it has no terminal")
-  var screen = tui.Pane.new(80, 24, 0)
-  wait_for(terminal, edit screen, "Goblin chest")
-  terminal.add("q".bytes)
+  // After the warning, the second goes on saving in a new folder.
+  second.press("{down}+s", "Someone else")
+  second.quit("\r+qy")
 
-  // Read to the end, since it can't end while the terminal's buffer is full.
-  while tasks.limit_waits(10s, () => terminal.next()) is not none {}
-  if not exec.wait_for_end(child) is :exited(0) { panic("it didn't end cleanly") }
+  expect_in("loot/tables-report.txt", "Flame sword: 3/100 (3.00%) → 1/11 (9.09%)")
+  expect_in("loot/recovered-1/tables-report.txt", "Copper coins: 2 → 3")
 }

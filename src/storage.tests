@@ -1,0 +1,59 @@
+import sim
+import system { FakeDisk }
+import tasks
+import ./helpers { outline }
+import ./survey { Survey }
+
+with Fs, Disk, FileInfo, FileControl = FakeDisk.new()
+
+fn with_weight(weight: Int) -> Design {
+  Design(Frozen.of(Survey(outline("1 Chest one\n  {weight} Sword")) catch _ {
+    panic("it's small")
+  }))
+}
+
+// Returns the sword's weight in the saved tables, and their reports.
+fn on_disk(folder: Str) -> (Int, List<Text>) {
+  (loaded, reports) = document.decode(Fs.files["{folder}/{tables_file}"])
+  (loaded.survey.tables.entries[1].weight, reports.flat_map(report => report.lines))
+}
+
+test "whatever fails, the tables and their report are both old or both new" {
+  var first = open("loot").0
+  first.save(with_weight(1), ["one"])
+
+  is_saved = simulate(() => sim.with_crashes(() => {
+    {
+      var (second, loaded) = open("loot")
+      if loaded?.survey.tables != with_weight(2).survey.tables {
+        second.save(with_weight(2), ["two"])
+      } else {
+        return false
+      }
+
+      second.copy_reports() catch _ {}
+      true
+    } catch _ {
+      false
+    }
+  }))
+
+  Disk.restart(Sim.below(9))
+  expect on_disk("loot") == (2, ["one", "two"])
+    or (on_disk("loot") == (1, ["one"]) and not is_saved)
+}
+
+test "of several designers who save at once, one gets the folder and nobody loses work" {
+  editors = [1, 2, 3].map(weight => (weight, open("loot").0))
+  places = simulate(only: [], () => tasks.map(editors, ((weight, opened)) => {
+    var mine = copy opened
+    mine.save(with_weight(weight), ["{weight}"]) catch io.Error { reason: :changed, .. } {
+      mine.save_aside(with_weight(weight), ["{weight}"])
+    }
+
+    mine.place()
+  }))
+
+  expect places.sorted() == ["loot", "loot/recovered-1", "loot/recovered-2"]
+  for at, place in places { expect on_disk(place) == (at + 1, ["{at + 1}"]) }
+}

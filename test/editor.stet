@@ -1,0 +1,50 @@
+// Runs the built program, PROGRAM, on a terminal of its own, for the scripts in this folder.
+import exec
+import settings
+import tasks
+import extra/tui
+
+pub const down = "\x1b[B"
+pub const left = "\x1b[D"
+pub const right = "\x1b[C"
+
+const patience = 60s
+
+// `screen` is a terminal emulator, on which the program's output is played.
+pub type Editor { child: exec.Child, screen: tui.Pane }
+
+// Opens the folder "loot".
+pub fn Editor.new() -> Editor {
+  program = settings.program("PROGRAM") else panic("PROGRAM isn't set")
+  options = exec.Start {
+    input: :terminal,
+    output: :terminal,
+    rows: 24,
+    columns: 100,
+    input_permit: exec.any_input(),
+  }
+
+  :started(child) = exec.start("{program} loot", options) else panic("it didn't start")
+  var editor = Editor { child, screen: tui.Pane.new(100, 24, 0) }
+  editor.press("", "q quit")
+  editor
+}
+
+// Types the keys, and waits for the screen to show the text.
+pub fn Editor.press(edit self, keys: Str, expected: Str) {
+  terminal = Exec.stream(@child, :input) else panic("it has no terminal")
+  terminal.add(keys.bytes)
+  while not @screen.frame(0).text().contains(expected) {
+    output = tasks.limit_waits(patience, () => terminal.next()) catch _ { none }
+    _ = @screen.push(output else panic("it didn't show {expected}, but {@screen.frame(0).text()}"))
+  }
+}
+
+pub fn Editor.quit(edit self, keys: Str = "q") {
+  terminal = Exec.stream(@child, :input) else panic("it has no terminal")
+  terminal.add(keys.bytes)
+
+  // Read to the end, since it can't end while the terminal's buffer is full.
+  while tasks.limit_waits(patience, () => terminal.next()) is not none {}
+  if not exec.wait_for_end(@child) is :exited(0) { panic("it didn't end cleanly") }
+}

@@ -24,7 +24,7 @@ pub fn show(edit app: App, width: Size) {
       selected = visible.find(app.cursor) else panic("the selected entry isn't folded away")
       chosen = ui.table_list("outline", headings, visible.size, selected, (row, column) => {
         match column {
-          0 => ui.styled_text(title(app, visible[row]), wraps: false)
+          0 => ui.styled_text(title(app, visible[row], width), wraps: false)
           1 => weight(app.tables(), visible[row])
           else => ui.label(figures.percent(app.shown().reach(visible[row])), align: :right)
         }
@@ -48,9 +48,15 @@ fn marker(app: App, at: Size) -> Str {
   if app.is_folded(at) { "▸ " } else { "▾ " }
 }
 
-fn title(app: App, at: Size) -> List<Run> {
+// Past a third of the pane, the depth is written as a number, so that names stay in sight.
+fn indentation(depth: Size, width: Size) -> Text {
+  deepest = width / 6
+  if depth <= deepest { "  ".repeat(depth) } else { "{"  ".repeat(deepest)}{depth}: " }
+}
+
+fn title(app: App, at: Size, width: Size) -> List<Run> {
   entry = app.tables().entries[at]
-  indent = "  ".repeat(entry.depth) + marker(app, at)
+  indent = indentation(entry.depth, width) + marker(app, at)
   name = app.tables().name_of(entry)
   match entry.content {
     :group(group) => [

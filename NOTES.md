@@ -37,5 +37,6 @@
 - A file that's damaged, has an unknown field, or was edited by hand so that a locked chance is wrong
   isn't opened, and is left as it is.
 - The Was column compares with the last save, or during a move, with the odds before it.
-- A save with no changes adds no report. The first report in a new folder compares with the sample.
+- A save with no changes adds no report, unless it's the first. The first report in a new folder
+  compares with the sample.
 - Undo lasts for the run, and goes back past a save.

@@ -40,7 +40,7 @@ test "each save has a report of what changed since the one before" {
     "  Weight of Goblin chest > Copper coins: 2 → 4",
     "Entries",
     "  Weight of Goblin chest > Copper coins: 1 → 2",
-    "The sample tables, unchanged",
+    "No changes",
   ]
 }
 

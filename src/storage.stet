@@ -10,18 +10,22 @@ pub const report_file = "tables-report.txt"
 // What this run knows of the folder. The view copies it for each key, so its parts are Frozen.
 pub type Storage {
   folder: Path,
-  // The tables file as it was last read or written. A save replaces nothing else.
-  seen: Frozen<Snapshot>,
+  // What the tables file may hold if nobody else has changed it. That's what was last read or
+  // saved, or what a later save tried to write, since one can fail after its bytes are in place.
+  own_versions: List<Frozen<Snapshot>>,
   reports: Frozen<List<Report>>,
+}
+
+fn Storage.new(take folder: Path, take bytes: List<u8>?, take reports: List<Report>) -> Storage {
+  Storage { folder, own_versions: [Frozen.of(Snapshot { bytes })], reports: Frozen.of(reports) }
 }
 
 // A folder with no tables in it gives none.
 pub fn open(folder: Path) -> (Storage, Design?) {
-  seen = file_changes.snapshot("{folder}/{tables_file}")
-  bytes =
-    seen.bytes else return (Storage { folder, seen: Frozen.of(seen), reports: Frozen.of([]) }, none)
+  found = file_changes.snapshot("{folder}/{tables_file}")
+  bytes = found.bytes else return (Storage(folder, none, []), none)
   (loaded, reports) = document.decode(bytes)
-  (Storage { folder, seen: Frozen.of(seen), reports: Frozen.of(reports) }, loaded)
+  (Storage(folder, bytes, reports), loaded)
 }
 
 pub fn Storage.place(self) -> Text { "{@folder.display()}" }
@@ -30,33 +34,28 @@ pub fn Storage.place(self) -> Text { "{@folder.display()}" }
 // has saved since.
 pub fn Storage.save(edit self, current: Design, changes: [Text]) {
   var reports = copy @reports.value
-  if not changes.is_empty() or @seen.bytes is none {
-    lines: List<Text> = if changes.is_empty() {
-      ["The sample tables, unchanged"]
-    } else {
-      copy changes
-    }
-
-    reports.push(Report { saved_at: Clock.now(), lines })
+  if not changes.is_empty() {
+    reports.push(Report { saved_at: Clock.now(), lines: copy changes })
+  } else if reports.is_empty() {
+    reports.push(Report { saved_at: Clock.now(), lines: ["No changes"] })
   }
 
-  bytes = document.encode(current, reports).into_bytes()
   io.make_folders(@folder)
-  @seen.replace_if_unchanged("{@folder}/{tables_file}", bytes)
-  @seen = Frozen.of(Snapshot { bytes })
-  @reports = Frozen.of(reports)
+  file: Path = "{@folder}/{tables_file}"
+  found = file_changes.snapshot(file)
+  if not @own_versions.any(own => own.bytes == found.bytes) { fail io.error(file, :changed) }
+
+  bytes = document.encode(current, reports).into_bytes()
+  @own_versions.push(Frozen.of(Snapshot { bytes }))
+  found.replace_if_unchanged(file, bytes)
+  self = Storage(@folder, bytes, reports)
 }
 
 // Saves in a new folder inside this one, which later saves then go to.
 pub fn Storage.save_aside(edit self, current: Design, changes: [Text]) {
   var number = 1
   loop {
-    var aside = Storage {
-      folder: "{@folder}/recovered-{number}",
-      seen: Frozen.of(Snapshot { bytes: none }),
-      reports: @reports,
-    }
-
+    var aside = Storage("{@folder}/recovered-{number}", none, copy @reports.value)
     aside.save(current, changes) catch io.Error { reason: :changed, .. } {
       number += 1
       continue

@@ -57,3 +57,15 @@ test "of several designers who save at once, one gets the folder and nobody lose
   expect places.sorted() == ["loot", "loot/recovered-1", "loot/recovered-2"]
   for at, place in places { expect on_disk(place) == (at + 1, ["{at + 1}"]) }
 }
+
+test "a save that failed can be tried again, however far it got" {
+  var mine = open("loot").0
+  mine.save(with_weight(1), ["one"])
+  is_saved = simulate(only: [:error], () => {
+    mine.save(with_weight(2), ["two"]) catch _ { return false }
+    true
+  })
+
+  if not is_saved { mine.save(with_weight(2), ["two"]) }
+  expect on_disk("loot") == (2, ["one", "two"])
+}

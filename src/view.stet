@@ -179,9 +179,8 @@ fn prompt_dialog(edit app: App) {
 }
 
 fn page_dialog(edit app: App, page: Page) {
-  ui.dialog("page", page.title, width: :percent(90), () => {
+  ui.dialog("page", "{page.title} (Esc closes, Page Down scrolls)", width: :percent(90), () => {
     for line in page.lines { ui.text(line) }
-    ui.label("Enter or Esc closes this.", style: Style { dim: true }, align: :right)
     if ui.is_pressed(:enter) or ui.is_pressed(:escape) or ui.is_pressed(:char('q')) {
       app.page = none
     }

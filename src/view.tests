@@ -209,6 +209,13 @@ test "the changes so far can be read, and leave out what was undone" {
     .contains("Moved Copper coins from Goblin chest to Goblin chest > Gear")
 }
 
+test "a page that's too long for the screen scrolls" {
+  var editor = Editor((80, 12))
+  top = editor.press("xd")
+  expect top.contains("Page Down scrolls") and not top.contains("Potion: 16/25")
+  expect editor.press("\x1b[6~".repeat(9)).contains("Rope: 27/40 (67.50%) → 0%")
+}
+
 // The keys of a whole action, so that generated runs get somewhere.
 table Action  | keys: Str {
   up          | "\x1b[A"

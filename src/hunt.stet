@@ -43,6 +43,8 @@ fn bounds_of_power(base: Fraction, exponent: Nat, bits: Size) -> Bounds {
   spec var step = 1
   while not rest.is_zero() {
     invariant done >= 0 and step >= 1 and done + step * rest.value() == exponent.value()
+
+    // `product` stands for base^done, and `square` for base^step.
     invariant product.encloses(base, done, bits) and square.encloses(base, step, bits)
 
     if rest.is_odd() {

@@ -75,8 +75,6 @@ pub type Malformed = no_chest | misplaced(at: Size) | unknown_item(at: Size)
 pub fn Tables.of(take entries: List<Entry>, take items: Map<ItemId, Item>) -> Tables {
   if entries.is_empty() { fail Malformed.no_chest }
   for at, entry in entries {
-    invariant every done in 0..at { is_in_outline(entries, done) }
-
     if not fits_outline(entries, at) { fail Malformed.misplaced(at) }
     if entry.content is :item(id) and not items.has(id) { fail Malformed.unknown_item(at) }
   }

@@ -6,18 +6,11 @@ proof fn products_keep_order(a: Int, b: Int, c: Int, d: Int) {
   claim a * c <= b * d
 }
 
-proof fn factor_cancels(a: Int, b: Int, factor: Int) {
-  require factor > 0
-  claim (a * factor <= b * factor) == (a <= b)
-}
-
 proof fn low_product(x: Int, y: Int, a: Int, b: Int, c: Int, d: Int, scale: Int) {
   require scale > 0, x >= 0, y >= 0, b > 0, d > 0, x * b <= a * scale, y * d <= c * scale
   claim (x * y / scale) * (b * d) <= (a * c) * scale
 
   products_keep_order(x * b, a * scale, y * d, c * scale)
-  products_keep_order((x * y / scale) * scale, x * y, b * d, b * d)
-  factor_cancels((x * y / scale) * (b * d), (a * c) * scale, scale)
 }
 
 proof fn high_product(x: Int, y: Int, a: Int, b: Int, c: Int, d: Int, scale: Int) {
@@ -25,9 +18,7 @@ proof fn high_product(x: Int, y: Int, a: Int, b: Int, c: Int, d: Int, scale: Int
   require a * scale <= x * b, c * scale <= y * d
   claim (a * c) * scale <= (x * y / scale + 1) * (b * d)
 
-  products_keep_order(a * scale, x * b, c * scale, y * d)
   products_keep_order(x * y, (x * y / scale + 1) * scale, b * d, b * d)
-  factor_cancels((a * c) * scale, (x * y / scale + 1) * (b * d), scale)
 }
 
 proof fn exponents_add_up(x: Bounds, m: Int, y: Bounds, n: Int, base: Fraction, bits: Size) {
@@ -38,8 +29,6 @@ proof fn exponents_add_up(x: Bounds, m: Int, y: Bounds, n: Int, base: Fraction, 
   bottom = base.bottom.value()
   big.exponents_add(top, m, n)
   big.exponents_add(bottom, m, n)
-  big.power_is_nonnegative(top, m)
-  big.power_is_nonnegative(top, n)
   low_product(
     x.low.value(),
     y.low.value(),
@@ -64,8 +53,4 @@ proof fn tenth_is_settled(low: Int, high: Int, top: Int, bottom: Int, scale: Int
   require scale > 0, bottom > 0, low * bottom <= top * scale <= high * bottom
   claim if 10 * low > scale { 10 * top > bottom }
   claim if 10 * high <= scale { 10 * top <= bottom }
-
-  factor_cancels(10 * low, scale, bottom)
-  factor_cancels(10 * high, scale, bottom)
-  factor_cancels(10 * top, bottom, scale)
 }

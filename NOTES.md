@@ -22,7 +22,8 @@
 - A weight is a whole number from 1 to 1,000,000,000. A value is a whole number of gold, 0 or more.
 - A draw's exact fractions can be too long to work out. It's refused if its children's weights make
   over 10,000 different sums, if its common denominator has over 40,000 bits, or if it takes over
-  5 million steps. Drawing 10 of 30 children with weights up to 1,000 is within these limits.
+  5 million steps. Drawing 10 of 30 children with weights up to 1,000 normally fits. A carried entry
+  skips a group that it would take past a limit.
 - A group with no children can still be chosen, and gives nothing. A draw of more children than the
   group has gives all of them.
 - The average value counts every copy of an item, though its chance counts it once.

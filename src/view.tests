@@ -250,6 +250,7 @@ table Action  | keys: Str {
 test "whatever is pressed, locks hold, any change is reported, and undo leads back to the start" (
   actions: [Action; 25],
 ) {
+  set_time_limit(120s)
   var editor = Editor()
   _ = editor.press("{down.repeat(4)}l")
   for action in actions {

@@ -1,11 +1,7 @@
 # Notes
 
 ## Open questions about the spec
-- **Do locks stop only moves?** The spec names only moves. Here a lock stops every edit that would
-  alter the chance, such as a new weight or a deletion, since a lock that those get past protects
-  little.
-- **Does "without repeats" mean children or items?** Here it means children. A draw never takes the
-  same child twice, but two children that both list an item can both give it.
+None.
 
 ## Rules that must always hold
 1. Every chance and average that I see is worked out exactly, and a rounded one never looks
@@ -19,6 +15,9 @@
 7. Each save comes with a report of everything that differs from the save before it.
 
 ## Other rules
+- A lock stops every edit that would alter its chance, such as a new weight or a deletion, and not
+  only a move.
+- "Without repeats" means no child twice. Two children that both list an item can both give it.
 - A weight is a whole number from 1 to 1,000,000,000. A value is a whole number of gold, 0 or more.
 - A draw's exact fractions can be too long to work out. It's refused if its children's weights make
   over 10,000 different sums, if its common denominator has over 40,000 bits, or if it takes over

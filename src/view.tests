@@ -1,5 +1,7 @@
+import ./design { Design }
 import ./sample { sample_design }
 import ./survey { Survey }
+import ./tables { Entry, EntryId, Group, Item, Tables }
 
 const up = "\x1b[A"
 const down = "\x1b[B"
@@ -7,11 +9,13 @@ const right = "\x1b[C"
 const left = "\x1b[D"
 const escape = "\x1b"
 
-// An editor on the sample tables, with a screen but no terminal.
+// An editor with a screen but no terminal.
 type Editor { app: App, session: ui.Session }
 
-fn Editor.new(size: (Int, Int) = (80, 24)) -> Editor {
-  Editor { app: App.new(sample_design()), session: ui.Session.new(size) }
+fn Editor.new(size: (Int, Int) = (80, 24)) -> Editor { Editor.open(sample_design(), size) }
+
+fn Editor.open(take saved: Design, size: (Int, Int) = (80, 24)) -> Editor {
+  Editor { app: App.new(saved), session: ui.Session.new(size) }
 }
 
 // Types the keys, and returns the screen with each run of spaces squeezed to one.
@@ -19,7 +23,10 @@ fn Editor.press(edit self, keys: Str) -> Text {
   @session.send_keys(keys, uses_alt: false)
   edit app = @app
   frame = @session.render((edit provider) => with ui.View = edit provider {
-    show(edit app, (edit _app) => false)
+    show(edit app, (edit saving) => {
+      saving.mark_saved()
+      true
+    })
   })
 
   frame.text().lines().map(line => line.words().list().join(" ")).join("\n")
@@ -264,4 +271,98 @@ test "whatever is pressed, locks hold, any change is reported, and undo leads ba
   for _ in 0..2 { _ = editor.press(escape) }
   _ = editor.press("u".repeat(30))
   expect editor.app.design.is_same_as(editor.app.saved.value)
+}
+
+data Prize { name: Text, weight: Int, value: Int = 10 }
+
+// Returns a chest that gives all, and holds only a group that draws from the prizes.
+fn chest_with_draw(chest: Str, group: Str, count: Int, prizes: [Prize]) -> Design {
+  var entries: List<Entry> = [
+    Entry {
+      id: EntryId(0),
+      depth: 0,
+      weight: 1,
+      content: :group(Group { name: chest, rule: :all }),
+    },
+    Entry {
+      id: EntryId(1),
+      depth: 1,
+      weight: 1,
+      content: :group(Group { name: group, rule: :draw(count) }),
+    },
+  ]
+  var items = Map<ItemId, Item>()
+  for at, prize in prizes {
+    items[ItemId(at)] = Item { name: prize.name, value: prize.value }
+    entries.push(Entry {
+      id: EntryId(at + 2),
+      depth: 2,
+      weight: prize.weight,
+      content: :item(ItemId(at)),
+    })
+  }
+
+  Design(Frozen.of(Survey(Tables.of(entries, items))))
+}
+
+const loot: List<Prize> = [
+  Prize { name: "Ruby", weight: 63 },
+  Prize { name: "Smoke bomb", weight: 46 },
+  Prize { name: "Leather cap", weight: 54 },
+  Prize { name: "Health potion", weight: 45 },
+  Prize { name: "Elven bow", weight: 1 },
+  Prize { name: "Lockpick", weight: 69 },
+  Prize { name: "Mana potion", weight: 70 },
+  Prize { name: "Silver ring", weight: 80 },
+  Prize { name: "Iron sword", weight: 79 },
+]
+
+// Opens a draw whose fractions have dozens of digits, and selects Ruby.
+fn loot_editor(columns: Int) -> Editor {
+  var editor = Editor.open(chest_with_draw("Chest", "Loot", 2, loot), (columns, 24))
+  _ = editor.press(down.repeat(2))
+  editor
+}
+
+// Returns the lines of the odds pane that aren't blank, without its border or scroll bar.
+fn odds_lines(screen: Str) -> List<Text> {
+  screen.lines()
+    .filter_map(line => line.cut_text("││").1)
+    .map(line => "{line.replace("│", "").replace("┃", "").trim()}")
+    .filter(line => not line.is_empty())
+}
+
+fn has_every_name(odds: [Text]) -> Bool {
+  loot.all(prize => odds.any(line => line.starts_with("{prize.name} ")))
+}
+
+test "long fractions leave the names and headings whole after an edit" {
+  var editor = loot_editor(160)
+  odds = odds_lines(editor.press("+"))
+  expect has_every_name(odds) and odds.has("Item Was Chance Exactly 9 in 10 Gold")
+  expect odds.has("Ruby 24.95% 25.27% 150504116735074880/595606127426088779 8 10")
+  expect odds.has("Elven bow 0.42% 0.42% 28670065094906269/6780746681466241484 544 10")
+}
+
+test "names and fractions stay whole after a save, an undo and a resize" {
+  var editor = loot_editor(160)
+  _ = editor.press("+")
+  for (keys, columns) in [("s", 160), ("u", 160), ("", 140), ("", 200), ("", 80)] {
+    editor.session.resize((columns, 24))
+    odds = odds_lines(editor.press(keys))
+    expect has_every_name(odds)
+    expect keys == "s" or odds.any(line => line.starts_with("Ruby 25.27% 24.95% "))
+    for at, prize in loot {
+      exact = editor.app.shown().chance(EntryId(0), ItemId(at)).exact()
+      shown = if columns == 80 { " … " } else { " {exact} " }
+      expect odds.any(line => line.starts_with(prize.name) and line.contains(shown))
+    }
+  }
+}
+
+test "long fractions leave the names whole while an entry is carried" {
+  var editor = loot_editor(160)
+  odds = odds_lines(editor.press("m{left}"))
+  expect has_every_name(odds) and odds.has("Ruby 24.95% 100% 1 1 10")
+  expect odds.has("Leather cap 21.63% 24.79% 4770603156036321/19246776151352750 9 10")
 }

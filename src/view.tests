@@ -1,4 +1,6 @@
 import ./design { Design }
+import ./figures
+import ./hunt { chests_needed }
 import ./sample { sample_design }
 import ./survey { Survey }
 import ./tables { Entry, EntryId, Group, Item, Tables }
@@ -365,4 +367,148 @@ test "long fractions leave the names whole while an entry is carried" {
   odds = odds_lines(editor.press("m{left}"))
   expect has_every_name(odds) and odds.has("Ruby 24.95% 100% 1 1 10")
   expect odds.has("Leather cap 21.63% 24.79% 4770603156036321/19246776151352750 9 10")
+}
+
+type NameLength = Int where 0 <= it <= 45
+type Columns = Int where 30 <= it <= 240
+
+table Rarity | weight: Int {
+  rare       | 1
+  scarce     | 7
+  common     | 63
+  plentiful  | 900
+  certain    | 999_999_937
+}
+
+// `extra` is added to the rarity's weight.
+data Stock { name_length: NameLength, is_wide: Bool, rarity: Rarity, extra: u8, is_priceless: Bool }
+
+// Each name starts with a letter of its own, and has no spaces.
+fn prizes_of(stocks: [Stock]) -> List<Prize> {
+  List.filled_by(stocks.size, at => {
+    stock = stocks[at]
+    rest = if stock.is_wide {
+      "剣".repeat(stock.name_length / 4)
+    } else {
+      "x".repeat(stock.name_length)
+    }
+
+    Prize {
+      name: "{Char(u8(65 + at))}{rest}",
+      weight: stock.rarity.weight + stock.extra % 50,
+      value: if stock.is_priceless { Int.max_value() } else { 10 },
+    }
+  })
+}
+
+// Returns what a line of the odds would say under each heading, if it had all the room it needs.
+fn odds_in_full(app: App, line: Str) -> Map<Text, Text> {
+  item = ItemId(line.trim_prefix("🔒 ").bytes[0] - 65)
+  (was, chance) = (app.baseline().chance(app.chest(), item), app.shown().chance(app.chest(), item))
+  lock = if app.design.is_locked(app.chest(), item) { "🔒 " } else { "" }
+  var cells = Map<Text, Text>()
+  cells["Item"] = "{lock}{app.tables().item(item).name}"
+  cells["Was"] = if was == chance { "" } else { figures.percent(was) }
+  cells["Chance"] = figures.percent(chance)
+  cells["Exactly"] = chance.exact()
+  cells["9 in 10"] = chests_needed(chance).map(count => figures.brief_count(count)) else "never"
+  cells["Gold"] = app.tables().item(item).value.with_commas()
+  cells
+}
+
+fn expect_readable_odds(app: App, screen: Str, columns: Int) {
+  odds = odds_lines(screen)
+  top = odds.find_where(line => line.starts_with("Item")) else panic("no headings in {screen}")
+  lines = odds[top + 1..]
+  expect not lines.is_empty() or app.shown().items_in(app.chest()).is_empty()
+  expect lines.all(line => not line.starts_with("…"))
+  expect odds[..top].join("").contains(figures.decimal(app.shown().average(app.chest())))
+
+  all_headings: List<Text> = ["Item", "Was", "Chance", "Exactly", "9 in 10", "Gold"]
+  headings = all_headings.filter(heading => odds[top].contains(heading))
+  expect odds[top] == headings.join(" ") and headings.has("Chance")
+
+  // This is the room that's left in the pane with whole names and no fractions.
+  rows = lines.map(line => odds_in_full(app, line))
+  var free = columns * 3 / 5 - 2
+  for heading in headings.filter(heading => heading != "Exactly") {
+    free -= 1
+      + max(heading.size, rows.map(row => Int(tui.display_width(row[heading]))).max() else 0)
+  }
+
+  expect headings.has("Exactly") == (free > "Exactly".size)
+  if columns >= 80 {
+    expect headings.has("9 in 10") and headings.has("Gold") == (columns >= 107)
+    expect headings.has("Was") or rows.all(row => row["Was"].is_empty())
+  }
+
+  for at, row in rows {
+    numbers = headings[1..]
+      .map(heading => if heading == "Exactly" and row[heading].size >= free {
+        "…"
+      } else {
+        row[heading]
+      })
+      .filter(number => not number.is_empty())
+      .join(" ")
+    expect lines[at].ends_with(" {numbers}")
+    name = lines[at].trim_suffix(" {numbers}")
+    expect name == row["Item"] or (free < 0 and name.ends_with("…"))
+  }
+}
+
+// Keys that change what the odds show.
+table Change | keys: Str {
+  next       | "\x1b[B"
+  heavier    | "+"
+  delete     | "x"
+  lock       | "l"
+  carry      | "m\x1b[D"
+  undo       | "u"
+  save       | "s"
+  scroll_on  | "\t\x1b[F\t"
+  scroll_up  | "\t\x1b[H\t"
+}
+
+type Step = press(Change) | resize(Columns)
+
+test "whatever came before, the odds have whole numbers, and fractions take only spare room" (
+  stocks: [Stock; 9],
+  first_columns: Columns,
+  is_low: Bool,
+  steps: [Step; 6],
+) {
+  set_time_limit(120s)
+  height = if is_low { 15 } else { 24 }
+  var columns = first_columns
+  var editor =
+    Editor.open(chest_with_draw("Chest", "Loot", 2, prizes_of(stocks)), (columns, height))
+  _ = editor.press(down.repeat(2))
+  for step in steps {
+    match step {
+      :press(change) => _ = editor.press(change.keys)
+      :resize(width) => {
+        columns = width
+        editor.session.resize((columns, height))
+      }
+    }
+
+    if editor.app.page is not none { _ = editor.press(escape) }
+    screen = editor.press("")
+    expect_readable_odds(editor.app, screen, columns)
+  }
+}
+
+test "a huge average isn't cut" {
+  var editor = Editor()
+  expect odds_lines(editor.press("{down}v9000000000000000000\rsv8000000000000000000\r"))
+    .join(" ")
+    .contains("Average 9000000000000000040.94 → 8000000000000000040.94 gold")
+}
+
+test "a very narrow pane keeps its chances" {
+  prizes = [Prize { name: "Longsword", weight: 999_999 }, Prize { name: "Axe", weight: 1 }]
+  var editor = Editor.open(chest_with_draw("Chest", "Loot", 1, prizes), (30, 24))
+  expect odds_lines(editor.press("")).last_items(3)
+    == ["Item Chance", "Axe <0.01%", "Longsw… >99.99%"]
 }

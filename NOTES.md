@@ -13,6 +13,8 @@ None.
 5. Moving an entry never loses it, doubles it or leaves its contents behind.
 6. My work isn't lost: a save is whole or doesn't happen, and never overwrites someone else's.
 7. Each save comes with a report of everything that differs from the save before it.
+8. I can always tell which item a chance belongs to, whatever I've done before on that screen.
+9. Part of a number is never shown in the odds as if it were the number.
 
 ## Other rules
 - A lock stops every edit that would alter its chance, such as a new weight or a deletion, and not
@@ -36,6 +38,9 @@ None.
   more than about 50 digits as a decimal, with enough places to show the change.
 - A file that's damaged, has an unknown field, or was edited by hand so that a locked chance is wrong
   isn't opened, and is left as it is.
+- In the odds, a fraction is shown if it fits beside the whole names of the rows in sight, and is
+  otherwise "…". If even the heading "Exactly" doesn't fit, that column is left out, and only then is
+  a name shortened. Headings are whole. Well below 80 columns, Was and "9 in 10" are left out too.
 - The Was column compares with the last save, or during a move, with the odds before it.
 - A save with no changes adds no report, unless it's the first. The first report in a new folder
   compares with the sample.

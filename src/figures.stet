@@ -38,7 +38,8 @@ pub fn is_short(number: Fraction) -> Bool {
 
 // Returns the fraction if it fits, since a part of one would read as another number.
 pub fn exact_within(number: Fraction, columns: Size) -> Text? {
-  if not is_short(number) { return none }
+  // A digit holds under 4 bits, so this avoids writing out a fraction that's far too long.
+  if number.top.bit_length() + number.bottom.bit_length() > 4 * (columns + 1) { return none }
   text = number.exact()
   if text.size <= columns { text } else { none }
 }

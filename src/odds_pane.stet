@@ -20,6 +20,12 @@ table Column | title: Str | align: ui.Align {
 // A pane that's narrower than this leaves out the values.
 const wide = 64
 
+// The cells that a pane's border and scroll bar take from each row.
+const margins = 3
+
+// In a very narrow pane, numbers other than the chance give way to leave the names this much room.
+const min_name_width = 8
+
 data Row { item: ItemId, was: Fraction, chance: Fraction }
 
 // While an entry is carried out of its chest, both chests are shown.
@@ -53,31 +59,73 @@ fn rows_of(app: App, chest: EntryId) -> List<Row> {
 
 fn chest_panel(edit app: App, name: Str, chest: EntryId, width: Size) {
   rows = rows_of(app, chest)
-  columns = Column.all.filter(column => match column {
+  wanted = [Column.chance, :chests, :was, :value, :exact].filter(column => match column {
     :was => rows.any(row => row.was != row.chance)
     :value => width >= wide
-    :item | :chance | :exact | :chests => true
-  })
-
-  headings = columns.map(column => ui.TableColumn {
-    title: column.title,
-    width: if column is :item { :fill } else { :fit },
-    align: column.align,
+    else => true
   })
 
   is_browsing = app.move is none
   selected = if is_browsing { rows.find_where(row => row.item == app.item) else 0 } else { 0 }
 
   ui.panel(app.tables().chest_name(chest), height: :fill, () => {
-    ui.styled_text(average(app, chest, width), wraps: false)
+    // The range is from the last pass, which may have had more rows.
+    (first, end) = ui.visible_items(name)
+    in_sight = rows.first_items(end)[min(first, rows.size)..]
+    widths = share_width(app, chest, in_sight, wanted, width)
+    columns = Column.all.filter(column => widths.has(column))
+
+    // A `:fit` column wouldn't do, since it keeps the width of whatever was once in its place.
+    headings = columns.map(column => ui.TableColumn {
+      title: column.title,
+      width: :fixed(widths[column]),
+      align: column.align,
+    })
+
+    ui.styled_text(average(app, chest, width))
     chosen = ui.table_list(name, headings, rows.size, selected, (at, column) => {
-      cell(app, chest, rows[at], columns[column], width)
+      cell(app, chest, rows[at], columns[column], widths[columns[column]])
     })
 
     if is_browsing and (chosen != selected or ui.has_focus(name)) {
       app.item = rows.get(chosen)?.item
     }
   })
+}
+
+// Gives each wanted column in turn the width that these rows need, or leaves it out if it doesn't
+// fit. The names get the rest. Fractions take only room that the names don't need.
+fn share_width(
+  app: App,
+  chest: EntryId,
+  rows: [Row],
+  wanted: [Column],
+  width: Size,
+) -> Map<Column, Size> {
+  var widths = Map<Column, Size>(), rest = Size(max(0, width - margins))
+  names = width_needed(app, chest, rows, :item, rest)
+  for column in wanted {
+    kept_for_names = match column {
+      :exact => names
+      :chance => Column.item.title.size
+      else => min(names, min_name_width)
+    }
+
+    room = Size.of(rest - kept_for_names - 1) else continue
+    needed = width_needed(app, chest, rows, column, room)
+    if needed <= room {
+      widths[column] = needed
+      rest -= needed + 1
+    }
+  }
+
+  widths[:item] = rest
+  widths
+}
+
+fn width_needed(app: App, chest: EntryId, rows: [Row], column: Column, room: Size) -> Size {
+  cells = rows.map(row => tui.display_width(cell_text(app, chest, row, column, room)))
+  max(column.title.size, cells.max() else 0)
 }
 
 fn trend(before: Fraction, after: Fraction) -> Style {
@@ -104,24 +152,29 @@ fn average(app: App, chest: EntryId, width: Size) -> List<Run> {
   ]
 }
 
-fn cell(app: App, chest: EntryId, row: Row, column: Column, width: Size) {
+// Only a fraction depends on the room.
+fn cell_text(app: App, chest: EntryId, row: Row, column: Column, room: Size) -> Text {
   item = app.tables().item(row.item)
-  is_locked = app.design.is_locked(chest, row.item)
-  text = match column {
-    :item => if is_locked { "🔒 {item.name}" } else { item.name }
+  match column {
+    :item => if app.design.is_locked(chest, row.item) { "🔒 {item.name}" } else { item.name }
     :was => if row.was == row.chance { "" } else { figures.percent(row.was) }
     :chance => figures.percent(row.chance)
-    :exact => figures.exact_within(row.chance, Size(max(9, width - 56))) else "…"
+    :exact => figures.exact_within(row.chance, room) else "…"
     :chests => chests_needed(row.chance).map(count => figures.brief_count(count)) else "never"
     :value => item.value.with_commas()
   }
+}
 
+fn cell(app: App, chest: EntryId, row: Row, column: Column, width: Size) {
+  text = cell_text(app, chest, row, column, width)
   style = match column {
-    :item => Style { color: if is_locked { :yellow } else { :usual } }
+    :item => Style { color: if app.design.is_locked(chest, row.item) { :yellow } else { :usual } }
     :was => Style { dim: true }
     :chance | :exact | :chests => trend(row.was, row.chance)
     :value => Style {}
   }
 
-  ui.label(text, style: style, align: column.align)
+  // A label would cut a number short, if this row wasn't among those that were measured.
+  is_cut_number = column is not :item and tui.display_width(text) > width
+  ui.label(if is_cut_number { "…" } else { text }, style: style, align: column.align)
 }

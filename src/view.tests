@@ -512,3 +512,20 @@ test "a very narrow pane keeps its chances" {
   expect odds_lines(editor.press("")).last_items(3)
     == ["Item Chance", "Axe <0.01%", "Longsw… >99.99%"]
 }
+
+test "names that would look alike if they were shortened can be told apart" {
+  prizes = [
+    Prize { name: "Scroll of protection from the fires of the north", weight: 1 },
+    Prize { name: "Scroll of protection from the fires of the south", weight: 2 },
+    Prize { name: "Wand of the wandering wizard of the western wastes", weight: 5 },
+  ]
+  var editor = Editor.open(chest_with_draw("Chest", "Loot", 1, prizes))
+  expect odds_lines(editor.press(""))[1..] == [
+    "Item Chance 9 in 10",
+    "Scroll of protection from the 12.50% 18",
+    "fires of the north",
+    "Scroll of protection from the 25.00% 9",
+    "fires of the south",
+    "Wand of the wandering wizard … 62.50% 3",
+  ]
+}

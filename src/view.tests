@@ -529,3 +529,19 @@ test "names that would look alike if they were shortened can be told apart" {
     "Wand of the wandering wizard … 62.50% 3",
   ]
 }
+
+test "what sets two names apart is in sight, wherever it comes in them" (
+  shared: NameLength,
+  after: NameLength,
+  columns: Columns,
+  is_locked: Bool,
+) {
+  prizes = ["Q", "Z"].map(mark => Prize {
+    name: "{"x".repeat(shared)}{mark}{"x".repeat(after)}",
+    weight: 1,
+  })
+
+  var editor = Editor.open(chest_with_draw("Chest", "Loot", 1, prizes), (columns, 40))
+  odds = odds_lines(editor.press(if is_locked { "{down}{down}l" } else { "" })).join("\n")
+  expect odds.contains("Q") and odds.contains("Z")
+}

@@ -41,6 +41,7 @@ None.
 - In the odds, a fraction is shown if it fits beside the whole names of the rows in sight, and is
   otherwise "…". If even the heading "Exactly" doesn't fit, that column is left out, and only then is
   a name shortened. Headings are whole. Well below 80 columns, Was and "9 in 10" are left out too.
+- A name that could be taken for another item's if it were shortened wraps onto more lines instead.
 - The Was column compares with the last save, or during a move, with the odds before it.
 - A save with no changes adds no report, unless it's the first. The first report in a new folder
   compares with the sample.

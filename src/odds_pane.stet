@@ -26,6 +26,8 @@ const margins = 3
 // In a very narrow pane, numbers other than the chance give way to leave the names this much room.
 const min_name_width = 8
 
+const lock_mark = "🔒 "
+
 data Row { item: ItemId, was: Fraction, chance: Fraction }
 
 // While an entry is carried out of its chest, both chests are shown.
@@ -84,7 +86,7 @@ fn chest_panel(edit app: App, name: Str, chest: EntryId, width: Size) {
 
     ui.styled_text(average(app, chest, width))
     chosen = ui.table_list(name, headings, rows.size, selected, (at, column) => {
-      cell(app, chest, rows[at], columns[column], widths[columns[column]])
+      cell(app, chest, rows, at, columns[column], widths[columns[column]])
     })
 
     if is_browsing and (chosen != selected or ui.has_focus(name)) {
@@ -156,7 +158,11 @@ fn average(app: App, chest: EntryId, width: Size) -> List<Run> {
 fn cell_text(app: App, chest: EntryId, row: Row, column: Column, room: Size) -> Text {
   item = app.tables().item(row.item)
   match column {
-    :item => if app.design.is_locked(chest, row.item) { "🔒 {item.name}" } else { item.name }
+    :item => if app.design.is_locked(chest, row.item) {
+      "{lock_mark}{item.name}"
+    } else {
+      item.name
+    }
     :was => if row.was == row.chance { "" } else { figures.percent(row.was) }
     :chance => figures.percent(row.chance)
     :exact => figures.exact_within(row.chance, room) else "…"
@@ -165,7 +171,17 @@ fn cell_text(app: App, chest: EntryId, row: Row, column: Column, room: Size) -> 
   }
 }
 
-fn cell(app: App, chest: EntryId, row: Row, column: Column, width: Size) {
+// Whether what's left of this row's label, once it's shortened, could be another row's.
+fn is_mistakable(app: App, rows: [Row], row: Row, label: Str, width: Size) -> Bool {
+  shortened = tui.truncate(label, width)
+  start = shortened.trim_prefix(lock_mark).trim_suffix("…")
+  rows.any(
+    other => other.item != row.item and app.tables().item(other.item).name.starts_with(start)
+  )
+}
+
+fn cell(app: App, chest: EntryId, rows: [Row], at: Size, column: Column, width: Size) {
+  row = rows[at]
   text = cell_text(app, chest, row, column, width)
   style = match column {
     :item => Style { color: if app.design.is_locked(chest, row.item) { :yellow } else { :usual } }
@@ -174,7 +190,14 @@ fn cell(app: App, chest: EntryId, row: Row, column: Column, width: Size) {
     :value => Style {}
   }
 
-  // A label would cut a number short, if this row wasn't among those that were measured.
-  is_cut_number = column is not :item and tui.display_width(text) > width
-  ui.label(if is_cut_number { "…" } else { text }, style: style, align: column.align)
+  if tui.display_width(text) <= width {
+    ui.label(text, style: style, align: column.align)
+  } else if column is not :item {
+    // Only the rows in sight were measured, and a label would show part of the number.
+    ui.label("…", style: style, align: column.align)
+  } else if is_mistakable(app, rows, row, text, width) {
+    ui.text(text, style: style)
+  } else {
+    ui.label(text, style: style)
+  }
 }

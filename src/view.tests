@@ -20,8 +20,8 @@ fn Editor.open(take saved: Design, size: (Int, Int) = (80, 24)) -> Editor {
   Editor { app: App.new(saved), session: ui.Session.new(size) }
 }
 
-// Types the keys, and returns the screen with each run of spaces squeezed to one.
-fn Editor.press(edit self, keys: Str) -> Text {
+// Types the keys, and returns the screen.
+fn Editor.draw(edit self, keys: Str) -> Text {
   @session.send_keys(keys, uses_alt: false)
   edit app = @app
   frame = @session.render((edit provider) => with ui.View = edit provider {
@@ -31,7 +31,15 @@ fn Editor.press(edit self, keys: Str) -> Text {
     })
   })
 
-  frame.text().lines().map(line => line.words().list().join(" ")).join("\n")
+  frame.text()
+}
+
+fn squeezed(line: Str) -> Text { line.words().list().join(" ") }
+
+// Types the keys, and returns the screen with each run of spaces squeezed to one.
+fn Editor.press(edit self, keys: Str) -> Text {
+  screen = @draw(keys)
+  screen.lines().map(line => squeezed(line)).join("\n")
 }
 
 fn Editor.selected_name(self) -> Text { @app.tables().name_of(@app.selected()) }
@@ -544,4 +552,72 @@ test "what sets two names apart is in sight, wherever it comes in them" (
   var editor = Editor.open(chest_with_draw("Chest", "Loot", 1, prizes), (columns, 40))
   odds = odds_lines(editor.press(if is_locked { "{down}{down}l" } else { "" })).join("\n")
   expect odds.contains("Q") and odds.contains("Z")
+}
+
+// Types the keys, and returns the lines in sight of the page that's open, at 80 columns.
+fn Editor.page_lines(edit self, keys: Str) -> List<Text> {
+  screen = @draw(keys)
+  var lines = List<Text>()
+  for line in screen.lines() {
+    chars = line.char_list()
+    if chars.get(4) == '│' {
+      lines.push(squeezed(chars[5..74].map(char => "{char}").join("")))
+    }
+  }
+
+  lines
+}
+
+// Scrolls to the end of the page that's open, and returns all of its lines.
+fn Editor.whole_page(edit self) -> List<Text> {
+  var lines = @page_lines("")
+  loop {
+    next = @page_lines("\x1b[6~")
+    var overlap = next.size
+    while lines.last_items(overlap) != next[..overlap] { overlap -= 1 }
+    if overlap == next.size { return lines }
+    lines.extend(next[overlap..])
+  }
+}
+
+// Opens a draw whose fractions have hundreds of digits, locks its last items, and selects A.
+fn vault_editor(lock_count: Size) -> Editor {
+  weights = [900, 750, 610, 480, 333, 275, 190, 120, 85, 47, 12, 5]
+  prizes = List.filled_by(12, at => Prize { name: "{Char(u8(65 + at))}", weight: weights[at] })
+  var editor = Editor.open(chest_with_draw("Vault", "Prizes", 4, prizes))
+  _ = editor.press("\x1b[F{"l{up}".repeat(lock_count)}\x1b[H{down}{down}")
+  editor
+}
+
+test "a refusal opens with each lock's before and after, and scrolls to its long fractions" {
+  var editor = vault_editor(2)
+  top = editor.page_lines("m{left}\r").join(" ")
+  expect top.contains("L in Vault Before: 0.72% After: 0.98%")
+  expect top.contains("K in Vault Before: 1.72% After: 2.34%")
+
+  page = editor.whole_page().join("")
+  for lock in editor.app.design.locks {
+    expect page.contains(lock.chance.exact())
+    expect page.contains(editor.app.shown().chance(lock.chest, lock.item).exact())
+  }
+}
+
+test "a refused edit with a dozen locks lists them all without scrolling" {
+  var editor = vault_editor(12)
+  top = editor.page_lines("w1800\r")
+  expect top.count(line => line.contains(" in Vault: ") and line.count("%") == 2) == 12
+  expect top.any(line => line.starts_with("A in Vault: 76.27% → "))
+}
+
+test "short fractions stay beside their percentages in a refusal" {
+  var editor = Editor()
+  expect editor.page_lines("{down.repeat(8)}l{up}m{left}\r") == [
+    "This move would alter a locked chance.",
+    "",
+    "Flame sword in Goblin chest",
+    "Before: 3/100 (3.00%)",
+    "After: 3/91 (3.30%)",
+    "",
+    "To allow it, select the item and press l to unlock it.",
+  ]
 }

@@ -621,3 +621,58 @@ test "short fractions stay beside their percentages in a refusal" {
     "To allow it, select the item and press l to unlock it.",
   ]
 }
+
+// Each of these alters the chances in a draw, when one of its entries is selected.
+table RefusedKeys | typed: Str {
+  heavier         | "+"
+  delete          | "x"
+  add             | "n"
+  move            | "m\x1b[D\r"
+}
+
+// Returns what comes after the first place where the text has this part.
+fn text_after(text: Str, part: Str) -> Text {
+  text.cut_text(part).1 else panic("{part} isn't in {text}")
+}
+
+test "any refusal gives each broken lock's before and after ahead of any long fraction" (
+  stocks: [Stock; 7],
+  locked: [Bool; 6],
+  draws_three: Bool,
+  keys: RefusedKeys,
+) {
+  set_time_limit(120s)
+  prizes = prizes_of(stocks)
+  var editor =
+    Editor.open(chest_with_draw("Chest", "Loot", if draws_three { 3 } else { 2 }, prizes))
+  _ = editor.press("{down}{down}l")
+  for is_locked in locked {
+    _ = editor.press(if is_locked { "{down}l" } else { down })
+  }
+
+  // The same keys on unlocked tables give the chances after.
+  var unlocked = Editor.open(Design(editor.app.design.survey))
+  _ = unlocked.press("\x1b[F{keys.typed}")
+  _ = editor.press(keys.typed)
+  page = editor.whole_page().join("").replace(" ", "")
+
+  var rest = copy page, long_fractions = List<Text>()
+  for lock in editor.app.design.locks {
+    sides = [lock.chance, unlocked.app.shown().chance(lock.chest, lock.item)]
+    if sides[0] == sides[1] { continue }
+    places = [2, 4, 8, 16, 32, 64, 128].first_where(
+      count => figures.percent(sides[0], count) != figures.percent(sides[1], count)
+    ) else panic("the sides differ")
+    rest = text_after(rest, "{editor.app.tables().item(lock.item).name}inChest")
+    for side in sides {
+      exact = side.exact()
+      rounded = figures.percent(side, places)
+      is_beside = exact.contains("/") and exact.size <= 20
+      rest = text_after(rest, if is_beside { "{exact}({rounded})" } else { rounded })
+      if exact.size > 20 { long_fractions.push(exact) }
+    }
+  }
+
+  opening = page.trim_suffix(rest)
+  expect long_fractions.all(exact => rest.contains(exact) and not opening.contains(exact))
+}

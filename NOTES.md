@@ -15,6 +15,7 @@ None.
 7. Each save comes with a report of everything that differs from the save before it.
 8. I can always tell which item a chance belongs to, whatever I've done before on that screen.
 9. Part of a number is never shown in the odds as if it were the number.
+10. A refusal gives each broken lock's before and after ahead of any long fraction.
 
 ## Other rules
 - A lock stops every edit that would alter its chance, such as a new weight or a deletion, and not
@@ -33,6 +34,8 @@ None.
   another item is renamed to its name.
 - There's always at least one chest. A chest can't be moved, and a group can't become one.
 - A lock is on one item's chance in one chest. It follows the item when that's renamed.
+- In a refusal, a fraction of up to 20 characters is beside its percentage, and longer ones follow
+  the list of locks. If more than four locks would break, each gets one line.
 - A moved entry keeps its weight. Locks are checked where it's dropped, and not on the way there.
 - A report lists the net differences, so an edit that was undone isn't in it. It gives a fraction of
   more than about 50 digits as a decimal, with enough places to show the change.

@@ -2,9 +2,10 @@
 part carrying, folding, history, prompts
 
 import unicode
-import ./design { Breach, Design }
+import ./design { Design }
 import ./figures
 import ./odds { IntricateGroup }
+import ./refusals
 import ./report
 import ./survey { Survey }
 import ./tables {
@@ -73,26 +74,12 @@ pub fn App.open_page(edit self, take title: Text, take lines: List<Text>) {
 // Adopts the proposed tables, or else shows the locks that they would break and returns false.
 fn App.propose(edit self, take proposed: Frozen<Survey>, action: Str) -> Bool {
   revised = @design.revised(proposed) catch refusal {
-    @show_refusal(refusal.breaches, action)
+    @open_page("Refused", refusals.describe(@design.value, refusal.breaches, action))
     return false
   }
 
   @adopt(revised)
   true
-}
-
-fn App.show_refusal(edit self, breaches: [Breach], action: Str) {
-  var lines: List<Text> = ["This {action} would alter a locked chance."]
-  for breach in breaches {
-    lines.append([
-      "",
-      @design.describe(breach.lock),
-      "  Before: {figures.chance(breach.lock.chance, is_full: true)}",
-      "  After:  {figures.chance(breach.after, is_full: true)}",
-    ])
-  }
-
-  @open_page("Refused", lines + ["", "To allow it, select the item and press l to unlock it."])
 }
 
 fn too_intricate(group: IntricateGroup) -> Text {

@@ -44,15 +44,24 @@ pub fn exact_within(number: Fraction, columns: Size) -> Text? {
   if text.size <= columns { text } else { none }
 }
 
-// Writes a change, such as "3/100 (3.00%) → 1/40 (2.50%)", with enough places to tell the two sides
-// apart. A long fraction is left out.
-pub fn change(before: Fraction, after: Fraction, rounded: fn(Fraction, Size) -> Text) -> Text {
+// Rounds both sides of a change, with enough places to tell them apart.
+pub fn rounded_apart(
+  before: Fraction,
+  after: Fraction,
+  rounded: fn(Fraction, Size) -> Text,
+) -> (Text, Text) {
   var places: Size = 2
   while before != after and rounded(before, places) == rounded(after, places) { places *= 2 }
-  "{both_forms(before, rounded(before, places))} → {both_forms(after, rounded(after, places))}"
+  (rounded(before, places), rounded(after, places))
 }
 
-fn both_forms(number: Fraction, rounded: Str, is_full: Bool = false) -> Text {
+// Writes a change, such as "3/100 (3.00%) → 1/40 (2.50%)". A long fraction is left out.
+pub fn change(before: Fraction, after: Fraction, rounded: fn(Fraction, Size) -> Text) -> Text {
+  (first, second) = rounded_apart(before, after, rounded)
+  "{both_forms(before, first)} → {both_forms(after, second)}"
+}
+
+pub fn both_forms(number: Fraction, rounded: Str, is_full: Bool = false) -> Text {
   if number.bottom == nat(1) { return rounded }
   if is_full or is_short(number) { "{number.exact()} ({rounded})" } else { rounded }
 }

@@ -414,14 +414,14 @@ fn odds_in_full(app: App, line: Str) -> Map<Text, Text> {
   item = ItemId(line.trim_prefix("🔒 ").bytes[0] - 65)
   (was, chance) = (app.baseline().chance(app.chest(), item), app.shown().chance(app.chest(), item))
   lock = if app.design.is_locked(app.chest(), item) { "🔒 " } else { "" }
-  var cells = Map<Text, Text>()
-  cells["Item"] = "{lock}{app.tables().item(item).name}"
-  cells["Was"] = if was == chance { "" } else { figures.percent(was) }
-  cells["Chance"] = figures.percent(chance)
-  cells["Exactly"] = chance.exact()
-  cells["9 in 10"] = chests_needed(chance).map(count => figures.brief_count(count)) else "never"
-  cells["Gold"] = app.tables().item(item).value.with_commas()
-  cells
+  var row = Map<Text, Text>()
+  row["Item"] = "{lock}{app.tables().item(item).name}"
+  row["Was"] = if was == chance { "" } else { figures.percent(was) }
+  row["Chance"] = figures.percent(chance)
+  row["Exactly"] = chance.exact()
+  row["9 in 10"] = chests_needed(chance).map(count => figures.brief_count(count)) else "never"
+  row["Gold"] = app.tables().item(item).value.with_commas()
+  row
 }
 
 fn expect_readable_odds(app: App, screen: Str, columns: Int) {
@@ -554,15 +554,23 @@ test "what sets two names apart is in sight, wherever it comes in them" (
   expect odds.contains("Q") and odds.contains("Z")
 }
 
+// Returns what's in these columns of a line, where a wide letter takes two.
+fn cells(line: Str, first: Int, end: Int) -> Text {
+  var found = "", column = 0
+  for char in line.chars {
+    if first <= column < end { found.push_char(char) }
+    column += tui.display_width("{char}")
+  }
+
+  found
+}
+
 // Types the keys, and returns the lines in sight of the page that's open, at 80 columns.
 fn Editor.page_lines(edit self, keys: Str) -> List<Text> {
   screen = @draw(keys)
   var lines = List<Text>()
   for line in screen.lines() {
-    chars = line.char_list()
-    if chars.get(4) == '│' {
-      lines.push(squeezed(chars[5..74].map(char => "{char}").join("")))
-    }
+    if cells(line, 4, 5) == "│" { lines.push(squeezed(cells(line, 5, 75))) }
   }
 
   lines
@@ -607,6 +615,12 @@ test "a refused edit with a dozen locks lists them all without scrolling" {
   top = editor.page_lines("w1800\r")
   expect top.count(line => line.contains(" in Vault: ") and line.count("%") == 2) == 12
   expect top.any(line => line.starts_with("A in Vault: 76.27% → "))
+}
+
+test "a refusal names an item whose letters are wide" {
+  prizes = [Prize { name: "炎の剣と氷の盾", weight: 1 }, Prize { name: "Axe", weight: 1 }]
+  var editor = Editor.open(chest_with_draw("Chest", "Loot", 1, prizes))
+  expect editor.page_lines("{down}{down}l+").has("炎の剣と氷の盾 in Chest")
 }
 
 test "short fractions stay beside their percentages in a refusal" {

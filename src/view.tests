@@ -690,3 +690,36 @@ test "any refusal gives each broken lock's before and after ahead of any long fr
   opening = page.trim_suffix(rest)
   expect long_fractions.all(exact => rest.contains(exact) and not opening.contains(exact))
 }
+
+// Types the keys, and returns the three lines under the outline.
+fn Editor.footer_lines(edit self, keys: Str) -> List<Text> {
+  screen = @press(keys)
+  screen.lines().last_items(3).map(line => "{line}")
+}
+
+test "a fraction is left out under the outline if it would cut off the answer" {
+  var editor = loot_editor(80)
+  expect editor.footer_lines("+")[1]
+    == "Chance 25.27%. Nine players in ten find it within 8 chests."
+  expect editor.press("\r").contains("150504116735074880/595606127426088779")
+
+  editor.session.resize((160, 24))
+  expect editor.footer_lines(escape)[1].contains("150504116735074880/595606127426088779 (25.27%)")
+}
+
+test "a lock's warning keeps its percentages, and a fraction that fits" {
+  var editor = loot_editor(80)
+  _ = editor.press("{down}{down}l{up}{up}")
+  expect editor.footer_lines("m{left}")[1]
+    == "Locked: Leather cap 21.63% → 4770603156036321/19246776151352750 (24.79%)"
+}
+
+test "a huge number of chests isn't cut under the outline" {
+  var editor = Editor()
+  rarer = "nw999999999\rgBag\r"
+  _ = editor.press("cCrate\rtone\r{rarer}{rarer}")
+  expect editor.footer_lines("aPotion\r")[1]
+    == "Chance <0.01%. 9 in 10: 2,302,585,092,994,045,683 chests."
+  expect editor.footer_lines("x{rarer}{rarer}aPotion\r")[1]
+    == "Chance <0.01%. 9 in 10: ~2.3e36 chests."
+}

@@ -723,3 +723,27 @@ test "a huge number of chests isn't cut under the outline" {
   expect editor.footer_lines("x{rarer}{rarer}aPotion\r")[1]
     == "Chance <0.01%. 9 in 10: ~2.3e36 chests."
 }
+
+type FullColumns = Int where 80 <= it <= 140
+
+test "no line under the outline is cut for a fraction, and an item's line has its answers" (
+  stocks: [Stock; 5],
+  columns: FullColumns,
+) {
+  set_time_limit(120s)
+  var editor = Editor.open(chest_with_draw("Chest", "Loot", 2, prizes_of(stocks)), (columns, 24))
+
+  // These go to a Nothing, an item, a lock's notice and its warning, and then back to the chest.
+  for keys in ["{down}n", down, "l", "m{left}", escape, "\x1b[H"] {
+    lines = editor.footer_lines(keys)
+    expect not lines.any(line => line.contains("/") and line.ends_with("…"))
+    if editor.app.move is none and editor.app.selected().content is :item(item) {
+      chance = editor.app.shown().chance(editor.app.chest(), item)
+      count = figures.chest_count(chests_needed(chance) else panic("it's listed"))
+      expect lines[1].contains(figures.percent(chance)) and lines[1].ends_with(" {count}.")
+
+      whole = "Chance {figures.chance(chance)}. Nine players in ten find it within {count}."
+      expect lines[1] == whole or whole.size > columns - 2
+    }
+  }
+}

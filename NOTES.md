@@ -45,6 +45,8 @@ None.
   otherwise "…". If even the heading "Exactly" doesn't fit, that column is left out, and only then is
   a name shortened. Headings are whole. Well below 80 columns, Was and "9 in 10" are left out too.
 - A name that could be taken for another item's if it were shortened wraps onto more lines instead.
+- A line under the outline leaves out a fraction that would make it too long. If the number of chests
+  still doesn't fit, the line is worded more briefly, and at last gives it as the odds do, as "~2.3e36".
 - The Was column compares with the last save, or during a move, with the odds before it.
 - A save with no changes adds no report, unless it's the first. The first report in a new folder
   compares with the sample.

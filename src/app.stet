@@ -3,7 +3,7 @@ part carrying, folding, history, prompts
 
 import unicode
 import ./design { Design }
-import ./figures
+import ./figures { Wordings }
 import ./odds { IntricateGroup }
 import ./refusals
 import ./report
@@ -30,7 +30,7 @@ pub type App {
   pub is_confirming_quit: Bool = false,
   pub page: Frozen<Page>? = none,
   // A line that's shown until the next key.
-  pub notice: Text = "",
+  pub notice: Wordings = [],
   folded: Set<EntryId> = Set(),
   ids: Ids,
   past: List<Version> = [],
@@ -65,7 +65,7 @@ pub fn App.select(edit self, at: Size) {
   if @selected().content is :item(item) { @item = item }
 }
 
-pub fn App.notify(edit self, take message: Text) { @notice = message }
+pub fn App.notify(edit self, take message: Text) { @notice = [message] }
 
 pub fn App.open_page(edit self, take title: Text, take lines: List<Text>) {
   @page = Frozen.of(Page { title, lines })
@@ -147,8 +147,8 @@ pub fn App.toggle_lock(edit self, item: ItemId) {
 
   @adopt(@design.with_lock_toggled(chest, item))
   @notice = if @design.is_locked(chest, item) {
-    "Locked {name} at {figures.chance(chance)}."
+    [figures.chance(chance), figures.percent(chance)].map(figure => "Locked {name} at {figure}.")
   } else {
-    "Unlocked {name}."
+    ["Unlocked {name}."]
   }
 }

@@ -55,7 +55,7 @@ pub fn App.carry(edit self, direction: Direction, stride: Stride) {
     moved = @design.survey.tables.moved(move.origin, place.slot)
     preview = Survey(moved, known) catch group {
       _ = passed_over.add(place.group)
-      @notice = too_intricate(group)
+      @notify(too_intricate(group))
       continue
     }
 

@@ -1,33 +1,46 @@
 // Sentences about the selected item or entry.
 import ./app { App }
 import ./design { breaches }
-import ./figures
+import ./figures { Wordings }
+import ./fraction { Fraction }
 import ./hunt { chests_needed }
 import ./tables { ItemId }
 
-// With `is_full`, fractions are written out however long they are.
-pub fn of_item(app: App, item: ItemId, is_full: Bool = false) -> List<Text> {
+// With `is_full`, each line's first wording has its fraction, however long that is.
+pub fn of_item(app: App, item: ItemId, is_full: Bool = false) -> List<Wordings> {
   chest = app.shown().rated(app.chest()) else panic("every chest is rated")
   about = app.tables().item(item)
-  chance = chest.odds.chance_of(item)
   places = chest.chest.entries.count(entry => entry.content == :item(item))
-  hunt = match chests_needed(chance) {
-    some(count) => "Nine players in ten find it within {figures.chest_count(count)}."
-    none => "It can't be found here."
-  }
-
   [
-    "{about.name}, worth {about.value.with_commas()} gold, is listed in {places.with_noun("place", "places")} in this chest.",
-    "Chance {figures.chance(chance, is_full)}. {hunt}",
+    [
+      "{about.name}, worth {about.value.with_commas()} gold, is listed in {places.with_noun("place", "places")} in this chest.",
+    ],
+    of_chance(chest.odds.chance_of(item), is_full),
   ]
 }
 
-pub fn of_entry(app: App, is_full: Bool = false) -> List<Text> {
+fn of_chance(chance: Fraction, is_full: Bool) -> Wordings {
+  rounded = figures.percent(chance)
+  count = chests_needed(chance) else return ["Chance {rounded}. It can't be found here."]
+  hunt = "Nine players in ten find it within {figures.chest_count(count)}."
+  [
+    "Chance {figures.chance(chance, is_full)}. {hunt}",
+    "Chance {rounded}. {hunt}",
+    "Chance {rounded}. 9 in 10: {figures.chest_count(count)}.",
+    "Chance {rounded}. 9 in 10: {figures.brief_count(count)} chests.",
+  ]
+}
+
+pub fn of_entry(app: App, is_full: Bool = false) -> List<Wordings> {
   entry = app.selected()
-  given = "Its chance of being chosen for a chest is {figures.chance(app.shown().reach(app.cursor), is_full)}."
+  reach = app.shown().reach(app.cursor)
+  given = [figures.chance(reach, is_full), figures.percent(reach)].map(
+    chance => "Its chance of being chosen for a chest is {chance}."
+  )
+
   match entry.content {
     :item(item) => of_item(app, item, is_full)
-    :nothing => ["If this is chosen, the player gets nothing from it.", given]
+    :nothing => [["If this is chosen, the player gets nothing from it."], given]
     :group(group) => {
       action = match group.rule {
         :one => "picks one child by weight"
@@ -35,11 +48,12 @@ pub fn of_entry(app: App, is_full: Bool = false) -> List<Text> {
         :draw(count) => "draws {count.with_noun("child", "children")} by weight, without repeats"
       }
 
-      chest = app.shown().rated(entry.id) else return ["{group.name} {action}.", given]
-      [
-        "{group.name} {action}.",
-        "Its average value is {figures.gold(chest.odds.average, is_full)}.",
+      chest = app.shown().rated(entry.id) else return [["{group.name} {action}."], given]
+      average = [
+        figures.gold(chest.odds.average, is_full),
+        "{figures.decimal(chest.odds.average)} gold",
       ]
+      [["{group.name} {action}."], average.map(gold => "Its average value is {gold}.")]
     }
   }
 }
@@ -51,10 +65,18 @@ pub fn of_move(app: App) -> Text {
 }
 
 // Says why the entry that's being carried can't be dropped where it is.
-pub fn lock_warning(app: App) -> Text? {
+pub fn lock_warning(app: App) -> Wordings? {
   broken = breaches(app.design.locks, app.shown().value)
   first = try broken.first()
   name = app.tables().item(first.lock.item).name
   others = if broken.size > 1 { ", and {broken.size - 1} more" } else { "" }
-  "Locked: {name} {figures.change(first.lock.chance, first.after, figures.percent)}{others}"
+  (before, after) = figures.rounded_apart(first.lock.chance, first.after, figures.percent)
+  full_before = figures.both_forms(first.lock.chance, before)
+  full_after = figures.both_forms(first.after, after)
+  [
+    "{full_before} → {full_after}",
+    "{before} → {full_after}",
+    "{full_before} → {after}",
+    "{before} → {after}",
+  ].map(change => "Locked: {name} {change}{others}")
 }

@@ -5,6 +5,9 @@ import ./fraction { Fraction, nat }
 // A fraction with more bits than this takes over 50 columns.
 const max_short_bits = 160
 
+// Ways to write one line, from the fullest to the briefest. The screen shows the first that fits.
+pub type Wordings = List<Text>
+
 // Returns number × 10^places, rounded to the nearest whole number, with a half going up.
 fn scaled(number: Fraction, places: Size) -> Nat {
   doubled = number.top.mul(nat(10).pow(places)).shl(1).add(number.bottom)

@@ -3,6 +3,7 @@ import extra/term_ui as ui
 import extra/tui { Style }
 import ./app { App, Page }
 import ./details
+import ./figures { Wordings }
 import ./odds_pane
 import ./outline_pane
 import ./tables { ItemId }
@@ -42,7 +43,7 @@ pub fn show(edit app: App, save: fn(edit App) -> Bool) {
     odds_pane.show(edit app, Size(odds_width))
   }))
 
-  ui.column(padding: (1, 0), () => footer(app))
+  ui.column(padding: (1, 0), () => ui.with_size(height: :fit, (columns, _) => footer(app, columns)))
 
   if app.move is none { browsing_keys(edit app) }
   if app.move is none and ui.is_pressed(:char('s')) { _ = save(edit app) }
@@ -67,7 +68,7 @@ fn browsing_keys(edit app: App) {
   if ui.is_pressed(:char('d')) { app.show_changes() }
   if ui.is_pressed(:char('c')) { app.ask(:new_chest) }
   if ui.is_pressed(:enter) {
-    app.open_page("Details", describe_selection(app, is_full: true))
+    app.open_page("Details", describe_selection(app, is_full: true).map(line => line[0]))
   }
 
   if ui.is_pressed(:char('?')) { app.open_page("Keys", [all_keys]) }
@@ -119,27 +120,33 @@ fn focused_item(app: App) -> ItemId? {
 
 fn needed_item(edit app: App) -> ItemId? {
   item = focused_item(app)
-  if item is none { app.notice = "Select an item first." }
+  if item is none { app.notify("Select an item first.") }
   item
 }
 
-fn describe_selection(app: App, is_full: Bool = false) -> List<Text> {
+fn describe_selection(app: App, is_full: Bool = false) -> List<Wordings> {
   match focused_item(app) {
     some(item) => details.of_item(app, item, is_full)
     none => details.of_entry(app, is_full)
   }
 }
 
-fn footer(app: App) {
+// Returns the fullest wording that fits, or else the briefest.
+fn fitting(line: Wordings, columns: Size) -> Text {
+  line.first_where(text => tui.display_width(text) <= columns) else line[line.size - 1]
+}
+
+fn footer(app: App, columns: Size) {
   if app.move is none {
-    for line in describe_selection(app) { ui.label(line) }
+    for line in describe_selection(app) { ui.label(fitting(line, columns)) }
   } else {
     ui.label(details.of_move(app))
-    ui.label(details.lock_warning(app) else " ", style: Style { color: :red, bold: true })
+    warning = details.lock_warning(app).map(line => fitting(line, columns)) else " "
+    ui.label(warning, style: Style { color: :red, bold: true })
   }
 
   if not app.notice.is_empty() {
-    return ui.label(app.notice, style: Style { color: :yellow, bold: true })
+    return ui.label(fitting(app.notice, columns), style: Style { color: :yellow, bold: true })
   }
 
   hints = if app.move is not none {

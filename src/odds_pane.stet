@@ -30,6 +30,9 @@ const lock_mark = "🔒 "
 
 data Row { item: ItemId, was: Fraction, chance: Fraction }
 
+// A column's width, and its text for each row in sight, which can be slow to work out again.
+data Measured { width: Size, texts: List<Text> }
+
 // While an entry is carried out of its chest, both chests are shown.
 pub fn show(edit app: App, width: Size) {
   ui.column(width: :fixed(width), () => {
@@ -74,19 +77,23 @@ fn chest_panel(edit app: App, name: Str, chest: EntryId, width: Size) {
     // The range is from the last pass, which may have had more rows.
     (first, end) = ui.visible_items(name)
     in_sight = rows.first_items(end)[min(first, rows.size)..]
-    widths = share_width(app, chest, in_sight, wanted, width)
-    columns = Column.all.filter(column => widths.has(column))
+    measured = share_width(app, chest, in_sight, wanted, width)
+    columns = Column.all.filter(column => measured.has(column))
 
     // A `:fit` column wouldn't do, since it keeps the width of whatever was once in its place.
     headings = columns.map(column => ui.TableColumn {
       title: column.title,
-      width: :fixed(widths[column]),
+      width: :fixed(measured[column].width),
       align: column.align,
     })
 
     ui.styled_text(average(app, chest, width))
-    chosen = ui.table_list(name, headings, rows.size, selected, (at, column) => {
-      cell(app, chest, rows, at, columns[column], widths[columns[column]])
+    chosen = ui.table_list(name, headings, rows.size, selected, (at, index) => {
+      column = columns[index]
+      room = measured[column].width
+      text =
+        measured[column].texts.get(at - first) else cell_text(app, chest, rows[at], column, room)
+      cell(app, chest, rows, rows[at], column, text, room)
     })
 
     if is_browsing and (chosen != selected or ui.has_focus(name)) {
@@ -103,31 +110,32 @@ fn share_width(
   rows: [Row],
   wanted: [Column],
   width: Size,
-) -> Map<Column, Size> {
-  var widths = Map<Column, Size>(), rest = Size(max(0, width - margins))
-  names = width_needed(app, chest, rows, :item, rest)
+) -> Map<Column, Measured> {
+  var measured = Map<Column, Measured>(), rest = Size(max(0, width - margins))
+  names = measure(app, chest, rows, :item, rest)
   for column in wanted {
     kept_for_names = match column {
-      :exact => names
+      :exact => names.width
       :chance => Column.item.title.size
-      else => min(names, min_name_width)
+      else => min(names.width, min_name_width)
     }
 
     room = Size.of(rest - kept_for_names - 1) else continue
-    needed = width_needed(app, chest, rows, column, room)
-    if needed <= room {
-      widths[column] = needed
-      rest -= needed + 1
+    needed = measure(app, chest, rows, column, room)
+    if needed.width <= room {
+      rest -= needed.width + 1
+      measured[column] = needed
     }
   }
 
-  widths[:item] = rest
-  widths
+  measured[:item] = Measured { ..names, width: rest }
+  measured
 }
 
-fn width_needed(app: App, chest: EntryId, rows: [Row], column: Column, room: Size) -> Size {
-  cells = rows.map(row => tui.display_width(cell_text(app, chest, row, column, room)))
-  max(column.title.size, cells.max() else 0)
+fn measure(app: App, chest: EntryId, rows: [Row], column: Column, room: Size) -> Measured {
+  texts = rows.map(row => cell_text(app, chest, row, column, room))
+  widest = texts.map(text => tui.display_width(text)).max() else 0
+  Measured { width: max(column.title.size, widest), texts }
 }
 
 fn trend(before: Fraction, after: Fraction) -> Style {
@@ -180,9 +188,7 @@ fn is_mistakable(app: App, rows: [Row], row: Row, label: Str, width: Size) -> Bo
   )
 }
 
-fn cell(app: App, chest: EntryId, rows: [Row], at: Size, column: Column, width: Size) {
-  row = rows[at]
-  text = cell_text(app, chest, row, column, width)
+fn cell(app: App, chest: EntryId, rows: [Row], row: Row, column: Column, text: Str, width: Size) {
   style = match column {
     :item => Style { color: if app.design.is_locked(chest, row.item) { :yellow } else { :usual } }
     :was => Style { dim: true }

@@ -10,6 +10,8 @@ pub data Lock { chest: EntryId, item: ItemId, chance: Fraction }
 pub type Design { pub readonly survey: Frozen<Survey>, pub readonly locks: List<Lock> }
   // Every locked chance is the chance that the tables give.
   claim every lock in @locks { @survey.chance(lock.chest, lock.item) == lock.chance }
+  // No item is locked twice in one chest.
+  claim @locks.all_distinct(lock => lock)
 
 // A lock that an edit would break, and the chance that the edit would give.
 pub data Breach { lock: Lock, after: Fraction }
@@ -71,6 +73,19 @@ pub fn Design.with_lock_toggled(self, chest: EntryId, item: ItemId) -> Design {
 
 // Compares what would be saved, whatever order the locks were made in.
 pub fn Design.is_same_as(self, other: Design) -> Bool {
+  claim result
+    == (@survey.tables == other.survey.tables
+      and (every lock in @locks { other.locks.has(lock) })
+      and every lock in other.locks { @locks.has(lock) })
+
+  proof if every lock in @locks { other.locks.has(lock) } {
+    pigeonhole(@locks, lock => lock, other.locks)
+  }
+
+  proof if every lock in other.locks { @locks.has(lock) } {
+    pigeonhole(other.locks, lock => lock, @locks)
+  }
+
   @survey.tables == other.survey.tables
     and @locks.size == other.locks.size
     and @locks.all(lock => other.locks.has(lock))

@@ -69,3 +69,21 @@ test "a lock follows a renamed item, is for one chest, and can be lifted" {
   expect moved(locked().with_lock_toggled(chest, ItemId(0)), 2, Slot { at: 4, depth: 2 }).locks
     == []
 }
+
+test "designs are the same just when they have the same locks, made in any order" {
+  open = Design(surveyed(outline(two_chests)))
+  (sword, axe, hoard) = (ItemId(0), ItemId(1), EntryId(7))
+  both = locked().with_lock_toggled(chest, axe)
+  expect both.is_same_as(open.with_lock_toggled(chest, axe).with_lock_toggled(chest, sword))
+
+  // The sword and the axe have the same chance.
+  designs = [
+    open,
+    locked(),
+    open.with_lock_toggled(chest, axe),
+    open.with_lock_toggled(hoard, sword),
+    both,
+  ]
+  (first, second) = (each(0..5), each(0..5))
+  expect designs[first].is_same_as(designs[second]) == (first == second)
+}

@@ -226,6 +226,13 @@ test "the changes so far can be read, and leave out what was undone" {
     .contains("Moved Copper coins from Goblin chest to Goblin chest > Gear")
 }
 
+test "trading one lock for another is an unsaved change" {
+  var editor = Editor()
+  expect not editor.press("{down.repeat(8)}ls").contains("(unsaved)")
+  expect editor.press("l{up}l").contains("Tables (unsaved)")
+  expect editor.press("q").contains("Save your changes before quitting?")
+}
+
 test "a page that's too long for the screen scrolls" {
   var editor = Editor((80, 12))
   top = editor.press("xd")

@@ -83,17 +83,11 @@ fn run_on_screen(edit state: State) -> ui.Ending {
   ending
 }
 
-fn main() -> u8 {
-  options = cli.read<Options>("treasure") catch e { return cli.report(e) }
-  (opened, loaded) = storage.open(options.folder.path()) catch e {
-    return match e {
-      io.Error(failure) => io.report(1, "treasure: {failure}")
-      document.Invalid(invalid) =>
-        io.report(1, "treasure: can't open {tables_file}: {system.unquoted_line(invalid.reason)}")
-    }
-  }
+// Runs the editor until it ends, and returns the exit code.
+fn run_to_end(edit state: State) -> u8 {
+  // Unless the designer chose to quit, any unsaved changes are rescued.
+  claim run_on_screen returned :quit or not state.app.has_changes() or rescue called
 
-  var state = State { app: App.new(loaded else sample_design()), storage: opened }
   ending = run_on_screen(edit state) catch e {
     if state.app.has_changes() { rescue(edit state) }
     return io.report(1, "treasure: can't use the terminal: {e}")
@@ -106,4 +100,18 @@ fn main() -> u8 {
       130  // as a shell reports Ctrl-C
     }
   }
+}
+
+fn main() -> u8 {
+  options = cli.read<Options>("treasure") catch e { return cli.report(e) }
+  (opened, loaded) = storage.open(options.folder.path()) catch e {
+    return match e {
+      io.Error(failure) => io.report(1, "treasure: {failure}")
+      document.Invalid(invalid) =>
+        io.report(1, "treasure: can't open {tables_file}: {system.unquoted_line(invalid.reason)}")
+    }
+  }
+
+  var state = State { app: App.new(loaded else sample_design()), storage: opened }
+  run_to_end(edit state)
 }

@@ -67,6 +67,26 @@ test "after SIGTERM, changes are kept and the terminal is put back" {
   expect coin_weight("loot/recovered-1") == 2
 }
 
+test "changes are kept if the terminal fails" {
+  var state = State { app: App.new(sample_design()), storage: storage.open("loot").0 }
+  state.app.select(1)
+  state.app.nudge_weight(1)
+  Terminal.attached = false
+  expect run_to_end(edit state) == 1 and coin_weight("loot/recovered-1") == 2
+  expect Log.lines.any(line => line.contains("can't use the terminal"))
+}
+
+test "changes are kept if the terminal can't be put back" {
+  Terminal.set_input_mode.answer_next(:done(:normal))
+  Terminal.set_input_mode.answer_next(:failed(:other))
+  expect run_with("{small_edit}\x03") == 130 and coin_weight("loot/recovered-1") == 2
+}
+
+test "changes are kept if the keyboard goes away" {
+  Stdin.stays_open = false
+  expect run_with(small_edit) == 130 and coin_weight("loot/recovered-1") == 2
+}
+
 test "a failed save doesn't quit, and tables that can't be kept are printed" {
   Fs.free_bytes = 0
   Stdin.after(2s, "\x03")

@@ -24,6 +24,12 @@ fn coin_weight(folder: Str) -> Int {
   document.decode(Fs.files["{folder}/tables.json"]).0.survey.tables.entries[1].weight
 }
 
+// Returns the changes of weight in a folder's copy of the reports, with the newest first.
+fn reported_weights(folder: Str) -> List<Text> {
+  reports = Fs.files["{folder}/tables-report.txt"].utf8_lossy()
+  reports.lines().filter_map(line => line.cut_text("Copper coins: ").1).map(change => "{change}")
+}
+
 test "q quits without writing anything, and the terminal is put back" {
   expect run_with("q") == 0 and Terminal.mode is :normal
   expect Stdout.out.contains("Goblin chest") and Fs.files.is_empty()
@@ -58,6 +64,43 @@ test "changes can be discarded" {
 test "Ctrl-C isn't a success, and keeps unsaved changes beside the saved ones" {
   expect run_with("s{small_edit}\x03") == 130 and run_with("{small_edit}+\x03") == 130
   expect ["loot", "loot/recovered-1", "loot/recovered-2"].map(coin_weight) == [1, 2, 3]
+}
+
+test "rescued changes are reported, after the earlier saves' reports" {
+  expect run_with("{small_edit}sq") == 0 and run_with("{small_edit}s+\x03") == 130
+  expect reported_weights("loot/recovered-1") == ["3 → 4", "2 → 3", "1 → 2"]
+  expect reported_weights("loot") == ["2 → 3", "1 → 2"]
+}
+
+test "the report after a failed save still has that save's changes" {
+  var editor = App.new(sample_design()), folder = storage.open("loot").0
+  editor.select(1)
+  editor.nudge_weight(1)
+  room = Fs.free_bytes
+  Fs.free_bytes = 0
+  expect not save(edit editor, edit folder) and editor.has_changes()
+
+  Fs.free_bytes = room
+  editor.nudge_weight(1)
+  expect save(edit editor, edit folder) and not editor.has_changes()
+  expect reported_weights("loot") == ["1 → 3"]
+}
+
+test "a save that had to go elsewhere says so, and doesn't let the editor quit" {
+  var editor = App.new(sample_design()), folder = storage.open("loot").0
+  editor.select(1)
+  editor.nudge_weight(5)
+  expect run_with("{small_edit}sq") == 0
+  expect not save(edit editor, edit folder) and not editor.has_changes()
+  expect editor.page is some(page) and page.lines[0].contains("loot/recovered-1")
+  expect reported_weights("loot") == ["1 → 2"] and reported_weights("loot/recovered-1") == ["1 → 6"]
+}
+
+test "the tables are saved even if the report's copy can't be, with a warning" {
+  Fs.files["loot/tables-report.txt/in-the-way"] = []
+  Stdin.after(2s, "\rq")
+  expect run_with("{small_edit}qy") == 0 and coin_weight("loot") == 2
+  expect Stdout.out.contains("Saved, with a warning")
 }
 
 test "after SIGTERM, changes are kept and the terminal is put back" {

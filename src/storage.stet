@@ -30,9 +30,27 @@ pub fn open(folder: Path) -> (Storage, Design?) {
 
 pub fn Storage.place(self) -> Text { "{@folder.display()}" }
 
+// Whether a save of these changes kept the earlier reports, and added just its own.
+spec fn is_recorded(earlier: [Report], changes: [Text], now: [Report]) -> Bool {
+  if changes.is_empty() and not earlier.is_empty() { return now == earlier }
+  now.size == earlier.size + 1
+    and now[..earlier.size] == earlier
+    and (changes.is_empty() or now[earlier.size].lines == changes)
+}
+
 // Saves the design with a report of its changes, in one step. Fails with `changed` if someone else
 // has saved since.
 pub fn Storage.save(edit self, current: Design, changes: [Text]) {
+  claim if succeeds { is_recorded(old @reports.value, changes, @reports.value) }
+
+  // It replaces only what this run has read or written, and doesn't succeed without writing.
+  claim before Snapshot.replace_if_unchanged(seen, _, _, _) {
+    any own in old @own_versions { own.bytes == seen.bytes }
+  }
+
+  claim if succeeds { Snapshot.replace_if_unchanged returned _ }
+  claim never uses files except [files.read, io.make_folders, Snapshot.replace_if_unchanged]
+
   var reports = copy @reports.value
   if not changes.is_empty() {
     reports.push(Report { saved_at: Clock.now(), lines: copy changes })
@@ -53,6 +71,9 @@ pub fn Storage.save(edit self, current: Design, changes: [Text]) {
 
 // Saves in a new folder inside this one, which later saves then go to.
 pub fn Storage.save_aside(edit self, current: Design, changes: [Text]) {
+  claim if succeeds { is_recorded(old @reports.value, changes, @reports.value) }
+  claim never uses files except [Storage.save]
+
   var number = 1
   loop {
     var aside = Storage("{@folder}/recovered-{number}", none, copy @reports.value)

@@ -69,3 +69,23 @@ test "a save that failed can be tried again, however far it got" {
   if not is_saved { mine.save(with_weight(2), ["two"]) }
   expect on_disk("loot") == (2, ["one", "two"])
 }
+
+test "a recovered folder has the earlier reports, and later saves go there" {
+  var mine = open("loot").0
+  mine.save(with_weight(1), ["one"])
+  mine.save(with_weight(2), ["two"])
+  mine.save_aside(with_weight(3), ["three"])
+  mine.save(with_weight(4), ["four"])
+  expect on_disk("loot/recovered-1") == (4, ["one", "two", "three", "four"])
+  expect on_disk("loot") == (2, ["one", "two"])
+}
+
+test "a file that someone else has put back to an earlier save isn't overwritten" {
+  var mine = open("loot").0
+  mine.save(with_weight(1), ["one"])
+  earlier = copy Fs.files["loot/{tables_file}"]
+  mine.save(with_weight(2), ["two"])
+  Fs.files["loot/{tables_file}"] = earlier
+  expect mine.save(with_weight(3), ["three"]) fails io.Error { reason: :changed, .. }
+  expect on_disk("loot") == (1, ["one"])
+}

@@ -1,4 +1,4 @@
-import ./helpers { item_named, outline }
+import ./helpers { Kind, Line, generated_chest, item_named, outline }
 
 test "each chest has its own odds, and a changed one isn't taken from before" {
   before = Survey(outline("1 A one\n  1 Axe\n  1 -\n1 B one\n  1 Axe\n  2 -"))
@@ -6,4 +6,33 @@ test "each chest has its own odds, and a changed one isn't taken from before" {
   axe = item_named(after.tables, "Axe")
   expect after.chance(EntryId(0), axe) == Fraction(1, 2)
   expect after.chance(EntryId(3), axe) == Fraction(1, 4) and after.reach(5) == Fraction(3, 4)
+}
+
+test "a chest has the odds that it would have alone, wherever it is in the outline" (
+  chests: [(Kind, [Line; 5]); 3],
+) {
+  texts = chests.map(((root, lines)) => generated_chest(root, lines))
+  whole = Survey(outline(texts.join("\n")))
+  var start = 0
+  for text in texts {
+    alone = outline(text)
+    expected = Odds.of(alone.chests()[0])
+    chest = EntryId(start)
+    expect whole.average(chest) == expected.average
+    expect whole.items_in(chest).map(item => copy whole.tables.item(item)) == alone.items.values()
+    for at, reach in expected.reach { expect whole.reach(start + at) == reach }
+    for item, about in whole.tables.items {
+      chance = alone.item_named(about.name).map(own => expected.chance_of(own)) else Fraction(0)
+      expect whole.chance(chest, item) == chance
+    }
+
+    start += alone.entries.size
+  }
+}
+
+test "a new value alone changes the average" {
+  before = Survey(outline("1 A one\n  1 Axe\n  1 -"))
+  var dearer = copy before.tables
+  dearer.set_value(item_named(dearer, "Axe"), 9)
+  expect Survey(dearer, before.chests).average(EntryId(0)) == Fraction(9, 2)
 }

@@ -51,6 +51,24 @@ test "the outline shows each group's rule and each weight" {
   expect screen.contains("Weapons pick one 3") and screen.contains("Rusty dagger 6")
 }
 
+test "the outline shows each entry's chance of being chosen, in every chest" {
+  var editor = Editor((120, 30))
+  screen = editor.press("")
+  rows = [
+    "Weapons pick one 3 30.00%",
+    "Iron sword 3 9.00%",
+    "Torch 5 83.93%",
+    "Dragon hoard give all 100%",
+    "Garnet 6 92.38%",
+    "Diamond 1 29.29%",
+    "Nothing 39 78.00%",
+    "Dragon egg 1 2.00%",
+  ]
+  for row in rows { expect screen.contains(row) }
+  expect editor.press("\x1b[F{up}{up}").contains("being chosen for a chest is 39/50 (78.00%).")
+  expect editor.press(up.repeat(7)).contains("Its average value is 56065/42 (1334.88) gold.")
+}
+
 test "the arrows select an entry" {
   var editor = Editor()
   _ = editor.press(down.repeat(2))

@@ -73,6 +73,9 @@ pub fn App.open_page(edit self, take title: Text, take lines: List<Text>) {
 
 // Adopts the proposed tables, or else shows the locks that they would break and returns false.
 fn App.propose(edit self, take proposed: Frozen<Survey>, action: Str) -> Bool {
+  // A refusal changes nothing but the page that's shown.
+  claim result or (@page is not none and identical(self, App { ..old self, page: @page }))
+
   revised = @design.revised(proposed) catch refusal {
     @open_page("Refused", refusals.describe(@design.value, refusal.breaches, action))
     return false

@@ -40,6 +40,12 @@ test "a lock that a hand edit broke is refused, with the before and after" {
     .starts_with("Sword in Crate is locked at 1/4, but the tables give 1/5")
 }
 
+test "a lock on an item that its chest doesn't list is refused" {
+  unlisted = written.replace(`40}`, `40}, {"name": "Axe", "value": 1}`)
+  expect problem(unlisted.replace(`"Sword": "1/4"`, `"Axe": "0"`))
+    == "Axe is locked in Crate, which doesn't list it"
+}
+
 test "other mistakes in a file are named" {
   (right, wrong, reason) = each(
     (`"depth": 2`, `"depth": 3`, "outline[3] is too deep"),

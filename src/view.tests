@@ -695,14 +695,19 @@ test "any refusal gives each broken lock's before and after ahead of any long fr
   _ = editor.press(keys.typed)
   page = editor.whole_page().join("").replace(" ", "")
 
-  var rest = copy page, long_fractions = List<Text>()
+  var rest = copy page, long_fractions = List<Text>(), labeled = List<Text>()
   for lock in editor.app.design.locks {
     sides = [lock.chance, unlocked.app.shown().chance(lock.chest, lock.item)]
     if sides[0] == sides[1] { continue }
     places = [2, 4, 8, 16, 32, 64, 128].first_where(
       count => figures.percent(sides[0], count) != figures.percent(sides[1], count)
     ) else panic("the sides differ")
-    rest = text_after(rest, "{editor.app.tables().item(lock.item).name}inChest")
+    name = "{editor.app.tables().item(lock.item).name}inChest"
+    if sides.any(side => side.exact().size > 20) {
+      labeled.push("{name},exactlyBefore:{sides[0].exact()}After:{sides[1].exact()}")
+    }
+
+    rest = text_after(rest, name)
     for side in sides {
       exact = side.exact()
       rounded = figures.percent(side, places)
@@ -714,6 +719,7 @@ test "any refusal gives each broken lock's before and after ahead of any long fr
 
   opening = page.trim_suffix(rest)
   expect long_fractions.all(exact => rest.contains(exact) and not opening.contains(exact))
+  expect labeled.all(change => rest.contains(change))
 }
 
 // Types the keys, and returns the three lines under the outline.
@@ -737,6 +743,29 @@ test "a lock's warning keeps its percentages, and a fraction that fits" {
   _ = editor.press("{down}{down}l{up}{up}")
   expect editor.footer_lines("m{left}")[1]
     == "Locked: Leather cap 21.63% → 4770603156036321/19246776151352750 (24.79%)"
+}
+
+test "a lock's warning has the before and then the after, in each wording that it shrinks to" {
+  var editor = loot_editor(80)
+  _ = editor.press("{down}{down}l{up}{up}m{left}")
+  lock = editor.app.design.locks[0]
+  before = "{lock.chance.exact()} (21.63%)"
+  after = "4770603156036321/19246776151352750 (24.79%)"
+  expect details.lock_warning(editor.app) == [
+    "Locked: Leather cap {before} → {after}",
+    "Locked: Leather cap 21.63% → {after}",
+    "Locked: Leather cap {before} → 24.79%",
+    "Locked: Leather cap 21.63% → 24.79%",
+  ]
+
+  editor.session.resize((60, 24))
+  expect editor.footer_lines("")[1] == "Locked: Leather cap 21.63% → 24.79%"
+}
+
+test "a lock's warning counts the other broken locks, and goes where none is broken" {
+  var editor = vault_editor(3)
+  expect editor.footer_lines("m{left}")[1] == "Locked: L 0.72% → 0.98%, and 2 more"
+  expect editor.footer_lines(right)[1] == ""
 }
 
 test "a huge number of chests isn't cut under the outline" {

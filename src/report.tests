@@ -1,5 +1,5 @@
-import ./helpers { outline }
-import ./tables { Ids, Item, ItemId, Slot }
+import ./helpers { Kind, Line, SmallWeight, generated_chest, outline }
+import ./tables { Group, Ids, Item, ItemId, Name, Rule, Slot }
 
 const start = """
   1 Chest all
@@ -73,4 +73,238 @@ test "locks are reported" {
   expect changes(open, locked) == ["Locks", "  Locked Sword in Chest at 1/4 (25.00%)"]
   expect changes(locked, open) == ["Locks", "  Unlocked Sword in Chest at 1/4 (25.00%)"]
   expect changes(locked, locked) == []
+}
+
+test "an unlisted item that loses its name to another is reported as deleted" {
+  var after = outline(start)
+  after.delete(3)
+  after.rename_item(ItemId(0), "Axe")
+  expect report_to(after).contains("Items\n  Renamed Sword to Axe\n  Deleted Axe, worth 3 gold\n")
+}
+
+// The model below looks everything up in both designs, one entry, item, lock and chance at a time.
+
+fn position(whole: Tables, id: EntryId) -> Size? {
+  whole.entries.find_where(entry => entry.id == id)
+}
+
+fn path(whole: Tables, at: Size) -> Text {
+  name = whole.name_of(whole.entries[at])
+  if whole.parent_of(at) is some(parent) { "{path(whole, parent)} > {name}" } else { name }
+}
+
+fn children(whole: Tables, group: Size) -> List<EntryId> {
+  var found = List<EntryId>()
+  for at, entry in whole.entries {
+    if whole.parent_of(at) == group { found.push(entry.id) }
+  }
+
+  found
+}
+
+// Compares an entry that's in both outlines, at `from` and at `to`.
+fn entry_differences(was: Tables, from: Size, now: Tables, to: Size) -> List<Text> {
+  var lines = List<Text>()
+  (first, second) = (was.entries[from], now.entries[to])
+  if was.parent_of(from) is some(left) and now.parent_of(to) is some(joined) {
+    if was.entries[left].id != now.entries[joined].id {
+      lines.push("Moved {now.name_of(second)} from {path(was, left)} to {path(now, joined)}")
+    }
+  }
+
+  if first.weight != second.weight {
+    lines.push("Weight of {path(now, to)}: {first.weight} → {second.weight}")
+  }
+
+  (:group(one), :group(other)) = (first.content, second.content) else return lines
+  if one.name != other.name { lines.push("Renamed {path(was, from)} to {other.name}") }
+  if one.rule != other.rule {
+    lines.push("Rule of {path(now, to)}: {one.rule.describe()} → {other.rule.describe()}")
+  }
+
+  (earlier, later) = (children(was, from), children(now, to))
+  if earlier.filter(id => later.has(id)) != later.filter(id => earlier.has(id)) {
+    lines.push("Reordered {path(now, to)}")
+  }
+
+  lines
+}
+
+fn outline_differences(was: Tables, now: Tables) -> List<Text> {
+  var lines = List<Text>()
+  for from, entry in was.entries {
+    match position(now, entry.id) {
+      some(to) => lines += entry_differences(was, from, now, to)
+      none => lines.push("Deleted {path(was, from)}")
+    }
+  }
+
+  for to, entry in now.entries {
+    if position(was, entry.id) is not none { continue }
+    var line = "Added {path(now, to)}"
+    if entry.content is :group(group) { line += " ({group.rule.describe()})" }
+    if entry.depth > 0 { line += ", with weight {entry.weight}" }
+    lines.push(line)
+  }
+
+  lines
+}
+
+fn items_of_both(before: Design, after: Design) -> Set<ItemId> {
+  Set.of(before.survey.tables.items.keys() + after.survey.tables.items.keys())
+}
+
+fn odds_differences(before: Design, after: Design, chest: EntryId) -> List<Text> {
+  var lines = List<Text>()
+  averages = [before, after].map(side => side.survey.average(chest))
+  if averages[0] != averages[1] {
+    lines.push("Average value: {figures.change(averages[0], averages[1], figures.decimal)} gold")
+  }
+
+  for item in items_of_both(before, after) {
+    chances = [before, after].map(side => side.survey.chance(chest, item))
+    if chances[0] == chances[1] { continue }
+    latest = if after.survey.tables.items.has(item) { after } else { before }
+    change = figures.change(chances[0], chances[1], figures.percent)
+    hunts =
+      chances.map(chance => chests_needed(chance).map(n => figures.chest_count(n)) else "never")
+    lines.push("{latest.survey.tables.item(item).name}: {change}; 9 in 10: {hunts[0]} → {hunts[1]}")
+  }
+
+  lines
+}
+
+// Returns each line that the report should have, after the title of its section.
+fn differences(before: Design, after: Design) -> List<Text> {
+  (was, now) = (before.survey.tables, after.survey.tables)
+  var lines = outline_differences(was, now).map(line => "Entries: {line}")
+  for item in items_of_both(before, after) {
+    if not was.items.has(item) {
+      lines.push("Items: Added {now.item(item).name}, worth {now.item(item).value} gold")
+    } else if not now.items.has(item) {
+      lines.push("Items: Deleted {was.item(item).name}, worth {was.item(item).value} gold")
+    } else {
+      (first, second) = (was.item(item), now.item(item))
+      if first.name != second.name { lines.push("Items: Renamed {first.name} to {second.name}") }
+      if first.value != second.value {
+        lines.push("Items: Value of {second.name}: {first.value} → {second.value} gold")
+      }
+    }
+  }
+
+  for lock in before.locks + after.locks {
+    chance = figures.chance(lock.chance)
+    if not after.locks.has(lock) {
+      lines.push("Locks: Unlocked {before.describe(lock)} at {chance}")
+    }
+
+    if not before.locks.has(lock) {
+      lines.push("Locks: Locked {after.describe(lock)} at {chance}")
+    }
+  }
+
+  // A chest that's in both goes by its later name.
+  chests = (was.entries + now.entries).filter(entry => entry.depth == 0)
+  var names = Map<EntryId, Text>()
+  for chest in chests { names[chest.id] = now.name_of(chest) }
+  for chest, name in names {
+    lines += odds_differences(before, after, chest).map(line => "Odds in {name}: {line}")
+  }
+
+  lines
+}
+
+fn with_titles(report: [Text]) -> List<Text> {
+  var lines = List<Text>(), title = ""
+  for line in report {
+    if line.strip_prefix("  ") is some(rest) { lines.push("{title}: {rest}") } else { title = line }
+  }
+
+  lines
+}
+
+// With so few names, an item often takes one that another had.
+table Word | text: Name {
+  axe      | "Axe"
+  ring     | "Ring"
+  cape     | "Cape"
+}
+
+type Change =
+  | move(place: u8)
+  | delete
+  | add_item(Word)
+  | add_group(Rule)
+  | add_nothing
+  | add_chest
+  | weight(SmallWeight)
+  | rule(Rule)
+  | rename_group(Word)
+  | rename_item(Word)
+  | value(SmallWeight)
+  | lock
+
+// `target` chooses both an entry and an item.
+data Edit { target: u8, change: Change }
+
+fn edited(current: Design, step: Edit, edit ids: Ids) -> Design {
+  var draft = copy current.survey.tables
+  at = (1 + Int(step.target)) % draft.entries.size
+  item = draft.items.keys()[step.target % draft.items.size]
+  match step.change {
+    :move(place) => if draft.entries[at].depth > 0 {
+      places = draft.places_for(at)
+      draft = draft.moved(at, places[place % places.size].slot)
+    }
+    :delete => draft.delete(at)
+    :add_item(word) => {
+      added = draft.item_named(word.text)
+        else draft.define_item(Item { name: word.text, value: 7 }, edit ids)
+      _ = draft.add(at, :item(added), edit ids)
+    }
+    :add_group(rule) => _ = draft.add(at, :group(Group { name: "Box", rule }), edit ids)
+    :add_nothing => _ = draft.add(at, :nothing, edit ids)
+    :add_chest => _ = draft.add_chest("Crate", edit ids)
+    :weight(weight) => draft.set_weight(at, weight)
+    :rule(rule) => draft.set_rule(draft.parent_of(at) else at, rule)
+    :rename_group(word) => draft.rename_group(draft.parent_of(at) else at, word.text)
+    :rename_item(word) => {
+      // Another item gives up its name only once it's no longer listed.
+      if draft.item_named(word.text) is some(other) and other != item {
+        while draft.entries.find_where(entry => entry.content == :item(other)) is some(listed) {
+          draft.delete(listed)
+        }
+      }
+
+      draft.rename_item(item, word.text)
+    }
+    :value(gold) => draft.set_value(item, gold)
+    :lock => {
+      chest = draft.chest_of(at)
+      if current.survey.items_in(chest).has(item) { return current.with_lock_toggled(chest, item) }
+    }
+  }
+
+  current.revised(Frozen.of(Survey(draft, current.survey.chests)))
+}
+
+test "a report has every difference between two designs, and nothing else" (
+  root: Kind,
+  lines: [Line; 6],
+  edits: [Edit; 12],
+) {
+  var versions = List.filled(1, design_of(outline("{start}\n{generated_chest(root, lines)}")))
+  var ids = Ids.after(versions[0].survey.tables)
+  for at, step in edits {
+    // An edit that's refused changes nothing, as in the editor.
+    versions.push(edited(versions[at], step, edit ids) catch _ { versions[at] })
+  }
+
+  // An undo can go back past a save, so the later version is sometimes the saved one.
+  for (saved, current) in [(0, 12), (6, 12), (8, 9), (12, 4)] {
+    (before, after) = (versions[saved], versions[current])
+    report = changes(before, after)
+    expect with_titles(report).sorted() == differences(before, after).sorted()
+    expect report.is_empty() == before.is_same_as(after)
+  }
 }

@@ -90,6 +90,21 @@ fn entry_changes(before: Index, after: Index) -> List<Text> {
 }
 
 fn item_changes(before: Tables, after: Tables) -> List<Text> {
+  // Each item that was added, renamed, given another value or deleted has its line.
+  claim every id, now in after.items {
+    if before.items.get(id) is some(was) {
+      (was.name == now.name or result.has("Renamed {was.name} to {now.name}"))
+        and (was.value == now.value
+          or result.has("Value of {now.name}: {was.value} → {now.value} gold"))
+    } else {
+      result.has("Added {now.name}, worth {now.value} gold")
+    }
+  }
+
+  claim every id, was in before.items {
+    after.items.has(id) or result.has("Deleted {was.name}, worth {was.value} gold")
+  }
+
   var lines = List<Text>()
   for id, now in after.items {
     was = before.items.get(id) else {

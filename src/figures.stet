@@ -10,6 +10,10 @@ pub type Wordings = List<Text>
 
 // Returns number × 10^places, rounded to the nearest whole number, with a half going up.
 fn scaled(number: Fraction, places: Size) -> Nat {
+  spec twice = 2 * number.top.value() * big.power(10, places)
+  spec bottom = number.bottom.value()
+  claim (2 * result.value() - 1) * bottom <= twice < (2 * result.value() + 1) * bottom
+
   doubled = number.top.mul(nat(10).pow(places)).shl(1).add(number.bottom)
   division = doubled.div_rem(number.bottom.shl(1)) else panic("a fraction's bottom isn't zero")
   division.quotient
@@ -41,6 +45,8 @@ pub fn is_short(number: Fraction) -> Bool {
 
 // Returns the fraction if it fits, since a part of one would read as another number.
 pub fn exact_within(number: Fraction, columns: Size) -> Text? {
+  claim if result is some(shown) { shown == number.exact() and shown.size <= columns }
+
   // A digit holds under 4 bits, so this avoids writing out a fraction that's far too long.
   if number.top.bit_length() + number.bottom.bit_length() > 4 * (columns + 1) { return none }
   text = number.exact()

@@ -25,3 +25,22 @@ test "the two sides of a change never read the same" {
 
 expect brief_count(nat(9_999_999)) == "9,999,999" and brief_count(nat(23_025_850)) == "~2.3e7"
 expect gold(Fraction(7, 2)) == "7/2 (3.50) gold" and gold(Fraction(7)) == "7.00 gold"
+
+type Count = Int where 1 <= it <= 1_000_000_000
+
+test "any uncertain chance is the nearest percentage, or says which end it's close to" (
+  hits: Count,
+  misses: Count,
+) {
+  (places, unit) = each((2, 100), (4, 10_000))
+  nearest = Int(hits).mul_div(100 * unit, hits + misses, :half_up) else panic("it's small")
+  expected = if nearest == 0 {
+    "<0.{1.zero_pad(places)}%"
+  } else if nearest == 100 * unit {
+    ">99.{unit - 1}%"
+  } else {
+    "{nearest / unit}.{(nearest % unit).zero_pad(places)}%"
+  }
+
+  expect percent(Fraction(hits, hits + misses), places) == expected
+}

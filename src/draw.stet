@@ -13,8 +13,12 @@
 // where the product is multiplied out, each term with z^k or higher is dropped, and each remaining
 // z^d x^s is read as 1 / (total weight - s). So the work depends on how many different sums of
 // weights there are, and not on how many orders.
+part proofs/race
+
 import big { Integer, Nat }
 import ./fraction { Fraction, nat, without_factor }
+import ./meaning { Child, chance_by_first, chance_in_draws, either, total_weight }
+import ./ratio { ratio, ratio_complement, ratios_add, ratios_multiply, same_ratio }
 import ./tables { Weight }
 
 // Each different sum of weights adds digits to the answer, and their number can double with each

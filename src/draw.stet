@@ -13,7 +13,7 @@
 // where the product is multiplied out, each term with z^k or higher is dropped, and each remaining
 // z^d x^s is read as 1 / (total weight - s). So the work depends on how many different sums of
 // weights there are, and not on how many orders.
-part proofs/race
+part proofs/race, proofs/series
 
 import big { Integer, Nat }
 import ./fraction { Fraction, nat, without_factor }
@@ -39,9 +39,37 @@ type Series { rows: List<Map<Int, Integer>> }
 fn Series.zero(row_count: Size) -> Series { Series { rows: List.filled_by(row_count, _ => Map()) } }
 
 fn add_term(edit row: Map<Int, Integer>, sum: Int, amount: Integer) {
+  claim every reading: Reading {
+    read_row(row, reading) == read_row(old row, reading) + read_term(sum, amount, reading)
+  }
+
   edit coefficient = row.get_or_insert(sum, Integer.from_int(0))
+  spec before = coefficient
   coefficient = coefficient.add(amount)
+  prove every reading: Reading {
+    read_term(sum, coefficient, reading)
+      == read_term(sum, before, reading) + read_term(sum, amount, reading)
+  }
+
   if coefficient.is_zero() { _ = row.swap_remove(sum) }
+}
+
+// Adds amount × `other` to the row.
+fn add_row(edit row: Map<Int, Integer>, other: Map<Int, Integer>, amount: Integer) {
+  claim every reading: Reading {
+    read_row(row, reading) == read_row(old row, reading) + amount.value() * read_row(other, reading)
+  }
+
+  for sum, coefficient in other {
+    spec done = other.entry_list()[..other.size - _rest.size()]
+
+    invariant every reading: Reading {
+      read_row(row, reading)
+        == read_row(old row, reading) + amount.value() * read_terms(done, reading)
+    }
+
+    add_term(edit row, sum, coefficient.mul(amount))
+  }
 }
 
 // Adds amount × (x^weight - 1) × `lower` to the row.
@@ -51,23 +79,70 @@ fn add_shifted(
   weight: Int,
   amount: Integer,
 ) {
+  claim every reading: Reading {
+    shifted = read_row(lower, reading.less(weight)) - read_row(lower, reading)
+    read_row(row, reading) == read_row(old row, reading) + amount.value() * shifted
+  }
+
   for sum, coefficient in lower {
+    spec done = lower.entry_list()[..lower.size - _rest.size()]
+
+    invariant every reading: Reading {
+      shifted = read_terms(done, reading.less(weight)) - read_terms(done, reading)
+      read_row(row, reading) == read_row(old row, reading) + amount.value() * shifted
+    }
+
     term = coefficient.mul(amount)
     add_term(edit row, sum + weight, term)
     add_term(edit row, sum, term.neg())
   }
 }
 
+fn scale_row(edit row: Map<Int, Integer>, scale: Integer) {
+  claim every reading: Reading {
+    read_row(row, reading) == scale.value() * read_row(old row, reading)
+  }
+
+  spec terms = row.entry_list()
+  for _, edit coefficient in row { coefficient = coefficient.mul(scale) }
+  prove are_scaled(row.entry_list(), terms, scale.value())
+  prove every reading: Reading {
+    read_terms(row.entry_list(), reading) == scale.value() * read_terms(terms, reading)
+  } by {
+    terms_scale(row.entry_list(), terms, scale.value(), reading)
+  }
+}
+
 // Multiplies by the factor of a child that never holds the item, 1 + z (x^weight - 1).
 fn Series.include(edit self, weight: Weight) {
+  claim @is_product(old self, empty_factor(weight))
+
   for d in reverse 1..@rows.size {
+    invariant @rows.size == old @rows.size
+    invariant every low in 0..min(d, @rows.size) { identical(@rows[low], (old @rows)[low]) }
+    invariant every high in d..@rows.size {
+      every reading: Reading {
+        @read(high, reading) == (old self).read_times(empty_factor(weight), high, reading)
+      }
+    }
+
     add_shifted(edit @rows[d], @rows[d - 1], weight, Integer.from_int(1))
   }
 }
 
 // Undoes `include`.
 fn Series.exclude(edit self, weight: Weight) {
+  claim (old self).is_product(self, empty_factor(weight))
+
   for d in 1..@rows.size {
+    invariant @rows.size == old @rows.size
+    invariant every high in d..@rows.size { identical(@rows[high], (old @rows)[high]) }
+    invariant every low in 0..min(d, @rows.size) {
+      every reading: Reading {
+        (old self).read(low, reading) == @read_times(empty_factor(weight), low, reading)
+      }
+    }
+
     add_shifted(edit @rows[d], @rows[d - 1], weight, Integer.from_int(-1))
   }
 }
@@ -75,17 +150,44 @@ fn Series.exclude(edit self, weight: Weight) {
 // Multiplies by the factor of a child that may hold the item. To keep to whole numbers, the factor
 // is scaled up by the bottom of the chance.
 fn Series.include_holder(edit self, weight: Weight, chance: Fraction) {
+  spec factor = holding_factor(weight, chance)
+  claim @is_product(old self, factor)
+
   scale = chance.bottom.to_integer()
   misses = scale.sub(chance.top.to_integer())
   for d in reverse 0..@rows.size {
-    for _, edit coefficient in @rows[d] { coefficient = coefficient.mul(scale) }
+    invariant @rows.size == old @rows.size
+    invariant every low in 0..d { identical(@rows[low], (old @rows)[low]) }
+    invariant every high in d..@rows.size {
+      every reading: Reading {
+        @read(high, reading) == (old self).read_times(factor, high, reading)
+      }
+    }
+
+    scale_row(edit @rows[d], scale)
     if d > 0 { add_shifted(edit @rows[d], @rows[d - 1], weight, misses) }
   }
 }
 
 fn Series.add_multiple(edit self, other: Series, amount: Integer) {
+  claim @rows.size == old @rows.size
+  claim every d in 0..@rows.size {
+    every reading: Reading {
+      @read(d, reading) == (old self).read(d, reading) + amount.value() * other.read(d, reading)
+    }
+  }
+
   for d, row in other.rows {
-    for sum, coefficient in row { add_term(edit @rows[d], sum, coefficient.mul(amount)) }
+    invariant @rows.size == old @rows.size
+    invariant every high in d..@rows.size { identical(@rows[high], (old @rows)[high]) }
+    invariant every low in 0..min(d, @rows.size) {
+      every reading: Reading {
+        @read(low, reading)
+          == (old self).read(low, reading) + amount.value() * other.read(low, reading)
+      }
+    }
+
+    add_row(edit @rows[d], row, amount)
   }
 }
 

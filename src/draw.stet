@@ -13,7 +13,7 @@
 // where the product is multiplied out, each term with z^k or higher is dropped, and each remaining
 // z^d x^s is read as 1 / (total weight - s). So the work depends on how many different sums of
 // weights there are, and not on how many orders.
-part proofs/race, proofs/series
+part proofs/factors, proofs/race, proofs/series
 
 import big { Integer, Nat }
 import ./fraction { Fraction, nat, without_factor }
@@ -37,6 +37,14 @@ pub data Holder { child: Size, chance: Fraction }
 type Series { rows: List<Map<Int, Integer>> }
 
 fn Series.zero(row_count: Size) -> Series { Series { rows: List.filled_by(row_count, _ => Map()) } }
+
+fn Series.one(row_count: Size) -> Series {
+  claim result.is_one() and result.rows.size == row_count
+
+  var one = Series.zero(row_count)
+  one.rows[0][0] = Integer.from_int(1)
+  one
+}
 
 fn add_term(edit row: Map<Int, Integer>, sum: Int, amount: Integer) {
   claim every reading: Reading {
@@ -170,12 +178,7 @@ fn Series.include_holder(edit self, weight: Weight, chance: Fraction) {
 }
 
 fn Series.add_multiple(edit self, other: Series, amount: Integer) {
-  claim @rows.size == old @rows.size
-  claim every d in 0..@rows.size {
-    every reading: Reading {
-      @read(d, reading) == (old self).read(d, reading) + amount.value() * other.read(d, reading)
-    }
-  }
+  claim @is_sum(old self, other, amount.value())
 
   for d, row in other.rows {
     invariant @rows.size == old @rows.size
@@ -189,6 +192,24 @@ fn Series.add_multiple(edit self, other: Series, amount: Integer) {
 
     add_row(edit @rows[d], row, amount)
   }
+}
+
+// Returns the product of every child's factor, for an item that none of them holds.
+fn Series.of_children(weights: [Weight], count: Size) -> Series {
+  claim result.is_product_of(empty_factors(weights, weights.size)) and result.rows.size == count
+
+  var product = Series.one(count)
+  proof product_starts_at_one(product, empty_factors(weights, 0))
+  for at, weight in weights {
+    invariant product.is_product_of(empty_factors(weights, at)) and product.rows.size == count
+
+    spec before = product
+    product.include(weight)
+    prove empty_factors(weights, at + 1).with_item_at(at, no_factor()) == empty_factors(weights, at)
+    proof product_gains_a_factor(before, product, empty_factors(weights, at + 1), at)
+  }
+
+  product
 }
 
 pub type Draw {
@@ -238,11 +259,7 @@ pub fn Draw.new(weights: [Weight], count: Size) -> Draw {
   common_bottom = least_common_multiple(sums.map(sum => total - sum))
   parts = Map.of(sums, sum => (sum, without_factor(common_bottom, nat(total - sum)).to_integer()))
 
-  var product = Series.zero(count)
-  product.rows[0][0] = Integer.from_int(1)
-  for weight in weights { product.include(weight) }
-
-  Draw { weights: copy weights, product, parts, common_bottom }
+  Draw { weights: copy weights, product: Series.of_children(weights, count), parts, common_bottom }
 }
 
 // Reads each z^d x^s as 1 / (total weight - s), and divides the sum by `scale`.

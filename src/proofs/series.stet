@@ -56,6 +56,29 @@ spec fn Series.is_product(self, other: Series, factor: Factor) -> Bool {
   }
 }
 
+// Whether this is first + amount × second.
+spec fn Series.is_sum(self, first: Series, second: Series, amount: Int) -> Bool {
+  opaque
+  @rows.size == first.rows.size and every d in 0..@rows.size {
+    every reading: Reading {
+      @read(d, reading) == first.read(d, reading) + amount * second.read(d, reading)
+    }
+  }
+}
+
+spec fn Series.is_one(self) -> Bool {
+  every d in 0..@rows.size {
+    every reading: Reading {
+      @read(d, reading) == if d == 0 { reading.reciprocal() } else { 0 }
+    }
+  }
+}
+
+// The rows below z^count, read as one number.
+spec fn Series.read_below(self, count: Int, reading: Reading) -> Int {
+  if count <= 0 { 0 } else { @read_below(count - 1, reading) + @read(count - 1, reading) }
+}
+
 spec fn empty_factor(weight: Int) -> Factor { Factor { weight, hits: 0, scale: 1 } }
 
 spec fn holding_factor(weight: Int, chance: Fraction) -> Factor {

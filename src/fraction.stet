@@ -75,7 +75,14 @@ pub fn Fraction.plus(self, other: Fraction) -> Fraction {
   Fraction.of(@top.mul(other.bottom).add(other.top.mul(@bottom)), @bottom.mul(other.bottom))
 }
 
+pub spec fn total_value(numbers: [Fraction]) -> Ratio {
+  last = numbers.last() else return ratio(0, 1)
+  total_value(numbers[..numbers.size - 1]).plus(last.value())
+}
+
 pub fn total(numbers: [Fraction]) -> Fraction {
+  claim result.value() == total_value(numbers)
+
   var sum = Fraction(0)
   for number in numbers { sum = sum.plus(number) }
   sum

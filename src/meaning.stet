@@ -1,6 +1,7 @@
 // What the odds are, by definition. Nothing here runs: draw.stet and odds.stet are proved to give
 // these answers.
 import ./ratio { Ratio, ratio }
+import ./tables { Rule, Weight }
 
 // One of a group's children, and the chance that it gives some item if it's chosen.
 pub spec data Child { weight: Int, chance: Ratio }
@@ -29,4 +30,27 @@ pub spec fn chance_by_first(children: [Child], count: Int, among: Int) -> Ratio 
   later = chance_by_first(children.without(among - 1), count - 1, children.size - 1)
   chance_by_first(children, count, among - 1)
     .plus(ratio(first.weight, total_weight(children)).times(either(first.chance, later)))
+}
+
+// The chance of the item if every child is rolled.
+pub spec fn chance_in_all(children: [Child]) -> Ratio {
+  last = children.last() else return ratio(0, 1)
+  either(chance_in_all(children[..children.size - 1]), last.chance)
+}
+
+// A group that has no more children than it draws gives them all.
+pub spec fn chance_in_group(rule: Rule, children: [Child]) -> Ratio {
+  match rule {
+    :one if 1 < children.size => chance_in_draws(children, 1)
+    :draw(count) if count < children.size => chance_in_draws(children, count)
+    else => chance_in_all(children)
+  }
+}
+
+// Children with these weights, of which only one can give the item.
+pub spec fn only_in(weights: [Weight], child: Int, chance: Ratio) -> [Child] {
+  range_list(0, weights.size).map(at => Child {
+    weight: weights[at],
+    chance: if at == child { chance } else { ratio(0, 1) },
+  })
 }

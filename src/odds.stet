@@ -1,7 +1,14 @@
 // Works out what one chest gives: each item's chance, and the average value.
-import ./draw { Draw, Holder }
-import ./fraction { Fraction }
-import ./tables { Chest, Entry, Group, ItemId, Name, Weight }
+part proofs/groups
+
+import ./draw { Draw, Holder, are_in_order, children_of, held_by, one_holder_in_draws }
+import ./fraction { Fraction, total_value }
+import ./meaning {
+  Child, chance_by_first, chance_in_all, chance_in_draws, chance_in_group, either, only_in,
+  total_weight,
+}
+import ./ratio { Ratio, ratio, zero_and_one }
+import ./tables { Chest, Entry, Group, ItemId, Name, Rule, Weight }
 
 // The name of a group whose draw is past the limits in draw.stet.
 pub data IntricateGroup { name: Name }
@@ -15,28 +22,76 @@ pub data Odds {
   average: Fraction,
 }
 
+// An item that isn't in the map has no chance.
+pub spec fn value_in(chances: Map<ItemId, Fraction>, item: ItemId) -> Ratio {
+  if chances.get(item) is some(chance) { chance.value() } else { ratio(0, 1) }
+}
+
 // What an entry gives, supposing that it's chosen. `at` is its position in the chest.
 data Branch { at: Size, chances: Map<ItemId, Fraction> }
 
 // How a group chooses among its children.
-type Chooser = all(child_count: Size) | one(weights: List<Weight>, total: Int) | several(Draw)
+type Chooser = all(weights: List<Weight>) | one(weights: List<Weight>, total: Int) | several(Draw)
+
+spec fn Chooser.weights(self) -> [Weight] {
+  match self {
+    :all(weights) | :one(weights, _) => weights
+    :several(drawn) => drawn.weights
+  }
+}
+
+spec fn Chooser.has_its_total(self) -> Bool {
+  if self is :one(weights, total) { total == weights.sum(weight => Int(weight)) } else { true }
+}
+
+spec fn Chooser.chance(self, children: [Child]) -> Ratio {
+  match self {
+    :all(_) => chance_in_all(children)
+    :one(_, _) => chance_in_draws(children, 1)
+    :several(drawn) => chance_in_draws(children, drawn.count())
+  }
+}
+
+spec fn Chooser.share(self, child: Int) -> Ratio {
+  @chance(only_in(@weights(), child, ratio(1, 1)))
+}
+
+spec fn Chooser.has_shares(self, shares: [Fraction]) -> Bool {
+  shares.size == @weights().size and every child, share in shares { share.value() == @share(child) }
+}
 
 fn Chooser.new(group: Group, take weights: List<Weight>) -> Chooser {
+  claim if succeeds { result.weights() == old weights and result.has_its_total() }
+  claim if succeeds {
+    every children: List<Child> {
+      if children.size == result.weights().size {
+        result.chance(children) == chance_in_group(group.rule, children)
+      }
+    }
+  }
+
   count = match group.rule {
     :one => 1
     :all => weights.size
     :draw(wanted) => wanted
   }
 
-  if count >= weights.size { return :all(weights.size) }
+  if count >= weights.size { return :all(weights) }
   if count == 1 { return :one(weights, weights.sum(weight => Int(weight))) }
   :several(Draw(weights, count) catch _ { fail IntricateGroup { name: group.name } })
 }
 
 // Returns each child's chance of being chosen.
 fn Chooser.shares(self) -> List<Fraction> {
+  proved require @has_its_total()
+  claim @has_shares(result) by {
+    prove every child in 0..@weights().size { result[child].value() == @share(child) } by {
+      one_holder(self, child, ratio(1, 1))
+    }
+  }
+
   match self {
-    :all(child_count) => List.filled(child_count, Fraction(1))
+    :all(weights) => List.filled(weights.size, Fraction(1))
     :one(weights, total) => weights.map(weight => Fraction(weight, total))
     :several(drawn) => drawn.shares()
   }
@@ -44,30 +99,105 @@ fn Chooser.shares(self) -> List<Fraction> {
 
 // Returns the chance that the group gives an item at least once, however many children hold it.
 fn Chooser.chance_of_any(self, shares: [Fraction], holders: [Holder]) -> Fraction {
-  if holders is [only] { return shares[only.child].times(only.chance) }
+  spec children = children_of(@weights(), holders)
+  proved require @has_its_total(), @has_shares(shares), are_in_order(holders)
+  proved require every holder in holders { holder.child < shares.size }
+  claim result.value() == @chance(children)
+
+  if holders is [only] {
+    prove children == only_in(@weights(), only.child, only.chance.value())
+    proof one_holder(self, only.child, only.chance.value())
+    return shares[only.child].times(only.chance)
+  }
+
+  proof holders_of_children(@weights(), holders)
 
   match self {
     // The children are rolled independently, so the item is missed only if each of them misses it.
     :all(_) => {
       var miss = Fraction(1)
-      for holder in holders { miss = miss.times(holder.chance.complement()) }
+      for at, holder in holders {
+        invariant miss.value() == chance_of_none(holders[..at])
+
+        miss = miss.times(holder.chance.complement())
+      }
+
+      proof holders_in_all(holders, children)
       miss.complement()
     }
     // Only one child is rolled, so their chances can't overlap.
-    :one(_, _) => fraction.total(holders.map(holder => shares[holder.child].times(holder.chance)))
+    :one(_, _) => {
+      terms = holders.map(holder => shares[holder.child].times(holder.chance))
+      proof weights_add_up(children, @weights())
+      prove every child, share in shares {
+        share.value() == ratio(children[child].weight, total_weight(children))
+      } by {
+        one_holder(self, child, ratio(1, 1))
+      }
+
+      proof holders_in_one(holders, terms, children, children.size)
+      fraction.total(terms)
+    }
     :several(drawn) => drawn.chance_of_any(holders)
   }
 }
 
 fn holders_by_item(children: [Branch]) -> Map<ItemId, List<Holder>> {
+  claim every item: ItemId {
+    listed(result, item) == holders_among(children, children.size, item)
+  }
+
   var holders = Map<ItemId, List<Holder>>()
   for child, branch in children {
+    invariant every item: ItemId {
+      listed(holders, item) == holders_among(children, child, item)
+    }
+
     for item, chance in branch.chances {
+      invariant every other: ItemId {
+        listed(holders, other)
+          == holders_among(children, if _rest.has(other) { child } else { child + 1 }, other)
+      }
+
       holders.get_or_insert(item, []).push(Holder { child, chance })
     }
   }
 
   holders
+}
+
+// Returns the chance of each item that any of the group's children can give.
+fn Chooser.chances(self, shares: [Fraction], children: [Branch]) -> Map<ItemId, Fraction> {
+  proved require @has_its_total(), @has_shares(shares), children.size == shares.size
+  claim every item: ItemId {
+    value_in(result, item) == @chance(as_children(@weights(), children, item))
+  }
+
+  var chances = Map<ItemId, Fraction>()
+  by_item = holders_by_item(children)
+  for item, holders in by_item {
+    invariant every other: ItemId {
+      if by_item.has(other) and not _rest.has(other) {
+        value_in(chances, other) == @chance(as_children(@weights(), children, other))
+      } else {
+        not chances.has(other)
+      }
+    }
+
+    prove listed(by_item, item) == holders
+    proof holders_stand_for_branches(@weights(), children, item)
+    chances[item] = @chance_of_any(shares, holders)
+  }
+
+  prove every item: ItemId {
+    by_item.has(item) or @chance(as_children(@weights(), children, item)) == ratio(0, 1)
+  } by {
+    prove listed(by_item, item).is_empty()
+    holders_stand_for_branches(@weights(), children, item)
+    no_holder(self, as_children(@weights(), children, item))
+  }
+
+  chances
 }
 
 // Turns each entry's chance within its group into its chance in the whole chest.
@@ -113,9 +243,7 @@ pub fn Odds.of(chest: Chest) -> Odds {
         chooser = Chooser(group, children.map(child => entries[child.at].weight))
         child_shares = chooser.shares()
         for index, child in children { shares[child.at] = child_shares[index] }
-        for item, holders in holders_by_item(children) {
-          chances[item] = chooser.chance_of_any(child_shares, holders)
-        }
+        chances = chooser.chances(child_shares, children)
       }
     }
 

@@ -1,7 +1,8 @@
 // What the odds are, by definition. Nothing here runs: draw.stet and odds.stet are proved to give
 // these answers.
+import ./fraction { Fraction }
 import ./ratio { Ratio, ratio }
-import ./tables { Rule, Weight }
+import ./tables { Chest, Entry, ItemId, Rule, Weight }
 
 // One of a group's children, and the chance that it gives some item if it's chosen.
 pub spec data Child { weight: Int, chance: Ratio }
@@ -53,4 +54,102 @@ pub spec fn only_in(weights: [Weight], child: Int, chance: Ratio) -> [Child] {
     weight: weights[at],
     chance: if at == child { chance } else { ratio(0, 1) },
   })
+}
+
+// The position after the entry at this position and its contents.
+pub spec fn end_of(entries: [Entry], at: Int) -> Int {
+  opaque
+
+  require 0 <= at < entries.size
+  claim at < result <= entries.size
+  claim every inside in at + 1..result { entries[inside].depth > entries[at].depth }
+  claim result == entries.size or entries[result].depth <= entries[at].depth
+
+  below = entries[at + 1..]
+  at + 1 + (below.find_where(entry => entry.depth <= entries[at].depth) else below.size)
+}
+
+// The positions of a group's children, from the one at `from` on. Each follows the contents of the
+// one before.
+pub spec fn children_from(entries: [Entry], group: Int, from: Int) -> [Int] {
+  require 0 <= group < from <= entries.size
+  decreases entries.size - from
+  claim every child in result {
+    from <= child < entries.size
+      and entries[group].depth < entries[child].depth
+      and every line in from..child { entries[child].depth <= entries[line].depth }
+  }
+
+  if from == entries.size or entries[from].depth <= entries[group].depth { return [] }
+  [from] + children_from(entries, group, end_of(entries, from))
+}
+
+pub spec fn children_at(entries: [Entry], group: Int) -> [Int] {
+  require 0 <= group < entries.size
+
+  children_from(entries, group, group + 1)
+}
+
+pub spec fn weights_at(entries: [Entry], group: Int) -> [Weight] {
+  require 0 <= group < entries.size
+
+  children_at(entries, group).map(child => entries[child].weight)
+}
+
+// The chance that the entry at this position gives the item at least once, if it's chosen.
+pub spec fn chance_at(entries: [Entry], at: Int, item: ItemId) -> Ratio {
+  require 0 <= at < entries.size
+  decreases (entries.size - at, 1, 0)
+
+  match entries[at].content {
+    :nothing => ratio(0, 1)
+    :item(listed) => if listed == item { ratio(1, 1) } else { ratio(0, 1) }
+    :group(group) =>
+      chance_in_group(group.rule, children_for(entries, at, children_at(entries, at).size, item))
+  }
+}
+
+// The group's first `count` children, each with its own chance of giving the item.
+pub spec fn children_for(entries: [Entry], group: Int, count: Int, item: ItemId) -> [Child] {
+  require 0 <= group < entries.size, 0 <= count <= children_at(entries, group).size
+  decreases (entries.size - group, 0, count)
+
+  if count == 0 { return [] }
+  last = children_at(entries, group)[count - 1]
+  children_for(entries, group, count - 1, item)
+    + [Child { weight: entries[last].weight, chance: chance_at(entries, last, item) }]
+}
+
+// The chance that a group, once it's chosen, chooses its child with this index.
+pub spec fn share_at(entries: [Entry], group: Int, rule: Rule, index: Int) -> Ratio {
+  opaque
+
+  require 0 <= group < entries.size
+
+  chance_in_group(rule, only_in(weights_at(entries, group), index, ratio(1, 1)))
+}
+
+// Whether these are the chances that a chest gives each of its entries.
+pub spec fn is_reach(entries: [Entry], reach: [Fraction]) -> Bool {
+  0 < reach.size == entries.size
+    and reach[0].value() == ratio(1, 1)
+    and every at, entry in entries {
+      if entry.content is :group(group) {
+        every index, child in children_at(entries, at) {
+          reach[child].value() == reach[at].value().times(share_at(entries, at, group.rule, index))
+        }
+      }
+    }
+}
+
+// The average value of what a chest's first lines give: each item's value, times the chance that
+// its line is given.
+pub spec fn average_of(chest: Chest, reach: [Fraction], lines: Int) -> Ratio {
+  require 0 <= lines <= chest.entries.size, lines <= reach.size
+  decreases lines
+
+  if lines == 0 { return ratio(0, 1) }
+  earlier = average_of(chest, reach, lines - 1)
+  :item(item) = chest.entries[lines - 1].content else return earlier
+  earlier.plus(reach[lines - 1].value().times(ratio(chest.values.get(item) else 0, 1)))
 }

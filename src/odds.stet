@@ -1,11 +1,12 @@
 // Works out what one chest gives: each item's chance, and the average value.
-part proofs/groups
+part proofs/groups, proofs/outline
 
 import ./draw { Draw, Holder, are_in_order, children_of, held_by, one_holder_in_draws }
 import ./fraction { Fraction, total_value }
 import ./meaning {
-  Child, chance_by_first, chance_in_all, chance_in_draws, chance_in_group, either, only_in,
-  total_weight,
+  Child, average_of, chance_at, children_at, children_for, children_from, end_of, is_reach,
+  share_at, weights_at, chance_by_first, chance_in_all, chance_in_draws, chance_in_group, either,
+  only_in, total_weight,
 }
 import ./ratio { Ratio, ratio, zero_and_one }
 import ./tables { Chest, Entry, Group, ItemId, Name, Rule, Weight }
@@ -202,19 +203,57 @@ fn Chooser.chances(self, shares: [Fraction], children: [Branch]) -> Map<ItemId, 
 
 // Turns each entry's chance within its group into its chance in the whole chest.
 fn reach_from_shares(entries: [Entry], shares: [Fraction]) -> List<Fraction> {
+  proved require 0 < shares.size == entries.size, shares[0].value() == ratio(1, 1)
+  proved require every at in 0..entries.size { has_its_shares(entries, shares, at) }
+  claim is_reach(entries, result)
+
   var reach = List<Fraction>(), by_depth: List<Fraction> = [Fraction(1)]
+  proof zero_and_one(ratio(1, 1))
   for at, entry in entries {
+    invariant reach.size == at
+    invariant if at == 0 {
+      by_depth.size == 1 and by_depth[0].value() == ratio(1, 1)
+    } else {
+      by_depth.size == entries[at - 1].depth + 2 and reach[0].value() == ratio(1, 1)
+    }
+
+    invariant every line in 1..at { entries[line].depth <= entries[line - 1].depth + 1 }
+
+    // `by_depth` has the reach of each group that's still open.
+    invariant every group in 0..at {
+      if at <= end_of(entries, group) { by_depth.get(entries[group].depth + 1) == reach[group] }
+    }
+
+    invariant every child in 0..at {
+      every group in 0..child {
+        if child < end_of(entries, group) and entries[child].depth == entries[group].depth + 1 {
+          reach[child].value() == reach[group].value().times(shares[child].value())
+        }
+      }
+    }
+
     by_depth.truncate(entry.depth + 1)
     reach.push(by_depth[entry.depth].times(shares[at]))
     by_depth.push(reach[at])
+  }
+
+  prove every group in 0..entries.size {
+    every child in children_at(entries, group) {
+      child < end_of(entries, group) and entries[child].depth == entries[group].depth + 1
+    }
   }
 
   reach
 }
 
 fn average_value(chest: Chest, reach: [Fraction]) -> Fraction {
+  proved require reach.size == chest.entries.size
+  claim result.value() == average_of(chest, reach, reach.size)
+
   var average = Fraction(0)
   for at, entry in chest.entries {
+    invariant average.value() == average_of(chest, reach, at)
+
     if entry.content is :item(item) {
       average = average.plus(reach[at].times(Fraction(chest.values[item])))
     }
@@ -223,31 +262,110 @@ fn average_value(chest: Chest, reach: [Fraction]) -> Fraction {
   average
 }
 
+// Takes the children of the group at this position off the stack, in their order in the outline.
+fn take_children(entries: [Entry], at: Size, edit waiting: List<Branch>) -> List<Branch> {
+  proved require at < entries.size, is_stack_from(entries, waiting, at + 1)
+  proved require every branch in waiting { has_its_chances(entries, branch) }
+  claim result.map(child => Int(child.at)) == children_at(entries, at)
+  claim is_stack_from(entries, waiting, end_of(entries, at))
+  claim every branch in waiting { has_its_chances(entries, branch) }
+  claim every branch in result { has_its_chances(entries, branch) }
+
+  var children = List<Branch>()
+  spec var from = at + 1
+  while waiting.last() is some(next) and entries[next.at].depth > entries[at].depth {
+    invariant at < from <= end_of(entries, at) and is_stack_from(entries, waiting, from)
+    invariant children.map(child => Int(child.at)) + children_from(entries, at, from)
+      == children_at(entries, at)
+    invariant every branch in waiting { has_its_chances(entries, branch) }
+    invariant every branch in children { has_its_chances(entries, branch) }
+
+    children.push(waiting.remove(waiting.size - 1))
+    spec from = end_of(entries, from)
+  }
+
+  children
+}
+
+// Returns what the group at this position gives, and records each of its children's shares.
+fn rate_group(
+  entries: [Entry],
+  at: Size,
+  group: Group,
+  children: [Branch],
+  edit shares: List<Fraction>,
+) -> Branch {
+  proved require at < entries.size,
+    entries[at].content == :group(group),
+    shares.size == entries.size
+  proved require children.map(child => Int(child.at)) == children_at(entries, at)
+  proved require every child in children { has_its_chances(entries, child) }
+  claim shares.size == entries.size
+  claim if succeeds {
+    result.at == at and has_its_chances(entries, result) and has_its_shares(entries, shares, at)
+  }
+
+  claim every line in 0..shares.size {
+    children_at(entries, at).has(line) or shares[line] == (old shares)[line]
+  }
+
+  chooser = Chooser(group, children.map(child => entries[child.at].weight))
+  prove chooser.weights() == weights_at(entries, at)
+  child_shares = chooser.shares()
+  prove every index, share in child_shares {
+    share.value() == share_at(entries, at, group.rule, index)
+  }
+
+  proof children_are_in_order(entries, at, at + 1)
+  for index, child in children {
+    invariant shares.size == entries.size
+    invariant every done in 0..index {
+      shares[children_at(entries, at)[done]] == child_shares[done]
+    }
+
+    invariant every line in 0..shares.size {
+      children_at(entries, at).has(line) or shares[line] == (old shares)[line]
+    }
+
+    shares[child.at] = child_shares[index]
+  }
+
+  branch = Branch { at, chances: chooser.chances(child_shares, children) }
+  proof group_has_its_chances(entries, group.rule, branch, children)
+  branch
+}
+
 pub fn Odds.of(chest: Chest) -> Odds {
+  // Each entry's reach, each item's chance and the average are as meaning.stet defines them.
+  claim if succeeds {
+    is_reach(chest.entries, result.reach)
+      and (every item: ItemId {
+        value_in(result.chances, item) == chance_at(chest.entries, 0, item)
+      })
+      and result.average.value() == average_of(chest, result.reach, chest.entries.size)
+  }
+
   entries = chest.entries
   var shares = List.filled(entries.size, Fraction(1))
 
   // Going up the outline, a group's children are at the top of this stack when it's reached.
   var waiting = List<Branch>()
   for at, entry in reverse entries {
-    var chances = Map<ItemId, Fraction>()
-    match entry.content {
-      :nothing => {}
-      :item(item) => chances[item] = Fraction(1)
-      :group(group) => {
-        var children = List<Branch>()
-        while waiting.last() is some(next) and entries[next.at].depth > entry.depth {
-          children.push(waiting.remove(waiting.size - 1))
-        }
+    invariant is_stack_from(entries, waiting, at)
+    invariant every branch in waiting { has_its_chances(entries, branch) }
+    invariant shares.size == entries.size
+      and (shares.is_empty() or shares[0].value() == ratio(1, 1))
+    invariant every done in at..entries.size { has_its_shares(entries, shares, done) }
 
-        chooser = Chooser(group, children.map(child => entries[child.at].weight))
-        child_shares = chooser.shares()
-        for index, child in children { shares[child.at] = child_shares[index] }
-        chances = chooser.chances(child_shares, children)
-      }
+    children = take_children(entries, at, edit waiting)
+    branch = match entry.content {
+      :nothing => Branch { at, chances: Map() }
+      :item(item) => Branch { at, chances: Map.of_pairs([(item, Fraction(1))]) }
+      :group(group) => rate_group(entries, at, group, children, edit shares)
     }
 
-    waiting.push(Branch { at, chances })
+    prove has_its_chances(entries, branch)
+    waiting.push(branch)
   }
 
   [root] = waiting else panic("a chest has one root")
@@ -256,4 +374,8 @@ pub fn Odds.of(chest: Chest) -> Odds {
 }
 
 // An item that the chest doesn't list has no chance.
-pub fn Odds.chance_of(self, item: ItemId) -> Fraction { @chances.get(item) else Fraction(0) }
+pub fn Odds.chance_of(self, item: ItemId) -> Fraction {
+  claim result.value() == value_in(@chances, item)
+
+  @chances.get(item) else Fraction(0)
+}

@@ -46,6 +46,11 @@ test "a large draw gives just as many children as it should" {
   expect fraction.total(shares) == Fraction(8)
 }
 
+test "ten of thirty children with weights up to 1,000 are within the limits" {
+  set_time_limit(120s)
+  expect Draw(List.filled_by(30, at => Weight(1 + at * at * 37 % 1000)), 10) succeeds
+}
+
 test "a draw is refused if its exact answer is out of reach" {
   expect Draw(List.filled_by(29, at => Weight(1 << at)), 15) fails TooIntricate {}
   expect Draw(

@@ -23,8 +23,17 @@ pub data Odds {
   average: Fraction,
 }
 
+// Whether each entry's reach, each item's chance and the average are as meaning.stet defines them.
+pub spec fn Odds.are_exact(self, chest: Chest) -> Bool {
+  is_reach(chest.entries, @reach)
+    and @average.value() == average_of(chest, @reach, chest.entries.size)
+    and every item: ItemId {
+      value_in(@chances, item) == chance_at(chest.entries, 0, item)
+    }
+}
+
 // An item that isn't in the map has no chance.
-pub spec fn value_in(chances: Map<ItemId, Fraction>, item: ItemId) -> Ratio {
+spec fn value_in(chances: Map<ItemId, Fraction>, item: ItemId) -> Ratio {
   if chances.get(item) is some(chance) { chance.value() } else { ratio(0, 1) }
 }
 
@@ -336,14 +345,7 @@ fn rate_group(
 }
 
 pub fn Odds.of(chest: Chest) -> Odds {
-  // Each entry's reach, each item's chance and the average are as meaning.stet defines them.
-  claim if succeeds {
-    is_reach(chest.entries, result.reach)
-      and (every item: ItemId {
-        value_in(result.chances, item) == chance_at(chest.entries, 0, item)
-      })
-      and result.average.value() == average_of(chest, result.reach, chest.entries.size)
-  }
+  claim if succeeds { result.are_exact(chest) }
 
   entries = chest.entries
   var shares = List.filled(entries.size, Fraction(1))

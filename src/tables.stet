@@ -114,6 +114,9 @@ pub fn Tables.parent_of(self, at: Size) -> Size? {
 
 // Returns the position of the chest that the entry at this position is in, or is.
 pub fn Tables.chest_start(self, at: Size) -> Size {
+  claim result <= at < @entries.size and @entries[result].depth == 0
+  claim every inside in result + 1..at + 1 { @entries[inside].depth > 0 }
+
   @entries[..at + 1].find_last_where(entry => entry.depth == 0) else panic("a chest comes first")
 }
 
@@ -126,9 +129,27 @@ pub fn Tables.chest_name(self, chest: EntryId) -> Text {
 // All that one chest's odds depend on: its lines, and the values of the items that they list.
 pub data Chest { id: EntryId, entries: List<Entry>, values: Map<ItemId, Gold> }
 
+// Whether this is a chest's own line and then only lines inside it, with their items' values.
+spec fn is_one_chest(chest: Chest, items: Map<ItemId, Item>) -> Bool {
+  chest.entries.size > 0 and chest.id == chest.entries[0].id and every at, entry in chest.entries {
+    (entry.depth == 0) == (at == 0)
+      and if entry.content is :item(id) {
+        items.get(id) is some(item) and chest.values.get(id) == item.value
+      } else {
+        true
+      }
+  }
+}
+
 pub fn Tables.chests(self) -> List<Chest> {
+  claim result.flat_map(chest => chest.entries) == @entries
+  claim every chest in result { is_one_chest(chest, @items) }
+
   var chests = List<Chest>()
-  for entry in @entries {
+  for at, entry in @entries {
+    invariant chests.flat_map(done => done.entries) == @entries[..at]
+    invariant every done in chests { is_one_chest(done, @items) }
+
     if entry.depth == 0 {
       chests.push(Chest { id: entry.id, entries: [], values: Map() })
     }

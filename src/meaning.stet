@@ -1,7 +1,9 @@
 // What the odds are, by definition. Nothing here runs: draw.stet and odds.stet are proved to give
 // these answers.
+part proofs/meaning
+
 import ./fraction { Fraction }
-import ./ratio { Ratio, ratio }
+import ./ratio { Ratio, ratio, ratio_complement, ratio_of_terms, ratios_add, ratios_multiply }
 import ./tables { Chest, Entry, ItemId, Rule, Weight }
 
 // One of a group's children, and the chance that it gives some item if it's chosen.
@@ -152,4 +154,20 @@ pub spec fn average_of(chest: Chest, reach: [Fraction], lines: Int) -> Ratio {
   earlier = average_of(chest, reach, lines - 1)
   :item(item) = chest.entries[lines - 1].content else return earlier
   earlier.plus(reach[lines - 1].value().times(ratio(chest.values.get(item) else 0, 1)))
+}
+
+pub spec fn is_chance(number: Ratio) -> Bool { 0 <= number.top <= number.bottom }
+
+// However often an item is listed, its chances never add up to more than a certainty.
+pub proof fn no_chance_is_over_one(entries: [Entry], at: Int, item: ItemId) {
+  require 0 <= at < entries.size
+  decreases (entries.size - at, 1, 0)
+  claim is_chance(chance_at(entries, at, item))
+
+  if entries[at].content is :group(group) {
+    children_have_chances(entries, at, children_at(entries, at).size, item)
+    children = children_for(entries, at, children_at(entries, at).size, item)
+    all_give_a_chance(children)
+    draws_give_a_chance(children, if group.rule is :draw(count) { count } else { 1 })
+  }
 }

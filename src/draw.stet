@@ -133,7 +133,6 @@ fn scale_row(edit row: Map<Int, Integer>, scale: Integer) {
 
   spec terms = row.entry_list()
   for _, edit coefficient in row { coefficient = coefficient.mul(scale) }
-  prove are_scaled(row.entry_list(), terms, scale.value())
   prove every reading: Reading {
     read_terms(row.entry_list(), reading) == scale.value() * read_terms(terms, reading)
   } by {
@@ -146,8 +145,6 @@ fn Series.include(edit self, weight: Weight) {
   claim @is_product(old self, empty_factor(weight))
 
   for d in reverse 1..@rows.size {
-    invariant @rows.size == old @rows.size
-    invariant every low in 0..min(d, @rows.size) { identical(@rows[low], (old @rows)[low]) }
     invariant every high in d..@rows.size {
       every reading: Reading {
         @read(high, reading) == (old self).read_times(empty_factor(weight), high, reading)
@@ -163,8 +160,6 @@ fn Series.exclude(edit self, weight: Weight) {
   claim (old self).is_product(self, empty_factor(weight))
 
   for d in 1..@rows.size {
-    invariant @rows.size == old @rows.size
-    invariant every high in d..@rows.size { identical(@rows[high], (old @rows)[high]) }
     invariant every low in 0..min(d, @rows.size) {
       every reading: Reading {
         (old self).read(low, reading) == @read_times(empty_factor(weight), low, reading)
@@ -184,8 +179,6 @@ fn Series.include_holder(edit self, weight: Weight, chance: Fraction) {
   scale = chance.bottom.to_integer()
   misses = scale.sub(chance.top.to_integer())
   for d in reverse 0..@rows.size {
-    invariant @rows.size == old @rows.size
-    invariant every low in 0..d { identical(@rows[low], (old @rows)[low]) }
     invariant every high in d..@rows.size {
       every reading: Reading {
         @read(high, reading) == (old self).read_times(factor, high, reading)
@@ -200,18 +193,7 @@ fn Series.include_holder(edit self, weight: Weight, chance: Fraction) {
 fn Series.add_multiple(edit self, other: Series, amount: Integer) {
   claim @is_sum(old self, other, amount.value())
 
-  for d, row in other.rows {
-    invariant @rows.size == old @rows.size
-    invariant every high in d..@rows.size { identical(@rows[high], (old @rows)[high]) }
-    invariant every low in 0..min(d, @rows.size) {
-      every reading: Reading {
-        @read(low, reading)
-          == (old self).read(low, reading) + amount.value() * other.read(low, reading)
-      }
-    }
-
-    add_row(edit @rows[d], row, amount)
-  }
+  for d, row in other.rows { add_row(edit @rows[d], row, amount) }
 }
 
 // Returns the product of every child's factor, for an item that none of them holds.
@@ -221,11 +203,8 @@ fn Series.of_children(weights: [Weight], count: Size) -> Series {
   var product = Series.one(count)
   proof product_starts_at_one(product, empty_factors(weights, 0))
   for at, weight in weights {
-    invariant product.is_product_of(empty_factors(weights, at)) and product.rows.size == count
-
     spec before = product
     product.include(weight)
-    prove empty_factors(weights, at + 1).with_item_at(at, no_factor()) == empty_factors(weights, at)
     proof product_gains_a_factor(before, product, empty_factors(weights, at + 1), at)
   }
 
@@ -263,8 +242,6 @@ fn sums_of_fewer(weights: [Weight], count: Size) -> List<Int> {
     invariant every sum, _ in fewest { sum >= 0 }
 
     for sum, used in copy fewest {
-      invariant every known, _ in fewest { known >= 0 }
-
       if used + 1 == count { continue }
       edit best = fewest.get_or_insert(sum + weight, count)
       terms += max(best - (used + 1), 0)
@@ -351,11 +328,9 @@ pub fn Draw.chance_of_any(self, holders: [Holder]) -> Fraction {
   spec var factors = empty_factors(@weights, @weights.size)
   for at, holder in holders {
     invariant lacks_holders(factors, @weights, holders, 0, at)
-    invariant product.is_product_of(factors) and product.rows.size == @count()
 
     spec before = product
     product.exclude(@weights[holder.child])
-    prove factors[holder.child] == empty_factor(@weights[holder.child])
     proof product_loses_a_factor(before, product, factors, holder.child)
     spec factors = factors.with_item_at(holder.child, no_factor())
   }
@@ -365,7 +340,6 @@ pub fn Draw.chance_of_any(self, holders: [Holder]) -> Fraction {
   proof formula_starts_at_zero(sum, factors)
   for at, holder in holders {
     invariant lacks_holders(factors, @weights, holders, at, holders.size)
-    invariant sum.is_formula_of(factors) and sum.rows.size == @count()
     invariant at == holders.size
       or (product.is_product_of(factors) and product.rows.size == @count())
     invariant scale.value() == scale_of(factors)

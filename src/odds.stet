@@ -4,9 +4,9 @@ part proofs/groups, proofs/outline
 import ./draw { Draw, Holder, are_in_order, children_of, held_by, one_holder_in_draws }
 import ./fraction { Fraction, total_value }
 import ./meaning {
-  Child, average_of, chance_at, children_at, children_for, children_from, end_of, is_reach,
-  share_at, weights_at, chance_by_first, chance_in_all, chance_in_draws, chance_in_group, either,
-  only_in, total_weight,
+  Child, average_of, chance_at, chance_by_first, chance_in_all, chance_in_draws, chance_in_group,
+  children_at, children_for, children_from, either, end_of, is_reach, only_in, share_at,
+  total_weight, weights_at,
 }
 import ./ratio { Ratio, ratio, zero_and_one }
 import ./tables { Chest, Entry, Group, ItemId, Name, Rule, Weight }
@@ -120,8 +120,6 @@ fn Chooser.chance_of_any(self, shares: [Fraction], holders: [Holder]) -> Fractio
     return shares[only.child].times(only.chance)
   }
 
-  proof holders_of_children(@weights(), holders)
-
   match self {
     // The children are rolled independently, so the item is missed only if each of them misses it.
     :all(_) => {
@@ -226,8 +224,6 @@ fn reach_from_shares(entries: [Entry], shares: [Fraction]) -> List<Fraction> {
       by_depth.size == entries[at - 1].depth + 2 and reach[0].value() == ratio(1, 1)
     }
 
-    invariant every line in 1..at { entries[line].depth <= entries[line - 1].depth + 1 }
-
     // `by_depth` has the reach of each group that's still open.
     invariant every group in 0..at {
       if at <= end_of(entries, group) { by_depth.get(entries[group].depth + 1) == reach[group] }
@@ -286,8 +282,6 @@ fn take_children(entries: [Entry], at: Size, edit waiting: List<Branch>) -> List
     invariant at < from <= end_of(entries, at) and is_stack_from(entries, waiting, from)
     invariant children.map(child => Int(child.at)) + children_from(entries, at, from)
       == children_at(entries, at)
-    invariant every branch in waiting { has_its_chances(entries, branch) }
-    invariant every branch in children { has_its_chances(entries, branch) }
 
     children.push(waiting.remove(waiting.size - 1))
     spec from = end_of(entries, from)
@@ -328,13 +322,6 @@ fn rate_group(
   proof children_are_in_order(entries, at, at + 1)
   for index, child in children {
     invariant shares.size == entries.size
-    invariant every done in 0..index {
-      shares[children_at(entries, at)[done]] == child_shares[done]
-    }
-
-    invariant every line in 0..shares.size {
-      children_at(entries, at).has(line) or shares[line] == (old shares)[line]
-    }
 
     shares[child.at] = child_shares[index]
   }

@@ -23,10 +23,8 @@ proof fn factor_comes_out(factors: [Factor], at: Int, count: Int, reading: Readi
 
   (last, rest) = (factors[factors.size - 1], factors[..factors.size - 1])
   if at == rest.size {
-    prove others[..rest.size] == rest
     ends_with_no_factor(others, count, reading)
     ends_with_no_factor(others, count - 1, reading)
-    ends_with_no_factor(others, count - 1, reading.less(factor.weight))
     return
   }
 
@@ -44,8 +42,6 @@ proof fn ends_with_no_factor(factors: [Factor], count: Int, reading: Reading) {
   spec rest = factors[..factors.size - 1]
   claim product_of(factors, count, reading) == product_of(rest, count, reading)
   claim formula(factors, count, reading) == formula(rest, count, reading)
-
-  prove reading.less(0) == reading
 }
 
 proof fn scale_comes_out(factors: [Factor], at: Int) {
@@ -53,10 +49,6 @@ proof fn scale_comes_out(factors: [Factor], at: Int) {
 
   spec others = factors.with_item_at(at, no_factor())
   claim scale_of(factors) == scale_of(others) * factors[at].scale
-
-  scale_without(factors, at)
-  scale_without(others, at)
-  prove others.without(at) == factors.without(at)
 }
 
 spec fn product_row(factors: [Factor], d: Int, reading: Reading) -> Int {
@@ -111,8 +103,6 @@ proof fn product_gains_a_factor(before: Series, after: Series, factors: [Factor]
   require before.is_product_of(factors.with_item_at(at, no_factor()))
   claim after.is_product_of(factors) and after.rows.size == before.rows.size
 
-  unfold after.is_product(before, factors[at])
-  unfold before.is_product_of(factors.with_item_at(at, no_factor()))
   prove every d in 0..after.rows.size {
     every reading: Reading { after.read(d, reading) == product_row(factors, d, reading) }
   } by {
@@ -137,13 +127,7 @@ proof fn row_loses_a_factor(
   claim after.read(d, reading) == product_row(factors.with_item_at(at, no_factor()), d, reading)
 
   prove before.read(d, reading) == after.read_times(factors[at], d, reading)
-      and before.rows.size == after.rows.size by {
-    unfold before.is_product(after, factors[at])
-  }
-
-  prove before.read(d, reading) == product_row(factors, d, reading) by {
-    unfold before.is_product_of(factors)
-  }
+    and before.rows.size == after.rows.size
 
   factor_comes_out_of_row(factors, at, d, reading)
   if d > 0 {
@@ -186,7 +170,6 @@ proof fn formula_gains_a_factor(
 
   unfold scaled.is_product(before, factors[at])
   unfold after.is_sum(scaled, product, factors[at].hits * factors[at].weight)
-  unfold before.is_formula_of(factors.with_item_at(at, no_factor()))
   unfold product.is_product_of(factors.with_item_at(at, no_factor()))
   prove every d in 0..after.rows.size {
     every reading: Reading { after.read(d, reading) == formula_row(factors, d, reading) }
@@ -213,12 +196,6 @@ proof fn formula_starts_at_zero(zero: Series, factors: [Factor]) {
   claim zero.is_formula_of(factors) and scale_of(factors) == 1
 
   formula_needs_a_holder(factors, 0, exact_reading(0))
-  prove every d in 0..zero.rows.size {
-    every reading: Reading { zero.read(d, reading) == formula_row(factors, d, reading) }
-  } by {
-    formula_needs_a_holder(factors, d, reading)
-    formula_needs_a_holder(factors, d + 1, reading)
-  }
 }
 
 proof fn product_of_no_factors(factors: [Factor], count: Int, reading: Reading) {
@@ -227,7 +204,6 @@ proof fn product_of_no_factors(factors: [Factor], count: Int, reading: Reading) 
   claim product_of(factors, count, reading) == if count > 0 { reading.reciprocal() } else { 0 }
 
   if factors.is_empty() { return }
-  ends_with_no_factor(factors, count, reading)
   product_of_no_factors(factors[..factors.size - 1], count, reading)
 }
 
@@ -239,7 +215,6 @@ proof fn product_starts_at_one(one: Series, factors: [Factor]) {
     every reading: Reading { one.read(d, reading) == product_row(factors, d, reading) }
   } by {
     product_of_no_factors(factors, d, reading)
-    product_of_no_factors(factors, d + 1, reading)
   }
 }
 
@@ -263,5 +238,4 @@ proof fn rows_add_up(series: Series, factors: [Factor], count: Int, reading: Rea
 
   if count == 0 { return }
   rows_add_up(series, factors, count - 1, reading)
-  prove series.read(count - 1, reading) == formula_row(factors, count - 1, reading)
 }

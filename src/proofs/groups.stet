@@ -20,11 +20,6 @@ spec fn are_holders_of(holders: [Holder], children: [Child], among: Int) -> Bool
     }
 }
 
-proof fn holders_of_children(weights: [Weight], holders: [Holder]) {
-  require are_in_order(holders), every holder in holders { holder.child < weights.size }
-  claim are_holders_of(holders, children_of(weights, holders), weights.size)
-}
-
 spec fn chance_of_none(holders: [Holder]) -> Ratio {
   last = holders.last() else return ratio(1, 1)
   chance_of_none(holders[..holders.size - 1]).times(last.chance.value().complement())
@@ -35,7 +30,6 @@ proof fn holders_in_all(holders: [Holder], children: [Child]) {
   decreases children.size
   claim chance_in_all(children) == chance_of_none(holders).complement()
 
-  zero_and_one(ratio(0, 1))
   if children.is_empty() { return }
   rest = children[..children.size - 1]
   if holders.last() is some(last) and last.child == rest.size {
@@ -207,7 +201,4 @@ proof fn holders_stand_for_branches(weights: [Weight], branches: [Branch], item:
   claim children_of(weights, holders) == as_children(weights, branches, item)
 
   holders_are_all_found(branches, branches.size, item)
-  prove every child, branch in branches {
-    held_by(holders, child) == value_in(branch.chances, item)
-  }
 }

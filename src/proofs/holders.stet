@@ -62,7 +62,6 @@ proof fn holders_give_the_chance(
       and held_by(holders, child) == ratio(factor.hits, factor.scale)
   }
 
-  weights_agree(factors, children, weights)
   formula_is_the_chance(factors, children, count, reading)
 }
 
@@ -90,13 +89,11 @@ proof fn chance_of_one_holder(weights: [Weight], child: Int, chance: Ratio, coun
   })
 
   others = empty.with_item_at(child, no_factor())
-  prove factors.with_item_at(child, no_factor()) == others
   ratio_of_terms(chance)
   weights_agree(factors, only_in(weights, child, chance), weights)
   formula_is_the_chance(factors, only_in(weights, child, chance), count, reading)
   factor_comes_out(factors, child, count, reading)
   scale_comes_out(factors, child)
-  formula_needs_a_holder(others, count, reading)
   formula_needs_a_holder(others, count - 1, reading)
   formula_needs_a_holder(others, count - 1, reading.less(weights[child]))
   prove formula(factors, count, reading) == share * chance.top
@@ -127,6 +124,8 @@ proof fn equal_weights_share_equally(weights: [Weight], first: Int, second: Int,
   if first == second { return }
   without_first = empty_factors(weights, weights.size).with_item_at(first, no_factor())
   without_second = empty_factors(weights, weights.size).with_item_at(second, no_factor())
+
+  // Each product is the same factor times those of all the other children.
   prove without_first.with_item_at(second, no_factor())
     == without_second.with_item_at(first, no_factor())
   prove without_first[second] == without_second[first]

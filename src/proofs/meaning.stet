@@ -16,12 +16,8 @@ proof fn either_is_a_chance(first: Ratio, second: Ratio) {
   claim is_chance(either(first, second))
 
   (a, b, c, d) = (first.top, first.bottom, second.top, second.bottom)
-  ratio_of_terms(first)
-  ratio_of_terms(second)
   ratio_complement(a, b)
-  ratio_complement(c, d)
   ratios_multiply(b - a, b, d - c, d)
-  ratio_complement((b - a) * (d - c), b * d)
   ratio_is_within(b * d - (b - a) * (d - c), b * d, 1, 1)
 }
 
@@ -31,11 +27,8 @@ proof fn term_stays_within(sum: Ratio, earlier: Int, weight: Int, total: Int, ch
 
   (a, b, c, d) = (sum.top, sum.bottom, weight * chance.top, total * chance.bottom)
   ratio_of_terms(sum)
-  ratio_of_terms(chance)
   ratios_multiply(weight, total, chance.top, chance.bottom)
   ratios_add(a, b, c, d)
-  prove c * total <= weight * d
-  prove a * total * d <= earlier * b * d and c * total * b <= weight * d * b
   ratio_is_within(a * d + c * b, b * d, earlier + weight, total)
 }
 
@@ -57,7 +50,6 @@ proof fn draws_stay_within(children: [Child], count: Int, among: Int) {
   draws_stay_within(children, count, among - 1)
   draws_give_a_chance(others, count - 1)
   either_is_a_chance(first.chance, chance_in_draws(others, count - 1))
-  prove total_weight(children[..among]) == total_weight(children[..among - 1]) + first.weight
   term_stays_within(
     chance_by_first(children, count, among - 1),
     total_weight(children[..among - 1]),

@@ -48,10 +48,6 @@ proof fn group_has_its_chances(entries: [Entry], rule: Rule, group: Branch, chil
   prove every item: ItemId {
     value_in(group.chances, item) == chance_at(entries, group.at, item)
   } by {
-    prove every child in children {
-      value_in(child.chances, item) == chance_at(entries, child.at, item)
-    }
-
     children_one_by_one(entries, group.at, children.size, item)
     prove as_children(weights, children, item)
       == children_for(entries, group.at, children.size, item)

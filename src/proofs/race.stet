@@ -39,17 +39,7 @@ proof fn factorial_is_a_multiple(number: Int, factor: Int) {
   decreases number
   claim factorial(number) % factor == 0
 
-  if factor < number {
-    factorial_is_a_multiple(number - 1, factor)
-    has_no_remainder(factorial(number), factor, number * (factorial(number - 1) / factor))
-  } else {
-    has_no_remainder(factorial(number), factor, factorial(number - 1))
-  }
-}
-
-proof fn has_no_remainder(number: Int, factor: Int, other: Int) {
-  require factor > 0, number == factor * other
-  claim number % factor == 0
+  if factor < number { factorial_is_a_multiple(number - 1, factor) }
 }
 
 spec fn exact_reading(weight: Int) -> Reading {
@@ -146,7 +136,6 @@ proof fn last_of_product_terms(factors: [Factor], count: Int, reading: Reading, 
   last_of_product_terms(factors, count, reading, among - 1)
   (first, others) = (factors[among - 1], factors.without(among - 1))
   prove others[..others.size - 1] == rest.without(among - 1) and others.last() == last
-  unfold product_of(others, count - 1, reading.less(first.weight))
 }
 
 proof fn last_of_formula_terms(factors: [Factor], count: Int, reading: Reading, among: Int) {
@@ -181,11 +170,9 @@ proof fn product_splits(factors: [Factor], count: Int, reading: Reading) {
   claim reading.weight * product_of(factors, count, reading)
     == whole_of(factors, count, reading) + product_terms(factors, count, reading, factors.size)
 
-  stays_exact(reading, 0)
   if factors.is_empty() { return }
   (last, rest) = (factors[factors.size - 1], factors[..factors.size - 1])
   prove factors.without(rest.size) == rest and weight_of(factors) == weight_of(rest) + last.weight
-  stays_exact(reading, last.weight)
   product_splits(rest, count, reading)
   product_splits(rest, count - 1, reading)
   product_splits(rest, count - 1, reading.less(last.weight))
@@ -201,7 +188,6 @@ proof fn formula_splits(factors: [Factor], count: Int, reading: Reading) {
   if factors.is_empty() { return }
   (last, rest) = (factors[factors.size - 1], factors[..factors.size - 1])
   prove factors.without(rest.size) == rest and weight_of(factors) == weight_of(rest) + last.weight
-  stays_exact(reading, last.weight)
   formula_splits(rest, count, reading)
   formula_splits(rest, count - 1, reading)
   formula_splits(rest, count - 1, reading.less(last.weight))
@@ -221,12 +207,7 @@ proof fn scale_without(factors: [Factor], at: Int) {
   claim scale_of(factors) == scale_of(factors.without(at)) * factors[at].scale
 
   (rest, others) = (factors[..factors.size - 1], factors.without(at))
-  if at == rest.size {
-    prove others == rest
-  } else {
-    scale_without(rest, at)
-    prove others[..others.size - 1] == rest.without(at)
-  }
+  if at < rest.size { scale_without(rest, at) }
 }
 
 proof fn scale_is_positive(factors: [Factor]) {
@@ -243,7 +224,6 @@ proof fn formula_is_the_chance(factors: [Factor], children: [Child], count: Int,
   claim chance_in_draws(children, count)
     == ratio(formula(factors, count, reading), reading.unit * scale_of(factors))
 
-  stays_exact(reading, 0)
   scale_is_positive(factors)
   whole = reading.unit * scale_of(factors)
   if count <= 0 or factors.is_empty() {
@@ -251,7 +231,6 @@ proof fn formula_is_the_chance(factors: [Factor], children: [Child], count: Int,
     return
   }
 
-  prove reading.weight > 0
   terms_are_chances(factors, children, count, reading, factors.size)
   formula_splits(factors, count, reading)
   top = formula(factors, count, reading)
@@ -279,7 +258,6 @@ proof fn terms_are_chances(
   claim chance_by_first(children, count, among)
     == ratio(formula_terms(factors, count, reading, among), bottom)
 
-  stays_exact(reading, 0)
   scale_is_positive(factors)
   if among == 0 {
     same_ratio(0, 1, 0, bottom)
@@ -287,11 +265,9 @@ proof fn terms_are_chances(
   }
 
   (first, others) = (factors[among - 1], factors.without(among - 1))
-  stays_exact(reading, first.weight)
   terms_are_chances(factors, children, count, reading, among - 1)
   formula_is_the_chance(others, children.without(among - 1), count - 1, reading.less(first.weight))
   scale_without(factors, among - 1)
-  scale_is_positive(others)
   add_a_term(
     formula_terms(factors, count, reading, among - 1),
     formula_terms(factors, count, reading, among),
@@ -322,7 +298,6 @@ proof fn add_a_term(
   both = first.scale * whole
   neither = first.misses() * (whole - later)
   ratio_complement(first.hits, first.scale)
-  ratio_complement(later, whole)
   ratios_multiply(first.misses(), first.scale, whole - later, whole)
   ratio_complement(neither, both)
   ratios_multiply(first.weight, weight, both - neither, both)

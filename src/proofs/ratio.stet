@@ -9,8 +9,6 @@ proof fn lowest_ignores_a_factor(top: Int, bottom: Int, factor: Int) {
   rest = top.floor_mod(bottom)
   quotient_is(top * factor, bottom * factor, top.floor_div(bottom), rest * factor)
   if rest > 0 { lowest_ignores_a_factor(bottom, rest, factor) }
-  unfold lowest(top, bottom)
-  unfold lowest(top * factor, bottom * factor)
 }
 
 proof fn quotient_is(top: Int, bottom: Int, whole: Int, rest: Int) {
@@ -31,25 +29,16 @@ pub proof fn same_ratio(a: Int, b: Int, c: Int, d: Int) {
   claim ratio(a, b) == ratio(c, d)
 
   lowest_is_unique(a, b, c, d)
-  unfold ratio(a, b)
-  unfold ratio(c, d)
 }
 
-pub proof fn ratio_of_terms(x: Ratio) {
-  claim ratio(x.top, x.bottom) == x
-
-  unfold ratio(x.top, x.bottom)
-}
+pub proof fn ratio_of_terms(x: Ratio) { claim ratio(x.top, x.bottom) == x }
 
 pub proof fn ratios_add(a: Int, b: Int, c: Int, d: Int) {
   require b > 0, d > 0
   claim ratio(a, b).plus(ratio(c, d)) == ratio(a * d + c * b, b * d)
 
   (x, y) = (ratio(a, b), ratio(c, d))
-  prove (x.top * b) * (y.bottom * d) == (a * x.bottom) * (y.bottom * d)
-  prove (y.top * d) * (x.bottom * b) == (c * y.bottom) * (x.bottom * b)
   same_ratio(x.top * y.bottom + y.top * x.bottom, x.bottom * y.bottom, a * d + c * b, b * d)
-  unfold x.plus(y)
 }
 
 pub proof fn ratios_multiply(a: Int, b: Int, c: Int, d: Int) {
@@ -57,9 +46,7 @@ pub proof fn ratios_multiply(a: Int, b: Int, c: Int, d: Int) {
   claim ratio(a, b).times(ratio(c, d)) == ratio(a * c, b * d)
 
   (x, y) = (ratio(a, b), ratio(c, d))
-  prove (x.top * b) * (y.top * d) == (a * x.bottom) * (c * y.bottom)
   same_ratio(x.top * y.top, x.bottom * y.bottom, a * c, b * d)
-  unfold x.times(y)
 }
 
 pub proof fn ratio_complement(a: Int, b: Int) {
@@ -68,7 +55,6 @@ pub proof fn ratio_complement(a: Int, b: Int) {
 
   x = ratio(a, b)
   same_ratio(x.bottom - x.top, x.bottom, b - a, b)
-  unfold x.complement()
 }
 
 pub proof fn zero_and_one(x: Ratio) {
@@ -79,12 +65,8 @@ pub proof fn zero_and_one(x: Ratio) {
 
   ratio_of_terms(x)
   ratios_add(x.top, x.bottom, 0, 1)
-  ratios_add(0, 1, x.top, x.bottom)
   ratios_multiply(x.top, x.bottom, 1, 1)
-  ratios_multiply(1, 1, x.top, x.bottom)
   ratios_multiply(x.top, x.bottom, 0, 1)
   same_ratio(0, x.bottom, 0, 1)
   ratio_complement(0, 1)
-  ratio_complement(x.top, x.bottom)
-  ratio_complement(x.bottom - x.top, x.bottom)
 }

@@ -135,6 +135,9 @@ test "a failed save doesn't quit, and tables that can't be kept are printed" {
   Stdin.after(2s, "\x03")
   expect run_with("{small_edit}qy") == 130
   expect Stdout.out.contains("Not saved") and Stdout.out.contains(`"name": "Copper coins"`)
+
+  start = Stdout.out.find('{') else panic("no tables were printed")
+  expect document.decode(Stdout.out[start..]).0.survey.tables.entries[1].weight == 2
 }
 
 test "a file that isn't tables is left alone" {

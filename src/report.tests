@@ -75,6 +75,18 @@ test "locks are reported" {
   expect changes(locked, locked) == []
 }
 
+test "a lock that was lifted and made again at another chance is reported" {
+  var heavier = outline(start)
+  heavier.set_weight(2, 3)
+  before = design_of(outline(start)).with_lock_toggled(EntryId(0), ItemId(0))
+  after = design_of(heavier).with_lock_toggled(EntryId(0), ItemId(0))
+  expect changes(before, after)
+    .join("\n")
+    .contains(
+      "Locks\n  Unlocked Sword in Chest at 1/4 (25.00%)\n  Locked Sword in Chest at 1/2 (50.00%)\n"
+    )
+}
+
 test "an unlisted item that loses its name to another is reported as deleted" {
   var after = outline(start)
   after.delete(3)

@@ -108,6 +108,12 @@ test "the odds follow an entry as it's carried, and change for good when it's dr
   expect editor.app.move is none and editor.selected_name() == "Iron sword"
 }
 
+test "during a move, Was is the chance before it and not at the last save" {
+  var editor = Editor()
+  expect editor.press("{down.repeat(7)}w13\r").contains("Iron sword 9.00% 19.50%")
+  expect editor.press("m{left}").contains("Iron sword 19.50% 56.52%")
+}
+
 test "Esc puts a carried entry back" {
   var editor = Editor()
   before = editor.press(down.repeat(7))
@@ -736,6 +742,15 @@ test "a fraction is left out under the outline if it would cut off the answer" {
 
   editor.session.resize((160, 24))
   expect editor.footer_lines(escape)[1].contains("150504116735074880/595606127426088779 (25.27%)")
+}
+
+test "a line that leaves out its fraction keeps the same number" {
+  var editor = Editor((36, 24))
+  expect editor.footer_lines("")[1] == "Its average value is 45.94 gold."
+  expect editor.footer_lines("{down.repeat(8)}l")[2] == "Locked Flame sword at 3.00%."
+
+  editor.session.resize((54, 24))
+  expect editor.footer_lines(up.repeat(3))[1] == "Its chance of being chosen for a chest is 30.00%."
 }
 
 test "a lock's warning keeps its percentages, and a fraction that fits" {

@@ -48,3 +48,10 @@ pub fn Editor.quit(edit self, keys: Str = "q") {
   while tasks.limit_waits(patience, () => terminal.next()) is not none {}
   if not exec.wait_for_end(@child) is :exited(0) { panic("it didn't end cleanly") }
 }
+
+// Types the keys, gives the program time to start on them, and then stops it with SIGTERM.
+pub fn Editor.terminate_after(edit self, keys: Str) {
+  @press(keys, "")
+  _ = tasks.sleep(1s)
+  _ = exec.stop(@child, :term, patience)
+}

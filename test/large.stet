@@ -1,11 +1,7 @@
 // The built program opens, edits and saves 10,000 items in draws, and a chest that's 1,000 deep.
 import io
 import ./editor { Editor, down, right }
-
-fn line(kind: Str, depth: Int, name: Str, rule: Str? = none) -> Text {
-  ending = if rule is some(text) { ", \"rule\": {text}" } else { "" }
-  "\{\"type\": \"{kind}\", \"depth\": {depth}, \"weight\": 1, \"name\": \"{name}\"{ending}}"
-}
+import ./lines { document, line }
 
 fn large_tables() -> Text {
   var items: List<Text> = [`{"name": "Grail", "value": 1}`]
@@ -26,7 +22,7 @@ fn large_tables() -> Text {
   }
 
   outline.push(line("item", 1001, "Grail"))
-  "\{\"items\": [{items.join(",")}], \"outline\": [{outline.join(",")}]}"
+  document(items, outline)
 }
 
 fn main() {

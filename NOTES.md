@@ -26,6 +26,9 @@ None.
   over 10,000 different sums, if its common denominator has over 40,000 bits, or if it takes over
   5 million steps. Drawing 10 of 30 children with weights up to 1,000 normally fits. A carried entry
   skips a group that it would take past a limit.
+- An edit is also refused if its odds take over 20 seconds, as they can for large draws inside a
+  draw. A carried entry then stays where it is, and the next key skips that group. Opening has no
+  time limit.
 - A group with no children can still be chosen, and gives nothing. A draw of more children than the
   group has gives all of them.
 - The average value counts every copy of an item, though its chance counts it once.

@@ -4,6 +4,6 @@ stet 55 sha384:26ddffcae810c9e652173bd82c143449b901fbec22662ef3d37be99e9c436ea6b
 limits src/main.stet
   may edit $1
   only src/storage, test/large, test/run, test/slow_edit may use files
-  // The odds can take any time. So they're worked out with no limit only before the screen opens.
-  only src/document, src/sample may use src/survey.Survey.new
+  // The odds can take any time. Once the screen is open, they're worked out through src/timed.
+  only src/document, src/sample, src/timed may use src/survey.Survey.new
   only src/survey may use src/odds.Odds.of

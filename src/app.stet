@@ -1,4 +1,4 @@
-// The state of the editor, and what the designer can do to it. There are no ports here.
+// The state of the editor, and what the designer can do to it. It touches no file or terminal.
 part carrying, folding, history, prompts
 
 import unicode
@@ -12,6 +12,7 @@ import ./tables {
   DrawCount, Entry, EntryId, Gold, Group, Ids, Item, ItemId, Mistake, Name, Place, Rule, Tables,
   Weight, max_weight,
 }
+import ./timed { TooSlow, survey_within }
 
 // Text that's shown in a dialog until it's dismissed.
 pub data Page { title: Text, lines: List<Text> }
@@ -33,13 +34,15 @@ pub type App {
   pub notice: Wordings = [],
   folded: Set<EntryId> = Set(),
   ids: Ids,
+  // How long the odds after one edit may take.
+  time_limit: Duration,
   past: List<Version> = [],
   future: List<Version> = [],
 }
 
-pub fn App.new(take opened: Design) -> App {
+pub fn App.new(take opened: Design, time_limit: Duration = timed.default_limit) -> App {
   shared = Frozen.of(opened)
-  App { design: shared, saved: shared, ids: Ids.after(shared.survey.tables) }
+  App { design: shared, saved: shared, ids: Ids.after(shared.survey.tables), time_limit }
 }
 
 // Returns what's on the screen, which is a preview while an entry is being moved.
@@ -89,14 +92,19 @@ fn too_intricate(group: IntricateGroup) -> Text {
   "{group.name} would be too big a draw to work out exactly."
 }
 
+const too_slow = "The odds would take too long to work out exactly."
+
 // Adopts edited tables and selects the entry at `cursor`, unless the edit has to be refused.
 fn App.apply(edit self, take draft: Tables, cursor: Size) {
-  proposed = Survey(draft, @design.survey.chests) catch group {
-    return @notify(too_intricate(group))
+  proposed = survey_within(@time_limit, draft, @design.survey.chests) catch e {
+    return @notify(match e {
+      IntricateGroup(group) => too_intricate(group)
+      TooSlow(_) => too_slow
+    })
   }
 
   selects_another = proposed.tables.entries[cursor].id != @selected().id
-  if @propose(Frozen.of(proposed), "edit") and selects_another { @select(cursor) }
+  if @propose(proposed, "edit") and selects_another { @select(cursor) }
 }
 
 // Applies an edit that needs no prompt. `change` returns the position to select.

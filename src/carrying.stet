@@ -9,6 +9,8 @@ pub data Move {
   // Which of the places it's at.
   index: Size,
   preview: Frozen<Survey>,
+  // The groups where the odds took too long, which aren't tried again.
+  slow_groups: Set<EntryId> = Set(),
 }
 
 pub type Direction = up | down
@@ -44,22 +46,30 @@ fn Move.candidates(self, direction: Direction, stride: Stride) -> List<Size> {
   }
 }
 
-// A group whose draw would be too intricate with the entry in it is passed over.
+// A group whose draw would be too intricate with the entry in it is passed over. If the odds take
+// too long, the entry stays where it is, so that one key can't wait for group after group.
 pub fn App.carry(edit self, direction: Direction, stride: Stride) {
   move = copy @move else return
   known = move.preview.chests + @design.survey.chests
-  var passed_over = Set<EntryId>()
+  var passed_over = copy move.slow_groups
   for index in move.candidates(direction, stride) {
     place = move.places[index]
     if passed_over.has(place.group) { continue }
     moved = @design.survey.tables.moved(move.origin, place.slot)
-    preview = Survey(moved, known) catch group {
+    preview = survey_within(@time_limit, moved, known) catch e {
+      match e {
+        IntricateGroup(group) => @notify(too_intricate(group))
+        TooSlow(_) => {
+          @move = Move { ..move, slow_groups: move.slow_groups.union(Set.of([place.group])) }
+          return @notify(too_slow)
+        }
+      }
+
       _ = passed_over.add(place.group)
-      @notify(too_intricate(group))
       continue
     }
 
-    @move = Move { ..move, index, preview: Frozen.of(preview) }
+    @move = Move { ..move, index, preview }
     return @select(place.slot.at)
   }
 }

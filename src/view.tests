@@ -841,3 +841,10 @@ test "a carried entry waits for one slow group at each key, and for none twice" 
   _ = editor.press("\r")
   expect editor.app.move is none and editor.app.design == editor.app.saved
 }
+
+test "a long count of chests is rounded in the odds, and not cut down" {
+  prizes = [Prize { name: "Rock", weight: 8_685_888 }, Prize { name: "Gem", weight: 1 }]
+  var editor = Editor.open(chest_with_draw("Chest", "Loot", 1, prizes))
+  screen = editor.press("\x1b[F")
+  expect screen.contains("within 19,999,998 chests") and screen.contains("1/8685889 ~2.0e7")
+}

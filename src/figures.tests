@@ -44,3 +44,20 @@ test "any uncertain chance is the nearest percentage, or says which end it's clo
 
   expect percent(Fraction(hits, hits + misses), places) == expected
 }
+
+type Leading = Int where 100 <= it <= 999
+type MoreDigits = Int where 5 <= it <= 12
+
+test "a brief count is the nearest number with two digits" (
+  leading: Leading,
+  more: MoreDigits,
+  rest: Size,
+) {
+  count = leading * 10.pow(more) + rest % 10.pow(more)
+  shown = brief_count(nat(count))
+  (digits, some(power)) = shown.cut('e') else panic("it has no exponent")
+  tenths = digits.trim_prefix("~").replace(".", "").to_int() else panic("it has no digits")
+  exponent = power.to_int() else panic("it has no exponent")
+  expect 10 <= tenths <= 99 and digits == "~{tenths / 10}.{tenths % 10}"
+  expect (tenths * 10.pow(exponent - 1) - count).abs() <= 5 * 10.pow(more)
+}

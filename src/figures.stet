@@ -88,12 +88,12 @@ pub fn chest_count(count: Nat) -> Text {
   if count == nat(1) { "1 chest" } else { "{count.decimal().with_commas()} chests" }
 }
 
-// Fits a count in a narrow column.
+// Fits a count in a narrow column, by rounding a long one to its nearest two digits.
 pub fn brief_count(count: Nat) -> Text {
   digits = count.decimal()
-  if digits.size <= 7 {
-    digits.with_commas()
-  } else {
-    "~{digits[..1]}.{digits[1..2]}e{digits.size - 1}"
-  }
+  if digits.size <= 7 { return digits.with_commas() }
+
+  half_step = nat(5).mul(nat(10).pow(digits.size - 3))
+  rounded = count.add(half_step).decimal()
+  "~{rounded[..1]}.{rounded[1..2]}e{rounded.size - 1}"
 }

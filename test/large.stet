@@ -35,7 +35,7 @@ fn main() {
 
   // 2^1000 × ln 10 is about 2.467e301.
   large.press("\x1b[F", "1001: Grail")
-  large.press("", "~2.4e301")
+  large.press("", "~2.5e301")
   large.press("s", "Saved.")
   large.quit()
 

@@ -848,3 +848,11 @@ test "a long count of chests is rounded in the odds, and not cut down" {
   screen = editor.press("\x1b[F")
   expect screen.contains("within 19,999,998 chests") and screen.contains("1/8685889 ~2.0e7")
 }
+
+test "a chest that's worth very little doesn't look worthless" {
+  prizes = [Prize { name: "Rock", weight: 9999, value: 0 }, Prize { name: "Gem", weight: 1 }]
+  var editor = Editor.open(chest_with_draw("Chest", "Loot", 1, prizes))
+  screen = editor.press("")
+  expect screen.contains("Average <0.01 gold (1/1000)")
+  expect screen.contains("Its average value is 1/1000 (<0.01) gold.")
+}

@@ -62,3 +62,10 @@ test "a brief count is the nearest number with two digits" (
   expect 10 <= tenths <= 99 and digits == "~{tenths / 10}.{tenths % 10}"
   expect (tenths * 10.pow(exponent - 1) - count).abs() <= 5 * 10.pow(more)
 }
+
+test "a rounded figure reads as zero only if it is zero" (top: u8, bottom: Count) {
+  (number, places) = (Fraction(top, bottom + 255), Size(each(2, 4, 8)))
+  for shown in [decimal(number, places), percent(number, places)] {
+    expect shown.char_list().all(char => char is '0' | '.' | '%') == (top == 0)
+  }
+}

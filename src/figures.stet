@@ -24,8 +24,11 @@ fn with_point(units: Nat, places: Size) -> Text {
   "{digits[..digits.size - places]}.{digits[digits.size - places..]}"
 }
 
+// Only zero itself is "0.00".
 pub fn decimal(number: Fraction, places: Size = 2) -> Text {
-  with_point(scaled(number, places), places)
+  units = scaled(number, places)
+  if units.is_zero() and not number.is_zero() { return "<{with_point(nat(1), places)}" }
+  with_point(units, places)
 }
 
 // Only an impossible chance is "0%", and only a certain one is "100%".

@@ -2,6 +2,7 @@
 import sockets { FakeSignals }
 import system { FakeDisk, FakeEnv, FakeLog, FakeStdin, FakeStdout }
 import unix { FakeTerminal }
+import ./design { Design }
 
 with Env = FakeEnv { vars: Map(), arguments: ["loot"] },
   Fs, Disk, FileInfo, FileControl = FakeDisk.new(),
@@ -135,9 +136,20 @@ test "a failed save doesn't quit, and tables that can't be kept are printed" {
   Stdin.after(2s, "\x03")
   expect run_with("{small_edit}qy") == 130
   expect Stdout.out.contains("Not saved") and Stdout.out.contains(`"name": "Copper coins"`)
+  expect printed_document().0.survey.tables.entries[1].weight == 2
+}
 
+// Returns the tables and reports that a rescue printed.
+fn printed_document() -> (Design, List<document.Report>) {
   start = Stdout.out.find('{') else panic("no tables were printed")
-  expect document.decode(Stdout.out[start..]).0.survey.tables.entries[1].weight == 2
+  document.decode(Stdout.out[start..])
+}
+
+test "tables that are printed have their reports" {
+  expect run_with("{small_edit}sq") == 0
+  Fs.free_bytes = 0
+  expect run_with("{small_edit}\x03") == 130
+  expect printed_document().1.map(report => report.lines[1].last_bytes(7)) == ["1 → 2", "2 → 3"]
 }
 
 test "a file that isn't tables is left alone" {

@@ -152,6 +152,24 @@ test "tables that are printed have their reports" {
   expect printed_document().1.map(report => report.lines[1].last_bytes(7)) == ["1 → 2", "2 → 3"]
 }
 
+test "whatever fails, a rescue leaves the unsaved tables somewhere, with every report" {
+  var state = State { app: App.new(sample_design()), storage: storage.open("loot").0 }
+  state.app.select(1)
+  state.app.nudge_weight(1)
+  expect save(edit state.app, edit state.storage)
+  state.app.nudge_weight(1)
+  simulate(only: [:error], () => rescue(edit state))
+
+  (kept, reports) = if not Stdout.out.is_empty() {
+    printed_document()
+  } else {
+    document.decode(Fs.files["{state.storage.place()}/tables.json"])
+  }
+
+  expect kept.is_same_as(state.app.design.value) and coin_weight("loot") == 2
+  expect reports.map(report => report.lines[1].last_bytes(7)) == ["1 → 2", "2 → 3"]
+}
+
 test "a file that isn't tables is left alone" {
   Fs.files["loot/tables.json"] = copy "shopping list".bytes
   expect run_with("sq") == 1 and Fs.files["loot/tables.json"] == "shopping list"

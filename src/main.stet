@@ -59,8 +59,9 @@ fn save(edit app: App, edit storage: Storage) -> Bool {
 
 // Keeps changes that the designer had no chance to save, without replacing the saved tables.
 fn rescue(edit state: State) {
-  state.storage.save_aside(state.app.design.value, state.app.changes()) catch e {
-    Console.print(document.encode(state.app.design.value, []))
+  changes = state.app.changes()
+  state.storage.save_aside(state.app.design.value, changes) catch e {
+    Console.print(document.encode(state.app.design.value, state.storage.reports_after(changes)))
     return io.print_error(
       "treasure: your unsaved tables are printed above, since they can't be kept: {e}"
     )

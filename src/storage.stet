@@ -38,6 +38,20 @@ spec fn is_recorded(earlier: [Report], changes: [Text], now: [Report]) -> Bool {
     and (changes.is_empty() or now[earlier.size].lines == changes)
 }
 
+// Returns the reports that a save of these changes would have.
+pub fn Storage.reports_after(self, changes: [Text]) -> List<Report> {
+  claim is_recorded(@reports.value, changes, result)
+
+  var reports = copy @reports.value
+  if not changes.is_empty() {
+    reports.push(Report { saved_at: Clock.now(), lines: copy changes })
+  } else if reports.is_empty() {
+    reports.push(Report { saved_at: Clock.now(), lines: ["No changes"] })
+  }
+
+  reports
+}
+
 // Saves the design with a report of its changes, in one step. Fails with `changed` if someone else
 // has saved since.
 pub fn Storage.save(edit self, current: Design, changes: [Text]) {
@@ -51,13 +65,7 @@ pub fn Storage.save(edit self, current: Design, changes: [Text]) {
   claim if succeeds { Snapshot.replace_if_unchanged returned _ }
   claim never uses files except [files.read, io.make_folders, Snapshot.replace_if_unchanged]
 
-  var reports = copy @reports.value
-  if not changes.is_empty() {
-    reports.push(Report { saved_at: Clock.now(), lines: copy changes })
-  } else if reports.is_empty() {
-    reports.push(Report { saved_at: Clock.now(), lines: ["No changes"] })
-  }
-
+  reports = @reports_after(changes)
   io.make_folders(@folder)
   file: Path = "{@folder}/{tables_file}"
   found = file_changes.snapshot(file)

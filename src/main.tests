@@ -67,6 +67,13 @@ test "Ctrl-C isn't a success, and keeps unsaved changes beside the saved ones" {
   expect ["loot", "loot/recovered-1", "loot/recovered-2"].map(coin_weight) == [1, 2, 3]
 }
 
+test "a recovered folder that I can't read doesn't stop a rescue" {
+  Fs.files["loot/recovered-1/tables.json"] = copy "a colleague's".bytes
+  Fs.denied = ["loot/recovered-1/tables.json"]
+  expect run_with("{small_edit}\x03") == 130 and Fs.files.has("loot/recovered-2/tables.json")
+  expect coin_weight("loot/recovered-2") == 2
+}
+
 test "rescued changes are reported, after the earlier saves' reports" {
   expect run_with("{small_edit}sq") == 0 and run_with("{small_edit}s+\x03") == 130
   expect reported_weights("loot/recovered-1") == ["3 → 4", "2 → 3", "1 → 2"]

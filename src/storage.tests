@@ -89,3 +89,28 @@ test "a file that someone else has put back to an earlier save isn't overwritten
   expect mine.save(with_weight(3), ["three"]) fails io.Error { reason: :changed, .. }
   expect on_disk("loot") == (1, ["one"])
 }
+
+// What may already have a recovered folder's name.
+table Obstacle | path: Str            | is_denied: Bool {
+  saved        | "/tables.json"       | false
+  unreadable   | "/tables.json"       | true
+  report_alone | "/tables-report.txt" | false
+  odd_folder   | "/tables.json/notes" | false
+  file         | ""                   | false
+}
+
+test "saving aside takes a new name, whatever is in the way, and leaves all of that alone" (
+  obstacles: [Obstacle; 2],
+) {
+  paths = List.filled_by(2, at => "loot/recovered-{at + 1}{obstacles[at].path}")
+  for at, path in paths {
+    Fs.files[path] = copy "theirs".bytes
+    if obstacles[at].is_denied { Fs.denied.push(path) }
+  }
+
+  var mine = open("loot").0
+  mine.save_aside(with_weight(3), ["three"])
+  mine.copy_reports()
+  expect paths.all(path => Fs.files[path] == "theirs")
+  expect mine.place() == "loot/recovered-3" and on_disk("loot/recovered-3") == (3, ["three"])
+}

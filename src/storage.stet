@@ -80,15 +80,17 @@ pub fn Storage.save(edit self, current: Design, changes: [Text]) {
 // Saves in a new folder inside this one, which later saves then go to.
 pub fn Storage.save_aside(edit self, current: Design, changes: [Text]) {
   claim if succeeds { is_recorded(old @reports.value, changes, @reports.value) }
-  claim never uses files except [Storage.save]
+  claim never uses files except [io.exists, Storage.save]
 
-  var number = 1
+  var number = 0
   loop {
-    var aside = Storage("{@folder}/recovered-{number}", none, copy @reports.value)
-    aside.save(current, changes) catch io.Error { reason: :changed, .. } {
-      number += 1
-      continue
-    }
+    number += 1
+    folder: Path = "{@folder}/recovered-{number}"
+    if io.exists(folder) { continue }
+
+    // Someone else may take the name first.
+    var aside = Storage(folder, none, copy @reports.value)
+    aside.save(current, changes) catch io.Error { reason: :changed, .. } { continue }
 
     self = aside
     return

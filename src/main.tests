@@ -94,6 +94,21 @@ test "the report after a failed save still has that save's changes" {
   expect reported_weights("loot") == ["1 → 3"]
 }
 
+test "an edit that's undone after a failed save doesn't stay in the file unnoticed" {
+  var editor = App.new(sample_design()), folder = storage.open("loot").0
+  expect save(edit editor, edit folder)
+  editor.select(1)
+  editor.nudge_weight(1)
+
+  // This fails the sync of the folder, after the file has been renamed.
+  Fs.syncs_before_failure = 2
+  expect not save(edit editor, edit folder) and coin_weight("loot") == 2
+  expect editor.page is some(page) and page.title == "Not saved"
+
+  editor.undo()
+  expect editor.has_changes()
+}
+
 test "a save that had to go elsewhere says so, and doesn't let the editor quit" {
   var editor = App.new(sample_design()), folder = storage.open("loot").0
   editor.select(1)

@@ -109,6 +109,20 @@ test "an edit that's undone after a failed save doesn't stay in the file unnotic
   expect editor.has_changes()
 }
 
+test "whatever fails, the editor shows nothing unsaved only if the file has its tables" {
+  var editor = App.new(sample_design()), folder = storage.open("loot").0
+  expect save(edit editor, edit folder)
+  editor.select(1)
+  editor.nudge_weight(1)
+  _ = simulate(only: [:error], () => save(edit editor, edit folder))
+  if each(false, true) { editor.undo() }
+
+  weight = editor.tables().entries[1].weight
+  expect editor.has_changes() or coin_weight("loot") == weight
+  expect save(edit editor, edit folder) and not editor.has_changes()
+  expect coin_weight("loot") == weight
+}
+
 test "a save that had to go elsewhere says so, and doesn't let the editor quit" {
   var editor = App.new(sample_design()), folder = storage.open("loot").0
   editor.select(1)

@@ -53,4 +53,6 @@ None.
 - The Was column compares with the last save, or during a move, with the odds before it.
 - A save with no changes adds no report, unless it's the first. The first report in a new folder
   compares with the sample.
+- After a save fails, the tables count as unsaved until one succeeds, even if you undo, since the
+  file may have been replaced all the same.
 - Undo lasts for the run, and goes back past a save.

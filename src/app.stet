@@ -22,6 +22,8 @@ pub type App {
   pub readonly design: Frozen<Design>,
   // The design as it was opened or last saved.
   pub readonly saved: Frozen<Design>,
+  // Whether a save has failed since. It may have done so after replacing the file.
+  is_file_in_doubt: Bool = false,
   // The position of the selected entry in the outline that's shown.
   pub readonly cursor: Size = 0,
   // The item that's selected in the list of odds.
@@ -139,15 +141,18 @@ pub fn App.nudge_weight(edit self, step: Int) {
   })
 }
 
-pub fn App.has_changes(self) -> Bool { not @design.is_same_as(@saved.value) }
+pub fn App.has_changes(self) -> Bool { @is_file_in_doubt or not @design.is_same_as(@saved.value) }
 
 pub fn App.changes(self) -> List<Text> { report.changes(@saved.value, @design.value) }
 
-pub fn App.mark_saved(edit self) { @saved = @design }
+pub fn App.mark_saved(edit self) { (@saved, @is_file_in_doubt) = (@design, false) }
+
+pub fn App.mark_save_failed(edit self) { @is_file_in_doubt = true }
 
 pub fn App.show_changes(edit self) {
-  if not @has_changes() { return @notify("Nothing has changed.") }
-  @open_page("Unsaved changes", @changes())
+  changes = @changes()
+  if changes.is_empty() { return @notify("Nothing has changed.") }
+  @open_page("Unsaved changes", changes)
 }
 
 pub fn App.toggle_lock(edit self, item: ItemId) {

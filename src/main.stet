@@ -39,7 +39,9 @@ fn save(edit app: App, edit storage: Storage) -> Bool {
       )
     }
   } catch e {
-    app.open_page("Not saved", ["{e}"])
+    app.mark_save_failed()
+    doubt = "Until a save succeeds, {tables_file} may hold either these tables or the earlier ones."
+    app.open_page("Not saved", ["{e}", doubt])
     return false
   }
 

@@ -94,6 +94,19 @@ test "an unlisted item that loses its name to another is reported as deleted" {
   expect report_to(after).contains("Items\n  Renamed Sword to Axe\n  Deleted Axe, worth 3 gold\n")
 }
 
+test "the odds of a deleted item or chest can't be taken for those of one with its name" {
+  var after = outline(start), ids = Ids.after(after)
+  after.delete(6)
+  after.delete(3)
+  after.rename_item(ItemId(0), "Axe")
+  _ = after.add(after.add_chest("Hoard", edit ids), :item(ItemId(2)), edit ids)
+  report = report_to(after)
+  expect report.contains("  Axe: 1/4 (25.00%) → 100%")
+  expect report.contains("  Axe (deleted): 3/4 (75.00%) → 0%")
+  expect report.contains("Odds in Hoard\n  Average value: 0.00 → 4.00 gold")
+  expect report.contains("Odds in Hoard (deleted)\n  Average value: 4.00 → 0.00 gold")
+}
+
 // The model below looks everything up in both designs, one entry, item, lock and chance at a time.
 
 fn position(whole: Tables, id: EntryId) -> Size? {

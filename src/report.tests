@@ -333,3 +333,27 @@ test "a report has every difference between two designs, and nothing else" (
     expect report.is_empty() == before.is_same_as(after)
   }
 }
+
+test "a line of the odds that has an item's name is about the item that now has it" (
+  edits: [Edit; 8],
+) {
+  first = design_of(outline("1 Chest one\n  1 Axe\n  2 Ring\n  4 Cape\n  8 Sword"))
+  var last = copy first, ids = Ids.after(first.survey.tables)
+  for step in edits {
+    last = edited(last, step, edit ids) catch _ { last }
+  }
+
+  for (before, after) in [(first, last), (last, first)] {
+    lines = with_titles(changes(before, after))
+    chest = after.survey.tables.entries[0]
+
+    // Two chests that both exist may share a name.
+    if after.survey.chests.size > 1 { continue }
+    for item, about in after.survey.tables.items {
+      needed = chests_needed(after.survey.chance(chest.id, item))
+      ending = needed.map(count => figures.chest_count(count)) else "never"
+      label = "Odds in {after.survey.tables.name_of(chest)}: {about.name}: "
+      expect lines.all(line => not line.starts_with(label) or line.ends_with("→ {ending}"))
+    }
+  }
+}

@@ -41,7 +41,8 @@ None.
   the list of locks. If more than four locks would break, each gets one line.
 - A moved entry keeps its weight. Locks are checked where it's dropped, and not on the way there.
 - A report lists the net differences, so an edit that was undone isn't in it. It gives a fraction of
-  more than about 50 digits as a decimal, with enough places to show the change.
+  more than about 50 digits as a decimal, with enough places to show the change. In its odds, an
+  item or a chest that no longer exists is marked "(deleted)".
 - A file that's damaged, has an unknown field, or was edited by hand so that a locked chance is wrong
   isn't opened, and is left as it is.
 - In the odds, a fraction is shown if it fits beside the whole names of the rows in sight, and is

@@ -135,6 +135,9 @@ fn hunt_length(chance: Fraction) -> Text {
   chests_needed(chance).map(count => figures.chest_count(count)) else "never"
 }
 
+// Another item or chest may have the name by now.
+fn as_deleted(name: Str) -> Text { "{name} (deleted)" }
+
 fn odds_changes(before: Survey, after: Survey, chest: EntryId) -> List<Text> {
   var lines = List<Text>()
   if before.average(chest) != after.average(chest) {
@@ -146,7 +149,12 @@ fn odds_changes(before: Survey, after: Survey, chest: EntryId) -> List<Text> {
     was = before.chance(chest, item)
     now = after.chance(chest, item)
     if was == now { continue }
-    name = (after.tables.items.get(item) else before.tables.item(item)).name
+    name = if after.tables.items.has(item) {
+      after.tables.item(item).name
+    } else {
+      as_deleted(before.tables.item(item).name)
+    }
+
     change = figures.change(was, now, figures.percent)
     lines.push("{name}: {change}; 9 in 10: {hunt_length(was)} → {hunt_length(now)}")
   }
@@ -171,7 +179,7 @@ pub fn changes(before: Design, after: Design) -> List<Text> {
 
   for chest in Set.of((after.survey.chests + before.survey.chests).map(rated => rated.chest.id)) {
     name = if after.survey.rated(chest) is none {
-      was.chest_name(chest)
+      as_deleted(was.chest_name(chest))
     } else {
       now.chest_name(chest)
     }

@@ -61,7 +61,7 @@ test "each other kind of edit is reported" {
       Blade: 1/4 (25.00%) → 1/2 (50.00%); 9 in 10: 9 chests → 4 chests
       Axe: 3/4 (75.00%) → 1/2 (50.00%); 9 in 10: 2 chests → 4 chests
       Cape: 0% → 100%; 9 in 10: never → 1 chest
-    Odds in Hoard
+    Odds in Hoard (deleted)
       Average value: 4.00 → 0.00 gold
       Ring: 100% → 0%; 9 in 10: 1 chest → never
     """
@@ -189,11 +189,17 @@ fn odds_differences(before: Design, after: Design, chest: EntryId) -> List<Text>
   for item in items_of_both(before, after) {
     chances = [before, after].map(side => side.survey.chance(chest, item))
     if chances[0] == chances[1] { continue }
-    latest = if after.survey.tables.items.has(item) { after } else { before }
+    (latest, mark) = if after.survey.tables.items.has(item) {
+      (after, "")
+    } else {
+      (before, " (deleted)")
+    }
+
+    name = "{latest.survey.tables.item(item).name}{mark}"
     change = figures.change(chances[0], chances[1], figures.percent)
     hunts =
       chances.map(chance => chests_needed(chance).map(n => figures.chest_count(n)) else "never")
-    lines.push("{latest.survey.tables.item(item).name}: {change}; 9 in 10: {hunts[0]} → {hunts[1]}")
+    lines.push("{name}: {change}; 9 in 10: {hunts[0]} → {hunts[1]}")
   }
 
   lines
@@ -231,7 +237,11 @@ fn differences(before: Design, after: Design) -> List<Text> {
   // A chest that's in both goes by its later name.
   chests = (was.entries + now.entries).filter(entry => entry.depth == 0)
   var names = Map<EntryId, Text>()
-  for chest in chests { names[chest.id] = now.name_of(chest) }
+  for chest in chests {
+    mark = if position(now, chest.id) is none { " (deleted)" } else { "" }
+    names[chest.id] = "{now.name_of(chest)}{mark}"
+  }
+
   for chest, name in names {
     lines += odds_differences(before, after, chest).map(line => "Odds in {name}: {line}")
   }

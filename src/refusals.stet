@@ -24,7 +24,9 @@ pub fn describe(design: Design, breaches: [Breach], action: Str) -> List<Text> {
     }
   }
 
-  lines.append(["", "To allow it, select the item and press l to unlock it."])
+  // The entry of a refused move is still being carried, and l does nothing until it's put back.
+  first = if action == "move" { "cancel the move, " } else { "" }
+  lines.append(["", "To allow it, {first}select the item and unlock it with l."])
   for breach in breaches.filter(breach => is_long(breach.lock.chance) or is_long(breach.after)) {
     lines.append([
       "",

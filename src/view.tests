@@ -198,7 +198,8 @@ test "a lock stops a deletion and a new weight" {
   var editor = Editor()
   _ = editor.press("{down.repeat(8)}l")
   locked = copy editor.app.design
-  expect editor.press(each("x", "+", "{up}w9\r", "{up.repeat(8)}x")).contains("Before: 3/100")
+  refusal = editor.press(each("x", "+", "{up}w9\r", "{up.repeat(8)}x"))
+  expect refusal.contains("Before: 3/100") and refusal.contains("To allow it, select the item")
   expect editor.app.design == locked
 }
 
@@ -663,7 +664,7 @@ test "short fractions stay beside their percentages in a refusal" {
     "Before: 3/100 (3.00%)",
     "After: 3/91 (3.30%)",
     "",
-    "To allow it, select the item and press l to unlock it.",
+    "To allow it, cancel the move, select the item and unlock it with l.",
   ]
 }
 

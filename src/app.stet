@@ -78,6 +78,13 @@ pub fn App.open_page(edit self, take title: Text, take lines: List<Text>) {
 
 // Adopts the proposed tables, or else shows the locks that they would break and returns false.
 fn App.propose(edit self, take proposed: Frozen<Survey>, action: Str) -> Bool {
+  // It refuses just the tables that would alter a locked chance, and never gets by on fewer locks.
+  claim result
+    == every lock in old @design.locks { proposed.chance(lock.chest, lock.item) == lock.chance }
+
+  claim @design.locks == old @design.locks
+  claim if result { @design.survey.tables == proposed.tables }
+
   // A refusal changes nothing but the page that's shown.
   claim result or (@page is not none and identical(self, App { ..old self, page: @page }))
 

@@ -29,6 +29,10 @@ type State { app: App, storage: Storage }
 
 // Returns whether the tables are now in the folder that they were meant for, with nothing to tell.
 fn save(edit app: App, edit storage: Storage) -> Bool {
+  // The tables are marked as saved, and it returns true, only after a save that succeeded.
+  claim before App.mark_saved(_) { Storage.save returned _ or Storage.save_aside returned _ }
+  claim if result { App.mark_saved called }
+
   changes = app.changes()
   var warnings = List<Text>()
   {
@@ -61,6 +65,8 @@ fn save(edit app: App, edit storage: Storage) -> Bool {
 
 // Keeps changes that the designer had no chance to save, without replacing the saved tables.
 fn rescue(edit state: State) {
+  claim Storage.save_aside returned _ or Console.print called
+
   changes = state.app.changes()
   state.storage.save_aside(state.app.design.value, changes) catch e {
     Console.print(document.encode(state.app.design.value, state.storage.reports_after(changes)))

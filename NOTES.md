@@ -1,7 +1,14 @@
 # Notes
 
 ## Open questions about the spec
-None.
+- Is 20 seconds the right limit for an edit? A slower machine refuses more, and a chest that's
+  already that slow takes only edits that lighten it. It could instead wait until you cancel.
+- Should a report list edits that were made to `tables.json` by hand? It compares with the file as
+  it was opened, so they're in no report. Listing them means keeping a second copy of the tables.
+- Should opening a folder mention its recovered folders? If you close the terminal, your changes are
+  rescued, but the line that says where is lost with the window.
+- May two chests have one name? They can, and a report or a refusal then doesn't say which it means.
+- Should undo have a limit? It has none, and an edit to a chest of 10,000 items keeps about 5 MB.
 
 ## Rules that must always hold
 1. Every chance and average that I see is worked out exactly, and a rounded one never looks
@@ -51,6 +58,7 @@ None.
 - A name that could be taken for another item's if it were shortened wraps onto more lines instead.
 - A line under the outline leaves out a fraction that would make it too long. If the number of chests
   still doesn't fit, the line is worded more briefly, and at last gives it as the odds do, as "~2.3e36".
+- A count such as "~2.3e36" is rounded to the nearest, so it can be a little under the true one.
 - The Was column compares with the last save, or during a move, with the odds before it.
 - A save with no changes adds no report, unless it's the first. The first report in a new folder
   compares with the sample.

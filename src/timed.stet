@@ -1,5 +1,5 @@
 // Working out the odds while the screen is open. The limits in draw.stet are on one group's
-// weights, and draws that are nested or share many items can take hours without passing them.
+// weights, and draws that are nested or share many items can take minutes without passing them.
 import cores
 import tasks
 import ./survey { Rated, Survey }

@@ -1,14 +1,9 @@
 # Notes
 
 ## Open questions about the spec
-- Is 20 seconds the right limit for an edit? A slower machine refuses more, and a chest that's
-  already that slow takes only edits that lighten it. It could instead wait until you cancel.
-- Should a report list edits that were made to `tables.json` by hand? It compares with the file as
-  it was opened, so they're in no report. Listing them means keeping a second copy of the tables.
 - Should opening a folder mention its recovered folders? If you close the terminal, your changes are
   rescued, but the line that says where is lost with the window.
 - May two chests have one name? They can, and a report or a refusal then doesn't say which it means.
-- Should undo have a limit? It has none, and an edit to a chest of 10,000 items keeps about 5 MB.
 
 ## Rules that must always hold
 1. Every chance and average that I see is worked out exactly, and a rounded one never looks
@@ -19,7 +14,8 @@
 4. The number of chests is enough for nine players in ten, and one fewer isn't.
 5. Moving an entry never loses it, doubles it or leaves its contents behind.
 6. My work isn't lost: a save is whole or doesn't happen, and never overwrites someone else's.
-7. Each save comes with a report of everything that differs from the save before it.
+7. Each save comes with a report of everything that differs from the tables as they were last
+   opened or saved. So edits that I make to the file by hand are in no report.
 8. I can always tell which item a chance belongs to, whatever I've done before on that screen.
 9. Part of a number is never shown in the odds as if it were the number.
 10. A refusal gives each broken lock's before and after ahead of any long fraction.
@@ -64,4 +60,4 @@
   compares with the sample.
 - After a save fails, the tables count as unsaved until one succeeds, even if you undo, since the
   file may have been replaced all the same.
-- Undo lasts for the run, and goes back past a save.
+- Undo has no limit. It lasts for the run, and goes back past a save.

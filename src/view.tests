@@ -857,3 +857,22 @@ test "a chest that's worth very little doesn't look worthless" {
   expect screen.contains("Average <0.01 gold (1/1000)")
   expect screen.contains("Its average value is 1/1000 (<0.01) gold.")
 }
+
+// Types the keys, and returns the lines of the outline, without its border or scroll bar.
+fn Editor.outline_lines(edit self, keys: Str) -> List<Text> {
+  screen = @press(keys)
+  screen.lines()
+    .filter(line => line.starts_with("│"))
+    .map(line => "{line.trim_prefix("│").cut_text("│").0.replace("┃", "").trim()}")[1..]
+}
+
+test "a group's name is shortened in the outline, and its rule isn't" {
+  var editor = Editor()
+  expect editor.outline_lines("{down.repeat(5)}r\x15Uncommon weapons\r")[5]
+    == "▾ Uncommon w… pick one 3"
+  expect editor.outline_lines("t12\r")[5] == "▾ Uncommon we… draw 12 3"
+  expect editor.outline_lines("m")[5] == "↕ Uncommon we… draw 12 3"
+
+  editor.session.resize((160, 24))
+  expect editor.outline_lines("")[5] == "↕ Uncommon weapons draw 12 3 30.00%"
+}

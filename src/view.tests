@@ -3,7 +3,7 @@ import ./figures
 import ./hunt { chests_needed }
 import ./sample { sample_design }
 import ./survey { Survey }
-import ./tables { Entry, EntryId, Group, Item, Tables }
+import ./tables { Entry, EntryId, Group, Item, Rule, Tables }
 
 const up = "\x1b[A"
 const down = "\x1b[B"
@@ -875,4 +875,64 @@ test "a group's name is shortened in the outline, and its rule isn't" {
 
   editor.session.resize((160, 24))
   expect editor.outline_lines("")[5] == "↕ Uncommon weapons draw 12 3 30.00%"
+}
+
+type Nesting = Int where 0 <= it <= 9
+
+// A name with no spaces, and no letter that's in a rule.
+fn name_of_length(length: NameLength, is_wide: Bool) -> Text {
+  (if is_wide { "剣" } else { "X" }).repeat(length + 1)
+}
+
+// Opens a chest with groups nested in it, which all have this name, rule and weight.
+fn nested_editor(group: Group, weight: Int, depth: Nesting, size: (Int, Int)) -> Editor {
+  entries = List.filled_by(depth + 1, at => Entry {
+    id: EntryId(at),
+    depth: at,
+    weight,
+    content: :group(group),
+  })
+
+  Editor.open(Design(Frozen.of(Survey(Tables.of(entries, Map())))), size)
+}
+
+test "a rule in the outline is whole, and is left out only if four letters don't fit beside it" (
+  length: NameLength,
+  is_wide: Bool,
+  rule: Rule,
+  rarity: Rarity,
+  depth: Nesting,
+  widths: [Columns; 3],
+  is_low: Bool,
+  is_carried: Bool,
+) {
+  name = name_of_length(length, is_wide)
+  height = if is_low { 12 } else { 24 }
+  var editor = nested_editor(Group { name, rule }, rarity.weight, depth, (80, height))
+  _ = editor.press(if is_carried { "\x1b[Fm" } else { "" })
+  for columns in widths {
+    editor.session.resize((columns, height))
+    screen = editor.draw("")
+    lines = screen.lines().filter(line => line.starts_with("│"))
+
+    // The titles end a space before the weights.
+    weights = if depth == 0 { 2 } else { max(2, "{rarity.weight}".size) }
+    end = tui.display_width(lines[0].cut_text("Wt").0) + 2 - weights - 1
+    for line in lines[1..] {
+      title = cells(line, 1, end).replace("↕", "▾")
+      (indent, some(rest)) = title.cut_text("▾ ") else continue
+      (shown, after) = rest.trim().cut(' ')
+      expect shown == name or (shown.ends_with("…") and name.starts_with(shown.trim_suffix("…")))
+
+      room = end - 1 - tui.display_width("{indent}▾  {rule.describe()}")
+      least = if length < 4 { name } else { "{name_of_length(3, is_wide)}…" }
+      if min(tui.display_width(name), tui.display_width(least)) <= room {
+        expect after == rule.describe()
+        expect shown == name
+          or (tui.display_width(name) > room and tui.display_width(shown) >= room - 1)
+      } else {
+        expect after is none
+      }
+    }
+  }
 }

@@ -19,6 +19,7 @@
 8. I can always tell which item a chance belongs to, whatever I've done before on that screen.
 9. Part of a number is never shown in the odds as if it were the number.
 10. A refusal gives each broken lock's before and after ahead of any long fraction.
+11. A group's rule is never shown in part.
 
 ## Other rules
 - A lock stops every edit that would alter its chance, such as a new weight or a deletion, and not
@@ -48,6 +49,8 @@
   item or a chest that no longer exists is marked "(deleted)".
 - A file that's damaged, has an unknown field, or was edited by hand so that a locked chance is wrong
   isn't opened, and is left as it is.
+- In the outline, a group's or a chest's name is shortened to keep its rule whole. If the rule has no
+  room beside four letters of the name and "…", it's left out.
 - In the odds, a fraction is shown if it fits beside the whole names of the rows in sight, and is
   otherwise "…". If even the heading "Exactly" doesn't fit, that column is left out, and only then is
   a name shortened. Headings are whole. Well below 80 columns, Was and "9 in 10" are left out too.

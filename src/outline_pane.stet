@@ -1,9 +1,10 @@
 // The left pane: the outline of chests, groups and items.
+import unicode
 import extra/term_ui as ui
 import extra/tui { Run, Style }
 import ./app { App }
 import ./figures
-import ./tables { Tables }
+import ./tables { Group, Tables }
 
 const columns = [
   ui.TableColumn { title: "Entry" },
@@ -13,6 +14,9 @@ const columns = [
 
 // A pane that's narrower than this leaves out the last column.
 const wide = 44
+
+// A group's rule is left out if it would leave its name fewer letters than this.
+const min_name_letters = 4
 
 pub fn show(edit app: App, width: Size) {
   ui.panel(
@@ -24,7 +28,9 @@ pub fn show(edit app: App, width: Size) {
       selected = visible.find(app.cursor) else panic("the selected entry isn't folded away")
       chosen = ui.table_list("outline", headings, visible.size, selected, (row, column) => {
         match column {
-          0 => ui.styled_text(title(app, visible[row], width), wraps: false)
+          0 => ui.with_size(height: :fixed(1), (room, _) => {
+            ui.styled_text(title(app, visible[row], width, room), wraps: false)
+          })
           1 => weight(app.tables(), visible[row])
           else => ui.label(figures.percent(app.shown().reach(visible[row])), align: :right)
         }
@@ -54,15 +60,29 @@ fn indentation(depth: Size, width: Size) -> Text {
   if depth <= deepest { "  ".repeat(depth) } else { "{"  ".repeat(deepest)}{depth}: " }
 }
 
-fn title(app: App, at: Size, width: Size) -> List<Run> {
+// The rule is whole or left out, since "draw 1…" would read as another rule.
+fn group_title(indent: Str, group: Group, room: Size) -> List<Run> {
+  bold = Style { bold: true }
+  rule = group.rule.describe()
+  name_room = Size(max(0, room - tui.display_width("{indent} {rule}")))
+  shortest = "{unicode.first_graphemes(group.name, min_name_letters)}…"
+  if min(tui.display_width(group.name), tui.display_width(shortest)) > name_room {
+    return [Run { text: "{indent}{group.name}", style: bold }]
+  }
+
+  [
+    Run { text: "{indent}{tui.truncate(group.name, name_room)} ", style: bold },
+    Run { text: rule, style: Style { color: :cyan } },
+  ]
+}
+
+// `width` is the pane's, and `room` is what the other columns leave of it.
+fn title(app: App, at: Size, width: Size, room: Size) -> List<Run> {
   entry = app.tables().entries[at]
   indent = indentation(entry.depth, width) + marker(app, at)
   name = app.tables().name_of(entry)
   match entry.content {
-    :group(group) => [
-      Run { text: "{indent}{name} ", style: Style { bold: true } },
-      Run { text: group.rule.describe(), style: Style { color: :cyan } },
-    ]
+    :group(group) => group_title(indent, group, room)
     :item(_) => [Run { text: "{indent}{name}" }]
     :nothing => [Run { text: "{indent}{name}", style: Style { dim: true, italic: true } }]
   }

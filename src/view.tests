@@ -936,3 +936,10 @@ test "a rule in the outline is whole, and is left out only if four letters don't
     }
   }
 }
+
+test "a rule stays whole as a long weight or a scroll bar takes its room" {
+  var editor = Editor((80, 12))
+  expect editor.outline_lines("{down.repeat(9)}w1000000000\r").has("▾ Suppli… draw 2 1000000000")
+  expect editor.outline_lines(up.repeat(4)).has("▾ Weapons 3")
+  expect editor.outline_lines("\x1b[H")[0] == "▾ Goblin… give all"
+}

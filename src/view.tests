@@ -943,3 +943,19 @@ test "a rule stays whole as a long weight or a scroll bar takes its room" {
   expect editor.outline_lines(up.repeat(4)).has("▾ Weapons 3")
   expect editor.outline_lines("\x1b[H")[0] == "▾ Goblin… give all"
 }
+
+const greatsword = "Legendary Greatsword of the Frozen Throne of Northern Kings"
+
+test "a long name is shortened under the outline, and is whole in the details and a refusal" {
+  var editor = Editor()
+  lines = editor.footer_lines("{down.repeat(8)}r\x15{greatsword}\rl")
+  expect lines[0]
+    == "Legendary Gr…rthern Kings, worth 600 gold, is listed in 1 place in this chest."
+  expect editor.page_lines("\r").join(" ").contains("{greatsword}, worth 600 gold")
+
+  expect editor.footer_lines("{escape}{up}m{left}")[1]
+    == "Locked: Legendary Greatsword of the…en Throne of Northern Kings 3.00% → 3.30%"
+  expect editor.page_lines("\r")
+    .join(" ")
+    .contains("{greatsword} in Goblin chest Before: 3/100 (3.00%) After: 3/91 (3.30%)")
+}

@@ -1,5 +1,6 @@
 import ./design { Design }
 import ./figures
+import ./helpers { outline }
 import ./hunt { chests_needed }
 import ./sample { sample_design }
 import ./survey { Survey }
@@ -958,4 +959,109 @@ test "a long name is shortened under the outline, and is whole in the details an
   expect editor.page_lines("\r")
     .join(" ")
     .contains("{greatsword} in Goblin chest Before: 3/100 (3.00%) After: 3/91 (3.30%)")
+}
+
+// Types the keys, and returns what's between the outline and the bottom line, however many rows.
+fn Editor.description(edit self, keys: Str) -> Text {
+  below = @below_outline(keys)
+  below[..below.size - 1].join(" ")
+}
+
+fn Editor.below_outline(edit self, keys: Str) -> List<Text> {
+  screen = @press(keys)
+  lines = screen.lines().map(line => "{line}")
+  border = lines.find_last_where(line => line.starts_with("╰")) else panic("no outline in {screen}")
+  copy lines[border + 1..]
+}
+
+test "each line under the outline says which item it means, and a name cuts off nothing" (
+  before: NameLength,
+  after: NameLength,
+  is_wide: Bool,
+  is_priceless: Bool,
+  columns: Columns,
+) {
+  (head, tail) = (name_of_length(before, is_wide), name_of_length(after, is_wide))
+  value = if is_priceless { Int.max_value() } else { 600 }
+  prizes = [("Q", 4), ("Q", 5), ("Z", 4), ("Z", 5)].map(((mark, bonus)) => Prize {
+    name: "{head}{mark}{tail}+{bonus}",
+    weight: 1,
+    value,
+  })
+
+  // These are the item's line, its lock's notice, the move, the warning and the last notice.
+  var editor = Editor.open(chest_with_draw("Chest", "{head}J", 1, prizes), (columns, 40))
+  steps: List<(Text, Int, List<Text>)> = [
+    ("{down}{down}", 1, ["{value.with_commas()} gold", "1 place"]),
+    ("l", 2, ["25.00%"]),
+    ("m", 1, ["Moving", "J."]),
+    (left, 2, ["into Chest.", "Locked:"]),
+    ("{escape}l", 2, ["Unlocked"]),
+  ]
+  for (keys, mentions, facts) in steps {
+    lines = editor.below_outline(keys)
+    text = lines.join("").replace(" ", "")
+    expect text.count("Q") == mentions and text.count("+4") == mentions
+    expect facts.all(fact => text.contains(fact.replace(" ", "")))
+    expect columns < 80 or (lines.size == 3 and not lines.any(line => line.ends_with("…")))
+  }
+}
+
+test "a rule under the outline is whole" (
+  length: NameLength,
+  is_wide: Bool,
+  rule: Rule,
+  columns: Columns,
+) {
+  name = name_of_length(length, is_wide)
+  var editor = nested_editor(Group { name, rule }, 1, 1, (columns, 40))
+  sentence = match rule {
+    :one => " picks one child by weight."
+    :all => " gives every child, whatever its weight."
+    :draw(count) => " draws {count.with_noun("child", "children")} by weight, without repeats."
+  }
+
+  for keys in ["", down] {
+    text = editor.description(keys)
+    expect text.contains(sentence) or text.contains(": {rule.describe()}.")
+  }
+}
+
+type Bags = Int where 0 <= it <= 4
+
+// Locks an item that's both in the chest and deep in rare bags, and carries a Rock out of the last
+// bag. The more bags there are, the more decimal places it takes to show the change.
+fn slight_change(name: Str, bags: Bags, columns: Int) -> Editor {
+  var text = "1 Chest one\n  1 {name}\n  1 Bag one"
+  for bag in 0..bags {
+    indent = "  ".repeat(bag + 2)
+    text.add("\n{indent}999999999 -\n{indent}1 Bag one")
+  }
+
+  indent = "  ".repeat(bags + 2)
+  text.add("\n{indent}1 {name}\n{indent}1 Rock")
+  var editor = Editor.open(Design(Frozen.of(Survey(outline(text)))), (columns, 40))
+  _ = editor.press("{down}l\x1b[Fm{left}")
+  editor
+}
+
+test "a lock's warning has both chances whole, or else says that the chance would change" (
+  length: NameLength,
+  is_wide: Bool,
+  bags: Bags,
+  columns: Columns,
+) {
+  var editor = slight_change(name_of_length(length, is_wide), bags, columns)
+  lock = editor.app.design.locks[0]
+  moved = editor.app.shown().chance(lock.chest, lock.item)
+  (before, after) = figures.rounded_apart(lock.chance, moved, figures.percent)
+  warning = text_after(editor.description(""), "Locked: ")
+  if warning.contains("would change") {
+    expect not warning.bytes.any(byte => byte.is_digit())
+    expect tui.display_width("Locked: 剣剣剣…剣剣剣 {before} → {after}") > columns - 2
+  } else {
+    (first, some(second)) = warning.cut_text(" → ") else panic("{warning} has no change")
+    expect first.ends_with(" {before}") or first.ends_with(" {lock.chance.exact()} ({before})")
+    expect second == after or second == "{moved.exact()} ({after})"
+  }
 }

@@ -19,7 +19,7 @@
 8. I can always tell which item a chance belongs to, whatever I've done before on that screen.
 9. Part of a number is never shown in the odds as if it were the number.
 10. A refusal gives each broken lock's before and after ahead of any long fraction.
-11. A group's rule is never shown in part.
+11. A group's rule, and the chances in a lock's warning, are never shown in part.
 
 ## Other rules
 - A lock stops every edit that would alter its chance, such as a new weight or a deletion, and not
@@ -57,6 +57,12 @@
 - A name that could be taken for another item's if it were shortened wraps onto more lines instead.
 - A line under the outline leaves out a fraction that would make it too long. If the number of chests
   still doesn't fit, the line is worded more briefly, and at last gives it as the odds do, as "~2.3e36".
+- If a line under the outline is too long even without its fractions, its names are shortened in the
+  middle. A name keeps three letters or more at each end, and whatever sets it apart from the other
+  items and groups. If that doesn't fit, the line is worded more briefly, as "Gear: pick one.", and
+  at last wraps. Enter and a refusal give the whole name.
+- If a warning's two chances don't fit beside the shortened name, it says that the chance would
+  change, and leaves the figures to the refusal.
 - A count such as "~2.3e36" is rounded to the nearest, so it can be a little under the true one.
 - The Was column compares with the last save, or during a move, with the odds before it.
 - A save with no changes adds no report, unless it's the first. The first report in a new folder

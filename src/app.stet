@@ -3,7 +3,7 @@ part carrying, folding, history, prompts
 
 import unicode
 import ./design { Design }
-import ./figures { Wordings }
+import ./figures
 import ./odds { IntricateGroup }
 import ./refusals
 import ./report
@@ -13,6 +13,7 @@ import ./tables {
   Weight, max_weight,
 }
 import ./timed { TooSlow, survey_within }
+import ./wording { Wordings, naming, plain }
 
 // Text that's shown in a dialog until it's dismissed.
 pub data Page { title: Text, lines: List<Text> }
@@ -70,7 +71,10 @@ pub fn App.select(edit self, at: Size) {
   if @selected().content is :item(item) { @item = item }
 }
 
-pub fn App.notify(edit self, take message: Text) { @notice = [message] }
+pub fn App.notify(edit self, message: Str) { @notice = [plain(message)] }
+
+// Gives a notice that starts with a name.
+fn App.notify_about(edit self, name: Str, rest: Str) { @notice = [naming("", name, rest)] }
 
 pub fn App.open_page(edit self, take title: Text, take lines: List<Text>) {
   @page = Frozen.of(Page { title, lines })
@@ -97,19 +101,16 @@ fn App.propose(edit self, take proposed: Frozen<Survey>, action: Str) -> Bool {
   true
 }
 
-fn too_intricate(group: IntricateGroup) -> Text {
-  "{group.name} would be too big a draw to work out exactly."
-}
-
+const too_intricate = " would be too big a draw to work out exactly."
 const too_slow = "The odds would take too long to work out exactly."
 
 // Adopts edited tables and selects the entry at `cursor`, unless the edit has to be refused.
 fn App.apply(edit self, take draft: Tables, cursor: Size) {
   proposed = survey_within(@time_limit, draft, @design.survey.chests) catch e {
-    return @notify(match e {
-      IntricateGroup(group) => too_intricate(group)
-      TooSlow(_) => too_slow
-    })
+    return match e {
+      IntricateGroup(group) => @notify_about(group.name, too_intricate)
+      TooSlow(_) => @notify(too_slow)
+    }
   }
 
   selects_another = proposed.tables.entries[cursor].id != @selected().id
@@ -166,12 +167,15 @@ pub fn App.toggle_lock(edit self, item: ItemId) {
   chest = @chest()
   chance = @design.survey.chance(chest, item)
   name = @tables().item(item).name
-  if chance.is_zero() { return @notify("{name} isn't in this chest.") }
+  if chance.is_zero() { return @notify_about(name, " isn't in this chest.") }
 
   @adopt(@design.with_lock_toggled(chest, item))
   @notice = if @design.is_locked(chest, item) {
-    [figures.chance(chance), figures.percent(chance)].map(figure => "Locked {name} at {figure}.")
+    [
+      plain("Locked {name} at {figures.chance(chance)}."),
+      naming("Locked ", name, " at {figures.percent(chance)}."),
+    ]
   } else {
-    ["Unlocked {name}."]
+    [naming("Unlocked ", name, ".")]
   }
 }

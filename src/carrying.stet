@@ -58,7 +58,7 @@ pub fn App.carry(edit self, direction: Direction, stride: Stride) {
     moved = @design.survey.tables.moved(move.origin, place.slot)
     preview = survey_within(@time_limit, moved, known) catch e {
       match e {
-        IntricateGroup(group) => @notify(too_intricate(group))
+        IntricateGroup(group) => @notify_about(group.name, too_intricate)
         TooSlow(_) => {
           @move = Move { ..move, slow_groups: move.slow_groups.union(Set.of([place.group])) }
           return @notify(too_slow)

@@ -1,25 +1,29 @@
 // Sentences about the selected item or entry.
 import ./app { App }
 import ./design { breaches }
-import ./figures { Wordings }
+import ./figures
 import ./fraction { Fraction }
 import ./hunt { chests_needed }
 import ./tables { ItemId }
+import ./wording { Wordings, naming, plain }
 
 // With `is_full`, each line's first wording has its fraction, however long that is.
 pub fn of_item(app: App, item: ItemId, is_full: Bool = false) -> List<Wordings> {
   chest = app.shown().rated(app.chest()) else panic("every chest is rated")
   about = app.tables().item(item)
-  places = chest.chest.entries.count(entry => entry.content == :item(item))
+  gold = "{about.value.with_commas()} gold"
+  places =
+    chest.chest.entries.count(entry => entry.content == :item(item)).with_noun("place", "places")
   [
     [
-      "{about.name}, worth {about.value.with_commas()} gold, is listed in {places.with_noun("place", "places")} in this chest.",
+      naming("", about.name, ", worth {gold}, is listed in {places} in this chest."),
+      naming("", about.name, ": {gold}, {places}."),
     ],
-    of_chance(chest.odds.chance_of(item), is_full),
+    of_chance(chest.odds.chance_of(item), is_full).map(text => plain(text)),
   ]
 }
 
-fn of_chance(chance: Fraction, is_full: Bool) -> Wordings {
+fn of_chance(chance: Fraction, is_full: Bool) -> List<Text> {
   rounded = figures.percent(chance)
   count = chests_needed(chance) else return ["Chance {rounded}. It can't be found here."]
   hunt = "Nine players in ten find it within {figures.chest_count(count)}."
@@ -35,12 +39,12 @@ pub fn of_entry(app: App, is_full: Bool = false) -> List<Wordings> {
   entry = app.selected()
   reach = app.shown().reach(app.cursor)
   given = [figures.chance(reach, is_full), figures.percent(reach)].map(
-    chance => "Its chance of being chosen for a chest is {chance}."
+    chance => plain("Its chance of being chosen for a chest is {chance}.")
   )
 
   match entry.content {
     :item(item) => of_item(app, item, is_full)
-    :nothing => [["If this is chosen, the player gets nothing from it."], given]
+    :nothing => [[plain("If this is chosen, the player gets nothing from it.")], given]
     :group(group) => {
       action = match group.rule {
         :one => "picks one child by weight"
@@ -48,20 +52,25 @@ pub fn of_entry(app: App, is_full: Bool = false) -> List<Wordings> {
         :draw(count) => "draws {count.with_noun("child", "children")} by weight, without repeats"
       }
 
-      chest = app.shown().rated(entry.id) else return [["{group.name} {action}."], given]
+      rule: Wordings = [
+        naming("", group.name, " {action}."),
+        naming("", group.name, ": {group.rule.describe()}."),
+      ]
+      chest = app.shown().rated(entry.id) else return [rule, given]
       average = [
         figures.gold(chest.odds.average, is_full),
         "{figures.decimal(chest.odds.average)} gold",
       ]
-      [["{group.name} {action}."], average.map(gold => "Its average value is {gold}.")]
+      [rule, average.map(gold => plain("Its average value is {gold}."))]
     }
   }
 }
 
-pub fn of_move(app: App) -> Text {
+pub fn of_move(app: App) -> Wordings {
   shown = app.tables()
   parent = shown.parent_of(app.cursor) else panic("a chest isn't moved")
-  "Moving {shown.name_of(app.selected())} into {shown.name_of(shown.entries[parent])}."
+  (carried, group) = (shown.name_of(app.selected()), shown.name_of(shown.entries[parent]))
+  [[:words("Moving "), :name(carried), :words(" into "), :name(group), :words(".")]]
 }
 
 // Says why the entry that's being carried can't be dropped where it is.
@@ -73,10 +82,13 @@ pub fn lock_warning(app: App) -> Wordings? {
   (before, after) = figures.rounded_apart(first.lock.chance, first.after, figures.percent)
   full_before = figures.both_forms(first.lock.chance, before)
   full_after = figures.both_forms(first.after, after)
+
+  // The fractions go before any of the name does.
   [
-    "{full_before} → {full_after}",
-    "{before} → {full_after}",
-    "{full_before} → {after}",
-    "{before} → {after}",
-  ].map(change => "Locked: {name} {change}{others}")
+    plain("Locked: {name} {full_before} → {full_after}{others}"),
+    plain("Locked: {name} {before} → {full_after}{others}"),
+    plain("Locked: {name} {full_before} → {after}{others}"),
+    naming("Locked: ", name, " {before} → {after}{others}"),
+    naming("Locked: ", name, "'s chance would change{others}"),
+  ]
 }

@@ -5,9 +5,6 @@ import ./fraction { Fraction, nat }
 // A fraction with more bits than this takes over 50 columns.
 const max_short_bits = 160
 
-// Ways to write one line, from the fullest to the briefest. The screen shows the first that fits.
-pub type Wordings = List<Text>
-
 // Returns number × 10^places, rounded to the nearest whole number, with a half going up.
 fn scaled(number: Fraction, places: Size) -> Nat {
   spec twice = 2 * number.top.value() * big.power(10, places)

@@ -94,6 +94,17 @@ pub fn Tables.name_of(self, entry: Entry) -> Text {
   }
 }
 
+// Returns the name of each item and each group.
+pub fn Tables.names(self) -> List<Str> {
+  var names = List<Str>()
+  for _, item in @items { names.push(item.name) }
+  for entry in @entries {
+    if entry.content is :group(group) { names.push(group.name) }
+  }
+
+  names
+}
+
 // Returns the position after the last line of the entry at this position and its contents.
 pub fn Tables.end_of(self, at: Size) -> Size {
   require at < @entries.size

@@ -3,10 +3,10 @@ import extra/term_ui as ui
 import extra/tui { Style }
 import ./app { App, Page }
 import ./details
-import ./figures { Wordings }
 import ./odds_pane
 import ./outline_pane
 import ./tables { ItemId }
+import ./wording { Wordings }
 
 // How many places Page Up and Page Down carry an entry.
 const page_stride = 10
@@ -68,7 +68,10 @@ fn browsing_keys(edit app: App) {
   if ui.is_pressed(:char('d')) { app.show_changes() }
   if ui.is_pressed(:char('c')) { app.ask(:new_chest) }
   if ui.is_pressed(:enter) {
-    app.open_page("Details", describe_selection(app, is_full: true).map(line => line[0]))
+    app.open_page(
+      "Details",
+      describe_selection(app, is_full: true).map(line => wording.in_full(line[0])),
+    )
   }
 
   if ui.is_pressed(:char('?')) { app.open_page("Keys", [all_keys]) }
@@ -131,22 +134,27 @@ fn describe_selection(app: App, is_full: Bool = false) -> List<Wordings> {
   }
 }
 
-// Returns the fullest wording that fits, or else the briefest.
-fn fitting(line: Wordings, columns: Size) -> Text {
-  line.first_where(text => tui.display_width(text) <= columns) else line[line.size - 1]
+// A line that's still too long wraps if it has a name, which can't be any shorter and stay clear.
+fn footer_line(app: App, line: Wordings, columns: Size, style: Style = Style {}) {
+  text = wording.fitting(line, columns, app.tables())
+  if wording.names_in(line[line.size - 1]).is_empty() {
+    ui.label(text, style: style)
+  } else {
+    ui.text(text, style: style)
+  }
 }
 
 fn footer(app: App, columns: Size) {
   if app.move is none {
-    for line in describe_selection(app) { ui.label(fitting(line, columns)) }
+    for line in describe_selection(app) { footer_line(app, line, columns) }
   } else {
-    ui.label(details.of_move(app))
-    warning = details.lock_warning(app).map(line => fitting(line, columns)) else " "
-    ui.label(warning, style: Style { color: :red, bold: true })
+    footer_line(app, details.of_move(app), columns)
+    warning = details.lock_warning(app) else [wording.plain(" ")]
+    footer_line(app, warning, columns, Style { color: :red, bold: true })
   }
 
   if not app.notice.is_empty() {
-    return ui.label(fitting(app.notice, columns), style: Style { color: :yellow, bold: true })
+    return footer_line(app, app.notice, columns, Style { color: :yellow, bold: true })
   }
 
   hints = if app.move is not none {

@@ -768,11 +768,13 @@ test "a lock's warning has the before and then the after, in each wording that i
   lock = editor.app.design.locks[0]
   before = "{lock.chance.exact()} (21.63%)"
   after = "4770603156036321/19246776151352750 (24.79%)"
-  expect details.lock_warning(editor.app) == [
+  wordings = details.lock_warning(editor.app) else panic("there's no warning")
+  expect wordings.map(line => wording.in_full(line)) == [
     "Locked: Leather cap {before} → {after}",
     "Locked: Leather cap 21.63% → {after}",
     "Locked: Leather cap {before} → 24.79%",
     "Locked: Leather cap 21.63% → 24.79%",
+    "Locked: Leather cap's chance would change",
   ]
 
   editor.session.resize((60, 24))
@@ -1064,4 +1066,42 @@ test "a lock's warning has both chances whole, or else says that the chance woul
     expect first.ends_with(" {before}") or first.ends_with(" {lock.chance.exact()} ({before})")
     expect second == after or second == "{moved.exact()} ({after})"
   }
+}
+
+test "a shortened name keeps what sets it apart, and wraps if only the whole of it does" {
+  names = [
+    "{greatsword} +4",
+    "{greatsword} +5",
+    "{greatsword.replace("Frozen", "Molten")} +5",
+    "Ring of the very, very, very, very, very, very, very, very, very old king",
+    "Ring of the very, very, very, very, very, very, very, very, very, very old king",
+  ]
+  prizes = names.map(name => Prize { name, weight: 1 })
+  var editor = Editor.open(chest_with_draw("Chest", "Loot", 1, prizes))
+  rest = ", worth 10 gold, is listed in 1 place in this chest."
+  expect editor.footer_lines("{down}{down}")[0] == "Legendary Gr…ern Kings +4{rest}"
+  expect editor.footer_lines(down)[0] == "Legend… the Frozen…ngs +5{rest}"
+  expect editor.footer_lines(down)[0] == "Legend… the Molten…ngs +5{rest}"
+  expect editor.below_outline(down)[..2].join(" ") == "{names[3]}: 10 gold, 1 place."
+}
+
+test "a long name leaves the rest of a notice in sight" {
+  var editor = Editor()
+  _ = editor.press("c{greatsword}\raPotion\rr\x15{greatsword} +1\rsx")
+  expect editor.footer_lines("\tl")[2].ends_with("Kings +1 isn't in this chest.")
+
+  _ = editor.press("\t")
+  for power in 0..20 { _ = editor.press("nw{1 << power}\r") }
+  expect editor.footer_lines("{up.repeat(20)}t10\r")[2]
+    == "Legendary Greats…f Northern Kings would be too big a draw to work out exactly."
+}
+
+test "a warning leaves chances that don't fit to the refusal" {
+  var editor = slight_change("Potion", 2, 80)
+  expect editor.footer_lines("")[1] == "Locked: Potion's chance would change"
+  expect editor.page_lines("\r")
+    .join(" ")
+    .contains(
+      "Before: 50.00000000000000002500000000000000% After: 50.00000000000000004999999995000000%"
+    )
 }

@@ -2,6 +2,7 @@
 import sockets { FakeSignals }
 import system { FakeDisk, FakeEnv, FakeLog, FakeStdin, FakeStdout }
 import unix { FakeTerminal }
+import extra/tui
 import ./design { Design }
 
 with Env = FakeEnv { vars: Map(), arguments: ["loot"] },
@@ -215,4 +216,32 @@ test "a file that isn't tables is left alone" {
 test "it says so if there's no terminal" {
   Terminal.attached = false
   expect main() == 1 and Log.lines.any(line => line.contains("can't use the terminal"))
+}
+
+// Opens the folder, types the keys and closes the terminal. Returns what was last on the screen.
+fn last_screen(keys: Str = "") -> List<Text> {
+  Stdout.out.clear()
+  Stdin.stays_open = false
+  expect run_with(keys) == 130
+
+  var pane = tui.Pane.new(Terminal.columns, Terminal.rows, 0)
+  _ = pane.push(Stdout.out.cut_bytes("\x1b[?1049l").0)  // This is where the screen is put back.
+  screen = pane.frame(0).text()
+  screen.lines().map(line => line.words().list().join(" "))
+}
+
+fn bottom_line(keys: Str = "") -> Text { last_screen(keys)[Terminal.rows - 1] }
+
+test "opening a folder mentions its rescued work, until the first key" {
+  _ = last_screen("s{"\x1b[B".repeat(7)}+")
+  expect last_screen().any(line => line.contains("Iron sword 3┃"))
+  expect bottom_line() == "There is rescued work in recovered-1."
+
+  after_key = last_screen("\x1b[B")
+  expect after_key[21].starts_with("Copper coins, worth") and after_key[23].starts_with("m move")
+  expect run_with("\x1b[Bq") == 0
+
+  Env.arguments = ["loot/recovered-1"]
+  expect last_screen().any(line => line.contains("Iron sword 4┃"))
+  expect bottom_line().starts_with("m move")
 }

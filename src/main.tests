@@ -245,3 +245,47 @@ test "opening a folder mentions its rescued work, until the first key" {
   expect last_screen().any(line => line.contains("Iron sword 4┃"))
   expect bottom_line().starts_with("m move")
 }
+
+// What may be in a folder, with # for a number, and whether it's rescued work.
+table Leftover | path: Str                       | is_denied: Bool | is_work: Bool {
+  rescued      | "recovered-#/tables.json"       | false           | true
+  out_of_reach | "recovered-#/tables.json"       | true            | false
+  report_alone | "recovered-#/tables-report.txt" | false           | false
+  odd_folder   | "recovered-#/tables.json/notes" | false           | false
+  file         | "recovered-#"                   | false           | false
+  deeper       | "old/recovered-#/tables.json"   | false           | false
+  renamed      | "recovered-#-old/tables.json"   | false           | false
+  signed       | "recovered--#/tables.json"      | false           | false
+  unnumbered   | "recovered-/tables.json"        | false           | false
+}
+
+type Columns = Int where 40 <= it <= 160
+
+test "all rescued work is named or counted, whatever else is in the folder, and nothing is written" (
+  leftovers: [Leftover?; 7],
+  is_saved: Bool,
+  columns: Columns,
+) {
+  if is_saved { expect run_with("sq") == 0 }
+  var names = List<Text>()
+  for at, number in ["1", "2", "9", "10", "011", "100", "99999999999999999999"] {
+    leftover = leftovers[at] else :rescued
+    path = "loot/{leftover.path.replace("#", number)}"
+    Fs.files[path] = copy "not even tables".bytes
+    if leftover.is_denied { Fs.denied.push(path) }
+    if leftover.is_work { names.push("recovered-{number}") }
+  }
+
+  Terminal.columns = columns
+  changes = Fs.changes_tried
+  line = bottom_line()
+  expect Fs.changes_tried == changes
+  if names.is_empty() {
+    expect line.starts_with("m move")
+  } else if "Rescued work: {names.join(", ")}".size <= columns - 2 {
+    expect line.lower_ascii().contains("rescued work") and line.count("recovered-") == names.size
+    expect line.trim_suffix(".").ends_with(" {names.join(", ")}")
+  } else {
+    expect line.lower_ascii().contains("rescued work") and line.contains(" {names.size} folder")
+  }
+}

@@ -1,8 +1,6 @@
 # Notes
 
 ## Open questions about the spec
-- Should opening a folder mention its recovered folders? If you close the terminal, your changes are
-  rescued, but the line that says where is lost with the window.
 - May two chests have one name? They can, and a report or a refusal then doesn't say which it means.
 
 ## Rules that must always hold
@@ -20,6 +18,7 @@
 9. Part of a number is never shown in the odds as if it were the number.
 10. A refusal gives each broken lock's before and after ahead of any long fraction.
 11. A group's rule, and the chances in a lock's warning, are never shown in part.
+12. When I open a folder, I'm told of the rescued work that's in it.
 
 ## Other rules
 - A lock stops every edit that would alter its chance, such as a new weight or a deletion, and not
@@ -49,6 +48,10 @@
   item or a chest that no longer exists is marked "(deleted)".
 - A file that's damaged, has an unknown field, or was edited by hand so that a locked chance is wrong
   isn't opened, and is left as it is.
+- Rescued work is each recovered-N directly inside the folder that has a file named `tables.json`,
+  whatever that holds. N is any run of digits. Anything that can't be looked at is passed over, and
+  opening changes nothing on disk. They're named in the order of their numbers if they all fit, and
+  are otherwise counted.
 - In the outline, a group's or a chest's name is shortened to keep its rule whole. If the rule has no
   room beside four letters of the name and "…", it's left out.
 - In the odds, a fraction is shown if it fits beside the whole names of the rows in sight, and is

@@ -76,6 +76,17 @@ pub fn App.notify(edit self, message: Str) { @notice = [plain(message)] }
 // Gives a notice that starts with a name.
 fn App.notify_about(edit self, name: Str, rest: Str) { @notice = [naming("", name, rest)] }
 
+pub fn App.mention_rescued(edit self, folders: [Text]) {
+  if folders.is_empty() { return }
+  (names, count) = (folders.join(", "), folders.size.with_noun("folder", "folders"))
+  @notice = [
+    plain("There is rescued work in {names}."),
+    plain("Rescued work: {names}"),
+    plain("There is rescued work in {count} named recovered-N."),
+    plain("Rescued work: {count}"),
+  ]
+}
+
 pub fn App.open_page(edit self, take title: Text, take lines: List<Text>) {
   @page = Frozen.of(Page { title, lines })
 }

@@ -122,5 +122,6 @@ fn main() -> u8 {
   }
 
   var state = State { app: App.new(loaded else sample_design()), storage: opened }
+  state.app.mention_rescued(state.storage.recovered_folders())
   run_to_end(edit state)
 }

@@ -289,3 +289,24 @@ test "all rescued work is named or counted, whatever else is in the folder, and 
     expect line.lower_ascii().contains("rescued work") and line.contains(" {names.size} folder")
   }
 }
+
+test "a folder that was never saved names its rescued work in order, or counts it" {
+  for name in ["recovered-10", "recovered-2"] { Fs.files["loot/{name}/tables.json"] = [] }
+  io.make_folders("loot/recovered-3")
+  Fs.files["loot/recovered-4"] = []
+  expect last_screen().any(line => line.contains("Goblin chest give all"))
+  expect bottom_line() == "There is rescued work in recovered-2, recovered-10."
+
+  io.remove("loot/recovered-4")
+  for number in 1..=12 { Fs.files["loot/recovered-{number}/tables.json"] = [] }
+  expect bottom_line() == "There is rescued work in 12 folders named recovered-N."
+
+  for number in 1..=12 { io.remove_tree("loot/recovered-{number}") }
+  expect bottom_line().starts_with("m move")
+}
+
+test "a folder that can't be listed still opens" {
+  expect run_with("s{small_edit}\x03") == 130
+  Fs.list.answer_next(:failed(:denied))
+  expect bottom_line().starts_with("m move")
+}

@@ -6,6 +6,7 @@ import ./document { Report }
 
 pub const tables_file = "tables.json"
 pub const report_file = "tables-report.txt"
+const recovered_prefix = "recovered-"
 
 // What this run knows of the folder. The view copies it for each key, so its parts are Frozen.
 pub type Storage {
@@ -85,7 +86,7 @@ pub fn Storage.save_aside(edit self, current: Design, changes: [Text]) {
   var number = 0
   loop {
     number += 1
-    folder: Path = "{@folder}/recovered-{number}"
+    folder: Path = "{@folder}/{recovered_prefix}{number}"
     if io.exists(folder) { continue }
 
     // Someone else may take the name first.
@@ -95,6 +96,29 @@ pub fn Storage.save_aside(edit self, current: Design, changes: [Text]) {
     self = aside
     return
   }
+}
+
+// Returns the N of recovered-N without any leading zeros. It stays text, so it can be any size.
+fn recovered_number(name: Str) -> Str? {
+  digits = try name.strip_prefix(recovered_prefix)
+  if digits.is_empty() or not digits.bytes.all(byte => byte.is_digit()) { return none }
+  digits[digits.skip(0, "0")..]
+}
+
+// Returns the names of the recovered folders in this one that have tables, in the order of their
+// numbers. Whatever can't be looked at is passed over, so that it can't stop the tables opening.
+pub fn Storage.recovered_folders(self) -> List<Text> {
+  claim never uses files except [files.read]
+
+  names = io.list_names(@folder) catch _ { return [] }
+  var found = List<(Size, Text, Text)>()
+  for name in names {
+    number = recovered_number(name) else continue
+    tables = io.stat("{@folder}/{name}/{tables_file}") catch _ { continue }
+    if tables?.kind == :file { found.push((number.size, number, name)) }
+  }
+
+  found.sorted().map(((_, _, name)) => name)
 }
 
 // Writes the saved reports out as plain text. It's only a copy, so each save writes it afresh.

@@ -1105,3 +1105,16 @@ test "a warning leaves chances that don't fit to the refusal" {
       "Before: 50.00000000000000002500000000000000% After: 50.00000000000000004999999995000000%"
     )
 }
+
+fn Editor.chest_names(self) -> List<Text> {
+  @app.tables().entries.filter(entry => entry.depth == 0).map(entry => @app.tables().name_of(entry))
+}
+
+test "a chest can't be given another chest's name" {
+  var editor = Editor()
+  keys = each("cgoblin CHEST\r", "{down.repeat(13)}r\x15Goblin chest\r")
+  expect editor.press(keys).contains("Another chest already has that name.")
+  expect editor.app.prompt is not none
+  expect editor.press("{escape}u").contains("nothing to undo")
+  expect editor.chest_names() == ["Goblin chest", "Dragon hoard"]
+}

@@ -42,8 +42,32 @@ pub fn Tables.add(edit self, near: Size, take content: Content, edit ids: Ids) -
   near + 1
 }
 
+// Whether this line is a chest with this name, in any case.
+spec fn is_chest_named(entry: Entry, name: Str) -> Bool {
+  entry.depth == 0
+    and entry.content is :group(group)
+    and unicode.name_key(group.name) == unicode.name_key(name)
+}
+
+spec fn are_namesakes(a: Entry, b: Entry) -> Bool {
+  a.depth == 0 and a.content is :group(group) and is_chest_named(b, group.name)
+}
+
+// Whether any two chests that share a name already did, as they may in a file that's opened.
+spec fn has_no_new_namesakes(before: [Entry], after: [Entry]) -> Bool {
+  every second in 0..after.size {
+    every first in 0..second {
+      if are_namesakes(after[first], after[second]) {
+        second < before.size and are_namesakes(before[first], before[second])
+      }
+    }
+  }
+}
+
 // Adds an empty chest at the end, and returns its position.
 pub fn Tables.add_chest(edit self, take name: Name, edit ids: Ids) -> Size {
+  claim has_no_new_namesakes(old @entries, @entries)
+
   content: Content = :group(Group { name, rule: :all })
   @entries.push(Entry { id: EntryId(ids.fresh()), depth: 0, weight: 1, content })
   @entries.size - 1
@@ -67,6 +91,8 @@ pub fn Tables.set_rule(edit self, at: Size, rule: Rule) {
 }
 
 pub fn Tables.rename_group(edit self, at: Size, take name: Name) {
+  claim has_no_new_namesakes(old @entries, @entries)
+
   :group(group) = edit @entries[at].content else fail Mistake.not_a_group
   group.name = name
 }

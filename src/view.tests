@@ -1118,3 +1118,51 @@ test "a chest can't be given another chest's name" {
   expect editor.press("{escape}u").contains("nothing to undo")
   expect editor.chest_names() == ["Goblin chest", "Dragon hoard"]
 }
+
+// Names with one meaning are the same but for case, or for how an accent was typed.
+table Spelling | text: Str      | meaning: Int {
+  crate        | "Crate"        | 0
+  loud_crate   | "CRATE"        | 0
+  coffer       | "Écrin"        | 1
+  quiet_coffer | "e\u{301}crin" | 1
+  bag          | "Bag"          | 2
+}
+
+type Naming = add(Spelling) | rename(chest: u8, Spelling) | delete(chest: u8)
+
+test "a chest's name is refused just when it's another chest's, and not already its own" (
+  steps: [Naming; 8],
+) {
+  opened = outline("1 Crate all\n  1 Bag one\n1 CRATE all")
+  var editor = Editor.open(Design(Frozen.of(Survey(opened))))
+  var model: List<Spelling> = [:crate, :loud_crate]
+
+  // The first chest stays folded, so that each line is a chest.
+  _ = editor.press(left)
+  for step in steps {
+    var is_refused = false
+    match step {
+      :add(name) => {
+        _ = editor.press("c{name.text}\r")
+        is_refused = model.any(other => other.meaning == name.meaning)
+        if not is_refused { model.push(name) }
+      }
+      :rename(chest, name) => {
+        at = chest % model.size
+        _ = editor.press("\x1b[H{down.repeat(at)}r\x15{name.text}\r")
+        is_refused =
+          model[at].meaning != name.meaning and model.any(other => other.meaning == name.meaning)
+        if not is_refused { model[at] = name }
+      }
+      :delete(chest) => {
+        at = chest % model.size
+        _ = editor.press("\x1b[H{down.repeat(at)}x")
+        if model.size > 1 { _ = model.remove(at) }
+      }
+    }
+
+    expect (editor.app.prompt is not none) == is_refused
+    _ = editor.press(escape)
+    expect editor.chest_names() == model.map(name => "{name.text}")
+  }
+}

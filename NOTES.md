@@ -1,7 +1,7 @@
 # Notes
 
 ## Open questions about the spec
-- May two chests have one name? They can, and a report or a refusal then doesn't say which it means.
+None.
 
 ## Rules that must always hold
 1. Every chance and average that I see is worked out exactly, and a rounded one never looks
@@ -19,6 +19,7 @@
 10. A refusal gives each broken lock's before and after ahead of any long fraction.
 11. A group's rule, and the chances in a lock's warning, are never shown in part.
 12. When I open a folder, I'm told of the rescued work that's in it.
+13. Adding or renaming a chest never gives it another chest's name.
 
 ## Other rules
 - A lock stops every edit that would alter its chance, such as a new weight or a deletion, and not
@@ -39,6 +40,9 @@
   the same item. An item that's no longer listed keeps its value, for when it's added again, until
   another item is renamed to its name.
 - There's always at least one chest. A chest can't be moved, and a group can't become one.
+- Case doesn't count in a chest's name either. A chest may always keep its name or change its case,
+  a deleted chest's name is free, and groups inside chests may share any name. A file that already
+  has two chests of one name opens, takes edits and saves, and undo can bring such a pair back.
 - A lock is on one item's chance in one chest. It follows the item when that's renamed.
 - In a refusal, a fraction of up to 20 characters is beside its percentage, and longer ones follow
   the list of locks. If more than four locks would break, each gets one line.

@@ -1,11 +1,12 @@
 // Adding, deleting and changing entries.
 part of tables
 
-pub table Mistake | message: Str {
-  last_chest      | "The last chest can't be deleted."
-  name_taken      | "Another item already has that name."
-  not_a_group     | "Select a group first."
-  chest_weight    | "A chest has no weight."
+pub table Mistake  | message: Str {
+  last_chest       | "The last chest can't be deleted."
+  name_taken       | "Another item already has that name."
+  chest_name_taken | "Another chest already has that name."
+  not_a_group      | "Select a group first."
+  chest_weight     | "A chest has no weight."
 }
 
 // Hands out ids. It's kept apart from the tables so that an undo doesn't free an id to be reused.
@@ -64,10 +65,22 @@ spec fn has_no_new_namesakes(before: [Entry], after: [Entry]) -> Bool {
   }
 }
 
+fn Tables.has_chest_named(self, name: Str) -> Bool {
+  key = unicode.name_key(name)
+  @entries.any(
+    entry => entry.depth == 0
+      and entry.content is :group(chest)
+      and unicode.name_key(chest.name) == key
+  )
+}
+
 // Adds an empty chest at the end, and returns its position.
 pub fn Tables.add_chest(edit self, take name: Name, edit ids: Ids) -> Size {
   claim has_no_new_namesakes(old @entries, @entries)
+  claim fails == any entry in old @entries { is_chest_named(entry, name) }
+  claim if fails { identical(self, old self) }
 
+  if @has_chest_named(name) { fail Mistake.chest_name_taken }
   content: Content = :group(Group { name, rule: :all })
   @entries.push(Entry { id: EntryId(ids.fresh()), depth: 0, weight: 1, content })
   @entries.size - 1
@@ -92,9 +105,23 @@ pub fn Tables.set_rule(edit self, at: Size, rule: Rule) {
 
 pub fn Tables.rename_group(edit self, at: Size, take name: Name) {
   claim has_no_new_namesakes(old @entries, @entries)
+  claim if fails { identical(self, old self) }
 
-  :group(group) = edit @entries[at].content else fail Mistake.not_a_group
-  group.name = name
+  // A chest may always keep its name, and a group inside one may have any.
+  spec renamed = old @entries[at]
+  claim fails
+    == (not renamed.is_group()
+      or (renamed.depth == 0
+        and not is_chest_named(renamed, name)
+        and any entry in old @entries { is_chest_named(entry, name) }))
+
+  :group(group) = @entries[at].content else fail Mistake.not_a_group
+  is_new_name = unicode.name_key(name) != unicode.name_key(group.name)
+  if @entries[at].depth == 0 and is_new_name and @has_chest_named(name) {
+    fail Mistake.chest_name_taken
+  }
+
+  @entries[at].content = :group(Group { name, rule: group.rule })
 }
 
 // An item has one value and one name, wherever it's listed.

@@ -4,6 +4,9 @@ import system { FakeDisk, FakeEnv, FakeLog, FakeStdin, FakeStdout }
 import unix { FakeTerminal }
 import extra/tui
 import ./design { Design }
+import ./helpers { outline }
+import ./survey { Survey }
+import ./tables { EntryId }
 
 with Env = FakeEnv { vars: Map(), arguments: ["loot"] },
   Fs, Disk, FileInfo, FileControl = FakeDisk.new(),
@@ -309,4 +312,15 @@ test "a folder that can't be listed still opens" {
   expect run_with("s{small_edit}\x03") == 130
   Fs.list.answer_next(:failed(:denied))
   expect bottom_line().starts_with("m move")
+}
+
+test "a file with two chests of one name opens, takes edits and saves" {
+  crates = outline("1 Crate all\n  1 Axe\n1 Crate all")
+  Fs.files["loot/tables.json"] = document.encode(Design(Frozen.of(Survey(crates))), []).into_bytes()
+  expect run_with("{small_edit}sq") == 0 and coin_weight("loot") == 2
+
+  screen = last_screen("\x1b[Fr\x15Barrel\rsr\x15Crate\r")
+  expect screen.any(line => line.contains("Another chest already has that name."))
+  expect document.decode(Fs.files["loot/tables.json"]).0.survey.tables.chest_name(EntryId(2))
+    == "Barrel"
 }

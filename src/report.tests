@@ -271,7 +271,7 @@ type Change =
   | add_item(Word)
   | add_group(Rule)
   | add_nothing
-  | add_chest
+  | add_chest(Word)
   | weight(SmallWeight)
   | rule(Rule)
   | rename_group(Word)
@@ -299,7 +299,7 @@ fn edited(current: Design, step: Edit, edit ids: Ids) -> Design {
     }
     :add_group(rule) => _ = draft.add(at, :group(Group { name: "Box", rule }), edit ids)
     :add_nothing => _ = draft.add(at, :nothing, edit ids)
-    :add_chest => _ = draft.add_chest("Crate", edit ids)
+    :add_chest(word) => _ = draft.add_chest(word.text, edit ids)
     :weight(weight) => draft.set_weight(at, weight)
     :rule(rule) => draft.set_rule(draft.parent_of(at) else at, rule)
     :rename_group(word) => draft.rename_group(draft.parent_of(at) else at, word.text)
@@ -328,7 +328,9 @@ test "a report has every difference between two designs, and nothing else" (
   lines: [Line; 6],
   edits: [Edit; 12],
 ) {
-  var versions = List.filled(1, design_of(outline("{start}\n{generated_chest(root, lines)}")))
+  // The last two chests share a name, as they may in a file.
+  first = outline("{start}\n{generated_chest(root, lines)}\n1 Bag all")
+  var versions = List.filled(1, design_of(first))
   var ids = Ids.after(versions[0].survey.tables)
   for at, step in edits {
     // An edit that's refused changes nothing, as in the editor.
@@ -356,9 +358,6 @@ test "a line of the odds that has an item's name is about the item that now has 
   for (before, after) in [(first, last), (last, first)] {
     lines = with_titles(changes(before, after))
     chest = after.survey.tables.entries[0]
-
-    // Two chests that both exist may share a name.
-    if after.survey.chests.size > 1 { continue }
     for item, about in after.survey.tables.items {
       needed = chests_needed(after.survey.chance(chest.id, item))
       ending = needed.map(count => figures.chest_count(count)) else "never"

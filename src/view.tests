@@ -1166,3 +1166,14 @@ test "a chest's name is refused just when it's another chest's, and not already 
     expect editor.chest_names() == model.map(name => "{name.text}")
   }
 }
+
+test "a chest may change its case, and take a group's name or a deleted chest's" {
+  var editor = Editor()
+  _ = editor.press("{down.repeat(13)}r\x15DRAGON HOARD\rcGear\r")
+  expect editor.chest_names() == ["Goblin chest", "DRAGON HOARD", "Gear"]
+  _ = editor.press("\x1b[HxcGoblin chest\r")
+  expect editor.chest_names() == ["DRAGON HOARD", "Gear", "Goblin chest"]
+
+  // Groups inside a chest may have any name.
+  expect editor.outline_lines("gGear\rgBag\rr\x15Gear\r").count(line => line.contains("Gear")) == 3
+}

@@ -13,8 +13,8 @@ const patience = 60s
 // `screen` is a terminal emulator, on which the program's output is played.
 pub type Editor { child: exec.Child, screen: tui.Pane }
 
-// Opens the folder "loot".
-pub fn Editor.new() -> Editor {
+// Opens the folder "loot", and waits for this text in the bottom line.
+pub fn Editor.new(bottom_line: Str = "q quit") -> Editor {
   program = settings.program("PROGRAM") else panic("PROGRAM isn't set")
   options = exec.Start {
     input: :terminal,
@@ -26,7 +26,7 @@ pub fn Editor.new() -> Editor {
 
   :started(child) = exec.start("{program} loot", options) else panic("it didn't start")
   var editor = Editor { child, screen: tui.Pane.new(100, 24, 0) }
-  editor.press("", "q quit")
+  editor.press("", bottom_line)
   editor
 }
 

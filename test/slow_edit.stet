@@ -36,7 +36,7 @@ fn main() {
   stopped.terminate_after("\r")
   if not io.read_text("loot/recovered-1/tables.json").contains("Precious") { panic("it's lost") }
 
-  var patient = Editor()
+  var patient = Editor("There is rescued work in recovered-1.")
   prepare(edit patient, "Crate")
   patient.press("\r", "would take too long")
   patient.press("s", "Saved.")

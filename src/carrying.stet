@@ -49,6 +49,8 @@ fn Move.candidates(self, direction: Direction, stride: Stride) -> List<Size> {
 // A group whose draw would be too intricate with the entry in it is passed over. If the odds take
 // too long, the entry stays where it is, so that one key can't wait for group after group.
 pub fn App.carry(edit self, direction: Direction, stride: Stride) {
+  claim before survey_within(_, _, _) { not survey_within failed TooSlow(_) }
+
   move = copy @move else return
   known = move.preview.chests + @design.survey.chests
   var passed_over = copy move.slow_groups

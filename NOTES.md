@@ -1,7 +1,8 @@
 # Notes
 
 ## Open questions about the spec
-None.
+- Should the error for a damaged `tables.json` mention the folder's rescued work too? The folder
+  isn't opened, so there's no bottom line, and the error only says what's wrong with the file.
 
 ## Rules that must always hold
 1. Every chance and average that I see is worked out exactly, and a rounded one never looks

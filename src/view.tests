@@ -1128,6 +1128,13 @@ table Spelling | text: Str      | meaning: Int {
   bag          | "Bag"          | 2
 }
 
+// Returns the keys that select the chest with this many before it, if nothing is folded.
+fn Editor.keys_to_chest(self, count: Size) -> Text {
+  chest = @app.shown().chests[count].chest.id
+  line = @app.tables().entries.find_where(entry => entry.id == chest) else panic("it's a chest")
+  "\x1b[H{down.repeat(line)}"
+}
+
 type Naming = add(Spelling) | rename(chest: u8, Spelling) | delete(chest: u8)
 
 test "a chest's name is refused just when it's another chest's, and not already its own" (
@@ -1136,9 +1143,6 @@ test "a chest's name is refused just when it's another chest's, and not already 
   opened = outline("1 Crate all\n  1 Bag one\n1 CRATE all")
   var editor = Editor.open(Design(Frozen.of(Survey(opened))))
   var model: List<Spelling> = [:crate, :loud_crate]
-
-  // The first chest stays folded, so that each line is a chest.
-  _ = editor.press(left)
   for step in steps {
     var is_refused = false
     match step {
@@ -1149,14 +1153,14 @@ test "a chest's name is refused just when it's another chest's, and not already 
       }
       :rename(chest, name) => {
         at = chest % model.size
-        _ = editor.press("\x1b[H{down.repeat(at)}r\x15{name.text}\r")
+        _ = editor.press("{editor.keys_to_chest(at)}r\x15{name.text}\r")
         is_refused =
           model[at].meaning != name.meaning and model.any(other => other.meaning == name.meaning)
         if not is_refused { model[at] = name }
       }
       :delete(chest) => {
         at = chest % model.size
-        _ = editor.press("\x1b[H{down.repeat(at)}x")
+        _ = editor.press("{editor.keys_to_chest(at)}x")
         if model.size > 1 { _ = model.remove(at) }
       }
     }

@@ -1,8 +1,7 @@
 # Notes
 
 ## Open questions about the spec
-- Should the error for a damaged `tables.json` mention the folder's rescued work too? The folder
-  isn't opened, so there's no bottom line, and the error only says what's wrong with the file.
+None.
 
 ## Rules that must always hold
 1. Every chance and average that I see is worked out exactly, and a rounded one never looks
@@ -19,12 +18,16 @@
 9. Part of a number is never shown in the odds as if it were the number.
 10. A refusal gives each broken lock's before and after ahead of any long fraction.
 11. A group's rule, and the chances in a lock's warning, are never shown in part.
-12. When I open a folder, I'm told of the rescued work that's in it.
-13. Adding or renaming a chest never gives it another chest's name.
+12. When I open a folder, I'm told of the rescued work that's in it, even if its tables can't be
+    opened.
+13. Adding or renaming a chest, or making one from a group, never gives it another chest's name.
+14. A link gives exactly the odds that a copy of its chest, as it is now, would give in its place.
+15. No chest ever contains itself, and no link is ever left without its chest.
+16. Neither `e` nor `o` changes any chance or average in the chests that I already had.
 
 ## Other rules
 - A lock stops every edit that would alter its chance, such as a new weight or a deletion, and not
-  only a move.
+  only a move. That includes an edit to a chest that the lock's chest reaches through links.
 - "Without repeats" means no child twice. Two children that both list an item can both give it.
 - A weight is a whole number from 1 to 1,000,000,000. A value is a whole number of gold, 0 or more.
 - A draw's exact fractions can be too long to work out. It's refused if its children's weights make
@@ -40,10 +43,20 @@
 - An item has one name and one value, however often it's listed. Names that differ only in case are
   the same item. An item that's no longer listed keeps its value, for when it's added again, until
   another item is renamed to its name.
-- There's always at least one chest. A chest can't be moved, and a group can't become one.
+- There's always at least one chest. A chest can't be moved, and a group becomes one only by `e`.
 - Case doesn't count in a chest's name either. A chest may always keep its name or change its case,
   a deleted chest's name is free, and groups inside chests may share any name. A file that already
   has two chests of one name opens, takes edits and saves, and undo can bring such a pair back.
+- Two links to one chest are separate rolls, and separate children in a draw.
+- "Listed in 2 places" counts the lines of the chest and of every chest that it reaches, each once.
+  The Chosen column is relative to the line's own chest.
+- `i` keeps its prompt open, and says why, if no chest has the name, several do, or the link would
+  make a loop. A carried entry skips every place where it, or a link inside it, would make one.
+- A chest that others link to can't be deleted. The refusal names those that link to it directly if
+  their whole names fit, and otherwise counts them. Enter on the chest always names them.
+- On a link, `r` and `t` say to select its chest first. On the wrong kind of line, `e` and `o` say
+  what to select.
+- `o` copies no locks, and links inside the copy stay links.
 - A lock is on one item's chance in one chest. It follows the item when that's renamed.
 - In a refusal, a fraction of up to 20 characters is beside its percentage, and longer ones follow
   the list of locks. If more than four locks would break, each gets one line.
@@ -51,12 +64,16 @@
 - A report lists the net differences, so an edit that was undone isn't in it. It gives a fraction of
   more than about 50 digits as a decimal, with enough places to show the change. In its odds, an
   item or a chest that no longer exists is marked "(deleted)".
+- A report marks a link with "→". It gives `e` as a deleted group, an added link and an added chest
+  that the contents moved to, and `o` as a deleted link and added entries. Renaming a chest is one
+  change, however many links follow it.
 - A file that's damaged, has an unknown field, or was edited by hand so that a locked chance is wrong
-  isn't opened, and is left as it is.
+  isn't opened, and is left as it is. Nor is one with a loop, or with a link that doesn't lead to
+  exactly one chest. The error says which.
 - Rescued work is each recovered-N directly inside the folder that has a file named `tables.json`,
   whatever that holds. N is any run of digits. Anything that can't be looked at is passed over, and
   opening changes nothing on disk. They're named in the order of their numbers if they all fit, and
-  are otherwise counted.
+  are otherwise counted. An error that stops the tables opening always names them all.
 - In the outline, a group's or a chest's name is shortened to keep its rule whole. If the rule has no
   room beside four letters of the name and "…", it's left out.
 - In the odds, a fraction is shown if it fits beside the whole names of the rows in sight, and is
@@ -69,6 +86,8 @@
   middle. A name keeps three letters or more at each end, and whatever sets it apart from the other
   items and groups. If that doesn't fit, the line is worded more briefly, as "Gear: pick one.", and
   at last wraps. Enter and a refusal give the whole name.
+- A move's warning names its lock's chest if that isn't on show. Fractions are left out and names are
+  shortened to make room, but the chest is left out before the two chances are.
 - If a warning's two chances don't fit beside the shortened name, it says that the chance would
   change, and leaves the figures to the refusal.
 - A count such as "~2.3e36" is rounded to the nearest, so it can be a little under the true one.

@@ -113,15 +113,23 @@ fn run_to_end(edit state: State) -> u8 {
 
 fn main() -> u8 {
   options = cli.read<Options>("treasure") catch e { return cli.report(e) }
-  (opened, loaded) = storage.open(options.folder.path()) catch e {
-    return match e {
+  folder = options.folder.path()
+  rescued = storage.recovered_folders(folder)
+  (opened, loaded) = storage.open(folder) catch e {
+    code = match e {
       io.Error(failure) => io.report(1, "treasure: {failure}")
       document.Invalid(invalid) =>
         io.report(1, "treasure: can't open {tables_file}: {system.unquoted_line(invalid.reason)}")
     }
+
+    if not rescued.is_empty() {
+      io.print_error("treasure: there is rescued work in {rescued.join(", ")}")
+    }
+
+    return code
   }
 
   var state = State { app: App.new(loaded else sample_design()), storage: opened }
-  state.app.mention_rescued(state.storage.recovered_folders())
+  state.app.mention_rescued(rescued)
   run_to_end(edit state)
 }

@@ -1,7 +1,7 @@
 // These tests run the real main on a fake terminal. Time is simulated, so waiting takes no time.
 import sockets { FakeSignals }
 import system { FakeDisk, FakeEnv, FakeLog, FakeStdin, FakeStdout }
-import unix { FakeTerminal }
+import unix { FakeStderr, FakeTerminal }
 import extra/tui
 import ./design { Design }
 import ./helpers { outline }
@@ -12,6 +12,7 @@ with Env = FakeEnv { vars: Map(), arguments: ["loot"] },
   Fs, Disk, FileInfo, FileControl = FakeDisk.new(),
   Log = FakeLog.new(),
   Signals = FakeSignals.new(),
+  Stderr = FakeStderr {},
   Stdin = FakeStdin { input: [], stays_open: true },
   Stdout, Console = FakeStdout.new(),
   Terminal = FakeTerminal.new()
@@ -24,6 +25,8 @@ fn run_with(keys: Str) -> u8 {
   Stdin.after(1s, keys)
   main()
 }
+
+fn errors() -> Text { "{Log.lines.join("\n")}\n{Stderr.bytes.utf8_lossy()}" }
 
 fn coin_weight(folder: Str) -> Int {
   document.decode(Fs.files["{folder}/tables.json"]).0.survey.tables.entries[1].weight
@@ -306,6 +309,17 @@ test "a folder that was never saved names its rescued work in order, or counts i
 
   for number in 1..=12 { io.remove_tree("loot/recovered-{number}") }
   expect bottom_line().starts_with("m move")
+}
+
+test "the error for tables that can't be opened names all rescued work, if there is any" {
+  Fs.files["loot/tables.json"] = copy "shopping list".bytes
+  if each(false, true) { Fs.denied = ["loot/tables.json"] }
+  expect run_with("") == 1 and not errors().contains("rescued")
+
+  names = List.filled_by(30, at => "recovered-{at + 1}")
+  for name in names { Fs.files["loot/{name}/tables.json"] = [] }
+  expect run_with("") == 1 and errors().contains("tables.json")
+  expect errors().contains("there is rescued work in {names.join(", ")}\n")
 }
 
 test "a folder that can't be listed still opens" {

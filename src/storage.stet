@@ -107,14 +107,14 @@ fn recovered_number(name: Str) -> Str? {
 
 // Returns the names of the recovered folders in this one that have tables, in the order of their
 // numbers. Whatever can't be looked at is passed over, so that it can't stop the tables opening.
-pub fn Storage.recovered_folders(self) -> List<Text> {
+pub fn recovered_folders(folder: Path) -> List<Text> {
   claim never uses files except [files.read]
 
-  names = io.list_names(@folder) catch _ { return [] }
+  names = io.list_names(folder) catch _ { return [] }
   var found = List<(Size, Text, Text)>()
   for name in names {
     number = recovered_number(name) else continue
-    tables = io.stat("{@folder}/{name}/{tables_file}") catch _ { continue }
+    tables = io.stat("{folder}/{name}/{tables_file}") catch _ { continue }
     if tables?.kind == :file { found.push((number.size, number, name)) }
   }
 

@@ -4,7 +4,7 @@ import ./design { breaches }
 import ./figures
 import ./fraction { Fraction }
 import ./hunt { chests_needed }
-import ./tables { ItemId }
+import ./tables { ItemId, link_mark }
 import ./wording { Wordings, naming, plain }
 
 // With `is_full`, each line's first wording has its fraction, however long that is.
@@ -45,6 +45,16 @@ pub fn of_entry(app: App, is_full: Bool = false) -> List<Wordings> {
   match entry.content {
     :item(item) => of_item(app, item, is_full)
     :nothing => [[plain("If this is chosen, the player gets nothing from it.")], given]
+    :link(chest) => {
+      name = app.tables().chest_name(chest)
+      [
+        [
+          naming("This link rolls ", name, " afresh. Press → to select that chest."),
+          naming(link_mark, name, ""),
+        ],
+        given,
+      ]
+    }
     :group(group) => {
       action = match group.rule {
         :one => "picks one child by weight"

@@ -17,9 +17,18 @@ type Depth = Size where it >= 1
 data ChestLine { name: Name, rule: Rule, locks: Map<Text, Text> = Map() }
 data GroupLine { depth: Depth, weight: Weight, name: Name, rule: Rule }
 data ItemLine { depth: Depth, weight: Weight, name: Name }
+
+// `name` is that of the chest that it links to.
+data LinkLine { depth: Depth, weight: Weight, name: Name }
 data NothingLine { depth: Depth, weight: Weight }
 
-type Line = chest(ChestLine) | group(GroupLine) | item(ItemLine) | nothing(NothingLine)
+type Line =
+  | chest(ChestLine)
+  | group(GroupLine)
+  | item(ItemLine)
+  | link(LinkLine)
+  | nothing(NothingLine)
+
 Line is Json { tag = :member("type") }
 
 data Document { items: List<Item>, outline: List<Line>, reports: List<Report> = [] }
@@ -44,6 +53,8 @@ fn line_of(saved: Design, entry: Entry) -> Line {
     })
     :item(item) =>
       :item(ItemLine { depth: entry.depth, weight: entry.weight, name: outline.item(item).name })
+    :link(chest) =>
+      :link(LinkLine { depth: entry.depth, weight: entry.weight, name: outline.chest_name(chest) })
     :nothing => :nothing(NothingLine { depth: entry.depth, weight: entry.weight })
   }
 }
@@ -62,12 +73,38 @@ fn find_item(ids: Map<Text, ItemId>, name: Str) -> ItemId {
   ids.get(unicode.name_key(name)) else fail Invalid { reason: "{name} isn't among the items" }
 }
 
-fn entry_of(line: Line, id: EntryId, ids: Map<Text, ItemId>) -> Entry {
+// Returns the chests that have each name, in any case. A file may have several with one name.
+fn chests_by_name(outline: [Line]) -> Map<Text, List<EntryId>> {
+  var chests = Map<Text, List<EntryId>>()
+  for at, line in outline {
+    if line is :chest(chest) {
+      chests.get_or_insert(unicode.name_key(chest.name), []).push(EntryId(at))
+    }
+  }
+
+  chests
+}
+
+fn find_chest(chests: Map<Text, List<EntryId>>, name: Str) -> EntryId {
+  found = chests.get(unicode.name_key(name))
+    else fail Invalid { reason: "there's a link to {name}, but no chest has that name" }
+  [only] = found
+    else fail Invalid { reason: "there's a link to {name}, but {found.size} chests have that name" }
+  only
+}
+
+fn entry_of(
+  line: Line,
+  id: EntryId,
+  ids: Map<Text, ItemId>,
+  chests: Map<Text, List<EntryId>>,
+) -> Entry {
   (depth, weight, content): (Size, Weight, Content) = match line {
     :chest(chest) => (0, 1, :group(Group { name: chest.name, rule: chest.rule }))
     :group(group) =>
       (group.depth, group.weight, :group(Group { name: group.name, rule: group.rule }))
     :item(item) => (item.depth, item.weight, :item(find_item(ids, item.name)))
+    :link(link) => (link.depth, link.weight, :link(find_chest(chests, link.name)))
     :nothing(nothing) => (nothing.depth, nothing.weight, :nothing)
   }
 
@@ -79,6 +116,8 @@ fn explain(problem: Malformed) -> Text {
     :no_chest => "it has no chest"
     :misplaced(at) => "outline[{at}] is too deep for the line before it"
     :unknown_item(at) => "outline[{at}] isn't among the items"
+    :unknown_chest(at) => "outline[{at}] links to no chest"
+    :looped(chests) => "its links make a loop: {chests.join(" → ")} → {chests[0]}"
   }
 }
 
@@ -118,8 +157,9 @@ pub fn decode(bytes: [u8]) -> (Design, List<Report>) {
     items[ItemId(at)] = item
   }
 
+  chests = chests_by_name(whole.outline)
   var entries = List<Entry>()
-  for at, line in whole.outline { entries.push(entry_of(line, EntryId(at), ids)) }
+  for at, line in whole.outline { entries.push(entry_of(line, EntryId(at), ids, chests)) }
 
   outline = Tables.of(entries, items) catch problem { fail Invalid { reason: explain(problem) } }
   surveyed = Survey(outline) catch group {

@@ -62,8 +62,44 @@ test "other mistakes in a file are named" {
   expect problem(`{"items": [], "outline": []}`) == "it has no chest"
 }
 
+const linked = `
+  {
+    "items": [{"name": "Sword", "value": 40}],
+    "outline": [
+      {"type": "chest", "name": "Crate", "rule": "one", "locks": {"Sword": "1/4"}},
+      {"type": "nothing", "depth": 1, "weight": 3},
+      {"type": "link", "depth": 1, "weight": 1, "name": "rack"},
+      {"type": "chest", "name": "Rack", "rule": "all"},
+      {"type": "item", "depth": 1, "weight": 5, "name": "Sword"},
+      {"type": "chest", "name": "Shed", "rule": "all"},
+      {"type": "link", "depth": 1, "weight": 2, "name": "Crate"}
+    ]
+  }
+  `
+
+test "a link names its chest in any case, and is read back the same" {
+  loaded = decode(linked).0
+  expect loaded.survey.average(EntryId(5)).exact() == "10"
+  expect decode(encode(loaded, [])).0.is_same_as(loaded)
+}
+
+test "a loop, or a link that doesn't lead to just one chest, is named" {
+  (right, wrong, reason) = each(
+    (`"rack"`, `"Crate"`, "its links make a loop: Crate → Crate"),
+    (`"rack"`, `"Shed"`, "its links make a loop: Crate → Shed → Crate"),
+    (`"rack"`, `"Sword"`, "there's a link to Sword, but no chest has that name"),
+    (`"Shed"`, `"RACK"`, "there's a link to rack, but 2 chests have that name"),
+    (
+      `"item", "depth": 1, "weight": 5, "name": "Sword"`,
+      `"link", "depth": 1, "weight": 5, "name": "Shed"`,
+      "its links make a loop: Crate → Rack → Shed → Crate",
+    ),
+  )
+  expect problem(linked.replace(right, wrong)) == reason
+}
+
 test "a damaged file doesn't cause a panic" (position: u16, byte: u8?) {
-  var damaged = copy written.bytes
+  var damaged = copy each(written, linked).bytes
   at = position % damaged.size
   if byte is some(other) { damaged[at] = other } else { damaged.truncate(at) }
   _ = decode(damaged) catch _ { return }

@@ -2,7 +2,8 @@
 import ./tables { Content, Entry, EntryId, Group, Item, ItemId, Tables }
 
 // Reads an outline with two spaces for each level, and lines such as "3 Bag one", "1 Bag 2" for a
-// draw, "5 Sword" and "2 -" for nothing. An item is worth as much gold as its name has letters.
+// draw, "5 Sword", "4 >Chest" for a link and "2 -" for nothing. An item is worth as much gold as
+// its name has letters.
 pub fn outline(text: Str) -> Tables {
   var entries = List<Entry>(), items = Map<ItemId, Item>()
   for at, line in text.lines() {
@@ -13,6 +14,10 @@ pub fn outline(text: Str) -> Tables {
       some("all") => :group(Group { name, rule: :all })
       some(count) => :group(Group { name, rule: :draw(count.to_int() else panic("not a rule")) })
       none if name == "-" => :nothing
+      none if name.strip_prefix(">") is some(chest) => {
+        start = text.lines().find_where(other => other.starts_with("1 {chest} "))
+        :link(EntryId(start else panic("no such chest")))
+      }
       none => {
         id = items.keys().first_where(known => items[known].name == name) else ItemId(items.size)
         items[id] = Item { name, value: name.size }

@@ -3,6 +3,7 @@
 part proofs/meaning
 
 import ./fraction { Fraction }
+import ./odds { Rolls, value_in }
 import ./ratio { Ratio, ratio, ratio_complement, ratio_of_terms, ratios_add, ratios_multiply }
 import ./tables { Chest, Entry, ItemId, Rule, Weight }
 
@@ -98,28 +99,42 @@ pub spec fn weights_at(entries: [Entry], group: Int) -> [Weight] {
   children_at(entries, group).map(child => entries[child].weight)
 }
 
-// The chance that the entry at this position gives the item at least once, if it's chosen.
-pub spec fn chance_at(entries: [Entry], at: Int, item: ItemId) -> Ratio {
+// The chance that the entry at this position gives the item at least once, if it's chosen. A link
+// has the chance of one roll of its chest.
+pub spec fn chance_at(entries: [Entry], rolls: Rolls, at: Int, item: ItemId) -> Ratio {
   require 0 <= at < entries.size
   decreases (entries.size - at, 1, 0)
 
   match entries[at].content {
     :nothing => ratio(0, 1)
     :item(listed) => if listed == item { ratio(1, 1) } else { ratio(0, 1) }
-    :group(group) =>
-      chance_in_group(group.rule, children_for(entries, at, children_at(entries, at).size, item))
+    :link(chest) => if rolls.get(chest) is some(roll) {
+      value_in(roll.chances.value, item)
+    } else {
+      ratio(0, 1)
+    }
+    :group(group) => chance_in_group(
+      group.rule,
+      children_for(entries, rolls, at, children_at(entries, at).size, item),
+    )
   }
 }
 
 // The group's first `count` children, each with its own chance of giving the item.
-pub spec fn children_for(entries: [Entry], group: Int, count: Int, item: ItemId) -> [Child] {
+pub spec fn children_for(
+  entries: [Entry],
+  rolls: Rolls,
+  group: Int,
+  count: Int,
+  item: ItemId,
+) -> [Child] {
   require 0 <= group < entries.size, 0 <= count <= children_at(entries, group).size
   decreases (entries.size - group, 0, count)
 
   if count == 0 { return [] }
   last = children_at(entries, group)[count - 1]
-  children_for(entries, group, count - 1, item)
-    + [Child { weight: entries[last].weight, chance: chance_at(entries, last, item) }]
+  children_for(entries, rolls, group, count - 1, item)
+    + [Child { weight: entries[last].weight, chance: chance_at(entries, rolls, last, item) }]
 }
 
 // The chance that a group, once it's chosen, chooses its child with this index.
@@ -144,29 +159,34 @@ pub spec fn is_reach(entries: [Entry], reach: [Fraction]) -> Bool {
     }
 }
 
-// The average value of what a chest's first lines give: each item's value, times the chance that
-// its line is given.
-pub spec fn average_of(chest: Chest, reach: [Fraction], lines: Int) -> Ratio {
+// The average value of what a chest's first lines give: each item's value and each linked chest's
+// average, times the chance that its line is given.
+pub spec fn average_of(chest: Chest, rolls: Rolls, reach: [Fraction], lines: Int) -> Ratio {
   require 0 <= lines <= chest.entries.size, lines <= reach.size
   decreases lines
 
   if lines == 0 { return ratio(0, 1) }
-  earlier = average_of(chest, reach, lines - 1)
-  :item(item) = chest.entries[lines - 1].content else return earlier
-  earlier.plus(reach[lines - 1].value().times(ratio(chest.values.get(item) else 0, 1)))
+  earlier = average_of(chest, rolls, reach, lines - 1)
+  worth = match chest.entries[lines - 1].content {
+    :item(item) => ratio(chest.values.get(item) else 0, 1)
+    :link(linked) if rolls.get(linked) is some(roll) => roll.average.value()
+    else => return earlier
+  }
+
+  earlier.plus(reach[lines - 1].value().times(worth))
 }
 
 pub spec fn is_chance(number: Ratio) -> Bool { 0 <= number.top <= number.bottom }
 
 // However often an item is listed, its chances never add up to more than a certainty.
-pub proof fn no_chance_is_over_one(entries: [Entry], at: Int, item: ItemId) {
+pub proof fn no_chance_is_over_one(entries: [Entry], rolls: Rolls, at: Int, item: ItemId) {
   require 0 <= at < entries.size
   decreases (entries.size - at, 1, 0)
-  claim is_chance(chance_at(entries, at, item))
+  claim is_chance(chance_at(entries, rolls, at, item))
 
   if entries[at].content is :group(group) {
-    children_have_chances(entries, at, children_at(entries, at).size, item)
-    children = children_for(entries, at, children_at(entries, at).size, item)
+    children_have_chances(entries, rolls, at, children_at(entries, at).size, item)
+    children = children_for(entries, rolls, at, children_at(entries, at).size, item)
     all_give_a_chance(children)
     draws_give_a_chance(children, if group.rule is :draw(count) { count } else { 1 })
   }

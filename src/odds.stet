@@ -9,31 +9,37 @@ import ./meaning {
   total_weight, weights_at,
 }
 import ./ratio { Ratio, ratio, zero_and_one }
-import ./tables { Chest, Entry, Group, ItemId, Name, Rule, Weight }
+import ./tables { Chest, Entry, EntryId, Group, ItemId, Name, Rule, Weight }
 
 // The name of a group whose draw is past the limits in draw.stet.
 pub data IntricateGroup { name: Name }
 
 pub data Odds {
   // The chance that each item appears at least once.
-  chances: Map<ItemId, Fraction>,
+  chances: Frozen<Map<ItemId, Fraction>>,
   // For each of the chest's entries, in order, the chance that it's given.
   reach: List<Fraction>,
   // Every copy of an item counts towards this.
   average: Fraction,
 }
 
+// What one roll of a chest gives, which is all that a link to it depends on.
+pub data Roll { chances: Frozen<Map<ItemId, Fraction>>, average: Fraction }
+
+// The roll of each chest that a chest links to directly.
+pub type Rolls = Map<EntryId, Roll>
+
 // Whether each entry's reach, each item's chance and the average are as meaning.stet defines them.
-pub spec fn Odds.are_exact(self, chest: Chest) -> Bool {
+pub spec fn Odds.are_exact(self, chest: Chest, rolls: Rolls) -> Bool {
   is_reach(chest.entries, @reach)
-    and @average.value() == average_of(chest, @reach, chest.entries.size)
+    and @average.value() == average_of(chest, rolls, @reach, chest.entries.size)
     and every item: ItemId {
-      value_in(@chances, item) == chance_at(chest.entries, 0, item)
+      value_in(@chances.value, item) == chance_at(chest.entries, rolls, 0, item)
     }
 }
 
 // An item that isn't in the map has no chance.
-spec fn value_in(chances: Map<ItemId, Fraction>, item: ItemId) -> Ratio {
+pub spec fn value_in(chances: Map<ItemId, Fraction>, item: ItemId) -> Ratio {
   if chances.get(item) is some(chance) { chance.value() } else { ratio(0, 1) }
 }
 
@@ -251,16 +257,18 @@ fn reach_from_shares(entries: [Entry], shares: [Fraction]) -> List<Fraction> {
   reach
 }
 
-fn average_value(chest: Chest, reach: [Fraction]) -> Fraction {
+fn average_value(chest: Chest, rolls: Rolls, reach: [Fraction]) -> Fraction {
   proved require reach.size == chest.entries.size
-  claim result.value() == average_of(chest, reach, reach.size)
+  claim result.value() == average_of(chest, rolls, reach, reach.size)
 
   var average = Fraction(0)
   for at, entry in chest.entries {
-    invariant average.value() == average_of(chest, reach, at)
+    invariant average.value() == average_of(chest, rolls, reach, at)
 
     if entry.content is :item(item) {
       average = average.plus(reach[at].times(Fraction(chest.values[item])))
+    } else if entry.content is :link(linked) {
+      average = average.plus(reach[at].times(rolls[linked].average))
     }
   }
 
@@ -268,13 +276,18 @@ fn average_value(chest: Chest, reach: [Fraction]) -> Fraction {
 }
 
 // Takes the children of the group at this position off the stack, in their order in the outline.
-fn take_children(entries: [Entry], at: Size, edit waiting: List<Branch>) -> List<Branch> {
+fn take_children(
+  entries: [Entry],
+  rolls: Rolls,
+  at: Size,
+  edit waiting: List<Branch>,
+) -> List<Branch> {
   proved require at < entries.size, is_stack_from(entries, waiting, at + 1)
-  proved require every branch in waiting { has_its_chances(entries, branch) }
+  proved require every branch in waiting { has_its_chances(entries, rolls, branch) }
   claim result.map(child => Int(child.at)) == children_at(entries, at)
   claim is_stack_from(entries, waiting, end_of(entries, at))
-  claim every branch in waiting { has_its_chances(entries, branch) }
-  claim every branch in result { has_its_chances(entries, branch) }
+  claim every branch in waiting { has_its_chances(entries, rolls, branch) }
+  claim every branch in result { has_its_chances(entries, rolls, branch) }
 
   var children = List<Branch>()
   spec var from = at + 1
@@ -293,6 +306,7 @@ fn take_children(entries: [Entry], at: Size, edit waiting: List<Branch>) -> List
 // Returns what the group at this position gives, and records each of its children's shares.
 fn rate_group(
   entries: [Entry],
+  rolls: Rolls,
   at: Size,
   group: Group,
   children: [Branch],
@@ -302,10 +316,12 @@ fn rate_group(
     entries[at].content == :group(group),
     shares.size == entries.size
   proved require children.map(child => Int(child.at)) == children_at(entries, at)
-  proved require every child in children { has_its_chances(entries, child) }
+  proved require every child in children { has_its_chances(entries, rolls, child) }
   claim shares.size == entries.size
   claim if succeeds {
-    result.at == at and has_its_chances(entries, result) and has_its_shares(entries, shares, at)
+    result.at == at
+      and has_its_chances(entries, rolls, result)
+      and has_its_shares(entries, shares, at)
   }
 
   claim every line in 0..shares.size {
@@ -327,12 +343,12 @@ fn rate_group(
   }
 
   branch = Branch { at, chances: chooser.chances(child_shares, children) }
-  proof group_has_its_chances(entries, group.rule, branch, children)
+  proof group_has_its_chances(entries, rolls, group.rule, branch, children)
   branch
 }
 
-pub fn Odds.of(chest: Chest) -> Odds {
-  claim if succeeds { result.are_exact(chest) }
+pub fn Odds.of(chest: Chest, rolls: Rolls = Map()) -> Odds {
+  claim if succeeds { result.are_exact(chest, rolls) }
 
   entries = chest.entries
   var shares = List.filled(entries.size, Fraction(1))
@@ -341,30 +357,31 @@ pub fn Odds.of(chest: Chest) -> Odds {
   var waiting = List<Branch>()
   for at, entry in reverse entries {
     invariant is_stack_from(entries, waiting, at)
-    invariant every branch in waiting { has_its_chances(entries, branch) }
+    invariant every branch in waiting { has_its_chances(entries, rolls, branch) }
     invariant shares.size == entries.size
       and (shares.is_empty() or shares[0].value() == ratio(1, 1))
     invariant every done in at..entries.size { has_its_shares(entries, shares, done) }
 
-    children = take_children(entries, at, edit waiting)
+    children = take_children(entries, rolls, at, edit waiting)
     branch = match entry.content {
       :nothing => Branch { at, chances: Map() }
       :item(item) => Branch { at, chances: Map.of_pairs([(item, Fraction(1))]) }
-      :group(group) => rate_group(entries, at, group, children, edit shares)
+      :link(linked) => Branch { at, chances: rolls[linked].chances.value }
+      :group(group) => rate_group(entries, rolls, at, group, children, edit shares)
     }
 
-    prove has_its_chances(entries, branch)
+    prove has_its_chances(entries, rolls, branch)
     waiting.push(branch)
   }
 
   [root] = waiting else panic("a chest has one root")
   reach = reach_from_shares(entries, shares)
-  Odds { chances: root.chances, average: average_value(chest, reach), reach }
+  Odds { chances: Frozen.of(root.chances), average: average_value(chest, rolls, reach), reach }
 }
 
 // An item that the chest doesn't list has no chance.
 pub fn Odds.chance_of(self, item: ItemId) -> Fraction {
-  claim result.value() == value_in(@chances, item)
+  claim result.value() == value_in(@chances.value, item)
 
   @chances.get(item) else Fraction(0)
 }

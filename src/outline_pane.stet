@@ -84,6 +84,7 @@ fn title(app: App, at: Size, width: Size, room: Size) -> List<Run> {
   match entry.content {
     :group(group) => group_title(indent, group, room)
     :item(_) => [Run { text: "{indent}{name}" }]
+    :link(_) => [Run { text: "{indent}{name}", style: Style { color: :cyan } }]
     :nothing => [Run { text: "{indent}{name}", style: Style { dim: true, italic: true } }]
   }
 }

@@ -36,3 +36,17 @@ test "a new value alone changes the average" {
   dearer.set_value(item_named(dearer, "Axe"), 9)
   expect Survey(dearer, before.chests).average(EntryId(0)) == Fraction(9, 2)
 }
+
+test "a link is a fresh roll of its chest, as that is now" {
+  before =
+    Survey(outline("1 A all\n  1 >B\n  1 >B\n1 B one\n  1 Axe\n  1 -\n1 C one\n  1 >A\n  1 -"))
+  (a, c, axe) = (EntryId(0), EntryId(6), ItemId(0))
+  expect before.chance(a, axe) == Fraction(3, 4) and before.average(a) == Fraction(3)
+  expect before.chance(c, axe) == Fraction(3, 8) and before.items_in(c) == [axe]
+
+  var edited = copy before.tables
+  edited.set_weight(5, 2)
+  expect Survey(edited, before.chests).chance(c, axe) == Fraction(5, 18)
+  edited.set_value(axe, 30)
+  expect Survey(edited, before.chests).average(c) == Fraction(10)
+}

@@ -1,7 +1,8 @@
 // The treasure tables, as an outline of chests, groups and items. This module knows nothing about
 // chances.
-part editing, moving
+part editing, linking, moving
 
+import graph
 import unicode
 
 // An id stays with an entry or an item when it's moved or renamed. Ids last for one run.
@@ -22,7 +23,12 @@ pub type Rule = one | all | draw(DrawCount)
 
 pub data Group { name: Name, rule: Rule }
 pub data Item { name: Name, value: Gold }
-pub type Content = group(Group) | item(ItemId) | nothing
+
+// When a link is chosen, the chest with that id is rolled afresh.
+pub type Content = group(Group) | item(ItemId) | link(EntryId) | nothing
+
+// This comes before a chest's name wherever a link to it is shown.
+pub const link_mark = "→ "
 
 // One line of the outline. A group's contents are the deeper lines that follow it, and a group at
 // depth 0 is a chest.
@@ -70,16 +76,28 @@ fn fits_outline(entries: [Entry], at: Size) -> Bool {
 }
 
 // Why a list of entries isn't an outline. `at` is the position of the first wrong one.
-pub type Malformed = no_chest | misplaced(at: Size) | unknown_item(at: Size)
+pub type Malformed =
+  | no_chest
+  | misplaced(at: Size)
+  | unknown_item(at: Size)
+  | unknown_chest(at: Size)
+  | looped(chests: List<Text>)
 
 pub fn Tables.of(take entries: List<Entry>, take items: Map<ItemId, Item>) -> Tables {
   if entries.is_empty() { fail Malformed.no_chest }
+  chests = Set.of(entries.filter(entry => entry.depth == 0).map(entry => entry.id))
   for at, entry in entries {
     if not fits_outline(entries, at) { fail Malformed.misplaced(at) }
     if entry.content is :item(id) and not items.has(id) { fail Malformed.unknown_item(at) }
+    if entry.content is :link(id) and not chests.has(id) { fail Malformed.unknown_chest(at) }
   }
 
-  Tables { entries, items }
+  whole = Tables { entries, items }
+  if whole.link_order() is :cycle(looped) {
+    fail Malformed.looped(looped.map(chest => whole.chest_name(chest)))
+  }
+
+  whole
 }
 
 pub fn Tables.item(self, id: ItemId) -> read Item {
@@ -90,6 +108,7 @@ pub fn Tables.name_of(self, entry: Entry) -> Text {
   match entry.content {
     :group(group) => group.name
     :item(id) => @item(id).name
+    :link(chest) => "{link_mark}{@chest_name(chest)}"
     :nothing => "Nothing"
   }
 }
@@ -137,7 +156,8 @@ pub fn Tables.chest_name(self, chest: EntryId) -> Text {
   @name_of(@entries.first_where(entry => entry.id == chest) else panic("the chest exists"))
 }
 
-// All that one chest's odds depend on: its lines, and the values of the items that they list.
+// All that one chest's odds depend on, besides the chests that it links to: its lines, and the
+// values of the items that they list.
 pub data Chest { id: EntryId, entries: List<Entry>, values: Map<ItemId, Gold> }
 
 // Whether this is a chest's own line and then only lines inside it, with their items' values.

@@ -14,6 +14,8 @@ test "an outline starts with a chest, and only groups hold entries" {
   expect Tables.of([line(0, bag), line(2, :nothing)], Map()) fails :misplaced(1)
   expect Tables.of([line(0, bag), line(1, :nothing), line(2, :nothing)], Map()) fails :misplaced(2)
   expect Tables.of([line(0, bag), line(1, :item(ItemId(7)))], Map()) fails :unknown_item(1)
+  expect Tables.of([line(0, bag), line(1, :link(EntryId(1)))], Map()) fails :unknown_chest(1)
+  expect Tables.of([line(0, bag), line(1, :link(EntryId(0)))], Map()) fails :looped(["Bag"])
 }
 
 test "a name is one printable line" {

@@ -78,12 +78,18 @@ proof fn all_give_a_chance(children: [Child]) {
   either_is_a_chance(chance_in_all(rest), children[rest.size].chance)
 }
 
-proof fn children_have_chances(entries: [Entry], group: Int, count: Int, item: ItemId) {
+proof fn children_have_chances(
+  entries: [Entry],
+  rolls: Rolls,
+  group: Int,
+  count: Int,
+  item: ItemId,
+) {
   require 0 <= group < entries.size, 0 <= count <= children_at(entries, group).size
   decreases (entries.size - group, 0, count)
-  claim have_chances(children_for(entries, group, count, item))
+  claim have_chances(children_for(entries, rolls, group, count, item))
 
   if count == 0 { return }
-  children_have_chances(entries, group, count - 1, item)
-  no_chance_is_over_one(entries, children_at(entries, group)[count - 1], item)
+  children_have_chances(entries, rolls, group, count - 1, item)
+  no_chance_is_over_one(entries, rolls, children_at(entries, group)[count - 1], item)
 }

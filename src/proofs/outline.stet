@@ -12,30 +12,36 @@ spec fn is_stack_from(entries: [Entry], waiting: [Branch], from: Int) -> Bool {
     }
 }
 
-spec fn has_its_chances(entries: [Entry], branch: Branch) -> Bool {
+spec fn has_its_chances(entries: [Entry], rolls: Rolls, branch: Branch) -> Bool {
   opaque
 
   branch.at < entries.size and every item: ItemId {
-    value_in(branch.chances, item) == chance_at(entries, branch.at, item)
+    value_in(branch.chances, item) == chance_at(entries, rolls, branch.at, item)
   }
 }
 
-proof fn children_one_by_one(entries: [Entry], group: Int, count: Int, item: ItemId) {
+proof fn children_one_by_one(entries: [Entry], rolls: Rolls, group: Int, count: Int, item: ItemId) {
   require 0 <= group < entries.size, 0 <= count <= children_at(entries, group).size
   decreases count
-  claim children_for(entries, group, count, item).size == count
-  claim every index, child in children_for(entries, group, count, item) {
+  claim children_for(entries, rolls, group, count, item).size == count
+  claim every index, child in children_for(entries, rolls, group, count, item) {
     at = children_at(entries, group)[index]
-    child == Child { weight: entries[at].weight, chance: chance_at(entries, at, item) }
+    child == Child { weight: entries[at].weight, chance: chance_at(entries, rolls, at, item) }
   }
 
-  if count > 0 { children_one_by_one(entries, group, count - 1, item) }
+  if count > 0 { children_one_by_one(entries, rolls, group, count - 1, item) }
 }
 
-proof fn group_has_its_chances(entries: [Entry], rule: Rule, group: Branch, children: [Branch]) {
+proof fn group_has_its_chances(
+  entries: [Entry],
+  rolls: Rolls,
+  rule: Rule,
+  group: Branch,
+  children: [Branch],
+) {
   require group.at < entries.size, entries[group.at].content is :group(its) and its.rule == rule
   require children.map(child => Int(child.at)) == children_at(entries, group.at)
-  require every child in children { has_its_chances(entries, child) }
+  require every child in children { has_its_chances(entries, rolls, child) }
 
   spec weights = weights_at(entries, group.at)
 
@@ -43,14 +49,14 @@ proof fn group_has_its_chances(entries: [Entry], rule: Rule, group: Branch, chil
     value_in(group.chances, item) == chance_in_group(rule, as_children(weights, children, item))
   }
 
-  claim has_its_chances(entries, group)
+  claim has_its_chances(entries, rolls, group)
 
   prove every item: ItemId {
-    value_in(group.chances, item) == chance_at(entries, group.at, item)
+    value_in(group.chances, item) == chance_at(entries, rolls, group.at, item)
   } by {
-    children_one_by_one(entries, group.at, children.size, item)
+    children_one_by_one(entries, rolls, group.at, children.size, item)
     prove as_children(weights, children, item)
-      == children_for(entries, group.at, children.size, item)
+      == children_for(entries, rolls, group.at, children.size, item)
   }
 }
 

@@ -141,7 +141,22 @@ pub fn App.add_nothing(edit self) {
   @try_edit((edit draft, edit ids) => draft.add(near, :nothing, edit ids))
 }
 
+// Says that these chests link to the selected one, so it can't be deleted.
+fn App.refuse_deletion(edit self, linking: [Text]) {
+  name = @tables().name_of(@selected())
+  (names, count) = (linking.join(", "), linking.size.with_noun("chest", "chests"))
+  @notice = [
+    plain("{name} can't be deleted. It's linked from {names}."),
+    plain("Can't delete: linked from {names}"),
+    naming("", name, " can't be deleted. It's linked from {count}."),
+    plain("Linked from {count}"),
+  ]
+}
+
 pub fn App.delete(edit self) {
+  linking = @tables().names_linking_to(@selected().id)
+  if not linking.is_empty() { return @refuse_deletion(linking) }
+
   at = @cursor
   @try_edit((edit draft, edit _ids) => {
     draft.delete(at)

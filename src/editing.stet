@@ -3,6 +3,7 @@ part of tables
 
 pub table Mistake  | message: Str {
   last_chest       | "The last chest can't be deleted."
+  linked_chest     | "A chest that others link to can't be deleted."
   name_taken       | "Another item already has that name."
   chest_name_taken | "Another chest already has that name."
   not_a_group      | "Select a group first."
@@ -88,6 +89,7 @@ pub fn Tables.add_chest(edit self, take name: Name, edit ids: Ids) -> Size {
 
 // Deletes the entry and its contents. Its items stay in the catalog, with their values.
 pub fn Tables.delete(edit self, at: Size) {
+  if @entries.any(entry => entry.content == :link(@entries[at].id)) { fail Mistake.linked_chest }
   rest = @lines_without(at)
   if rest.is_empty() { fail Mistake.last_chest }
   @entries = rest

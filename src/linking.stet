@@ -19,3 +19,24 @@ pub fn Tables.link_order(self) -> graph.SortResult<EntryId> {
   chests = @entries.filter_map(entry => if entry.depth == 0 { entry.id } else { none })
   graph.dependency_order(chests, @links().map(link => (link.from, link.to)))
 }
+
+// Returns these chests, and each that they link to, directly or through others.
+pub fn Tables.reached_from(self, chests: [EntryId]) -> Set<EntryId> {
+  by_chest = @links().group_by(link => link.from)
+  graph.reachable(
+    chests,
+    chest => by_chest.get(chest).map(links => links.map(link => link.to)) else [],
+  )
+}
+
+// Returns the names of the chests that link directly to this one.
+pub fn Tables.names_linking_to(self, chest: EntryId) -> List<Text> {
+  linking = Set.of(@links().filter(link => link.to == chest).map(link => link.from))
+  @entries.filter(entry => linking.has(entry.id)).map(entry => @name_of(entry))
+}
+
+// Returns the chests that would contain themselves if they held the entry at this position.
+fn Tables.chests_inside(self, at: Size) -> Set<EntryId> {
+  lines = @entries[at..@end_of(at)]
+  @reached_from(lines.filter_map(line => if line.content is :link(chest) { chest } else { none }))
+}

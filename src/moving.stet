@@ -24,13 +24,15 @@ fn Tables.lines_without(self, at: Size) -> List<Entry> {
 pub data Place { slot: Slot, group: EntryId, is_top: Bool }
 
 // Returns every place that the entry at this position can be moved to, from the top down. They're
-// places in the outline without it, so none is inside it.
+// places in the outline without it, so none is inside it, and none would make a loop.
 pub fn Tables.places_for(self, at: Size) -> List<Place> {
   rest = @lines_without(at)
+  looping = @chests_inside(at)
   var places = List<Place>(), ancestors = List<EntryId>()
   for line, above in rest {
     ancestors.truncate(above.depth)
     ancestors.push(above.id)
+    if looping.has(ancestors[0]) { continue }
     shallowest = if rest.get(line + 1) is some(below) { max(below.depth, 1) } else { 1 }
     for depth in reverse shallowest..=max_depth_at(rest, line + 1) {
       slot = Slot { at: line + 1, depth }

@@ -120,3 +120,18 @@ test "only a group has a rule, and a chest has no weight" {
   edited.set_weight(1, 7)
   expect edited == outline("1 A 2\n  7 Axe")
 }
+
+test "a chest that's linked to stays until its links are gone" {
+  var edited = outline("1 A all\n  1 Bag one\n    1 >C\n    1 >C\n1 B all\n  1 >A\n1 C all")
+  expect edited.names_linking_to(EntryId(6)) == ["A"]
+  expect edited.delete(each(0, 6)) fails :linked_chest
+  edited.delete(1)
+  edited.delete(3)
+  expect shape(edited) == "A( ) B( → A )"
+}
+
+test "an entry can't be moved to a chest that a link in it leads to, however far" {
+  before = outline("1 A all\n  1 Bag one\n    1 >B\n1 B all\n  1 >C\n1 C all\n  1 Box one\n1 D all")
+  expect before.places_for(1).map(place => place.group) == [EntryId(0), EntryId(7)]
+  expect before.places_for(4).map(place => Int(place.group)) == [0, 1, 1, 0, 3, 7]
+}

@@ -1181,3 +1181,27 @@ test "a chest may change its case, and take a group's name or a deleted chest's"
   // Groups inside a chest may have any name.
   expect editor.outline_lines("gGear\rgBag\rr\x15Gear\r").count(line => line.contains("Gear")) == 3
 }
+
+fn linked_editor(text: Str, size: (Int, Int) = (80, 30)) -> Editor {
+  Editor.open(Design(Frozen.of(Survey(outline(text)))), size)
+}
+
+type Linkers = Int where 1 <= it <= 12
+
+test "the refusal to delete a chest names all that link to it, or else counts them" (
+  count: Linkers,
+  length: NameLength,
+  columns: Columns,
+) {
+  name = name_of_length(length, false)
+  names = List.filled_by(count, at => "Crate{Char(u8(65 + at))}")
+  text = names.map(linking => "\n1 {linking} all\n  1 >{name}\n  1 >{name}").join("")
+  var editor = linked_editor("1 {name} all{text}", (columns, 30))
+  line = editor.footer_lines("x")[2].trim_suffix(".")
+  expect editor.app.design == editor.app.saved
+  if "Can't delete: linked from {names.join(", ")}".size <= columns - 2 {
+    expect line.ends_with(" from {names.join(", ")}")
+  } else {
+    expect line.ends_with(" from {count.with_noun("chest", "chests")}")
+  }
+}

@@ -7,6 +7,10 @@ pub table Mistake  | message: Str {
   name_taken       | "Another item already has that name."
   chest_name_taken | "Another chest already has that name."
   not_a_group      | "Select a group first."
+  chest_first      | "Select the link's chest first, with →."
+  no_such_chest    | "No chest has that name."
+  several_chests   | "More than one chest has that name. Rename one first."
+  looping_link     | "That would make a loop: a chest can't contain itself."
   chest_weight     | "A chest has no weight."
 }
 
@@ -35,7 +39,7 @@ pub fn Tables.define_item(edit self, take item: Item, edit ids: Ids) -> ItemId {
 }
 
 // Adds an entry first in the group at this position, or else after the entry there. Returns its
-// position.
+// position. A link has to come through `add_link`, which looks for a loop.
 pub fn Tables.add(edit self, near: Size, take content: Content, edit ids: Ids) -> Size {
   require near < @entries.size
 

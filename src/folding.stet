@@ -23,7 +23,11 @@ pub fn App.fold(edit self) {
   if @tables().parent_of(@cursor) is some(parent) { @select(parent) }
 }
 
-pub fn App.unfold(edit self) { _ = @folded.swap_remove(@selected().id) }
+// Unfolds the selected group, or selects the selected link's chest.
+pub fn App.unfold(edit self) {
+  if @selected().content is :link(chest) { return @select(@tables().chest_line(chest)) }
+  _ = @folded.swap_remove(@selected().id)
+}
 
 fn App.unfold_around_cursor(edit self) {
   var at = @cursor

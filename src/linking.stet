@@ -40,3 +40,15 @@ fn Tables.chests_inside(self, at: Size) -> Set<EntryId> {
   lines = @entries[at..@end_of(at)]
   @reached_from(lines.filter_map(line => if line.content is :link(chest) { chest } else { none }))
 }
+
+// Adds a link to the chest with this name, in any case, where `add` would. Returns its position.
+pub fn Tables.add_link(edit self, near: Size, name: Str, edit ids: Ids) -> Size {
+  require near < @entries.size
+
+  key = unicode.name_key(name)
+  named = @entries.filter(entry => entry.depth == 0 and unicode.name_key(@name_of(entry)) == key)
+  if named.is_empty() { fail Mistake.no_such_chest }
+  [chest] = named else fail Mistake.several_chests
+  if @reached_from([chest.id]).has(@chest_of(near)) { fail Mistake.looping_link }
+  @add(near, :link(chest.id), edit ids)
+}

@@ -6,6 +6,7 @@ pub type Question =
   | value_of_new_item(Name)
   | new_group
   | new_chest
+  | new_link
   | weight
   | rule
   | group_name
@@ -21,6 +22,7 @@ pub data BadAnswer { message: Text }
 fn App.objection(self, question: Question) -> Mistake? {
   match question {
     :weight if @selected().depth == 0 => :chest_weight
+    :rule | :group_name if @selected().content is :link(_) => :chest_first
     :rule | :group_name if not @selected().is_group() => :not_a_group
     else => none
   }
@@ -36,6 +38,7 @@ pub fn App.ask(edit self, take question: Question) {
     :value_of_new_item(item) => ("Value of {item}, in gold", "")
     :new_group => ("Name of the new group", "")
     :new_chest => ("Name of the new chest", "")
+    :new_link => ("Name of the chest to link to", "")
     :weight => ("Weight of {name} (now {entry.weight})", "")
     :rule => ("{name} gives: one, all, or a number to draw", "")
     :group_name => ("New name of {name}", name)
@@ -100,6 +103,7 @@ fn App.answer(edit self, question: Question, typed: Str) {
     :new_group =>
       cursor = draft.add(@cursor, :group(Group { name: parse_name(typed), rule: :one }), edit @ids)
     :new_chest => cursor = draft.add_chest(parse_name(typed), edit @ids)
+    :new_link => cursor = draft.add_link(@cursor, parse_name(typed), edit @ids)
     :weight => draft.set_weight(@cursor, parse_weight(typed))
     :rule => draft.set_rule(@cursor, parse_rule(typed))
     :group_name => draft.rename_group(@cursor, parse_name(typed))

@@ -152,9 +152,12 @@ pub fn Tables.chest_start(self, at: Size) -> Size {
 
 pub fn Tables.chest_of(self, at: Size) -> EntryId { @entries[@chest_start(at)].id }
 
-pub fn Tables.chest_name(self, chest: EntryId) -> Text {
-  @name_of(@entries.first_where(entry => entry.id == chest) else panic("the chest exists"))
+// Returns the position of the chest with this id.
+pub fn Tables.chest_line(self, chest: EntryId) -> Size {
+  @entries.find_where(entry => entry.id == chest) else panic("the chest exists")
 }
+
+pub fn Tables.chest_name(self, chest: EntryId) -> Text { @name_of(@entries[@chest_line(chest)]) }
 
 // All that one chest's odds depend on, besides the chests that it links to: its lines, and the
 // values of the items that they list.

@@ -1205,3 +1205,43 @@ test "the refusal to delete a chest names all that link to it, or else counts th
     expect line.ends_with(" from {count.with_noun("chest", "chests")}")
   }
 }
+
+test "a link goes where an item would, and is weighted, moved, deleted and undone like one" {
+  var editor = Editor((80, 30))
+  before = editor.press(down.repeat(2))
+  expect editor.outline_lines("i DRAGON hoard\r")[2..4] == ["▾ Gear pick one 1", "→ Dragon hoard 1"]
+  expect editor.press("").contains("Dragon egg 0% 0.18% 1/550")
+  expect editor.footer_lines("w10\r")[..2] == [
+    "This link rolls Dragon hoard afresh. Press → to select that chest.",
+    "Its chance of being chosen for a chest is 1/2 (50.00%).",
+  ]
+
+  expect editor.press("m{right}").contains("Moving → Dragon hoard into Weapons.")
+  expect editor.press("\r").contains("Dragon egg 0% 0.30% 3/1000")
+  expect not editor.press("x").contains("Dragon egg 0%")
+  expect editor.press("uuuu") == before
+}
+
+test "on a link, → selects its chest, and r and t say to do that first" {
+  var editor = Editor((80, 30))
+  _ = editor.press("iDragon hoard\r")
+  expect editor.footer_lines(each("r", "t"))[2] == "Select the link's chest first, with →."
+  expect editor.app.prompt is none
+  expect editor.outline_lines("{right}r\x15Lair\r")[1] == "→ Lair 1"
+  expect editor.selected_name() == "Lair"
+}
+
+test "a name that two chests have can't be linked to until one is renamed" {
+  var editor = linked_editor("1 Crate all\n1 Crate all\n1 Shed all")
+  expect editor.press("\x1b[FiCrate\r").contains("More than one chest has that name.")
+  expect editor.app.prompt is not none and editor.app.design == editor.app.saved
+  _ = editor.press(escape)
+  _ = editor.press("\x1b[Hr\x15Barrel\r\x1b[FiCrate\r")
+  expect editor.app.selected().content == :link(EntryId(1))
+}
+
+test "a link that would alter a lock is refused" {
+  var editor = Editor((80, 30))
+  expect editor.page_lines("{down.repeat(8)}l\x1b[HiDragon hoard\r").has("After: 28/125 (22.40%)")
+  expect editor.app.design.survey == editor.app.saved.survey
+}

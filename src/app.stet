@@ -141,6 +141,14 @@ pub fn App.add_nothing(edit self) {
   @try_edit((edit draft, edit ids) => draft.add(near, :nothing, edit ids))
 }
 
+pub fn App.make_chest(edit self) {
+  at = @cursor
+  @try_edit((edit draft, edit ids) => {
+    draft.make_chest(at, edit ids)
+    at
+  })
+}
+
 // Says that these chests link to the selected one, so it can't be deleted.
 fn App.refuse_deletion(edit self, linking: [Text]) {
   name = @tables().name_of(@selected())

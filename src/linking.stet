@@ -52,3 +52,17 @@ pub fn Tables.add_link(edit self, near: Size, name: Str, edit ids: Ids) -> Size 
   if @reached_from([chest.id]).has(@chest_of(near)) { fail Mistake.looping_link }
   @add(near, :link(chest.id), edit ids)
 }
+
+// Makes the group at this position a chest at the end, and puts a link to that in its place.
+pub fn Tables.make_chest(edit self, at: Size, edit ids: Ids) {
+  entry = copy @entries[at]
+  :group(group) = entry.content else fail Mistake.not_inner_group
+  if entry.depth == 0 { fail Mistake.not_inner_group }
+  if @has_chest_named(group.name) { fail Mistake.chest_name_taken }
+
+  end = @end_of(at)
+  var chest = indented(@entries[at..end], 0)
+  chest[0] = Entry { ..chest[0], id: EntryId(ids.fresh()), weight: 1 }
+  link = Entry { ..entry, id: EntryId(ids.fresh()), content: :link(chest[0].id) }
+  @entries = @entries[..at] + [link] + @entries[end..] + chest
+}

@@ -1245,3 +1245,91 @@ test "a link that would alter a lock is refused" {
   expect editor.page_lines("{down.repeat(8)}l\x1b[HiDragon hoard\r").has("After: 28/125 (22.40%)")
   expect editor.app.design.survey == editor.app.saved.survey
 }
+
+// Selects the first line with this name from the chest's own line on, if nothing is folded.
+fn Editor.go_to(edit self, chest: Str, name: Str? = none) -> Text {
+  names = @app.tables().entries.map(entry => @app.tables().name_of(entry))
+  start = @app.tables().entries
+      .find_where(entry => entry.depth == 0 and @app.tables().name_of(entry) == chest)
+    else panic("no chest is named {chest}")
+  line = names[start..].find_where(other => other == (name else chest)) else panic("no such line")
+  @press("\x1b[H{down.repeat(start + line)}")
+}
+
+test "e makes a group a chest with the same odds, and one u brings it back" {
+  var editor = Editor((80, 30))
+  _ = editor.press("{down.repeat(8)}l")
+  before = editor.go_to("Goblin chest", "Weapons")
+  screen = editor.press("e")
+  expect editor.outline_lines("")[4..7] == ["Potion 3", "→ Weapons 3", "▾ Supplies draw 2 1"]
+  expect editor.selected_name() == "→ Weapons"
+  expect screen.contains("(64321/1400)") and screen.contains("🔒 Flame sword 3.00% 3/100 76")
+
+  chest = editor.press(right)
+  expect editor.outline_lines("").filter(line => not line.is_empty()).last_items(4)
+    == ["▾ Weapons pick one", "Rusty dagger 6", "Iron sword 3", "Flame sword 1"]
+  expect editor.selected_name() == "Weapons" and chest.contains("(384/5)")
+  expect chest.contains("Flame sword 0% 10.00% 1/10 22") and not chest.contains("🔒")
+  expect editor.press("u") == before and editor.chest_names().size == 2
+}
+
+test "e is refused if a chest has the group's name" {
+  var editor = Editor((80, 30))
+  _ = editor.press("cWEAPONS\r")
+  before = copy editor.app.design
+  _ = editor.go_to("Goblin chest", "Weapons")
+  expect editor.press("e").contains("Another chest already has that name.")
+  expect editor.app.design == before
+}
+
+test "e says what to select on a chest, an item, a Nothing or a link" {
+  var editor = linked_editor("1 A all\n  1 Axe\n  1 -\n  1 >B\n1 B all")
+  expect editor.footer_lines("{down.repeat(each(0..4))}e")[2]
+    == "Select a group inside a chest first."
+  expect editor.app.design == editor.app.saved
+}
+
+// Returns the sample with Weapons as a chest that both others link to. The hoard's link is
+// selected.
+fn shared_editor() -> Editor {
+  var editor = Editor((80, 30))
+  _ = editor.press("{down.repeat(5)}e")
+  _ = editor.go_to("Dragon hoard")
+  _ = editor.press("iweapons\r")
+  editor
+}
+
+test "two links to one chest are separate children in a draw" {
+  var editor = shared_editor()
+  screen = editor.press("cRack\rt2\riWeapons\riWeapons\rn")
+  expect screen.contains("Flame sword 0% 13.00% 13/100") and screen.contains("(512/5)")
+}
+
+test "no link or move can make a loop" {
+  var editor = shared_editor()
+  _ = editor.press("cBoss\riGoblin chest\r")
+  before = copy editor.app.design
+  _ = editor.go_to("Weapons")
+  for (name, reason) in [
+    ("Weapons", "a loop"),
+    ("Goblin chest", "a loop"),
+    ("Boss", "a loop"),
+    ("Gear", "No chest has that name."),
+  ] {
+    expect editor.press("i{name}\r").contains(reason) and editor.app.prompt is not none
+    _ = editor.press(escape)
+  }
+
+  _ = editor.go_to("Goblin chest", "Gear")
+  _ = editor.press("m")
+  var visited = List<Text>()
+  for _ in 0..40 {
+    _ = editor.press(down)
+    visited.push_unique(editor.app.tables().chest_name(editor.app.chest()))
+  }
+
+  expect visited == ["Goblin chest", "Dragon hoard", "Boss"]
+  expect editor.press("").contains("Moving Gear into Boss.")
+  _ = editor.press(escape)
+  expect editor.app.design == before
+}

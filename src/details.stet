@@ -12,8 +12,7 @@ pub fn of_item(app: App, item: ItemId, is_full: Bool = false) -> List<Wordings> 
   chest = app.shown().rated(app.chest()) else panic("every chest is rated")
   about = app.tables().item(item)
   gold = "{about.value.with_commas()} gold"
-  places =
-    chest.chest.entries.count(entry => entry.content == :item(item)).with_noun("place", "places")
+  places = app.tables().listings(app.chest(), item).with_noun("place", "places")
   [
     [
       naming("", about.name, ", worth {gold}, is listed in {places} in this chest."),
@@ -35,6 +34,7 @@ fn of_chance(chance: Fraction, is_full: Bool) -> List<Text> {
   ]
 }
 
+// With `is_full`, a chest has a third line if others link to it.
 pub fn of_entry(app: App, is_full: Bool = false) -> List<Wordings> {
   entry = app.selected()
   reach = app.shown().reach(app.cursor)
@@ -71,7 +71,11 @@ pub fn of_entry(app: App, is_full: Bool = false) -> List<Wordings> {
         figures.gold(chest.odds.average, is_full),
         "{figures.decimal(chest.odds.average)} gold",
       ]
-      [rule, average.map(gold => plain("Its average value is {gold}."))]
+      lines: List<Wordings> = [rule, average.map(gold => plain("Its average value is {gold}."))]
+      if not is_full { return lines }
+      linking = app.tables().names_linking_to(entry.id)
+      if linking.is_empty() { return lines }
+      lines + [[plain("It's linked from {linking.join(", ")}.")]]
     }
   }
 }

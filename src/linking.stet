@@ -35,6 +35,18 @@ pub fn Tables.names_linking_to(self, chest: EntryId) -> List<Text> {
   @entries.filter(entry => linking.has(entry.id)).map(entry => @name_of(entry))
 }
 
+// Counts the lines that list the item in this chest and in all that it reaches, each once.
+pub fn Tables.listings(self, chest: EntryId, item: ItemId) -> Size {
+  reached = @reached_from([chest])
+  var count: Size = 0, is_reached = false
+  for entry in @entries {
+    if entry.depth == 0 { is_reached = reached.has(entry.id) }
+    if is_reached and entry.content == :item(item) { count += 1 }
+  }
+
+  count
+}
+
 // Returns the chests that would contain themselves if they held the entry at this position.
 fn Tables.chests_inside(self, at: Size) -> Set<EntryId> {
   lines = @entries[at..@end_of(at)]

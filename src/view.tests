@@ -1333,3 +1333,43 @@ test "no link or move can make a loop" {
   _ = editor.press(escape)
   expect editor.app.design == before
 }
+
+test "a chest's odds include what its links give, and count each line once" {
+  var editor = shared_editor()
+  screen = editor.go_to("Dragon hoard", "Flame sword")
+  expect screen.contains("(296453/210)") and screen.contains("Iron sword 0% 30.00% 3/10")
+  expect screen.contains("28.00% 7/25 8") and screen.contains("is listed in 2 places")
+
+  _ = editor.go_to("Dragon hoard", "→ Weapons")
+  _ = editor.press("iWeapons\r")
+  twice = editor.go_to("Dragon hoard", "Flame sword")
+  expect twice.contains("(312581/210)") and twice.contains("35.20% 44/125 6")
+  expect twice.contains("is listed in 2 places")
+
+  // The Chosen column is relative to the line's own chest.
+  editor.session.resize((120, 40))
+  expect editor.outline_lines("").has("Flame sword 1 10.00%")
+}
+
+test "Enter and x on a chest name those that link directly to it" {
+  var editor = shared_editor()
+  _ = editor.press("cBoss\riGoblin chest\r")
+  _ = editor.go_to("Weapons")
+  expect editor.page_lines("\r") == [
+    "Weapons picks one child by weight.",
+    "Its average value is 384/5 (76.80) gold.",
+    "It's linked from Goblin chest, Dragon hoard.",
+  ]
+  expect editor.footer_lines("\rx")[2]
+    == "Weapons can't be deleted. It's linked from Goblin chest, Dragon hoard."
+
+  for chest in ["Goblin chest", "Dragon hoard"] {
+    _ = editor.go_to(chest, "→ Weapons")
+    _ = editor.press("x")
+  }
+
+  _ = editor.go_to("Weapons")
+  expect editor.page_lines("\r").size == 2
+  _ = editor.press("\rx")
+  expect editor.chest_names() == ["Goblin chest", "Dragon hoard", "Boss"]
+}

@@ -65,6 +65,17 @@ pub fn App.selected(self) -> read Entry { @tables().entries[@cursor] }
 // Returns the chest that holds the selected entry.
 pub fn App.chest(self) -> EntryId { @tables().chest_of(@cursor) }
 
+// Returns the chests whose odds are shown: the selected entry's, and one that it's being carried
+// out of.
+pub fn App.chests_on_show(self) -> List<EntryId> {
+  var chests: List<EntryId> = [@chest()]
+  if @move is some(move) {
+    chests.push_unique(@design.survey.tables.chest_of(move.origin))
+  }
+
+  chests
+}
+
 pub fn App.select(edit self, at: Size) {
   @cursor = at
   if @move is none { @unfold_around_cursor() }

@@ -5,7 +5,7 @@ import ./figures
 import ./fraction { Fraction }
 import ./hunt { chests_needed }
 import ./tables { ItemId, link_mark }
-import ./wording { Wordings, naming, plain }
+import ./wording { Wording, Wordings, in_full, naming, plain }
 
 // With `is_full`, each line's first wording has its fraction, however long that is.
 pub fn of_item(app: App, item: ItemId, is_full: Bool = false) -> List<Wordings> {
@@ -83,8 +83,13 @@ pub fn of_entry(app: App, is_full: Bool = false) -> List<Wordings> {
 pub fn of_move(app: App) -> Wordings {
   shown = app.tables()
   parent = shown.parent_of(app.cursor) else panic("a chest isn't moved")
-  (carried, group) = (shown.name_of(app.selected()), shown.name_of(shown.entries[parent]))
-  [[:words("Moving "), :name(carried), :words(" into "), :name(group), :words(".")]]
+  (mark, carried): (Str, Text) = match app.selected().content {
+    :link(chest) => (link_mark, shown.chest_name(chest))
+    else => ("", shown.name_of(app.selected()))
+  }
+
+  group = shown.name_of(shown.entries[parent])
+  [naming("Moving {mark}", carried, "") + naming(" into ", group, ".")]
 }
 
 // Says why the entry that's being carried can't be dropped where it is.
@@ -97,12 +102,23 @@ pub fn lock_warning(app: App) -> Wordings? {
   full_before = figures.both_forms(first.lock.chance, before)
   full_after = figures.both_forms(first.after, after)
 
-  // The fractions go before any of the name does.
-  [
-    plain("Locked: {name} {full_before} → {full_after}{others}"),
-    plain("Locked: {name} {before} → {full_after}{others}"),
-    plain("Locked: {name} {full_before} → {after}{others}"),
-    naming("Locked: ", name, " {before} → {after}{others}"),
-    naming("Locked: ", name, "'s chance would change{others}"),
-  ]
+  places: List<Wording> = if app.chests_on_show().has(first.lock.chest) {
+    [[]]
+  } else {
+    [naming(" in ", app.tables().chest_name(first.lock.chest), ""), []]
+  }
+
+  // The fractions go before any of a name does, and the chest goes before the chances do.
+  with_chances: Wordings = places.flat_map(place => [
+    plain("Locked: {name}{in_full(place)} {full_before} → {full_after}{others}"),
+    plain("Locked: {name}{in_full(place)} {before} → {full_after}{others}"),
+    plain("Locked: {name}{in_full(place)} {full_before} → {after}{others}"),
+    naming("Locked: ", name, "") + place + plain(" {before} → {after}{others}"),
+  ])
+
+  without_chances = places.map(
+    place => naming("Locked: ", name, "'s chance") + place + plain(" would change{others}")
+  )
+
+  with_chances + without_chances
 }

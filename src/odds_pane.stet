@@ -37,10 +37,7 @@ data Measured { width: Size, texts: List<Text> }
 pub fn show(edit app: App, width: Size) {
   ui.column(width: :fixed(width), () => {
     chest_panel(edit app, "odds", app.chest(), width)
-    if app.move is some(move) {
-      origin = app.design.survey.tables.chest_of(move.origin)
-      if origin != app.chest() { chest_panel(edit app, "origin", origin, width) }
-    }
+    if app.chests_on_show() is [_, origin] { chest_panel(edit app, "origin", origin, width) }
   })
 }
 

@@ -1373,3 +1373,84 @@ test "Enter and x on a chest name those that link directly to it" {
   _ = editor.press("\rx")
   expect editor.chest_names() == ["Goblin chest", "Dragon hoard", "Boss"]
 }
+
+// Locks or unlocks the Flame sword in this chest, from the odds.
+fn Editor.toggle_flame_sword(edit self, chest: Str) {
+  _ = @go_to(chest)
+  _ = @press("\t\x1b[H")
+  while not @press("").contains("Flame sword, worth") { _ = @press(down) }
+  _ = @press("l\t")
+}
+
+test "a lock stops an edit to a chest that it reaches, and a move's warning names its chest" {
+  var editor = shared_editor()
+  for chest in ["Goblin chest", "Dragon hoard"] { editor.toggle_flame_sword(chest) }
+  locked = copy editor.app.design
+  _ = editor.go_to("Weapons", "Rusty dagger")
+  expect editor.page_lines("+")[2..9] == [
+    "Flame sword in Goblin chest",
+    "Before: 3/100 (3.00%)",
+    "After: 3/110 (2.73%)",
+    "",
+    "Flame sword in Dragon hoard",
+    "Before: 7/25 (28.00%)",
+    "After: 3/11 (27.27%)",
+  ]
+  _ = editor.press("\r")
+  expect editor.app.design == locked
+
+  editor.toggle_flame_sword("Dragon hoard")
+  _ = editor.go_to("Dragon hoard", "Gold bars")
+  expect editor.footer_lines("m\x1b[F")[..2] == [
+    "Moving Gold bars into Weapons.",
+    "Locked: Flame sword in Goblin chest 3/100 (3.00%) → 3/110 (2.73%)",
+  ]
+  for (columns, warning) in [
+    (52, "Locked: Flame sword in Goblin chest 3.00% → 2.73%"),
+    (46, "Locked: Flam…word in Gobl…hest 3.00% → 2.73%"),
+    (36, "Locked: Flame sword 3.00% → 2.73%"),
+  ] {
+    editor.session.resize((columns, 30))
+    expect editor.footer_lines("")[1] == warning
+  }
+
+  editor.session.resize((80, 30))
+  expect editor.page_lines("\r").has("This move would alter a locked chance.")
+  expect editor.app.design.survey == locked.survey
+}
+
+test "a move's warning doesn't name the chest that the entry came from, which is on show" {
+  var editor = shared_editor()
+  editor.toggle_flame_sword("Dragon hoard")
+  _ = editor.go_to("Dragon hoard", "Gold bars")
+  expect editor.footer_lines("m\x1b[F")[1] == "Locked: Flame sword 7/25 (28.00%) → 3/11 (27.27%)"
+}
+
+test "a warning has both chances whole, and its chest too at 80 columns, whatever the names" (
+  lengths: [NameLength; 2],
+  is_wide: Bool,
+  columns: Columns,
+) {
+  (chest, item) =
+    ("{name_of_length(lengths[0], is_wide)}Q", "{name_of_length(lengths[1], is_wide)}Z")
+  text = "1 {chest} all\n  1 >B\n1 B one\n  1 {item}\n1 C all\n  1 -"
+  var editor = Editor.open(
+    Design(Frozen.of(Survey(outline(text)))).with_lock_toggled(EntryId(0), ItemId(0)),
+    (columns, 40),
+  )
+  warning = text_after(editor.description("\x1b[Fm{up}"), "Locked: ")
+  expect warning.contains("Z") and (warning.contains("Q") or columns < 80)
+  if warning.contains("would change") {
+    expect columns < 40 and not warning.contains("%")
+  } else {
+    expect warning.ends_with(" 100% → 50.00%") or warning.ends_with(" 100% → 1/2 (50.00%)")
+  }
+}
+
+test "a carried link's name keeps what sets its chest apart" {
+  names = ["Q", "Z"].map(mark => "{"x".repeat(40)}{mark}{"x".repeat(40)}")
+  var editor =
+    linked_editor("1 A all\n  1 >{names[0]}\n1 {names[0]} all\n1 {names[1]} all", (50, 30))
+  line = editor.footer_lines("{down}m")[0]
+  expect line.starts_with("Moving → x") and line.contains("Q") and line.ends_with("x into A.")
+}

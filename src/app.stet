@@ -160,6 +160,14 @@ pub fn App.make_chest(edit self) {
   })
 }
 
+pub fn App.copy_linked_chest(edit self) {
+  at = @cursor
+  @try_edit((edit draft, edit ids) => {
+    draft.copy_linked_chest(at, edit ids)
+    at
+  })
+}
+
 // Says that these chests link to the selected one, so it can't be deleted.
 fn App.refuse_deletion(edit self, linking: [Text]) {
   name = @tables().name_of(@selected())

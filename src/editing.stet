@@ -8,6 +8,7 @@ pub table Mistake  | message: Str {
   chest_name_taken | "Another chest already has that name."
   not_a_group      | "Select a group first."
   not_inner_group  | "Select a group inside a chest first."
+  not_a_link       | "Select a link first."
   chest_first      | "Select the link's chest first, with →."
   no_such_chest    | "No chest has that name."
   several_chests   | "More than one chest has that name. Rename one first."

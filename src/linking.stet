@@ -78,3 +78,15 @@ pub fn Tables.make_chest(edit self, at: Size, edit ids: Ids) {
   link = Entry { ..entry, id: EntryId(ids.fresh()), content: :link(chest[0].id) }
   @entries = @entries[..at] + [link] + @entries[end..] + chest
 }
+
+// Replaces the link at this position with a group that's a copy of its chest.
+pub fn Tables.copy_linked_chest(edit self, at: Size, edit ids: Ids) {
+  link = copy @entries[at]
+  :link(chest) = link.content else fail Mistake.not_a_link
+
+  start = @chest_line(chest)
+  var lines = indented(@entries[start..@end_of(start)], link.depth)
+  for edit line in lines { line.id = EntryId(ids.fresh()) }
+  lines[0].weight = link.weight
+  @entries = @entries[..at] + lines + @entries[at + 1..]
+}

@@ -18,7 +18,7 @@ const all_keys = """
   a      add an item           g      add a group
   n      add a Nothing         c      add a chest
   i      link to a chest       →      on a link, select its chest
-  e      make a group a chest
+  e      make a group a chest  o      replace a link with a copy
   w + -  set the weight        t      pick one, give all or draw some
   v      set an item's value   r      rename
   x      delete                u U    undo, redo
@@ -92,6 +92,7 @@ fn entry_keys(edit app: App) {
   if ui.is_pressed(:char('n')) { app.add_nothing() }
   if ui.is_pressed(:char('i')) { app.ask(:new_link) }
   if ui.is_pressed(:char('e')) { app.make_chest() }
+  if ui.is_pressed(:char('o')) { app.copy_linked_chest() }
   if ui.is_pressed(:char('w')) { app.ask(:weight) }
   if ui.is_pressed(:char('+')) or ui.is_pressed(:char('=')) { app.nudge_weight(1) }
   if ui.is_pressed(:char('-')) { app.nudge_weight(-1) }

@@ -216,6 +216,10 @@ test "a draw that's too intricate is refused" {
 test "the keys are listed" {
   var editor = Editor()
   expect editor.press("?").contains("t pick one, give all or draw some")
+  page = editor.page_lines("")
+  expect page.has("i link to a chest → on a link, select its chest")
+  expect page.has("e make a group a chest o replace a link with a copy")
+  expect page.has("q quit") and page[page.size - 1].starts_with(`"9 in 10" is`)
 }
 
 test "edits, moves and locks are undone and redone, one at a time" {
@@ -1453,4 +1457,48 @@ test "a carried link's name keeps what sets its chest apart" {
     linked_editor("1 A all\n  1 >{names[0]}\n1 {names[0]} all\n1 {names[1]} all", (50, 30))
   line = editor.footer_lines("{down}m")[0]
   expect line.starts_with("Moving → x") and line.contains("Q") and line.ends_with("x into A.")
+}
+
+test "o replaces a link with a copy, which later edits to the chest don't reach" {
+  var editor = shared_editor()
+  before = editor.press("")
+  expect editor.press("o").contains("(296453/210)") and editor.selected_name() == "Weapons"
+  expect editor.outline_lines("")[10..16] == [
+    "▾ Dragon hoard give all",
+    "▾ Weapons pick one 1",
+    "Rusty dagger 6",
+    "Iron sword 3",
+    "Flame sword 1",
+    "Gold bars 1",
+  ]
+  expect editor.press("u") == before
+
+  _ = editor.press("U")
+  _ = editor.go_to("Weapons", "Flame sword")
+  _ = editor.press("w3\r")
+  expect editor.go_to("Goblin chest").contains("Flame sword 3.00% 7.50% 3/40")
+  expect editor.go_to("Dragon hoard").contains("Flame sword 20.00% 28.00% 7/25")
+
+  _ = editor.go_to("Weapons")
+  _ = editor.press("r\x15Arms\r")
+  lines = editor.outline_lines("\x1b[H")
+  expect lines[5] == "→ Arms 3" and lines[11] == "▾ Weapons pick one 1"
+}
+
+test "a copy has the link's weight and its chest's links, but no locks, and its edits stay in it" {
+  var editor = linked_editor("1 A one\n  7 >B\n  1 -\n1 B one\n  2 >C\n  3 Axe\n1 C all\n  1 Ring")
+  _ = editor.go_to("B", "Axe")
+  _ = editor.press("l")
+  locks = copy editor.app.design.locks
+  expect editor.outline_lines("\x1b[H{down}o{down}+")[..8] == [
+    "▾ A pick one", "▾ B pick one 7", "→ C 3", "Axe 3", "Nothing 1", "▾ B pick one", "→ C 2",
+    "Axe 3",
+  ]
+  expect editor.app.design.locks == locks
+}
+
+test "o says what to select on a chest, a group, an item or a Nothing" {
+  var editor = Editor()
+  expect editor.footer_lines("{down.repeat(each(0..4))}o")[2] == "Select a link first."
+  expect editor.app.design == editor.app.saved
 }

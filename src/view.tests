@@ -291,6 +291,10 @@ table Action  | keys: Str {
   add_group   | "gBag\r"
   add_chest   | "cBox\r"
   add_nothing | "n"
+  link_hoard  | "iDragon hoard\r"
+  link_gear   | "iGear\r"
+  make_chest  | "e"
+  copy_chest  | "o"
   delete      | "x"
   heavier     | "+"
   draw        | "t2\r"

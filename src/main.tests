@@ -338,3 +338,56 @@ test "a file with two chests of one name opens, takes edits and saves" {
   expect document.decode(Fs.files["loot/tables.json"]).0.survey.tables.chest_name(EntryId(2))
     == "Barrel"
 }
+
+const down = "\x1b[B"
+
+// Makes Weapons a chest, and links to it from the Dragon hoard too.
+fn share_weapons() -> Text { "{down.repeat(5)}e{down.repeat(5)}iweapons\r" }
+
+fn flame_sword_chances(folder: Str) -> List<Text> {
+  saved = document.decode(Fs.files["{folder}/tables.json"]).0.survey
+  sword = helpers.item_named(saved.tables, "Flame sword")
+  saved.chests.map(rated => rated.odds.chance_of(sword).exact())
+}
+
+test "an edit to a shared chest is reported once with the odds of all three, and links are kept" {
+  expect run_with("{share_weapons()}s\x1b[Fw3\rsq") == 0
+  report = document.decode(Fs.files["loot/tables.json"]).1[1].lines
+  expect report[..3]
+    == ["Entries", "  Weight of Weapons > Flame sword: 1 → 3", "Odds in Goblin chest"]
+  expect report.filter(line => not line.starts_with(" "))[1..]
+    == ["Odds in Goblin chest", "Odds in Dragon hoard", "Odds in Weapons"]
+  expect report.count(line => line.starts_with("  Flame sword: ")) == 3
+  expect flame_sword_chances("loot") == ["3/40", "2/5", "1/4"]
+
+  expect run_with("\x1b[Fw1\rsq") == 0
+  expect flame_sword_chances("loot") == ["3/100", "7/25", "1/10"]
+  expect last_screen().count(line => line.contains("→ Weapons")) == 2
+}
+
+test "links are rescued with the tables" {
+  expect run_with("{share_weapons()}\x03") == 130
+  expect flame_sword_chances("loot/recovered-1") == ["3/100", "7/25", "1/10"]
+}
+
+const two_links = `
+  {
+    "items": [],
+    "outline": [
+      {"type": "chest", "name": "A", "rule": "all"},
+      {"type": "link", "depth": 1, "weight": 1, "name": "B"},
+      {"type": "chest", "name": "B", "rule": "all"},
+      {"type": "link", "depth": 1, "weight": 1, "name": "#"}
+    ]
+  }
+  `
+
+test "a file with a loop or a link to no chest is left alone, and its rescued work is named" {
+  (target, reason) =
+    each(("A", "a loop: A → B → A"), ("C", "a link to C, but no chest has that name"))
+  text = two_links.replace("#", target)
+  Fs.files["loot/tables.json"] = copy text.bytes
+  Fs.files["loot/recovered-1/tables.json"] = []
+  expect run_with("sq") == 1 and Fs.files["loot/tables.json"] == text
+  expect errors().contains(reason) and errors().contains("recovered-1")
+}

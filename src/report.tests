@@ -107,6 +107,35 @@ test "the odds of a deleted item or chest can't be taken for those of one with i
   expect report.contains("Odds in Hoard (deleted)\n  Average value: 4.00 → 0.00 gold")
 }
 
+test "links are reported with their mark, and so are the odds of a chest that changed through one" {
+  var shared = outline(start), ids = Ids.after(shared)
+  shared.make_chest(1, edit ids)
+  _ = shared.add_link(4, "gear", edit ids)
+  expect report_to(shared).starts_with("""
+    Entries
+      Added Chest > → Gear, with weight 1
+      Added Hoard > → Gear, with weight 1
+      Added Gear (pick one)
+      Moved Sword from Chest > Gear to Gear
+      Moved Axe from Chest > Gear to Gear
+      Deleted Chest > Gear
+    Odds in Hoard
+    """)
+
+  var after = shared.moved(1, Slot { at: 2, depth: 2 })
+  after.set_weight(2, 3)
+  after.rename_group(7, "Arms")
+  after.delete(5)
+  expect changes(design_of(shared), design_of(after))[..6] == [
+    "Entries",
+    "  Moved → Arms from Chest to Chest > Pouch",
+    "  Weight of Chest > Pouch > → Arms: 1 → 3",
+    "  Renamed Gear to Arms",
+    "  Deleted Hoard > → Gear",
+    "Odds in Chest",
+  ]
+}
+
 // The model below looks everything up in both designs, one entry, item, lock and chance at a time.
 
 fn position(whole: Tables, id: EntryId) -> Size? {
@@ -114,7 +143,11 @@ fn position(whole: Tables, id: EntryId) -> Size? {
 }
 
 fn path(whole: Tables, at: Size) -> Text {
-  name = whole.name_of(whole.entries[at])
+  name = match whole.entries[at].content {
+    :link(chest) => "→ {path(whole, position(whole, chest) else panic("it has no chest"))}"
+    else => whole.name_of(whole.entries[at])
+  }
+
   if whole.parent_of(at) is some(parent) { "{path(whole, parent)} > {name}" } else { name }
 }
 
@@ -272,6 +305,9 @@ type Change =
   | add_group(Rule)
   | add_nothing
   | add_chest(Word)
+  | add_link(Word)
+  | make_chest
+  | copy_chest
   | weight(SmallWeight)
   | rule(Rule)
   | rename_group(Word)
@@ -300,6 +336,12 @@ fn edited(current: Design, step: Edit, edit ids: Ids) -> Design {
     :add_group(rule) => _ = draft.add(at, :group(Group { name: "Box", rule }), edit ids)
     :add_nothing => _ = draft.add(at, :nothing, edit ids)
     :add_chest(word) => _ = draft.add_chest(word.text, edit ids)
+    :add_link(word) => _ = draft.add_link(at, word.text, edit ids)
+    :make_chest => draft.make_chest(draft.parent_of(at) else at, edit ids)
+    :copy_chest => {
+      link = draft.entries[at..].find_where(entry => entry.content is :link(_)) else 0
+      draft.copy_linked_chest(at + link, edit ids)
+    }
     :weight(weight) => draft.set_weight(at, weight)
     :rule(rule) => draft.set_rule(draft.parent_of(at) else at, rule)
     :rename_group(word) => draft.rename_group(draft.parent_of(at) else at, word.text)
@@ -329,7 +371,8 @@ test "a report has every difference between two designs, and nothing else" (
   edits: [Edit; 12],
 ) {
   // The last two chests share a name, as they may in a file.
-  first = outline("{start}\n{generated_chest(root, lines)}\n1 Bag all")
+  linked = "1 Cape one\n  1 >Chest\n  2 >Ring\n1 Ring all\n  1 >Hoard"
+  first = outline("{start}\n{linked}\n{generated_chest(root, lines)}\n1 Bag all")
   var versions = List.filled(1, design_of(first))
   var ids = Ids.after(versions[0].survey.tables)
   for at, step in edits {

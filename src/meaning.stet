@@ -178,9 +178,17 @@ pub spec fn average_of(chest: Chest, rolls: Rolls, reach: [Fraction], lines: Int
 
 pub spec fn is_chance(number: Ratio) -> Bool { 0 <= number.top <= number.bottom }
 
+pub spec fn are_chances(chances: Map<ItemId, Fraction>) -> Bool {
+  every item: ItemId { is_chance(value_in(chances, item)) }
+}
+
+pub spec fn rolls_have_chances(rolls: Rolls) -> Bool {
+  every _, roll in rolls { are_chances(roll.chances.value) }
+}
+
 // However often an item is listed, its chances never add up to more than a certainty.
 pub proof fn no_chance_is_over_one(entries: [Entry], rolls: Rolls, at: Int, item: ItemId) {
-  require 0 <= at < entries.size
+  require 0 <= at < entries.size, rolls_have_chances(rolls)
   decreases (entries.size - at, 1, 0)
   claim is_chance(chance_at(entries, rolls, at, item))
 

@@ -1,31 +1,105 @@
 // Tables together with their odds, which are never out of date.
 import ./fraction { Fraction }
-import ./meaning { average_of, chance_at, is_reach }
+import ./meaning {
+  are_chances, average_of, chance_at, is_reach, no_chance_is_over_one, rolls_have_chances,
+}
 import ./ratio { ratio }
-import ./odds { Odds, Roll, Rolls }
+import ./odds { Odds, Roll, Rolls, value_in }
 import ./tables { Chest, EntryId, ItemId, Tables }
 
 pub type Rated { pub readonly chest: Chest, pub readonly rolls: Rolls, pub readonly odds: Odds }
   claim @odds == Odds.of(@chest, @rolls)
   claim @odds.are_exact(@chest, @rolls)
+  claim are_chances(@odds.chances.value)
 
 fn Rated.roll(self) -> Roll { Roll { chances: @odds.chances, average: @odds.average } }
 
-pub type Survey { pub readonly tables: Tables, pub readonly chests: List<Frozen<Rated>> }
+// `ranks` numbers the chests in the order that they were rated.
+pub type Survey {
+  pub readonly tables: Tables,
+  pub readonly chests: List<Frozen<Rated>>,
+  ranks: Map<EntryId, Size>,
+}
   claim @chests.map(rated => rated.chest) == @tables.chests()
+  // Each link has its chest, and rolls it as it is now.
+  claim every rated in @chests {
+    every entry in rated.chest.entries {
+      if entry.content is :link(to) {
+        has_chest(@chests, to) and every linked in @chests {
+          if linked.chest.id == to { rated.rolls.get(to) == linked.roll() }
+        }
+      }
+    }
+  }
+
+  // Links lead only to lower ranks, so no chest contains itself.
+  claim every rated in @chests { links_downward(rated.chest, @ranks) }
+
+spec fn has_chest(chests: [Frozen<Rated>], id: EntryId) -> Bool {
+  opaque
+
+  any rated in chests { rated.chest.id == id }
+}
+
+spec fn links_downward(chest: Chest, ranks: Map<EntryId, Size>) -> Bool {
+  ranks.get(chest.id) is some(own) and every entry in chest.entries {
+    if entry.content is :link(to) { ranks.get(to) is some(rank) and rank < own }
+  }
+}
+
+spec fn has_rolls_of(rated: Rated, done: Map<EntryId, Frozen<Rated>>) -> Bool {
+  every entry in rated.chest.entries {
+    if entry.content is :link(to) {
+      done.get(to) is some(linked) and rated.rolls.get(to) == linked.roll()
+    }
+  }
+}
 
 // Rates a chest, once all that it links to are done.
 fn rate(chest: Chest, done: Map<EntryId, Frozen<Rated>>, known: [Frozen<Rated>]) -> Frozen<Rated> {
+  claim if succeeds { result.chest == chest and has_rolls_of(result.value, done) }
+
   var rolls = Rolls()
-  for entry in chest.entries {
-    if entry.content is :link(linked) { rolls[linked] = done[linked].roll() }
+  for at, entry in chest.entries {
+    invariant rolls_have_chances(rolls)
+    invariant every earlier in chest.entries[..at] {
+      if earlier.content is :link(to) {
+        done.get(to) is some(linked) and rolls.get(to) == linked.roll()
+      }
+    }
+
+    if entry.content is :link(to) {
+      linked = done.get(to) else panic("no link is without its chest")
+      rolls[to] = linked.roll()
+    }
   }
 
   if known.first_where(rated => rated.chest == chest and rated.rolls == rolls) is some(same) {
     return same
   }
 
-  Frozen.of(Rated { chest, rolls, odds: Odds.of(chest, rolls) })
+  odds = Odds.of(chest, rolls)
+  prove every item: ItemId { meaning.is_chance(value_in(odds.chances.value, item)) } by {
+    no_chance_is_over_one(chest.entries, rolls, 0, item)
+  }
+
+  Frozen.of(Rated { chest, rolls, odds })
+}
+
+fn positions_by_id(chests: [Chest]) -> Map<EntryId, Size> {
+  claim every at, chest in chests { result.get(chest.id) == at }
+  claim every id, at in result { at < chests.size and chests[at].id == id }
+
+  var positions = Map<EntryId, Size>()
+  for at, chest in chests {
+    invariant every earlier in 0..at { positions.get(chests[earlier].id) == earlier }
+    invariant every id, position in positions { position < at and chests[position].id == id }
+
+    if positions.has(chest.id) { panic("no two chests share an id") }
+    positions[chest.id] = at
+  }
+
+  positions
 }
 
 // Works out each chest's odds at most once, however many links lead to it, and not at all if
@@ -34,10 +108,47 @@ pub fn Survey.new(take tables: Tables, known: [Frozen<Rated>] = []) -> Survey {
   claim if succeeds { result.tables == tables }
 
   :sorted(order) = tables.link_order() else panic("no chest contains itself")
-  chests = Map.of(tables.chests(), chest => (chest.id, chest))
-  var done = Map<EntryId, Frozen<Rated>>()
-  for id in order { done[id] = rate(chests[id], done, known) }
-  Survey { tables, chests: chests.map((id, _) => done[id]) }
+  chests = tables.chests()
+  positions = positions_by_id(chests)
+  var done = Map<EntryId, Frozen<Rated>>(), ranks = Map<EntryId, Size>()
+  for rank, id in order {
+    invariant every other, rated in done {
+      positions.get(other) is some(at) and rated.chest == chests[at]
+    }
+
+    invariant every other, _ in done { ranks.get(other) is some(earlier) and earlier < rank }
+    invariant every _, rated in done { has_rolls_of(rated.value, done) }
+    invariant every _, rated in done { links_downward(rated.chest, ranks) }
+
+    if done.has(id) { panic("each chest comes once") }
+    next = rate(chests[positions[id]], done, known)
+    prove next.chest.id == id
+    ranks[id] = rank
+    prove every other, rated in done { rated.chest.id == other }
+    prove every _, rated in done { links_downward(rated.chest, ranks) }
+    prove links_downward(next.chest, ranks)
+    done[id] = next
+  }
+
+  var in_outline = List<Frozen<Rated>>()
+  for at, chest in chests {
+    invariant in_outline.size == at
+    invariant every earlier, rated in in_outline {
+      done.get(chests[earlier].id) is some(own) and identical(rated, own)
+    }
+
+    in_outline.push(done[chest.id])
+  }
+
+  prove every rated in in_outline {
+    done.get(rated.chest.id) is some(own) and identical(rated, own)
+  }
+
+  prove every id, _ in done { has_chest(in_outline, id) } by {
+    prove in_outline[positions[id]].chest.id == id
+  }
+
+  Survey { tables, chests: in_outline, ranks }
 }
 
 pub fn Survey.rated(self, chest: EntryId) -> read Frozen<Rated>? {

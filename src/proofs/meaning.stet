@@ -86,6 +86,7 @@ proof fn children_have_chances(
   item: ItemId,
 ) {
   require 0 <= group < entries.size, 0 <= count <= children_at(entries, group).size
+  require rolls_have_chances(rolls)
   decreases (entries.size - group, 0, count)
   claim have_chances(children_for(entries, rolls, group, count, item))
 

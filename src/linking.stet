@@ -67,6 +67,14 @@ pub fn Tables.add_link(edit self, near: Size, name: Str, edit ids: Ids) -> Size 
 
 // Makes the group at this position a chest at the end, and puts a link to that in its place.
 pub fn Tables.make_chest(edit self, at: Size, edit ids: Ids) {
+  claim if fails { identical(self, old self) }
+
+  spec line = old @entries[at]
+  claim succeeds
+    == (line.depth > 0
+      and line.content is :group(made)
+      and not any other in old @entries { is_chest_named(other, made.name) })
+
   entry = copy @entries[at]
   :group(group) = entry.content else fail Mistake.not_inner_group
   if entry.depth == 0 { fail Mistake.not_inner_group }

@@ -47,6 +47,26 @@ spec fn links_downward(chest: Chest, ranks: Map<EntryId, Size>) -> Bool {
   }
 }
 
+spec fn links_to(chest: Chest, other: Chest) -> Bool {
+  any entry in chest.entries { entry.content == :link(other.id) }
+}
+
+// However many links are followed from a chest, they never lead back to it.
+pub proof fn no_chest_contains_itself(survey: Survey, route: [Size]) {
+  require route.size >= 2, every at in route { at < survey.chests.size }
+  require every step in 1..route.size {
+    links_to(survey.chests[route[step - 1]].chest, survey.chests[route[step]].chest)
+  }
+
+  decreases route.size
+
+  spec first = survey.chests[route[0]].chest.id
+  spec last = survey.chests[route[route.size - 1]].chest.id
+  claim survey.ranks[last] < survey.ranks[first], last != first
+
+  if route.size > 2 { no_chest_contains_itself(survey, route[..route.size - 1]) }
+}
+
 spec fn has_rolls_of(rated: Rated, done: Map<EntryId, Frozen<Rated>>) -> Bool {
   every entry in rated.chest.entries {
     if entry.content is :link(to) {

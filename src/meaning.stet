@@ -1,6 +1,6 @@
 // What the odds are, by definition. Nothing here runs: draw.stet and odds.stet are proved to give
 // these answers.
-part proofs/meaning
+part proofs/copies, proofs/meaning
 
 import ./fraction { Fraction }
 import ./odds { Rolls, value_in }
@@ -198,4 +198,44 @@ pub proof fn no_chance_is_over_one(entries: [Entry], rolls: Rolls, at: Int, item
     all_give_a_chance(children)
     draws_give_a_chance(children, if group.rule is :draw(count) { count } else { 1 })
   }
+}
+
+// Whether the entry at `start`, with its contents, is a copy of these lines of a chest. Its own
+// weight may differ.
+pub spec fn is_copy_at(entries: [Entry], start: Int, chest: [Entry]) -> Bool {
+  0 <= start < entries.size
+    and end_of(entries, start) == start + chest.size
+    and every at, line in chest {
+      copied = entries[start + at]
+      copied.content == line.content
+        and copied.depth == entries[start].depth + line.depth
+        and (at == 0 or copied.weight == line.weight)
+    }
+}
+
+pub spec fn have_same_rolls(chest: [Entry], first: Rolls, second: Rolls) -> Bool {
+  every line in chest {
+    if line.content is :link(to) { first.get(to) == second.get(to) }
+  }
+}
+
+// Each line of a copy gives an item with the chance that its original does. At the first line,
+// that's the chance that a link to the chest has.
+pub proof fn a_copy_has_the_same_chances(
+  entries: [Entry],
+  rolls: Rolls,
+  start: Int,
+  chest: [Entry],
+  chest_rolls: Rolls,
+  at: Int,
+  item: ItemId,
+) {
+  require is_copy_at(entries, start, chest), have_same_rolls(chest, rolls, chest_rolls)
+  require 0 <= at < chest.size
+  decreases (chest.size - at, 1, 0)
+  claim chance_at(entries, rolls, start + at, item) == chance_at(chest, chest_rolls, at, item)
+
+  copied_children_are_shifted(entries, start, chest, at, at + 1)
+  count = children_at(chest, at).size
+  copied_children_are_alike(entries, rolls, start, chest, chest_rolls, at, count, item)
 }

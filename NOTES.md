@@ -1,7 +1,11 @@
 # Notes
 
 ## Open questions about the spec
-None.
+- Should opening have a time limit, now that a small file can have huge exact odds? If each chest
+  gives all of two links to the next, each chest doubles the length of the fractions. A chain of 20
+  takes a second, and one of 26 is past the 20 seconds at which an edit is refused. A file that's
+  written that way by hand can take very long to open, and gigabytes of memory. For now opening has
+  no limit, since the ticket adds none. Chests that pick one of their links don't have this cost.
 
 ## Rules that must always hold
 1. Every chance and average that I see is worked out exactly, and a rounded one never looks

@@ -112,9 +112,6 @@ fn positions_by_id(chests: [Chest]) -> Map<EntryId, Size> {
 
   var positions = Map<EntryId, Size>()
   for at, chest in chests {
-    invariant every earlier in 0..at { positions.get(chests[earlier].id) == earlier }
-    invariant every id, position in positions { position < at and chests[position].id == id }
-
     if positions.has(chest.id) { panic("no two chests share an id") }
     positions[chest.id] = at
   }

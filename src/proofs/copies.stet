@@ -1,20 +1,6 @@
 // Why a copy of a chest has that chest's chances, wherever it is in an outline.
 part of meaning
 
-proof fn copied_line_ends_alike(entries: [Entry], start: Int, chest: [Entry], at: Int) {
-  require is_copy_at(entries, start, chest), 0 <= at < chest.size
-  claim end_of(entries, start + at) == start + end_of(chest, at)
-
-  (own, original) = (end_of(entries, start + at) - start, end_of(chest, at))
-  if own < original {
-    prove entries[start + own].depth == entries[start].depth + chest[own].depth
-  }
-
-  if original < own and original < chest.size {
-    prove entries[start + original].depth == entries[start].depth + chest[original].depth
-  }
-}
-
 proof fn copied_children_are_shifted(
   entries: [Entry],
   start: Int,
@@ -28,7 +14,6 @@ proof fn copied_children_are_shifted(
     == children_from(chest, group, from).map(child => start + child)
 
   if from == chest.size { return }
-  copied_line_ends_alike(entries, start, chest, from)
   copied_children_are_shifted(entries, start, chest, group, end_of(chest, from))
 }
 

@@ -1,11 +1,9 @@
 # Notes
 
 ## Open questions about the spec
-- Should opening have a time limit, now that a small file can have huge exact odds? If each chest
-  gives all of two links to the next, each chest doubles the length of the fractions. A chain of 20
-  takes a second, and one of 26 is past the 20 seconds at which an edit is refused. A file that's
-  written that way by hand can take very long to open, and gigabytes of memory. For now opening has
-  no limit, since the ticket adds none. Chests that pick one of their links don't have this cost.
+- How should "1 in N" show an item that's almost certain? Above 20/21, or about 95.24%, N rounds to
+  1.0, and leaving off the ".0" would give "1 in 1", as for a certain item. Rule 1 forbids that, so
+  for now it reads "1 in <1.1", in the manner of "<0.01%".
 
 ## Rules that must always hold
 1. Every chance and average that I see is worked out exactly, and a rounded one never looks
@@ -28,6 +26,9 @@
 14. A link gives exactly the odds that a copy of its chest, as it is now, would give in its place.
 15. No chest ever contains itself, and no link is ever left without its chest.
 16. Neither `e` nor `o` changes any chance or average in the chests that I already had.
+17. Each "1 in N" is worked out from the exact chance, and never from a rounded one.
+18. Switching between percentages and "1 in N" is no edit. It changes no table or lock, leaves
+    nothing to save, and is no step of undo.
 
 ## Other rules
 - A lock stops every edit that would alter its chance, such as a new weight or a deletion, and not
@@ -40,7 +41,7 @@
   skips a group that it would take past a limit.
 - An edit is also refused if its odds take over 20 seconds, as they can for large draws inside a
   draw. A carried entry then stays where it is, and the next key skips that group. Opening has no
-  time limit.
+  time limit, since saved tables must open on a slower machine too.
 - A group with no children can still be chosen, and gives nothing. A draw of more children than the
   group has gives all of them.
 - The average value counts every copy of an item, though its chance counts it once.
@@ -95,6 +96,15 @@
 - If a warning's two chances don't fit beside the shortened name, it says that the chance would
   change, and leaves the figures to the refusal.
 - A count such as "~2.3e36" is rounded to the nearest, so it can be a little under the true one.
+- `%` switches the Chance and Was columns of every chest, and nothing else. It does nothing while a
+  page or the question about quitting is open, and in a prompt it's a character.
+- In "1 in N", N is rounded once, to the nearest, with a half going up. Below 100 it has one decimal
+  place, without ".0". From 100 it's a whole number with commas, and if that would be ten million or
+  more, the exact N is shortened: 22,499,999.6 is "~2.2e7". Only a certain item reads "1 in 1", and
+  one that can't drop reads "never".
+- "1 in N" is wider than a percentage, so Exactly and Gold give way sooner, and names are shortened
+  sooner. From 80 columns, Was and "9 in 10" stay, even if that leaves the names only the width of
+  their heading. In a very narrow pane, a "1 in N" that doesn't fit under Chance is "…".
 - The Was column compares with the last save, or during a move, with the odds before it.
 - A save with no changes adds no report, unless it's the first. The first report in a new folder
   compares with the sample.

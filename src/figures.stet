@@ -5,6 +5,9 @@ import ./fraction { Fraction, nat }
 // A fraction with more bits than this takes over 50 columns.
 const max_short_bits = 160
 
+// A count is shortened from here on, to fit a narrow column.
+const ten_million = 10_000_000
+
 // Returns number × 10^places, rounded to the nearest whole number, with a half going up.
 fn scaled(number: Fraction, places: Size) -> Nat {
   spec twice = 2 * number.top.value() * big.power(10, places)
@@ -90,10 +93,54 @@ pub fn chest_count(count: Nat) -> Text {
 
 // Fits a count in a narrow column, by rounding a long one to its nearest two digits.
 pub fn brief_count(count: Nat) -> Text {
-  digits = count.decimal()
-  if digits.size <= 7 { return digits.with_commas() }
+  if count.compare(nat(ten_million)) < 0 {
+    count.decimal().with_commas()
+  } else {
+    two_digits(count)
+  }
+}
 
-  half_step = nat(5).mul(nat(10).pow(digits.size - 3))
+// Writes a count of 100 or more as, say, "~2.3e7". A half goes up.
+fn two_digits(count: Nat) -> Text {
+  half_step = nat(5).mul(nat(10).pow(count.decimal().size - 3))
   rounded = count.add(half_step).decimal()
   "~{rounded[..1]}.{rounded[1..2]}e{rounded.size - 1}"
+}
+
+// What there is to say of N in "1 in N".
+type OneIn =
+  | impossible
+  | certain
+  | almost_certain  // N would round to 1.
+  | tenths(Nat)
+  | whole(Nat)
+  | huge(Nat)  // N's whole part, which is still to be rounded to two digits.
+
+fn OneIn.of(chance: Fraction) -> OneIn {
+  if chance.is_zero() { return :impossible }
+  if chance.is_one() { return :certain }
+
+  tries = chance.reciprocal()
+  if tries.is_below(Fraction(100)) {
+    tenths = scaled(tries, 1)
+    return if tenths.compare(nat(10)) <= 0 { :almost_certain } else { :tenths(tenths) }
+  }
+
+  whole = scaled(tries, 0)
+  if whole.compare(nat(ten_million)) < 0 { return :whole(whole) }
+
+  // Shortening `whole` would round twice, and take 22,499,999.6 to ~2.3e7.
+  :huge(tries.floor())
+}
+
+// Only an impossible chance is "never", and only a certain one is "1 in 1".
+pub fn one_in(chance: Fraction) -> Text {
+  match OneIn.of(chance) {
+    :impossible => "never"
+    :certain => "1 in 1"
+    :almost_certain => "1 in <1.1"
+    :tenths(tenths) => "1 in {with_point(tenths, 1).trim_suffix(".0")}"
+    :whole(whole) => "1 in {whole.decimal().with_commas()}"
+    :huge(whole) => "1 in {two_digits(whole)}"
+  }
 }

@@ -106,6 +106,19 @@ pub fn Fraction.complement(self) -> Fraction {
   Fraction { top, bottom: @bottom }
 }
 
+// Returns one divided by this number.
+pub fn Fraction.reciprocal(self) -> Fraction {
+  require not @top.is_zero()
+
+  Fraction { top: @bottom, bottom: @top }
+}
+
+// Returns the whole part.
+pub fn Fraction.floor(self) -> Nat {
+  division = @top.div_rem(@bottom) else panic("a fraction's bottom isn't zero")
+  division.quotient
+}
+
 // Returns text such as "3/8", or "2" for a whole number.
 pub fn Fraction.exact(self) -> Text {
   if @bottom == nat(1) { @top.decimal() } else { "{@top.decimal()}/{@bottom.decimal()}" }

@@ -18,6 +18,9 @@ import ./wording { Wordings, naming, plain }
 // Text that's shown in a dialog until it's dismissed.
 pub data Page { title: Text, lines: List<Text> }
 
+// How the odds' Chance and Was columns are written.
+pub type ChanceForm = percent | one_in
+
 // The view copies this for each key, so whatever is large in it is Frozen.
 pub type App {
   pub readonly design: Frozen<Design>,
@@ -29,6 +32,7 @@ pub type App {
   pub readonly cursor: Size = 0,
   // The item that's selected in the list of odds.
   pub item: ItemId? = none,
+  pub readonly chance_form: ChanceForm = :percent,
   pub readonly move: Move? = none,
   pub prompt: Prompt? = none,
   pub is_confirming_quit: Bool = false,
@@ -80,6 +84,10 @@ pub fn App.select(edit self, at: Size) {
   @cursor = at
   if @move is none { @unfold_around_cursor() }
   if @selected().content is :item(item) { @item = item }
+}
+
+pub fn App.switch_chance_form(edit self) {
+  @chance_form = if @chance_form is :percent { :one_in } else { :percent }
 }
 
 pub fn App.notify(edit self, message: Str) { @notice = [plain(message)] }

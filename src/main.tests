@@ -64,6 +64,19 @@ test "a lock lasts from one run to the next" {
   expect run_with("\x1b[Bx") == 0 and Stdout.out.contains("Refused")
 }
 
+test "1 in N isn't saved or reported, and doesn't stop q from quitting" {
+  expect run_with("%q") == 0 and Fs.files.is_empty()
+
+  // The q comes later, since keys that arrive together are handled before anything is drawn.
+  Stdin.after(2s, "q")
+  expect run_with("%a50% off coupon\r5\rs") == 0 and Stdout.out.contains("1 in 33.3")
+  report = Fs.files["loot/tables-report.txt"].utf8_lossy()
+  expect report.contains("50% off coupon: 0% → 100%") and not report.contains("1 in ")
+
+  Stdout.out.clear()
+  expect run_with("q") == 0 and Stdout.out.contains("3.00%") and not Stdout.out.contains("1 in ")
+}
+
 test "changes can be discarded" {
   expect run_with("s{small_edit}qn") == 0 and coin_weight("loot") == 1
   expect not Fs.files.has("loot/recovered-1/tables.json")

@@ -159,6 +159,13 @@ fn average(app: App, chest: EntryId, width: Size) -> List<Run> {
   ]
 }
 
+fn chance_text(app: App, chance: Fraction) -> Text {
+  match app.chance_form {
+    :percent => figures.percent(chance)
+    :one_in => figures.one_in(chance)
+  }
+}
+
 // Only a fraction depends on the room.
 fn cell_text(app: App, chest: EntryId, row: Row, column: Column, room: Size) -> Text {
   item = app.tables().item(row.item)
@@ -168,8 +175,8 @@ fn cell_text(app: App, chest: EntryId, row: Row, column: Column, room: Size) -> 
     } else {
       item.name
     }
-    :was => if row.was == row.chance { "" } else { figures.percent(row.was) }
-    :chance => figures.percent(row.chance)
+    :was => if row.was == row.chance { "" } else { chance_text(app, row.was) }
+    :chance => chance_text(app, row.chance)
     :exact => figures.exact_within(row.chance, room) else "…"
     :chests => chests_needed(row.chance).map(count => figures.brief_count(count)) else "never"
     :value => item.value.with_commas()

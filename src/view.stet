@@ -23,6 +23,7 @@ const all_keys = """
   v      set an item's value   r      rename
   x      delete                u U    undo, redo
   d      show what changed     s      save, with a report
+  %      show chances as percentages or as "1 in N"
   q      quit
 
   "9 in 10" is the chests that nine players in ten need to find it.
@@ -49,6 +50,7 @@ pub fn show(edit app: App, save: fn(edit App) -> Bool) {
 
   if app.move is none { browsing_keys(edit app) }
   if app.move is none and ui.is_pressed(:char('s')) { _ = save(edit app) }
+  if ui.is_pressed(:char('%')) { app.switch_chance_form() }
   if app.is_confirming_quit { quit_dialog(edit app, save) }
   if app.prompt is not none { prompt_dialog(edit app) }
   if copy app.page is some(page) { page_dialog(edit app, page.value) }

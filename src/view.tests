@@ -219,6 +219,7 @@ test "the keys are listed" {
   page = editor.page_lines("")
   expect page.has("i link to a chest → on a link, select its chest")
   expect page.has("e make a group a chest o replace a link with a copy")
+  expect page.has(`% show chances as percentages or as "1 in N"`)
   expect page.has("q quit") and page[page.size - 1].starts_with(`"9 in 10" is`)
 }
 
@@ -303,6 +304,7 @@ table Action  | keys: Str {
   rename      | "r\x15Bone\r"
   undo        | "u"
   redo        | "U"
+  switch_form | "%"
 }
 
 test "whatever is pressed, locks hold, any change is reported, and undo leads back to the start" (
@@ -1505,4 +1507,100 @@ test "o says what to select on a chest, a group, an item or a Nothing" {
   var editor = Editor()
   expect editor.footer_lines("{down.repeat(each(0..4))}o")[2] == "Select a link first."
   expect editor.app.design == editor.app.saved
+}
+
+// Types the keys, and returns the lines of the odds pane.
+fn Editor.odds(edit self, keys: Str) -> List<Text> { odds_lines(@press(keys)) }
+
+test "% switches every chest to 1 in N and back, from either pane, and leaves nothing to save" {
+  var editor = Editor((80, 30))
+  expect editor.odds("%")[1..] == [
+    "Item Chance Exactly 9 in 10",
+    "Copper coins 1 in 1 1 1",
+    "Flame sword 1 in 33.3 3/100 76",
+    "Iron sword 1 in 11.1 9/100 25",
+    "Potion 1 in 1.6 16/25 3",
+    "Rope 1 in 1.5 27/40 3",
+    "Rusty dagger 1 in 5.6 9/50 12",
+    "Torch 1 in 1.2 47/56 2",
+  ]
+
+  hoard = editor.go_to("Dragon hoard")
+  expect hoard.contains("Dragon egg 1 in 50 ") and hoard.contains("Flame sword 1 in 5 ")
+  expect hoard.contains("Diamond 1 in 3.4 ") and not hoard.contains("unsaved")
+
+  back = editor.press("\t%")
+  expect back.contains("Dragon egg 2.00% ") and not back.contains("unsaved")
+  expect editor.press("u").contains("nothing to undo")
+  expect not editor.press("%q").contains("Save your changes")
+}
+
+test "% switches Was too, and is no step of undo or redo" {
+  var editor = Editor((80, 30))
+  screen = editor.press("{down.repeat(8)}+%")
+  expect screen.contains("Flame sword 1 in 33.3 1 in 18.3 ")
+  expect screen.contains("Chance 3/55 (5.45%).")
+  expect editor.page_lines("d").join(" ").contains("Flame sword: 3/100 (3.00%) → 3/55 (5.45%)")
+
+  expect editor.odds("{escape}u").has("Flame sword 1 in 33.3 3/100 76")
+  expect not editor.app.has_changes()
+  expect editor.press("%U").contains("Flame sword 3.00% 5.45% ")
+}
+
+test "% works while an entry is carried, and a warning and a refusal keep their percentages" {
+  var editor = Editor((80, 30))
+  screen = editor.press("{down.repeat(8)}l{up}m{left}%")
+  expect screen.contains("Moving Iron sword into Gear.")
+  expect screen.contains("Iron sword 1 in 11.1 1 in 4.3 ")
+  expect screen.contains("Flame sword 1 in 33.3 1 in 30.3 ")
+  expect screen.contains("Locked: Flame sword 3/100 (3.00%) → 3/91 (3.30%)")
+
+  refusal = editor.page_lines("\r")
+  expect refusal.has("Before: 3/100 (3.00%)") and refusal.has("After: 3/91 (3.30%)")
+}
+
+test "a move between chests shows both as 1 in N" {
+  var editor = Editor((100, 40))
+  screen = editor.press("%{down.repeat(7)}m\x1b[F")
+  expect screen.contains("Iron sword never 1 in 1 1 1")
+  expect screen.contains("Iron sword 1 in 11.1 never 0 never")
+}
+
+test "an N that ends in exactly a half goes up" {
+  var editor = linked_editor("1 Chest one\n  2 Ruby\n  60 Opal\n  1939 -")
+  screen = editor.press("%")
+  expect screen.contains("Ruby 1 in 1,001 ") and screen.contains("Opal 1 in 33.4 ")
+}
+
+test "a rare item's N has commas, and is shortened when a link makes it rarer still" {
+  var editor = linked_editor("1 Pets one\n  1 Whelp\n  19999 -\n1 Boss one\n  1 >Pets\n  1149 -")
+  expect editor.press("%").contains("Whelp 1 in 20,000 ")
+  expect editor.go_to("Boss").contains("Whelp 1 in ~2.3e7 ")
+}
+
+test "an item that's almost certain doesn't read as certain" {
+  var editor = linked_editor("1 Chest one\n  99 Rock\n  1 Gem")
+  expect editor.odds("%").last_items(2) == ["Gem 1 in 100 1/100 230", "Rock 1 in <1.1 99/100 1"]
+}
+
+test "a deleted item's chance is never" {
+  var editor = Editor((80, 30))
+  screen = editor.press("%\x1b[Fx")
+  expect screen.contains("Dragon egg 1 in 50 never ")
+  expect screen.contains("Flame sword 1 in 5 1 in 4.9 ")
+}
+
+test "% is a character in a prompt, and does nothing behind a page or a question" {
+  var editor = Editor((80, 30))
+  screen = editor.press("%a50% off coupon\r5\r")
+  expect editor.selected_name() == "50% off coupon"
+  expect screen.contains("50% off coupon never 1 in 1 ")
+  expect editor.press("{each("?", "d", "q")}%{escape}") == screen
+}
+
+test "% leaves the outline, its Chosen column and the lines under it alone" {
+  var editor = Editor((120, 30))
+  keys = each("", down.repeat(5), "{down.repeat(8)}+", "{down.repeat(7)}m{left}")
+  before = (editor.outline_lines(keys), editor.footer_lines(""))
+  expect (editor.outline_lines("%"), editor.footer_lines("")) == before
 }

@@ -20,11 +20,17 @@ table Column | title: Str | align: ui.Align {
 // A pane that's narrower than this leaves out the values.
 const wide = 64
 
+// A pane's width on a screen of 80 columns. From there up, Was stays beside the longest "1 in N".
+const usual_width = 48
+
 // The cells that a pane's border and scroll bar take from each row.
 const margins = 3
 
 // In a very narrow pane, numbers other than the chance give way to leave the names this much room.
 const min_name_width = 8
+
+// What a long "1 in N" leaves the names: room for a lock's mark, a letter and "…".
+const squeezed_name_width = 5
 
 const lock_mark = "🔒 "
 
@@ -113,7 +119,9 @@ fn share_width(
   for column in wanted {
     kept_for_names = match column {
       :exact => names.width
+      :chance if app.chance_form is :one_in => squeezed_name_width
       :chance => Column.item.title.size
+      :was if width >= usual_width => squeezed_name_width
       else => min(names.width, min_name_width)
     }
 
@@ -166,7 +174,7 @@ fn chance_text(app: App, chance: Fraction) -> Text {
   }
 }
 
-// Only a fraction depends on the room.
+// Only a fraction, and a "1 in N" under Chance, depend on the room.
 fn cell_text(app: App, chest: EntryId, row: Row, column: Column, room: Size) -> Text {
   item = app.tables().item(row.item)
   match column {
@@ -176,7 +184,10 @@ fn cell_text(app: App, chest: EntryId, row: Row, column: Column, room: Size) -> 
       item.name
     }
     :was => if row.was == row.chance { "" } else { chance_text(app, row.was) }
-    :chance => chance_text(app, row.chance)
+    :chance => {
+      text = chance_text(app, row.chance)
+      if app.chance_form is :one_in and text.size > room { "…" } else { text }
+    }
     :exact => figures.exact_within(row.chance, room) else "…"
     :chests => chests_needed(row.chance).map(count => figures.brief_count(count)) else "never"
     :value => item.value.with_commas()

@@ -459,8 +459,13 @@ fn odds_in_full(app: App, line: Str) -> Map<Text, Text> {
   lock = if app.design.is_locked(app.chest(), item) { "🔒 " } else { "" }
   var row = Map<Text, Text>()
   row["Item"] = "{lock}{app.tables().item(item).name}"
-  row["Was"] = if was == chance { "" } else { figures.percent(was) }
-  row["Chance"] = figures.percent(chance)
+  [was_text, chance_text] = [was, chance].map(side => match app.chance_form {
+    :percent => figures.percent(side)
+    :one_in => figures.one_in(side)
+  }) else panic("there are two sides")
+
+  row["Was"] = if was == chance { "" } else { was_text }
+  row["Chance"] = chance_text
   row["Exactly"] = chance.exact()
   row["9 in 10"] = chests_needed(chance).map(count => figures.brief_count(count)) else "never"
   row["Gold"] = app.tables().item(item).value.with_commas()
@@ -479,8 +484,16 @@ fn expect_readable_odds(app: App, screen: Str, columns: Int) {
   headings = all_headings.filter(heading => odds[top].contains(heading))
   expect odds[top] == headings.join(" ") and headings.has("Chance")
 
+  // A "1 in N" is left out if it doesn't fit beside the shortest name that a locked item can have.
+  var rows = lines.map(line => odds_in_full(app, line))
+  for edit row in rows {
+    if app.chance_form is :one_in
+        and tui.display_width("🔒 A… {row["Chance"]}") > columns * 3 / 5 - 3 {
+      row["Chance"] = "…"
+    }
+  }
+
   // This is the room that's left in the pane with whole names and no fractions.
-  rows = lines.map(line => odds_in_full(app, line))
   var free = columns * 3 / 5 - 2
   for heading in headings.filter(heading => heading != "Exactly") {
     free -= 1
@@ -489,7 +502,10 @@ fn expect_readable_odds(app: App, screen: Str, columns: Int) {
 
   expect headings.has("Exactly") == (free > "Exactly".size)
   if columns >= 80 {
-    expect headings.has("9 in 10") and headings.has("Gold") == (columns >= 107)
+    // Beside "1 in N", a huge value may not fit.
+    may_lose_gold = app.chance_form is :one_in and rows.any(row => row["Gold"].size > 12)
+    expect headings.has("9 in 10")
+    expect headings.has("Gold") == (columns >= 107) or (may_lose_gold and 107 <= columns < 130)
     expect headings.has("Was") or rows.all(row => row["Was"].is_empty())
   }
 
@@ -519,6 +535,7 @@ table Change | keys: Str {
   save       | "s"
   scroll_on  | "\t\x1b[F\t"
   scroll_up  | "\t\x1b[H\t"
+  switch     | "%"
 }
 
 type Step = press(Change) | resize(Columns)
@@ -534,7 +551,7 @@ test "whatever came before, the odds have whole numbers, and fractions take only
   var columns = first_columns
   var editor =
     Editor.open(chest_with_draw("Chest", "Loot", 2, prizes_of(stocks)), (columns, height))
-  _ = editor.press(down.repeat(2))
+  _ = editor.press(down.repeat(2) + each("", "%"))
   for step in steps {
     match step {
       :press(change) => _ = editor.press(change.keys)
@@ -1603,4 +1620,39 @@ test "% leaves the outline, its Chosen column and the lines under it alone" {
   keys = each("", down.repeat(5), "{down.repeat(8)}+", "{down.repeat(7)}m{left}")
   before = (editor.outline_lines(keys), editor.footer_lines(""))
   expect (editor.outline_lines("%"), editor.footer_lines("")) == before
+}
+
+// Opens a chest that picks one of these two items or a far likelier Nothing, and shows "1 in N".
+// The first item has just been made heavier.
+fn rare_editor(first: Str, second: Str, size: (Int, Int)) -> Editor {
+  var editor = linked_editor("1 Chest one\n  1 A\n  3 B\n  4000000 -", size)
+  _ = editor.press("{down}{down}r\x15{second}\r{up}r\x15{first}\r+%")
+  editor
+}
+
+test "at 80 columns, Was and 9 in 10 stay beside the longest 1 in N" {
+  var editor = rare_editor("Dragon egg", "Ruby", (80, 24))
+  expect editor.odds("")[1..] == [
+    "Item Was Chance 9 in 10",
+    "Drag… 1 in 4,000,004 1 in 2,000,003 4,605,175",
+    "Ruby 1 in 1,333,335 1 in 1,333,335 3,070,117",
+  ]
+}
+
+test "names can be told apart in the room that the longest 1 in N leaves them" (
+  shared: NameLength,
+  after: NameLength,
+  is_wide: Bool,
+  is_locked: Bool,
+) {
+  (head, tail) = (name_of_length(shared / 2, is_wide), name_of_length(after / 2, is_wide))
+  var editor = rare_editor("{head}Q{tail}", "{head}Z{tail}", (80, 60))
+  odds = editor.odds(if is_locked { "l" } else { "" }).join("\n")
+  expect odds.contains("Q") and odds.contains("Z")
+  expect odds.contains("1 in 4,000,004 1 in 2,000,003")
+}
+
+test "a very narrow pane keeps each 1 in N that fits, and shows no part of another" {
+  var editor = linked_editor("1 Chest one\n  1 Axe\n  1000 Bow\n  18999 -", (30, 24))
+  expect editor.odds("%").last_items(3) == ["Item Chance", "Axe …", "Bow 1 in 20"]
 }

@@ -87,6 +87,11 @@ pub fn App.select(edit self, at: Size) {
 }
 
 pub fn App.switch_chance_form(edit self) {
+  claim @chance_form != old @chance_form
+
+  // It's no edit: the tables, the locks, what's saved, undo and a carried entry all stay.
+  claim identical(self, App { ..old self, chance_form: @chance_form })
+
   @chance_form = if @chance_form is :percent { :one_in } else { :percent }
 }
 

@@ -116,12 +116,35 @@ type OneIn =
   | whole(Nat)
   | huge(Nat)  // N's whole part, which is still to be rounded to two digits.
 
+// Whether `rounded` is the nearest whole number to top / bottom, with a half going up.
+spec fn is_nearest(rounded: Int, top: Int, bottom: Int) -> Bool {
+  (2 * rounded - 1) * bottom <= 2 * top < (2 * rounded + 1) * bottom
+}
+
 fn OneIn.of(chance: Fraction) -> OneIn {
+  // The exact N is bottom / top.
+  spec top = chance.top.value()
+  spec bottom = chance.bottom.value()
+  claim match result {
+    :impossible => top == 0
+    :certain => top == bottom
+    :almost_certain => top != bottom and 20 * bottom < 21 * top
+    :tenths(n) => bottom < 100 * top and is_nearest(n.value(), 10 * bottom, top)
+    :whole(n) =>
+      100 <= n.value() < 10_000_000 and 100 * top <= bottom and is_nearest(n.value(), bottom, top)
+    :huge(n) => 2 * bottom >= 19_999_999 * top and n.value() * top <= bottom < (n.value() + 1) * top
+  }
+
+  // No chance looks impossible or certain unless it is, and so no N is rounded to 1.
+  claim (result is :impossible) == (top == 0) and (result is :certain) == (top == bottom)
+  claim if result is :tenths(n) { n.value() > 10 }
+
   if chance.is_zero() { return :impossible }
   if chance.is_one() { return :certain }
 
   tries = chance.reciprocal()
-  if tries.is_below(Fraction(100)) {
+  whole_part = tries.floor()
+  if whole_part.compare(nat(100)) < 0 {
     tenths = scaled(tries, 1)
     return if tenths.compare(nat(10)) <= 0 { :almost_certain } else { :tenths(tenths) }
   }
@@ -130,7 +153,7 @@ fn OneIn.of(chance: Fraction) -> OneIn {
   if whole.compare(nat(ten_million)) < 0 { return :whole(whole) }
 
   // Shortening `whole` would round twice, and take 22,499,999.6 to ~2.3e7.
-  :huge(tries.floor())
+  :huge(whole_part)
 }
 
 // Only an impossible chance is "never", and only a certain one is "1 in 1".

@@ -31,11 +31,15 @@ fn main() {
 
   var large = Editor()
   large.press("{down}{down}", "3/10000 (0.03%). Nine players in ten find it within 7,675 chests.")
+  large.press("%", "1 in 3,333")
   large.press("m{right}\r", "Chance 3/10100")
+  large.press("", "1 in 3,367")
 
   // 2^1000 × ln 10 is about 2.467e301.
   large.press("\x1b[F", "1001: Grail")
   large.press("", "~2.5e301")
+  large.press("", "1 in ~1.1e301")
+  large.press("%", "<0.01%")
   large.press("s", "Saved.")
   large.quit()
 

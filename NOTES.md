@@ -104,7 +104,7 @@
   one that can't drop reads "never".
 - "1 in N" is wider than a percentage, so Exactly and Gold give way sooner, and names are shortened
   sooner. From 80 columns, Was and "9 in 10" stay, even if that leaves the names only five cells.
-  In a very narrow pane, a "1 in N" that doesn't fit under Chance is "…".
+  Below 80, a long "1 in N" can push them out, and one that doesn't fit under Chance is "…".
 - The Was column compares with the last save, or during a move, with the odds before it.
 - A save with no changes adds no report, unless it's the first. The first report in a new folder
   compares with the sample.

@@ -1,0 +1,63 @@
+# Reviews
+
+## 2027-01-09, of 4035210
+I ran the built program on a terminal, and found three bugs. None is in the arithmetic.
+
+I also tried these, and found nothing wrong:
+- "1 in N" on the screen against a separate model, for 150 generated files with draws, links and locks, and at the edges of its rounding (20/21, 99.95, 100.5, 9,999,999.5 and 22,499,999.6).
+- 40 runs of random keys, odd names and window sizes, reopening whatever they saved or rescued.
+- Two designers saving at once, a file cut short, a folder removed while open, and a folder reached through a symbolic link. A `tables.json` that links outside its folder is refused.
+- Undo and redo from the odds, renaming onto an unlisted item, carrying an entry out of a linked chest, the largest value, and ten links to a draw of 10 from 30.
+
+### Bug 1: closing the terminal loses unsaved work on large linked tables
+**Input.** Make `loot/tables.json` (250 KB), in which 300 chests share a table of 2,000 items:
+
+```python
+import json
+items = [{"name": f"Item {i}", "value": 10} for i in range(2000)]
+outline = [{"type": "chest", "name": "Pool", "rule": "one"}]
+outline += [{"type": "item", "depth": 1, "weight": i % 1000 + 1, "name": f"Item {i}"} for i in range(2000)]
+for c in range(300):
+    outline += [{"type": "chest", "name": f"Chest {c}", "rule": "one"},
+                {"type": "link", "depth": 1, "weight": 1, "name": "Pool"},
+                {"type": "nothing", "depth": 1, "weight": 50}]
+json.dump({"items": items, "outline": outline}, open("loot/tables.json", "w"))
+```
+
+Open it, and press `↓` and `+`. Each takes well under a second. Then close the terminal.
+
+**Right answer.** The changes are in `loot/recovered-1`, or are printed. README.md promises that after a signal, and rule 6 says that work isn't lost.
+
+**What it did.** It left no recovered folder, so the work was gone. With SIGTERM, on a file like it with random weights, it ended after five seconds with "stopped: the grace period after a signal ran out", and saved and printed no tables. With 200 chests, that left a `recovered-1` with only a hidden temporary file. Ctrl-C does rescue the file above, in ten seconds, and SIGTERM rescued 100 chests of 1,000 items in just over one. A slower machine would lose smaller tables.
+
+### Bug 2: the odds' last row can show one item's chance under another's name
+**Input.** At 80 columns and 24 rows, a chest picks one of a Nothing of weight 2,000,000; a Potion of fire, a Potion of frost, a Potion of luck, a Potion of mana, a Potion of might and a Sword, each of weight 1; and a "Sword +1" of weight 1,000. Open it, press `%`, and press `+` on the Nothing.
+
+**Right answer.** The row for "Sword +1" has its whole name, shows that it's cut, or is out of sight. Rule 8 says that I can always tell which item a chance belongs to.
+
+**What it did.** The last two rows both read "Sword", with no "…". One is a thousand times as likely as the other:
+
+    Sword 1 in 2,001,006 1 in 2,001,007 4,607,488
+    Sword     1 in 2,001     1 in 2,001     4,607
+
+Scrolling shows the rest, but the odds can't be scrolled while an entry is carried. To see it then, add an empty group of weight 1 at the end of the file, press `%`, pick up "Sword +1" and press `→`.
+
+Percentages have it too. Take nine items of weight 1, "Ancient dragon scale armor of fire", "… of frost" and so on, and change a Nothing beside them from 2,000,000 to 1,000,000. The last row reads just "Ancient dragon scale".
+
+### Bug 3: a rare item has no figures at all in "1 in N", in a half-empty pane
+**Input.** At 80 columns and 24 rows, a chest picks one of a Nothing of weight 2,000,000; Potions of fire, frost, haste, healing, luck and mana (named "Potion of fire" and so on), each of weight 10,000; and a Whelp of weight 1. Open it, press `%`, and press `+` on the Nothing.
+
+**Right answer.** The Whelp was "1 in 2,060,001" and is "1 in 2,060,002", with 4,743,329 under "9 in 10". The ticket asks for just such chances, and NOTES.md allows "…" under Chance only below 80 columns.
+
+**What it did.** All seven rows are in sight, with ten blank lines under them, and the Whelp's three figures are missing. They stay so until it's selected in the odds.
+
+    Item                     Was   Chance 9 in 10
+    Potion of mana      1 in 206 1 in 206     474
+    Whelp                      …        …       …
+
+### For the owner to decide
+- **Should a shortened "9 in 10" round up?** For a chance of 1/4,550,000, the column has "~1.0e7", and the true count is 10,476,762. NOTES.md allows that, but ten million chests aren't enough by rule 4.
+- **Should opening a folder mention a rescue inside a rescue?** After "Someone else has changed tables.json", edit again and close the terminal. The newest work is then in `loot/recovered-1/recovered-1`, and opening `loot` names only `recovered-1`. Removing that, as README.md suggests once it isn't needed, removes both.
+- **Should reports be shorter for shared tables?** In tables like bug 1's, saving one changed weight takes seven seconds, and takes `tables.json` from 250 KB to 76 MB. Every report is kept.
+- **Should work be kept as I go?** SIGKILL loses everything since the last save, as README.md says.
+- **Should a prompt ever show part of a number?** For an "Ancient dragon scale armor of the north" worth 125,000 gold, the title of `v` ends in "(now 1…". Rule 9 covers only the odds.

@@ -61,3 +61,42 @@ Percentages have it too. Take nine items of weight 1, "Ancient dragon scale armo
 - **Should reports be shorter for shared tables?** In tables like bug 1's, saving one changed weight takes seven seconds, and takes `tables.json` from 250 KB to 76 MB. Every report is kept.
 - **Should work be kept as I go?** SIGKILL loses everything since the last save, as README.md says.
 - **Should a prompt ever show part of a number?** For an "Ancient dragon scale armor of the north" worth 125,000 gold, the title of `v` ends in "(now 1…". Rule 9 covers only the odds.
+
+## 2027-01-09, a second look, of 2e3cf3a
+I ran the built program on a terminal, looking where the review above didn't, and found two more bugs. The code hasn't changed since that review.
+
+I also tried these, and found nothing wrong:
+- 100 runs of random keys, each typed one at a time, typed ahead in one burst, and typed at another window size. All three gave the same tables and reports, and undoing everything gave the sample back.
+- Ctrl-Z followed by `fg`, `bg`, `kill`, `exit` or closing the terminal. Also SIGQUIT, two signals in a row, and SIGTERM during a save. Each rescued the work.
+- A save that fails at a limit on the file's size and is tried again, a file with a byte-order mark and CRLF, and a `tables-report.txt` that links outside its folder.
+- Pasting into prompts and into the outline, Persian and emoji names, and the message about rescued work after a resize.
+- 3,000 linked chests, `d` with 100,000 changed chances, reopening a file of 231 MB, and saving and reopening a lock on a draw of 10 from 30.
+
+### Bug 4: a second Ctrl-C loses all unsaved work
+**Input.** Make `loot/tables.json` with bug 1's script, but with 500 items and 50 chests (58 KB). Open it from a shell, and press `↓` and `+`. Press Ctrl-C twice, a fifth of a second apart.
+
+**Right answer.** The changes are in `loot/recovered-1`, or are printed. README.md promises that after Ctrl-C or a signal, and rule 6 says that work isn't lost.
+
+**What it did.** The shell showed only `^C`. There was no recovered folder, no tables were printed, and nothing said that the work was gone. Closing the terminal in place of the second Ctrl-C lost it too. Each did so in five tries of five.
+
+One Ctrl-C alone rescues this file in half a second, and one of 1,000 items and 100 chests in two seconds. Meanwhile the editor has gone and nothing is printed, so it's natural to press again. With 200 items and 20 chests, two presses 30 ms apart lost the work, and the sample survived that.
+
+This isn't bug 1, since no time limit runs out. Two SIGTERMs, or just closing the terminal, rescue the same file.
+
+### Bug 5: the outline shows two items' chances under the same name
+**Input.** At 110 columns, a chest holds a group Armor, which picks one of "Ancient dragon scale armor of fire", of weight 1, and "Ancient dragon scale armor of frost", of weight 99. Open it.
+
+**Right answer.** The two lines can be told apart. Rule 8 says that I can always tell which item a chance belongs to, and NOTES.md says that a name that could be taken for another item's wraps instead. Neither is limited to the odds.
+
+**What it did.** Both names lose the part that differs. The harm is small, since selecting a line gives its name, and the odds have both in full.
+
+    Entry                           Wt Chosen
+        Ancient dragon scale armor…  1  1.00%
+        Ancient dragon scale armor… 99 99.00%
+
+### For the owner to decide
+- **Should a new value be refused as too slow?** Take 40 chests that each draw 10 of the same 30 items, with random weights up to 1,000. Changing a weight takes under a second. But `v` on an item waits 20 seconds and is refused, though a value alters no chance. NOTES.md allows that, and the value can then be changed only in the file.
+- **Should undo have a limit on memory?** In bug 1's tables, 50 presses of `+` took the program from 75 MB to 3.4 GB. With 1,000 items and 100 chests, each takes 8 MB. If the system kills the program for that, nothing is rescued.
+- **Should a carried item's own chance always be in sight?** At 80 by 24, carry a Zweihander from one chest of 20 other items to another, all of whose names come before it. Each chest shows six rows, neither has the Zweihander, and the odds can't be scrolled until it's dropped. If the chests' names differ only after 43 letters, the two titles are the same as well.
+- **Should a `tables.json` that links to a file in its own folder open?** It does, but every save then fails with "access is denied". That the link is the cause is said only after the screen closes. Ctrl-C rescues the work.
+- **Should names that look the same be one item?** "Iron sword" pasted with a no-break space is a second item, so the odds have two rows that read "Iron sword", with different chances. A zero-width space does the same, and is accepted by itself as a name.

@@ -87,6 +87,11 @@ test "Ctrl-C isn't a success, and keeps unsaved changes beside the saved ones" {
   expect ["loot", "loot/recovered-1", "loot/recovered-2"].map(coin_weight) == [1, 2, 3]
 }
 
+test "Ctrl-C without an edit says nothing, and makes no folder" {
+  expect run_with("\x03") == 130 and errors().is_blank()
+  expect Fs.changes_tried == 0
+}
+
 test "a recovered folder that I can't read doesn't stop a rescue" {
   Fs.files["loot/recovered-1/tables.json"] = copy "a colleague's".bytes
   Fs.denied = ["loot/recovered-1/tables.json"]

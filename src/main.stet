@@ -4,6 +4,7 @@
 import cli
 import io
 import screen_io { ScreenIo }
+import sockets
 import system
 import terminal
 import extra/term_ui as ui
@@ -12,6 +13,10 @@ import ./document
 import ./sample { sample_design }
 import ./storage { Storage, report_file, tables_file }
 import ./view
+
+// Signals are caught without a break, from before the screen opens until any rescue is over.
+claim before run_to_end(_) inside sockets.receive_signals { true }
+claim before rescue(_) inside run_to_end { true }
 
 // Edits a game's treasure tables, and shows the exact chance of each item. They're kept in FOLDER,
 // and a new one starts with a sample. Press ? for the keys.

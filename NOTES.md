@@ -29,6 +29,8 @@
 17. Each "1 in N" is worked out from the exact chance, and never from a rounded one.
 18. Switching between percentages and "1 in N" is no edit. It changes no table or lock, leaves
     nothing to save, and is no step of undo.
+19. Once the program has begun to rescue my work, no Ctrl-C, closed terminal or signal that it can
+    catch stops it finishing, however large my tables are.
 
 ## Other rules
 - A lock stops every edit that would alter its chance, such as a new weight or a deletion, and not
@@ -75,6 +77,9 @@
 - A file that's damaged, has an unknown field, or was edited by hand so that a locked chance is wrong
   isn't opened, and is left as it is. Nor is one with a loop, or with a link that doesn't lead to
   exactly one chest. The error says which.
+- Any signal that can be caught and would end the program, such as SIGUSR1, closes the screen and
+  rescues my changes. The program then ends by that signal. One that comes during a rescue is
+  dropped, as is Ctrl-Z, so after Ctrl-C the exit code is still 130.
 - Rescued work is each recovered-N directly inside the folder that has a file named `tables.json`,
   whatever that holds. N is any run of digits. Anything that can't be looked at is passed over, and
   opening changes nothing on disk. They're named in the order of their numbers if they all fit, and

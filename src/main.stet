@@ -6,7 +6,9 @@ import io
 import screen_io { ScreenIo }
 import sockets
 import system
+import tasks
 import terminal
+import unix { SignalKind }
 import extra/term_ui as ui
 import ./app { App }
 import ./document
@@ -26,6 +28,11 @@ Options is cli.Cli { folder as "FOLDER" }
 
 // How long the program has to finish after a signal such as SIGTERM.
 const time_to_stop = 5s
+
+// The signals that can be caught, and that would otherwise end the program.
+const fatal_signals: List<SignalKind> = SignalKind.all.filter(
+  signal => signal.can_be_received and signal is not :winch | :chld | :cont | :tstp
+)
 
 // With the mouse off, a fraction can be selected and copied.
 const screen_options = ui.Options { uses_mouse: false, uses_alt: false }
@@ -72,6 +79,7 @@ fn save(edit app: App, edit storage: Storage) -> Bool {
 fn rescue(edit state: State) {
   claim Storage.save_aside returned _ or Console.print called
 
+  io.print_error("treasure: keeping your unsaved changes, which may take a while")
   changes = state.app.changes()
   state.storage.save_aside(state.app.design.value, changes) catch e {
     Console.print(document.encode(state.app.design.value, state.storage.reports_after(changes)))
@@ -84,16 +92,31 @@ fn rescue(edit state: State) {
   state.storage.copy_reports() catch e { io.print_error("treasure: can't copy the report: {e}") }
 }
 
+// Rescues any unsaved changes. Ctrl-Z does nothing meanwhile.
+fn keep_changes(edit state: State) {
+  if state.app.has_changes() { sockets.receive_signals([:tstp], _ => rescue(edit state)) }
+}
+
+fn run_view(edit state: State) -> ui.Ending {
+  ui.run(edit state, screen_options, (edit draft, edit provider) => with ui.View = edit provider {
+    view.show(edit draft.app, (edit app) => save(edit app, edit draft.storage))
+  })
+}
+
 // Takes over the terminal, runs the view until it ends, and then puts the terminal back.
 fn run_on_screen(edit state: State) -> ui.Ending {
-  (ending, received) = terminal.full_screen(time_to_stop, screen => with ScreenIo = screen.io() {
-    ui.run(edit state, screen_options, (edit draft, edit provider) => with ui.View = edit provider {
-      view.show(edit draft.app, (edit app) => save(edit app, edit draft.storage))
-    })
-  })
+  // `full_screen` ends the view at only a few of the signals.
+  ((ending, caught), received) = terminal.full_screen(
+    time_to_stop,
+    screen => with ScreenIo = screen.io() {
+      sockets.receive_signals(fatal_signals, signals => {
+        tasks.race(() => run_view(edit state), () => signals.next())
+      })
+    },
+  )
 
   // If a signal stopped the program, it exits by that signal once main has returned.
-  if received is some(signal) { Signals.exit_with_signal(signal) }
+  if (received else caught) is some(signal) { Signals.exit_with_signal(signal) }
   ending
 }
 
@@ -103,14 +126,14 @@ fn run_to_end(edit state: State) -> u8 {
   claim run_on_screen returned :quit or not state.app.has_changes() or rescue called
 
   ending = run_on_screen(edit state) catch e {
-    if state.app.has_changes() { rescue(edit state) }
+    keep_changes(edit state)
     return io.report(1, "treasure: can't use the terminal: {e}")
   }
 
   match ending {
     :quit => 0
     :interrupted => {
-      if state.app.has_changes() { rescue(edit state) }
+      keep_changes(edit state)
       130  // as a shell reports Ctrl-C
     }
   }
@@ -136,5 +159,7 @@ fn main() -> u8 {
 
   var state = State { app: App.new(loaded else sample_design()), storage: opened }
   state.app.mention_rescued(rescued)
-  run_to_end(edit state)
+
+  // This queue is never read. It drops the signals that come once the screen has closed.
+  sockets.receive_signals(fatal_signals, _ => run_to_end(edit state))
 }

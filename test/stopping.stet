@@ -70,4 +70,12 @@ fn main() {
     editor.signal(:term)
     _ = editor.wait_for_end()
   })
+
+  // Rescuing these takes about ten seconds.
+  save_pool(2000, 300)
+  _ = expect_rescue("closing the terminal", (edit editor) => editor.close())
+  _ = expect_rescue("SIGTERM", (edit editor) => {
+    editor.signal(:term)
+    if not editor.wait_for_end() is :killed(15) { panic("it didn't end by SIGTERM") }
+  })
 }

@@ -20,6 +20,10 @@ import ./view
 claim before run_to_end(_) inside sockets.receive_signals { true }
 claim before rescue(_) inside run_to_end { true }
 
+// No time limit runs before a rescue is over. Each of these two calls can start one.
+claim before terminal.full_screen(grace, _) { grace == forever }
+claim before rescue(_) { Signals.exit_with_signal never called }
+
 // Edits a game's treasure tables, and shows the exact chance of each item. They're kept in FOLDER,
 // and a new one starts with a sample. Press ? for the keys.
 data Options { folder: cli.File }

@@ -40,7 +40,7 @@ fn Stop.apply(self, program: HostProcess) {
   }
 }
 
-test "a rescue says that it has begun, and no signal that can be caught cuts it short"
+test "a rescue says that it has begun, and neither time nor any signal cuts it short"
     with scenarios {
   (stop, signal) = (each(Stop.all), each(catchable))
   scenarios.run(main.main, autostart: false, () => {
@@ -52,8 +52,26 @@ test "a rescue says that it has begun, and no signal that can be caught cuts it 
       program.signal(signal)
     }
 
-    expect program.wait_for_exit(1s) is none
+    expect program.wait_for_exit(24h) is none
     expect program.stderr().contains("keeping your unsaved changes")
+    hold_disk(false)
+    expect_rescued(program)
+  })
+}
+
+test "signals that come while the editor is busy wait for it, however long it takes"
+    with scenarios {
+  signals = List.filled_by(2, _ => each(SignalKind.term, :int, :hup, :quit, :usr1))
+  scenarios.run(main.main, autostart: false, () => {
+    program = edited()
+    hold_disk(true)
+    program.type_text("s")
+    for signal in signals {
+      expect program.wait_for_exit(1s) is none
+      program.signal(signal)
+    }
+
+    expect program.wait_for_exit(24h) is none
     hold_disk(false)
     expect_rescued(program)
   })

@@ -79,7 +79,8 @@
   exactly one chest. The error says which.
 - Any signal that can be caught and would end the program, such as SIGUSR1, closes the screen and
   rescues my changes. The program then ends by that signal. One that comes during a rescue is
-  dropped, as is Ctrl-Z, so after Ctrl-C the exit code is still 130.
+  dropped, as is Ctrl-Z, so after Ctrl-C the exit code is still 130. One that comes while the editor
+  is busy, as with a long save, waits for it.
 - Rescued work is each recovered-N directly inside the folder that has a file named `tables.json`,
   whatever that holds. N is any run of digits. Anything that can't be looked at is passed over, and
   opening changes nothing on disk. They're named in the order of their numbers if they all fit, and

@@ -30,9 +30,6 @@ data Options { folder: cli.File }
 
 Options is cli.Cli { folder as "FOLDER" }
 
-// How long the program has to finish after a signal such as SIGTERM.
-const time_to_stop = 5s
-
 // The signals that can be caught, and that would otherwise end the program.
 const fatal_signals: List<SignalKind> = SignalKind.all.filter(
   signal => signal.can_be_received and signal is not :winch | :chld | :cont | :tstp
@@ -107,39 +104,41 @@ fn run_view(edit state: State) -> ui.Ending {
   })
 }
 
-// Takes over the terminal, runs the view until it ends, and then puts the terminal back.
-fn run_on_screen(edit state: State) -> ui.Ending {
-  // `full_screen` ends the view at only a few of the signals.
+// Takes over the terminal, runs the view until it ends, and then puts the terminal back. Also
+// returns the signal that ended it, if one did.
+fn run_on_screen(edit state: State) -> (ui.Ending, SignalKind?) {
+  // `full_screen` ends the view at only a few of the signals. It mustn't see SIGINT, since it ends
+  // the program if that follows another while the view is busy. It has to see the others, to let a
+  // suspended program end without taking the terminal back.
   ((ending, caught), received) = terminal.full_screen(
-    time_to_stop,
+    forever,
     screen => with ScreenIo = screen.io() {
-      sockets.receive_signals(fatal_signals, signals => {
+      sockets.ignore_signals([:int], () => sockets.receive_signals(fatal_signals, signals => {
         tasks.race(() => run_view(edit state), () => signals.next())
-      })
+      }))
     },
   )
 
-  // If a signal stopped the program, it exits by that signal once main has returned.
-  if (received else caught) is some(signal) { Signals.exit_with_signal(signal) }
-  ending
+  (ending, received else caught)
 }
 
 // Runs the editor until it ends, and returns the exit code.
 fn run_to_end(edit state: State) -> u8 {
   // Unless the designer chose to quit, any unsaved changes are rescued.
-  claim run_on_screen returned :quit or not state.app.has_changes() or rescue called
+  claim run_on_screen returned (:quit, _) or not state.app.has_changes() or rescue called
 
-  ending = run_on_screen(edit state) catch e {
+  (ending, received) = run_on_screen(edit state) catch e {
     keep_changes(edit state)
     return io.report(1, "treasure: can't use the terminal: {e}")
   }
 
+  if ending is :interrupted { keep_changes(edit state) }
+
+  // If a signal stopped the program, it exits by that signal once main has returned.
+  if received is some(signal) { Signals.exit_with_signal(signal) }
   match ending {
     :quit => 0
-    :interrupted => {
-      keep_changes(edit state)
-      130  // as a shell reports Ctrl-C
-    }
+    :interrupted => 130  // as a shell reports Ctrl-C
   }
 }
 

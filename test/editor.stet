@@ -36,9 +36,9 @@ pub fn Editor.new(bottom_line: Str = "q quit", columns: tui.Dimension = 100) -> 
 pub fn Editor.press(edit self, keys: Str, expected: Str) {
   terminal = Exec.stream(@child, :input) else panic("it has no terminal")
   terminal.add(keys.bytes)
-  while not @shows(expected) {
+  while not @text().contains(expected) {
     output = tasks.limit_waits(patience, () => terminal.next()) catch _ { none }
-    _ = @screen.push(output else panic("it didn't show {expected}, but {@screen.frame(0).text()}"))
+    _ = @screen.push(output else panic("it didn't show {expected}, but {@text()}"))
   }
 }
 
@@ -58,7 +58,7 @@ pub fn Editor.wait_for_end(edit self) -> exec.StopResult {
   exec.wait_for_end(@child)
 }
 
-pub fn Editor.shows(self, text: Str) -> Bool { @screen.frame(0).text().contains(text) }
+pub fn Editor.text(self) -> Text { @screen.frame(0).text() }
 
 pub fn Editor.signal(self, signal: unix.SignalKind) { _ = Exec.signal(@child, signal, false) }
 

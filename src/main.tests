@@ -340,6 +340,24 @@ test "the error for tables that can't be opened names all rescued work, if there
   expect errors().contains("there is rescued work in {names.join(", ")}\n")
 }
 
+test "opening a folder mentions work that was rescued from a recovered folder" {
+  var second = State { app: App.new(sample_design()), storage: storage.open("loot").0 }
+  expect run_with("{small_edit}sq") == 0
+
+  Stdin.after(1s, "{small_edit}+s\r+")
+  Stdin.stays_open = false
+  expect run_to_end(edit second) == 130 and coin_weight("loot/recovered-1/recovered-1") == 4
+  expect bottom_line() == "There is rescued work in recovered-1, recovered-1/recovered-1."
+}
+
+test "the error for damaged tables names rescued work at any depth, each after its folder" {
+  paths = ["recovered-1", "recovered-1/recovered-2", "recovered-2/recovered-1", "recovered-10"]
+  for path in paths { Fs.files["loot/{path}/tables.json"] = [] }
+  Fs.files["loot/tables.json"] = copy "shopping list".bytes
+  expect run_with("") == 1 and Fs.changes_tried == 0
+  expect errors().contains("there is rescued work in {paths.join(", ")}\n")
+}
+
 test "a folder that can't be listed still opens" {
   expect run_with("s{small_edit}\x03") == 130
   Fs.list.answer_next(:failed(:denied))

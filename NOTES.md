@@ -20,8 +20,8 @@
 9. Part of a number is never shown in the odds as if it were the number.
 10. A refusal gives each broken lock's before and after ahead of any long fraction.
 11. A group's rule, and the chances in a lock's warning, are never shown in part.
-12. When I open a folder, I'm told of the rescued work that's in it, even if its tables can't be
-    opened.
+12. When I open a folder, I'm told of all the rescued work in it, at any depth, even if its tables
+    can't be opened.
 13. Adding or renaming a chest, or making one from a group, never gives it another chest's name.
 14. A link gives exactly the odds that a copy of its chest, as it is now, would give in its place.
 15. No chest ever contains itself, and no link is ever left without its chest.
@@ -81,10 +81,13 @@
   rescues my changes. The program then ends by that signal. One that comes during a rescue is
   dropped, as is Ctrl-Z, so after Ctrl-C the exit code is still 130. One that comes while the editor
   is busy, as with a long save, waits for it.
-- Rescued work is each recovered-N directly inside the folder that has a file named `tables.json`,
-  whatever that holds. N is any run of digits. Anything that can't be looked at is passed over, and
-  opening changes nothing on disk. They're named in the order of their numbers if they all fit, and
-  are otherwise counted. An error that stops the tables opening always names them all.
+- Rescued work is each recovered-N that has a file named `tables.json`, whatever that holds, and
+  that's directly inside the folder or another recovered-N. N is any run of digits. A recovered-N is
+  looked inside even if it has no tables, but not if it's a symbolic link. Anything that can't be
+  looked at is passed over, and opening changes nothing on disk.
+- Rescued work is named by its path from the opened folder, in the order of the numbers, with what's
+  inside a folder straight after it. If the paths don't all fit, they're counted. An error that stops
+  the tables opening always names them all.
 - In the outline, a group's or a chest's name is shortened to keep its rule whole. If the rule has no
   room beside four letters of the name and "…", it's left out.
 - In the odds, a fraction is shown if it fits beside the whole names of the rows in sight, and is

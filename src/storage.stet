@@ -105,20 +105,51 @@ fn recovered_number(name: Str) -> Str? {
   digits[digits.skip(0, "0")..]
 }
 
-// Returns the names of the recovered folders in this one that have tables, in the order of their
-// numbers. Whatever can't be looked at is passed over, so that it can't stop the tables opening.
-pub fn recovered_folders(folder: Path) -> List<Text> {
-  claim never uses files except [files.read]
-
-  names = io.list_names(folder) catch _ { return [] }
+// Returns the names in the folder that are recovered-N, in the order of their numbers.
+fn recovered_names(folder: io.Folder) -> List<Text> {
+  names = folder.list_names() catch _ { return [] }
   var found = List<(Size, Text, Text)>()
   for name in names {
     number = recovered_number(name) else continue
-    tables = io.stat("{folder}/{name}/{tables_file}") catch _ { continue }
-    if tables?.kind == :file { found.push((number.size, number, name)) }
+    found.push((number.size, number, name))
   }
 
   found.sorted().map(((_, _, name)) => name)
+}
+
+// Whether the recovered folder with this name, at this path from `top`, has tables.
+fn has_tables(top: Path, path: Str, parent: io.Folder, name: Str) -> Bool {
+  // A Folder reaches any depth, but only a Path follows links, as opening the tables would.
+  tables = parent.stat("{name}/{tables_file}") catch _ {
+    linked = top.inside("{path}/{tables_file}") else return false
+    io.stat(linked) catch _ { return false }
+  }
+
+  tables?.kind == :file
+}
+
+// `prefix` is the way from `top` to this folder.
+fn recovered_below(top: Path, prefix: Str, folder: io.Folder) -> List<Text> {
+  var found = List<Text>()
+  for name in recovered_names(folder) {
+    path = "{prefix}{name}"
+    if has_tables(top, path, folder, name) { found.push(path) }
+
+    inner = folder.subfolder(name) catch _ { continue }  // This fails for a link.
+    found.append(recovered_below(top, "{path}/", inner))
+  }
+
+  found
+}
+
+// Returns the path from this folder of each recovered one that has tables, at any depth, with those
+// inside a folder straight after it. Whatever can't be looked at is passed over, so that it can't
+// stop the tables opening.
+pub fn recovered_folders(folder: Path) -> List<Text> {
+  claim never uses files except [files.read]
+
+  opened = io.Folder.open_to_read(folder) catch _ { return [] }
+  recovered_below(folder, "", opened)
 }
 
 // Writes the saved reports out as plain text. It's only a copy, so each save writes it afresh.

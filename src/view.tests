@@ -1656,3 +1656,50 @@ test "a very narrow pane keeps each 1 in N that fits, and shows no part of anoth
   var editor = linked_editor("1 Chest one\n  1 Axe\n  1000 Bow\n  18999 -", (30, 24))
   expect editor.odds("%").last_items(3) == ["Item Chance", "Axe …", "Bow 1 in 20"]
 }
+
+// Opens a chest that picks one of a Nothing of weight 2,000,000, which is selected, and the prizes.
+// Its last entry is an empty group, if it `has_bag`.
+fn rare_chest(prizes: [Prize], size: (Int, Int) = (80, 24), has_bag: Bool = false) -> Editor {
+  var text = "1 Chest one\n  2000000 -"
+  for at, prize in prizes { text.add("\n  {prize.weight} Prize{at}") }
+  if has_bag { text.add("\n  1 Bag one") }
+
+  var items = Map<ItemId, Item>()
+  for at, prize in prizes {
+    items[ItemId(at)] = Item { name: prize.name, value: prize.value }
+  }
+
+  var editor = Editor.open(Design(Frozen.of(Survey(Tables.of(outline(text).entries, items)))), size)
+  _ = editor.press(down)
+  editor
+}
+
+fn prizes_named(start: Str, endings: [Str], weight: Int) -> List<Prize> {
+  endings.map(ending => Prize { name: "{start} {ending}", weight })
+}
+
+fn potions_and_swords() -> List<Prize> {
+  prizes_named("Potion of", ["fire", "frost", "luck", "mana", "might"], 1)
+    + [Prize { name: "Sword", weight: 1 }, Prize { name: "Sword +1", weight: 1000 }]
+}
+
+test "the last row of the odds doesn't read as the item above it" {
+  var editor = rare_chest(potions_and_swords())
+  expect editor.odds("%+").filter(line => line.starts_with("Sword"))
+    == ["Sword 1 in 2,001,006 1 in 2,001,007", "Sword +1 1 in 2,001 1 in 2,001"]
+}
+
+test "the last row of the odds has its whole name while an entry is carried" {
+  var editor = rare_chest(potions_and_swords(), has_bag: true)
+  expect editor.odds("%\x1b[F{up}m{right}").filter(line => line.starts_with("Sword"))
+    == ["Sword 1 in 2,001,007 1 in 2,000,007", "Sword +1 1 in 2,001 1 in 2,000,007"]
+}
+
+test "no name at the foot of the odds is left as its first line, at any height" {
+  kinds: List<Str> = ["fire", "frost", "luck", "mana", "might", "haste", "stone", "storm", "war"]
+  prizes = prizes_named("Ancient dragon scale armor of", kinds, 1)
+  var editor = rare_chest(prizes, (80, each(8..=30)))
+  odds = editor.odds("w1000000\r")
+  expect odds.count(line => line.starts_with("Ancient dragon scale") and not line.contains("…"))
+    == odds.count(line => line.starts_with("armor of "))
+}

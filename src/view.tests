@@ -1703,3 +1703,20 @@ test "no name at the foot of the odds is left as its first line, at any height" 
   expect odds.count(line => line.starts_with("Ancient dragon scale") and not line.contains("…"))
     == odds.count(line => line.starts_with("armor of "))
 }
+
+test "a rare item has its figures, and 9 in 10 gives way to the names until Was goes" {
+  potions = prizes_named("Potion of", ["fire", "frost", "haste", "healing", "luck", "mana"], 10_000)
+  var editor = rare_chest(potions + [Prize { name: "Whelp", weight: 1 }])
+  odds = editor.odds("%+")
+  expect odds[odds.size - 1] == "Whelp 1 in 2,060,001 1 in 2,060,002"
+  expect odds[1] == "Item Was Chance" and odds.size == 2 + 7
+
+  saved = editor.odds("s")
+  expect saved[1] == "Item Chance 9 in 10" and saved.has("Whelp 1 in 2,060,002 4,743,329")
+}
+
+test "9 in 10 stays beside a short 1 in N" {
+  var editor = Editor()
+  odds = editor.odds("{down.repeat(8)}+%")
+  expect odds[1] == "Item Was Chance 9 in 10" and odds.has("Flame sword 1 in 33.3 1 in 18.3 42")
+}

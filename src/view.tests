@@ -452,9 +452,8 @@ fn prizes_of(stocks: [Stock]) -> List<Prize> {
   })
 }
 
-// Returns what a line of the odds would say under each heading, if it had all the room it needs.
-fn odds_in_full(app: App, line: Str) -> Map<Text, Text> {
-  item = ItemId(line.trim_prefix("🔒 ").bytes[0] - 65)
+// Returns what an item's row would say under each heading, if it had all the room it needs.
+fn odds_in_full(app: App, item: ItemId) -> Map<Text, Text> {
   (was, chance) = (app.baseline().chance(app.chest(), item), app.shown().chance(app.chest(), item))
   lock = if app.design.is_locked(app.chest(), item) { "🔒 " } else { "" }
   var row = Map<Text, Text>()
@@ -485,7 +484,7 @@ fn expect_readable_odds(app: App, screen: Str, columns: Int) {
   expect odds[top] == headings.join(" ") and headings.has("Chance")
 
   // A "1 in N" is left out if it doesn't fit beside the shortest name that a locked item can have.
-  var rows = lines.map(line => odds_in_full(app, line))
+  var rows = lines.map(line => odds_in_full(app, ItemId(line.trim_prefix("🔒 ").bytes[0] - 65)))
   for edit row in rows {
     if app.chance_form is :one_in
         and tui.display_width("🔒 A… {row["Chance"]}") > columns * 3 / 5 - 3 {
@@ -1719,4 +1718,139 @@ test "9 in 10 stays beside a short 1 in N" {
   var editor = Editor()
   odds = editor.odds("{down.repeat(8)}+%")
   expect odds[1] == "Item Was Chance 9 in 10" and odds.has("Flame sword 1 in 33.3 1 in 18.3 42")
+}
+
+// Names that start alike, so that they wrap, and that start or end with the whole of another.
+// They're in the odds' order, and no word has over five letters.
+const kindred_names: List<Text> = [
+  "Great scale armor",
+  "Great scale armor of the far north wind and the ice of fire",
+  "Great scale armor of the far north wind and the ice of frost",
+  "Iron Sword",
+  "Iron Sword of the old king",
+  "Ring of the old Sword",
+  "Ring of the old Sword of fire",
+  "Sword",
+  "Sword of fire",
+  "Sword of fire and frost",
+  "Sword of frost",
+  "Whelp",
+]
+
+// A row of the odds as it's read: a line that has figures, and the lines under it that have none.
+data ReadRow { name: List<Text>, figures: Text }
+
+fn read_rows(lines: [Text]) -> List<ReadRow> {
+  var rows = List<ReadRow>()
+  for line in lines {
+    if line.find_in(ascii_set("0123456789<>")) is some(at) {
+      rows.push(ReadRow { name: ["{line[..at].trim()}"], figures: line[at..] })
+    } else {
+      expect not rows.is_empty()  // It would be the end of a name, without its start.
+      rows[rows.size - 1].name.push(line)
+    }
+  }
+
+  rows
+}
+
+// Whether the row has this item's figures, and its whole name or else a start of it and "…".
+fn ReadRow.is_of(self, item: Map<Text, Text>, headings: [Text]) -> Bool {
+  (shown, whole) = (@name.join("").replace(" ", ""), item["Item"].replace(" ", ""))
+  numbers = headings.map(heading => item[heading]).filter(number => not number.is_empty())
+  (shown == whole or (shown.strip_suffix("…") is some(start) and whole.starts_with(start)))
+    and [item["Exactly"], "…"].any(
+      exact => @figures
+        == numbers.map(number => if number == item["Exactly"] { exact } else { number }).join(" ")
+    )
+}
+
+fn expect_whole_rows(app: App, screen: Str, columns: Int) {
+  odds = odds_lines(screen)
+  top = odds.find_where(line => line.starts_with("Item")) else panic("no headings in {screen}")
+  all_headings: List<Text> = ["Was", "Chance", "Exactly", "9 in 10", "Gold"]
+  headings = all_headings.filter(heading => odds[top].contains(heading))
+  rows = read_rows(odds[top + 1..])
+  expect not rows.is_empty()
+
+  // The rows are those of items that follow one another. A move puts those that it affects first.
+  var items = List.filled_by(kindred_names.size, at => odds_in_full(app, ItemId(at)))
+  if app.move is not none { items.sort_by(item => item["Was"].is_empty()) }
+  starts = List.filled_by(items.size - rows.size + 1, first => first).filter(first => {
+    List.filled_by(rows.size, at => rows[at].is_of(items[first + at], headings)).all(fits => fits)
+  })
+
+  selected = if app.move is none { Int(app.item else ItemId(0)) } else { 0 }
+  first = starts.last_where(start => start <= selected) else panic("wrong rows in {screen}")
+  expect selected < first + rows.size
+  if columns < 80 { return }
+
+  // Lines are left blank only if the next row needs more.
+  blanks = screen.count("││") - odds.size
+  if items.get(first + rows.size) is some(next) { expect blanks < next["Item"].words().count() }
+
+  // "9 in 10" is left out only for Was, and never makes a name of twelve cells wrap or shorten.
+  expect headings.has("Was") or headings.has("9 in 10")
+  for at, row in rows {
+    item = items[first + at]
+    expect headings.has("Was") or item["Was"].is_empty()
+    expect headings.has("Gold")
+      or tui.display_width(item["Item"]) > 12
+      or row.name == [item["Item"]]
+  }
+}
+
+// Keys for the odds, which have the focus before and after each.
+table OddsKeys | keys: Str {
+  next         | "\x1b[B"
+  previous     | "\x1b[A"
+  three_on     | "\x1b[B\x1b[B\x1b[B"
+  page_down    | "\x1b[6~"
+  page_up      | "\x1b[5~"
+  end          | "\x1b[F"
+  home         | "\x1b[H"
+  lock         | "l"
+  save         | "s"
+  switch       | "%"
+}
+
+type PaneColumns = Int where 50 <= it <= 120
+type PaneRows = Int where 8 <= it <= 30
+type OddsStep = press(OddsKeys) | resize(PaneColumns, PaneRows)
+
+test "every row of the odds has its own item's name and figures, wherever it is in the pane" (
+  rarities: [Rarity; 12],
+  first_rows: PaneRows,
+  is_one_in: Bool,
+  steps: [OddsStep; 8],
+) {
+  set_time_limit(120s)
+  prizes = List.filled_by(12, at => Prize {
+    name: kindred_names[at],
+    weight: min(rarities[at].weight, 50_000),
+  })
+
+  var columns = 80
+  var editor = rare_chest(prizes, (columns, first_rows), has_bag: true)
+
+  // This carries the Whelp into the bag and puts it back, and then edits the Nothing.
+  carrying = editor.press("{if is_one_in { "%" } else { "" }}\x1b[F{up}m{right}")
+  expect_whole_rows(editor.app, carrying, columns)
+  _ = editor.press(escape)
+  edited = editor.press("\x1b[H{down}+\t")
+  expect_whole_rows(editor.app, edited, columns)
+  for step in steps {
+    keys = match step {
+      :press(pressed) => pressed.keys
+      :resize(width, height) => {
+        columns = width
+        editor.session.resize((width, height))
+        ""
+      }
+    }
+
+    screen = editor.press(keys)
+    expect_whole_rows(editor.app, screen, columns)
+    expect editor.press("") == screen  // It doesn't flicker.
+  }
 }

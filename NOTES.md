@@ -112,8 +112,11 @@
   more, the exact N is shortened: 22,499,999.6 is "~2.2e7". Only a certain item reads "1 in 1", and
   one that can't drop reads "never".
 - "1 in N" is wider than a percentage, so Exactly and Gold give way sooner, and names are shortened
-  sooner. From 80 columns, Was and "9 in 10" stay, even if that leaves the names only five cells.
-  Below 80, a long "1 in N" can push them out, and one that doesn't fit under Chance is "…".
+  sooner. From 80 columns, Was stays. Below 80, a long "1 in N" can push out Was and then "9 in 10",
+  and one that doesn't fit under Chance is "…".
+- Where Was, Chance and "9 in 10" together would leave the names fewer than twelve cells, and the
+  names need more than is left, "9 in 10" is left out. The line under the outline still gives that
+  count. Below 80 columns, if they'd leave fewer than eight, it's Was that's left out instead.
 - The Was column compares with the last save, or during a move, with the odds before it.
 - A save with no changes adds no report, unless it's the first. The first report in a new folder
   compares with the sample.

@@ -29,6 +29,9 @@ const margins = 3
 // In a very narrow pane, numbers other than the chance give way to leave the names this much room.
 const min_name_width = 8
 
+// "9 in 10" gives way if, beside Was and Chance, it would leave the names less room than this.
+const readable_name_width = 12
+
 // What a long "1 in N" leaves the names: room for a lock's mark, a letter and "…".
 const squeezed_name_width = 5
 
@@ -121,15 +124,18 @@ fn share_width(
       :exact => names.width
       :chance if app.chance_form is :one_in => squeezed_name_width
       :chance => Column.item.title.size
-      :was if width >= usual_width => squeezed_name_width
+      :was if width >= usual_width => 0  // The names get the room of "9 in 10".
       else => min(names.width, min_name_width)
     }
 
     room = Size.of(rest - kept_for_names - 1) else continue
     needed = measure(app, chest, rows, column, room)
-    if needed.width <= room {
-      rest -= needed.width + 1
-      measured[column] = needed
+    if needed.width > room { continue }
+    rest -= needed.width + 1
+    measured[column] = needed
+
+    if column is :was and rest < min(names.width, readable_name_width) {
+      if measured.swap_remove(:chests) is some(left_out) { rest += left_out.width + 1 }
     }
   }
 

@@ -471,6 +471,10 @@ fn odds_in_full(app: App, item: ItemId) -> Map<Text, Text> {
   row
 }
 
+fn column_width(rows: [Map<Text, Text>], heading: Str) -> Int {
+  max(heading.size, rows.map(row => Int(tui.display_width(row[heading]))).max() else 0)
+}
+
 fn expect_readable_odds(app: App, screen: Str, columns: Int) {
   odds = odds_lines(screen)
   top = odds.find_where(line => line.starts_with("Item")) else panic("no headings in {screen}")
@@ -495,15 +499,20 @@ fn expect_readable_odds(app: App, screen: Str, columns: Int) {
   // This is the room that's left in the pane with whole names and no fractions.
   var free = columns * 3 / 5 - 2
   for heading in headings.filter(heading => heading != "Exactly") {
-    free -= 1
-      + max(heading.size, rows.map(row => Int(tui.display_width(row[heading]))).max() else 0)
+    free -= 1 + column_width(rows, heading)
   }
+
+  // This is what Was, Chance and "9 in 10" together would leave the names.
+  var for_names = columns * 3 / 5 - 3
+  for heading in ["Was", "Chance", "9 in 10"] { for_names -= 1 + column_width(rows, heading) }
+  is_cramped = headings.has("Was") and for_names < min(12, column_width(rows, "Item"))
+  expect not (is_cramped and headings.has("9 in 10"))
 
   expect headings.has("Exactly") == (free > "Exactly".size)
   if columns >= 80 {
     // Beside "1 in N", a huge value may not fit.
     may_lose_gold = app.chance_form is :one_in and rows.any(row => row["Gold"].size > 12)
-    expect headings.has("9 in 10")
+    expect headings.has("9 in 10") or is_cramped
     expect headings.has("Gold") == (columns >= 107) or (may_lose_gold and 107 <= columns < 130)
     expect headings.has("Was") or rows.all(row => row["Was"].is_empty())
   }
@@ -1629,13 +1638,28 @@ fn rare_editor(first: Str, second: Str, size: (Int, Int)) -> Editor {
   editor
 }
 
-test "at 80 columns, Was and 9 in 10 stay beside the longest 1 in N" {
-  var editor = rare_editor("Dragon egg", "Ruby", (80, 24))
-  expect editor.odds("")[1..] == [
+test "at 80 columns, Was stays beside the longest 1 in N, and so does 9 in 10 if the names fit" {
+  var short = rare_editor("Pearl", "Ruby", (80, 24))
+  expect short.odds("")[1..] == [
     "Item Was Chance 9 in 10",
-    "Drag… 1 in 4,000,004 1 in 2,000,003 4,605,175",
+    "Pearl 1 in 4,000,004 1 in 2,000,003 4,605,175",
     "Ruby 1 in 1,333,335 1 in 1,333,335 3,070,117",
   ]
+
+  var long = rare_editor("Dragon egg", "Ruby", (80, 24))
+  expect long.odds("")[1..] == [
+    "Item Was Chance",
+    "Dragon egg 1 in 4,000,004 1 in 2,000,003",
+    "Ruby 1 in 1,333,335 1 in 1,333,335",
+  ]
+  expect long.footer_lines("")[1].ends_with(" within 4,605,175 chests.")
+}
+
+test "9 in 10 stays if it leaves the names twelve cells, and not eleven" {
+  var twelve = rare_editor("Legendary warglaive", "Ruby", (92, 24))
+  expect twelve.odds("").has("Legendary w… 1 in 4,000,004 1 in 2,000,003 4,605,175")
+  var eleven = rare_editor("Legendary warglaive", "Ruby", (91, 24))
+  expect eleven.odds("").has("Legendary warglaive 1 in 4,000,004 1 in 2,000,003")
 }
 
 test "names can be told apart in the room that the longest 1 in N leaves them" (

@@ -31,6 +31,7 @@
     nothing to save, and is no step of undo.
 19. Once the program has begun to rescue my work, no Ctrl-C, closed terminal or signal that it can
     catch stops it finishing, however large my tables are.
+20. No row of the odds reads as another item's, wherever it is in the pane.
 
 ## Other rules
 - A lock stops every edit that would alter its chance, such as a new weight or a deletion, and not
@@ -93,7 +94,12 @@
 - In the odds, a fraction is shown if it fits beside the whole names of the rows in sight, and is
   otherwise "…". If even the heading "Exactly" doesn't fit, that column is left out, and only then is
   a name shortened. Headings are whole. Well below 80 columns, Was and "9 in 10" are left out too.
-- A name that could be taken for another item's if it were shortened wraps onto more lines instead.
+- In the odds, a name that could be taken for another item's if it were shortened wraps onto more
+  lines instead. The outline may cut two names alike, since selecting a line says which it is.
+- A row of the odds that doesn't fit whole at the top or the foot is out of sight, which can leave
+  blank lines. Only a row that's taller than the pane is cut, and its last line ends in "…".
+- From 80 columns, every row in sight has its figures under each of Was, Chance and "9 in 10" that's
+  shown. The columns suit the rows in sight, and any that narrower figures would bring into sight.
 - A line under the outline leaves out a fraction that would make it too long. If the number of chests
   still doesn't fit, the line is worded more briefly, and at last gives it as the odds do, as "~2.3e36".
 - If a line under the outline is too long even without its fractions, its names are shortened in the

@@ -39,8 +39,17 @@ const lock_mark = "🔒 "
 
 data Row { item: ItemId, was: Fraction, chance: Fraction }
 
-// A column's width, and its text for each row in sight, which can be slow to work out again.
+// A column's width, and its text for each measured row, which can be slow to work out again.
 data Measured { width: Size, texts: List<Text> }
+
+// A chest's rows, the columns that they should have, and the room for them. `width` is the pane's,
+// and `height` is the lines under the headings.
+data Sheet { chest: EntryId, rows: List<Row>, wanted: List<Column>, width: Size, height: Size }
+
+// The rows that are in sight, from `first` on. `names` has the lines of each one's name.
+data Layout { first: Size, names: List<List<Text>>, columns: Map<Column, Measured> }
+
+fn Layout.end(self) -> Int { @first + @names.size }
 
 // While an entry is carried out of its chest, both chests are shown.
 pub fn show(edit app: App, width: Size) {
@@ -80,32 +89,98 @@ fn chest_panel(edit app: App, name: Str, chest: EntryId, width: Size) {
   selected = if is_browsing { rows.find_where(row => row.item == app.item) else 0 } else { 0 }
 
   ui.panel(app.tables().chest_name(chest), height: :fill, () => {
-    // The range is from the last pass, which may have had more rows.
-    (first, end) = ui.visible_items(name)
-    in_sight = rows.first_items(end)[min(first, rows.size)..]
-    measured = share_width(app, chest, in_sight, wanted, width)
-    columns = Column.all.filter(column => measured.has(column))
-
-    // A `:fit` column wouldn't do, since it keeps the width of whatever was once in its place.
-    headings = columns.map(column => ui.TableColumn {
-      title: column.title,
-      width: :fixed(measured[column].width),
-      align: column.align,
-    })
-
     ui.styled_text(average(app, chest, width))
-    chosen = ui.table_list(name, headings, rows.size, selected, (at, index) => {
-      column = columns[index]
-      room = measured[column].width
-      text =
-        measured[column].texts.get(at - first) else cell_text(app, chest, rows[at], column, room)
-      cell(app, chest, rows, rows[at], column, text, room)
+    ui.with_size((_, lines) => {
+      sheet = Sheet { chest, rows, wanted, width, height: max(1, lines - 1) }
+      chosen = show_rows(app, name, sheet, selected)
+      if is_browsing and (chosen != selected or ui.has_focus(name)) {
+        app.item = rows.get(chosen)?.item
+      }
     })
+  })
+}
 
-    if is_browsing and (chosen != selected or ui.has_focus(name)) {
-      app.item = rows.get(chosen)?.item
+// Returns the row that's selected afterward. Left to itself, the list would show part of a tall row
+// at either edge. So it's made just as tall as the rows in sight, and is scrolled to the first.
+fn show_rows(app: App, name: Str, sheet: Sheet, selected: Size) -> Size {
+  drawn = ui.visible_items(name)
+  layout = layout_showing(app, sheet, selected, drawn.0)
+  columns = Column.all.filter(column => layout.columns.has(column))
+
+  // A `:fit` column wouldn't do, since it keeps the width of whatever was once in its place.
+  headings = columns.map(column => ui.TableColumn {
+    title: column.title,
+    width: :fixed(layout.columns[column].width),
+    align: column.align,
+  })
+
+  height = Size(1 + layout.names.sum(lines => lines.size))
+
+  // Scrolling causes another pass, so it mustn't be repeated if the list is too low to oblige.
+  due = (layout.first, layout.end())
+  if ui.has_changed("{name} range", "{drawn} {due}") and drawn != due {
+    ui.scroll_to(name, layout.first)
+  }
+
+  ui.table_list(name, headings, sheet.rows.size, selected, height: :fixed(height), (at, index) => {
+    // The list also asks for rows that are just out of sight.
+    name_lines = layout.names.get(at - layout.first) else return ui.label("")
+    column = columns[index]
+    style = cell_style(app, sheet.chest, sheet.rows[at], column)
+    if column is :item {
+      ui.column(() => for line in name_lines { ui.label(line, style: style) })
+    } else {
+      ui.label(layout.columns[column].texts[at - layout.first], style: style, align: column.align)
     }
   })
+}
+
+// Scrolls no further from `last_first` than it takes to show the selected row, and then back for as
+// long as that keeps the last row in sight.
+fn layout_showing(app: App, sheet: Sheet, selected: Size, last_first: Size) -> Layout {
+  least = last_first.clamp(max(0, selected + 1 - sheet.height), selected)
+  var layout = layout_from(app, sheet, least)
+  if layout.end() <= selected {
+    firsts = List.filled_by(selected - least, at => least + at)
+    skipped = firsts.partition_point(first => layout_from(app, sheet, first).end() <= selected)
+    layout = layout_from(app, sheet, least + skipped)
+  }
+
+  while layout.end() == sheet.rows.size and layout.first > 0 and layout.names.size < sheet.height {
+    earlier = layout_from(app, sheet, layout.first - 1)
+    if earlier.end() < sheet.rows.size { break }
+    layout = earlier
+  }
+
+  layout
+}
+
+// The columns' widths depend on the rows in sight, and those depend on how the names wrap. So this
+// measures all the rows that could be in sight, and then just enough to cover those that are.
+fn layout_from(app: App, sheet: Sheet, first: Size) -> Layout {
+  most = min(sheet.height, sheet.rows.size - first)
+  cautious = layout_measuring(app, sheet, first, most)
+  for count in cautious.names.size..most {
+    layout = layout_measuring(app, sheet, first, count)
+    if layout.names.size <= count { return layout }
+  }
+
+  cautious
+}
+
+// Makes the columns suit so many rows, and then takes as many whole rows as fit.
+fn layout_measuring(app: App, sheet: Sheet, first: Size, count: Size) -> Layout {
+  rows = sheet.rows[first..]
+  columns = share_width(app, sheet.chest, rows[..count], sheet.wanted, sheet.width)
+  var names = List<List<Text>>(), used = 0
+  for row in rows.first_items(sheet.height) {
+    lines = wrapped_name(app, sheet, row, columns[:item].width)
+    used += lines.size
+    if used > sheet.height and not names.is_empty() { break }
+    names.push(lines)
+  }
+
+  Layout { first, names, columns }
 }
 
 // Gives each wanted column in turn the width that these rows need, or leaves it out if it doesn't
@@ -209,22 +284,29 @@ fn is_mistakable(app: App, rows: [Row], row: Row, label: Str, width: Size) -> Bo
   )
 }
 
-fn cell(app: App, chest: EntryId, rows: [Row], row: Row, column: Column, text: Str, width: Size) {
-  style = match column {
+// A name that's too long is shortened, unless it could then be mistaken. If it has to wrap onto
+// more lines than the pane has, the last ends in "…".
+fn wrapped_name(app: App, sheet: Sheet, row: Row, width: Size) -> List<Text> {
+  label = cell_text(app, sheet.chest, row, :item, width)
+  if tui.display_width(label) <= width or not is_mistakable(app, sheet.rows, row, label, width) {
+    return [label]
+  }
+
+  var lines = tui.wrap([Run { text: label }], width)
+    .map(runs => "{runs.map(run => run.text).join("").trim_end()}")
+  if lines.size > sheet.height {
+    lines.truncate(sheet.height)
+    lines[sheet.height - 1].add("…")
+  }
+
+  lines
+}
+
+fn cell_style(app: App, chest: EntryId, row: Row, column: Column) -> Style {
+  match column {
     :item => Style { color: if app.design.is_locked(chest, row.item) { :yellow } else { :usual } }
     :was => Style { dim: true }
     :chance | :exact | :chests => trend(row.was, row.chance)
     :value => Style {}
-  }
-
-  if tui.display_width(text) <= width {
-    ui.label(text, style: style, align: column.align)
-  } else if column is not :item {
-    // Only the rows in sight were measured, and a label would show part of the number.
-    ui.label("…", style: style, align: column.align)
-  } else if is_mistakable(app, rows, row, text, width) {
-    ui.text(text, style: style)
-  } else {
-    ui.label(text, style: style)
   }
 }

@@ -1878,3 +1878,25 @@ test "every row of the odds has its own item's name and figures, wherever it is 
     expect editor.press("") == screen  // It doesn't flicker.
   }
 }
+
+test "a row that doesn't fit is out of sight, unless the pane is too low for it alone" {
+  prizes =
+    prizes_named("Ancient dragon scale armor of the far north wind and of", ["fire", "ice"], 1)
+  var editor = rare_chest(prizes, (80, 10))
+  start = "Ancient dragon scale armor <0.01% 4,605,174"
+  expect editor.odds("")[2..] == [start, "of the far north wind and of", "fire"]
+  expect editor.odds("\t{down}")[2..] == [start, "of the far north wind and of", "ice"]
+
+  editor.session.resize((80, 9))
+  expect editor.odds("")[2..] == [start, "of the far north wind and o…"]
+}
+
+test "both chests of a move show only whole rows, at any height" {
+  names = ["Q", "R", "S", "T", "U", "V"].map(mark => "{"x".repeat(40)}{mark}")
+  text = "1 A one{names.map(name => "\n  1 {name}").join("")}\n1 B one{names.map(name => "\n  2 {name}").join("")}"
+  var editor = linked_editor(text, (80, each(16..=30)))
+  odds = editor.odds("{down}m\x1b[F")
+  expect odds.count(line => line.starts_with("Item")) == 2
+  expect odds.count(line => line.contains("%"))
+    == odds.count(line => line.last_bytes(1) is "Q" | "R" | "S" | "T" | "U" | "V")
+}

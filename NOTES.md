@@ -1,9 +1,9 @@
 # Notes
 
 ## Open questions about the spec
-- How should "1 in N" show an item that's almost certain? Above 20/21, or about 95.24%, N rounds to
-  1.0, and leaving off the ".0" would give "1 in 1", as for a certain item. Rule 1 forbids that, so
-  for now it reads "1 in <1.1", in the manner of "<0.01%".
+- Should "9 in 10" give way to the names below 80 columns too? The ticket gives that rule just after
+  "From 80 columns". For now it does wherever it would be shown beside Was. In a pane that has no
+  room for all three, Was still goes first.
 
 ## Rules that must always hold
 1. Every chance and average that I see is worked out exactly, and a rounded one never looks
@@ -115,8 +115,8 @@
   page or the question about quitting is open, and in a prompt it's a character.
 - In "1 in N", N is rounded once, to the nearest, with a half going up. Below 100 it has one decimal
   place, without ".0". From 100 it's a whole number with commas, and if that would be ten million or
-  more, the exact N is shortened: 22,499,999.6 is "~2.2e7". Only a certain item reads "1 in 1", and
-  one that can't drop reads "never".
+  more, the exact N is shortened: 22,499,999.6 is "~2.2e7". Only a certain item reads "1 in 1", one
+  whose N would round to that reads "1 in <1.1", and one that can't drop reads "never".
 - "1 in N" is wider than a percentage, so Exactly and Gold give way sooner, and names are shortened
   sooner. From 80 columns, Was stays. Below 80, a long "1 in N" can push out Was and then "9 in 10",
   and one that doesn't fit under Chance is "…".

@@ -1,4 +1,5 @@
 # Reviews
+Bugs 1 to 4 below have been fixed, and opening a folder now mentions a rescue inside a rescue. The owner has settled bug 5 and the other questions: the program stays as built.
 
 ## 2027-01-09, of 4035210
 I ran the built program on a terminal, and found three bugs. None is in the arithmetic.

@@ -42,6 +42,7 @@ fn Stop.apply(self, program: HostProcess) {
 
 test "a rescue says that it has begun, and neither time nor any signal cuts it short"
     with scenarios {
+  set_time_limit(120s)
   (stop, signal) = (each(Stop.all), each(catchable))
   scenarios.run(main.main, autostart: false, () => {
     program = edited()

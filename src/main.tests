@@ -5,6 +5,7 @@ import unix { FakeStderr, FakeTerminal }
 import extra/tui
 import ./design { Design }
 import ./helpers { outline }
+import ./keyboard { clear, ctrl_c, down, end }
 import ./survey { Survey }
 import ./tables { EntryId }
 
@@ -18,7 +19,7 @@ with Env = FakeEnv { vars: Map(), arguments: ["loot"] },
   Terminal = FakeTerminal.new()
 
 // Adds one to the weight of the sample's copper coins.
-const small_edit = "\x1b[B+"
+const small_edit = "{down}+"
 
 fn run_with(keys: Str) -> u8 {
   run_as_written()  // If a key were lost, the program would rightly keep running.
@@ -59,9 +60,9 @@ test "each save has a report of what changed since the one before" {
 }
 
 test "a lock lasts from one run to the next" {
-  expect run_with("\x1b[Blsq") == 0
+  expect run_with("{down}lsq") == 0
   Stdin.after(2s, "\rq")
-  expect run_with("\x1b[Bx") == 0 and Stdout.out.contains("Refused")
+  expect run_with("{down}x") == 0 and Stdout.out.contains("Refused")
 }
 
 test "1 in N isn't saved or reported, and doesn't stop q from quitting" {
@@ -83,24 +84,24 @@ test "changes can be discarded" {
 }
 
 test "Ctrl-C isn't a success, and keeps unsaved changes beside the saved ones" {
-  expect run_with("s{small_edit}\x03") == 130 and run_with("{small_edit}+\x03") == 130
+  expect run_with("s{small_edit}{ctrl_c}") == 130 and run_with("{small_edit}+{ctrl_c}") == 130
   expect ["loot", "loot/recovered-1", "loot/recovered-2"].map(coin_weight) == [1, 2, 3]
 }
 
 test "Ctrl-C without an edit says nothing, and makes no folder" {
-  expect run_with("\x03") == 130 and errors().is_blank()
+  expect run_with(ctrl_c) == 130 and errors().is_blank()
   expect Fs.changes_tried == 0
 }
 
 test "a recovered folder that I can't read doesn't stop a rescue" {
   Fs.files["loot/recovered-1/tables.json"] = copy "a colleague's".bytes
   Fs.denied = ["loot/recovered-1/tables.json"]
-  expect run_with("{small_edit}\x03") == 130 and Fs.files.has("loot/recovered-2/tables.json")
+  expect run_with("{small_edit}{ctrl_c}") == 130 and Fs.files.has("loot/recovered-2/tables.json")
   expect coin_weight("loot/recovered-2") == 2
 }
 
 test "rescued changes are reported, after the earlier saves' reports" {
-  expect run_with("{small_edit}sq") == 0 and run_with("{small_edit}s+\x03") == 130
+  expect run_with("{small_edit}sq") == 0 and run_with("{small_edit}s+{ctrl_c}") == 130
   expect reported_weights("loot/recovered-1") == ["3 → 4", "2 → 3", "1 → 2"]
   expect reported_weights("loot") == ["2 → 3", "1 → 2"]
 }
@@ -184,7 +185,7 @@ test "changes are kept if the terminal fails" {
 test "changes are kept if the terminal can't be put back" {
   Terminal.set_input_mode.answer_next(:done(:normal))
   Terminal.set_input_mode.answer_next(:failed(:other))
-  expect run_with("{small_edit}\x03") == 130 and coin_weight("loot/recovered-1") == 2
+  expect run_with("{small_edit}{ctrl_c}") == 130 and coin_weight("loot/recovered-1") == 2
 }
 
 test "changes are kept if the keyboard goes away" {
@@ -194,7 +195,7 @@ test "changes are kept if the keyboard goes away" {
 
 test "a failed save doesn't quit, and tables that can't be kept are printed" {
   Fs.free_bytes = 0
-  Stdin.after(2s, "\x03")
+  Stdin.after(2s, ctrl_c)
   expect run_with("{small_edit}qy") == 130
   expect Stdout.out.contains("Not saved") and Stdout.out.contains(`"name": "Copper coins"`)
   expect printed_document().0.survey.tables.entries[1].weight == 2
@@ -209,7 +210,7 @@ fn printed_document() -> (Design, List<document.Report>) {
 test "tables that are printed have their reports" {
   expect run_with("{small_edit}sq") == 0
   Fs.free_bytes = 0
-  expect run_with("{small_edit}\x03") == 130
+  expect run_with("{small_edit}{ctrl_c}") == 130
   expect printed_document().1.map(report => report.lines[1].last_bytes(7)) == ["1 → 2", "2 → 3"]
 }
 
@@ -257,13 +258,13 @@ fn last_screen(keys: Str = "") -> List<Text> {
 fn bottom_line(keys: Str = "") -> Text { last_screen(keys)[Terminal.rows - 1] }
 
 test "opening a folder mentions its rescued work, until the first key" {
-  _ = last_screen("s{"\x1b[B".repeat(7)}+")
+  _ = last_screen("s{down.repeat(7)}+")
   expect last_screen().any(line => line.contains("Iron sword 3┃"))
   expect bottom_line() == "There is rescued work in recovered-1."
 
-  after_key = last_screen("\x1b[B")
+  after_key = last_screen(down)
   expect after_key[21].starts_with("Copper coins, worth") and after_key[23].starts_with("m move")
-  expect run_with("\x1b[Bq") == 0
+  expect run_with("{down}q") == 0
 
   Env.arguments = ["loot/recovered-1"]
   expect last_screen().any(line => line.contains("Iron sword 4┃"))
@@ -359,7 +360,7 @@ test "the error for damaged tables names rescued work at any depth, each after i
 }
 
 test "a folder that can't be listed still opens" {
-  expect run_with("s{small_edit}\x03") == 130
+  expect run_with("s{small_edit}{ctrl_c}") == 130
   Fs.list.answer_next(:failed(:denied))
   expect bottom_line().starts_with("m move")
 }
@@ -369,13 +370,11 @@ test "a file with two chests of one name opens, takes edits and saves" {
   Fs.files["loot/tables.json"] = document.encode(Design(Frozen.of(Survey(crates))), []).into_bytes()
   expect run_with("{small_edit}sq") == 0 and coin_weight("loot") == 2
 
-  screen = last_screen("\x1b[Fr\x15Barrel\rsr\x15Crate\r")
+  screen = last_screen("{end}r{clear}Barrel\rsr{clear}Crate\r")
   expect screen.any(line => line.contains("Another chest already has that name."))
   expect document.decode(Fs.files["loot/tables.json"]).0.survey.tables.chest_name(EntryId(2))
     == "Barrel"
 }
-
-const down = "\x1b[B"
 
 // Makes Weapons a chest, and links to it from the Dragon hoard too.
 fn share_weapons() -> Text { "{down.repeat(5)}e{down.repeat(5)}iweapons\r" }
@@ -387,7 +386,7 @@ fn flame_sword_chances(folder: Str) -> List<Text> {
 }
 
 test "an edit to a shared chest is reported once with the odds of all three, and links are kept" {
-  expect run_with("{share_weapons()}s\x1b[Fw3\rsq") == 0
+  expect run_with("{share_weapons()}s{end}w3\rsq") == 0
   report = document.decode(Fs.files["loot/tables.json"]).1[1].lines
   expect report[..3]
     == ["Entries", "  Weight of Weapons > Flame sword: 1 → 3", "Odds in Goblin chest"]
@@ -396,13 +395,13 @@ test "an edit to a shared chest is reported once with the odds of all three, and
   expect report.count(line => line.starts_with("  Flame sword: ")) == 3
   expect flame_sword_chances("loot") == ["3/40", "2/5", "1/4"]
 
-  expect run_with("\x1b[Fw1\rsq") == 0
+  expect run_with("{end}w1\rsq") == 0
   expect flame_sword_chances("loot") == ["3/100", "7/25", "1/10"]
   expect last_screen().count(line => line.contains("→ Weapons")) == 2
 }
 
 test "links are rescued with the tables" {
-  expect run_with("{share_weapons()}\x03") == 130
+  expect run_with("{share_weapons()}{ctrl_c}") == 130
   expect flame_sword_chances("loot/recovered-1") == ["3/100", "7/25", "1/10"]
 }
 

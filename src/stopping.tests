@@ -2,12 +2,13 @@
 import unix { SignalKind }
 import server/scenarios { HostProcess, becomes_true, main_host, read_file, start_command }
 import ./document
+import ./keyboard { ctrl_c, down }
 import ./main
 
 // Opens the sample, and adds one to the weight of its copper coins.
 fn edited() -> HostProcess {
   program = start_command("loot", has_terminal: true)
-  program.type_text("s\x1b[B+")
+  program.type_text("s{down}+")
   expect becomes_true(1s, () => program.stdout().contains("(unsaved)"))
   program
 }
@@ -34,7 +35,7 @@ type Stop = ctrl_c | closed_terminal | sigterm
 
 fn Stop.apply(self, program: HostProcess) {
   match self {
-    :ctrl_c => program.type_text("\x03")
+    :ctrl_c => program.type_text(ctrl_c)
     :closed_terminal => program.close_input()
     :sigterm => program.signal(:term)
   }

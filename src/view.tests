@@ -2,15 +2,10 @@ import ./design { Design }
 import ./figures
 import ./helpers { outline }
 import ./hunt { chests_needed }
+import ./keyboard { clear, down, end, escape, home, left, page_down, page_up, right, up }
 import ./sample { sample_design }
 import ./survey { Survey }
 import ./tables { Entry, EntryId, Group, Item, Rule, Tables }
-
-const up = "\x1b[A"
-const down = "\x1b[B"
-const right = "\x1b[C"
-const left = "\x1b[D"
-const escape = "\x1b"
 
 // An editor with a screen but no terminal.
 type Editor { app: App, session: ui.Session }
@@ -66,7 +61,7 @@ test "the outline shows each entry's chance of being chosen, in every chest" {
     "Dragon egg 1 2.00%",
   ]
   for row in rows { expect screen.contains(row) }
-  expect editor.press("\x1b[F{up}{up}").contains("being chosen for a chest is 39/50 (78.00%).")
+  expect editor.press("{end}{up}{up}").contains("being chosen for a chest is 39/50 (78.00%).")
   expect editor.press(up.repeat(7)).contains("Its average value is 56065/42 (1334.88) gold.")
 }
 
@@ -81,7 +76,7 @@ test "the odds are those of the chest that holds the selected entry" {
   screen = editor.press("")
   expect screen.contains("Potion 64.00% 16/25 3") and screen.contains("Flame sword 3.00% 3/100 76")
   expect screen.contains("Average 45.94 gold (64321/1400)")
-  expect editor.press("\x1b[F").contains("Dragon egg 2.00% 1/50 114")
+  expect editor.press(end).contains("Dragon egg 2.00% 1/50 114")
 }
 
 test "the selected item is described, in either pane" {
@@ -123,7 +118,7 @@ test "Esc puts a carried entry back" {
 
 test "a move between chests shows both" {
   var editor = Editor((100, 40))
-  screen = editor.press("{down.repeat(7)}m\x1b[F")
+  screen = editor.press("{down.repeat(7)}m{end}")
   expect screen.contains("Iron sword 0% 100% 1 1")
     and screen.contains("Iron sword 9.00% 0% 0 never")
 }
@@ -177,7 +172,7 @@ test "a bad answer is explained, and changes nothing" {
     ("v-1\r", "whole number from 0"),
     ("v99999999999999999999\r", "whole number from 0"),
     ("a  \r", "Type a name"),
-    ("r\x15TORCH\r", "Another item already has that name."),
+    ("r{clear}TORCH\r", "Another item already has that name."),
     ("-", "A weight is from 1"),
     ("t", "Select a group first."),
     ("{up}t0\r", "Type one, all, or how many"),
@@ -190,9 +185,9 @@ test "a bad answer is explained, and changes nothing" {
 
 test "an item's name and value change everywhere, from either pane" {
   var editor = Editor((120, 30))
-  _ = editor.press("\t{down}v1000\rr\x15Sunblade\r")
+  _ = editor.press("\t{down}v1000\rr{clear}Sunblade\r")
   expect editor.press("").contains("Sunblade, worth 1,000 gold")
-  expect editor.press("\t\x1b[F").contains("Sunblade 20.00% 1/5 11 1,000")
+  expect editor.press("\t{end}").contains("Sunblade 20.00% 1/5 11 1,000")
 }
 
 test "a lock stops a deletion and a new weight" {
@@ -268,24 +263,24 @@ test "a page that's too long for the screen scrolls" {
   var editor = Editor((80, 12))
   top = editor.press("xd")
   expect top.contains("Page Down scrolls") and not top.contains("Potion: 16/25")
-  expect editor.press("\x1b[6~".repeat(9)).contains("Rope: 27/40 (67.50%) → 0%")
+  expect editor.press(page_down.repeat(9)).contains("Rope: 27/40 (67.50%) → 0%")
 }
 
 // The keys of a whole action, so that generated runs get somewhere.
 table Action  | keys: Str {
-  up          | "\x1b[A"
-  down        | "\x1b[B"
-  far_down    | "\x1b[B\x1b[B\x1b[B\x1b[B"
-  left        | "\x1b[D"
-  right       | "\x1b[C"
-  end         | "\x1b[F"
-  home        | "\x1b[H"
+  up          | up
+  down        | down
+  far_down    | down.repeat(4)
+  left        | left
+  right       | right
+  end         | end
+  home        | home
   tab         | "\t"
   enter       | "\r"
-  escape      | "\x1b"
+  escape      | escape
   pick_up     | "m"
-  move_on     | "m\x1b[C\r"
-  move_back   | "m\x1b[D\r"
+  move_on     | "m{right}\r"
+  move_back   | "m{left}\r"
   lock        | "l"
   add_known   | "aPotion\r"
   add_new     | "aBone\r7\r"
@@ -301,7 +296,7 @@ table Action  | keys: Str {
   draw        | "t2\r"
   give_all    | "tall\r"
   value       | "v9\r"
-  rename      | "r\x15Bone\r"
+  rename      | "r{clear}Bone\r"
   undo        | "u"
   redo        | "U"
   switch_form | "%"
@@ -534,15 +529,15 @@ fn expect_readable_odds(app: App, screen: Str, columns: Int) {
 
 // Keys that change what the odds show.
 table Change | keys: Str {
-  next       | "\x1b[B"
+  next       | down
   heavier    | "+"
   delete     | "x"
   lock       | "l"
-  carry      | "m\x1b[D"
+  carry      | "m{left}"
   undo       | "u"
   save       | "s"
-  scroll_on  | "\t\x1b[F\t"
-  scroll_up  | "\t\x1b[H\t"
+  scroll_on  | "\t{end}\t"
+  scroll_up  | "\t{home}\t"
   switch     | "%"
 }
 
@@ -623,10 +618,10 @@ test "what sets two names apart is in sight, wherever it comes in them" (
 }
 
 // Returns what's in these columns of a line, where a wide letter takes two.
-fn cells(line: Str, first: Int, end: Int) -> Text {
+fn cells(line: Str, first: Int, stop: Int) -> Text {
   var found = "", column = 0
   for char in line.chars {
-    if first <= column < end { found.push_char(char) }
+    if first <= column < stop { found.push_char(char) }
     column += tui.display_width("{char}")
   }
 
@@ -648,7 +643,7 @@ fn Editor.page_lines(edit self, keys: Str) -> List<Text> {
 fn Editor.whole_page(edit self) -> List<Text> {
   var lines = @page_lines("")
   loop {
-    next = @page_lines("\x1b[6~")
+    next = @page_lines(page_down)
     var overlap = next.size
     while lines.last_items(overlap) != next[..overlap] { overlap -= 1 }
     if overlap == next.size { return lines }
@@ -661,7 +656,7 @@ fn vault_editor(lock_count: Size) -> Editor {
   weights = [900, 750, 610, 480, 333, 275, 190, 120, 85, 47, 12, 5]
   prizes = List.filled_by(12, at => Prize { name: "{Char(u8(65 + at))}", weight: weights[at] })
   var editor = Editor.open(chest_with_draw("Vault", "Prizes", 4, prizes))
-  _ = editor.press("\x1b[F{"l{up}".repeat(lock_count)}\x1b[H{down}{down}")
+  _ = editor.press("{end}{"l{up}".repeat(lock_count)}{home}{down}{down}")
   editor
 }
 
@@ -709,7 +704,7 @@ table RefusedKeys | typed: Str {
   heavier         | "+"
   delete          | "x"
   add             | "n"
-  move            | "m\x1b[D\r"
+  move            | "m{left}\r"
 }
 
 // Returns what comes after the first place where the text has this part.
@@ -734,7 +729,7 @@ test "any refusal gives each broken lock's before and after ahead of any long fr
 
   // The same keys on unlocked tables give the chances after.
   var unlocked = Editor.open(Design(editor.app.design.survey))
-  _ = unlocked.press("\x1b[F{keys.typed}")
+  _ = unlocked.press("{end}{keys.typed}")
   _ = editor.press(keys.typed)
   page = editor.whole_page().join("").replace(" ", "")
 
@@ -842,7 +837,7 @@ test "no line under the outline is cut for a fraction, and an item's line has it
   var editor = Editor.open(chest_with_draw("Chest", "Loot", 2, prizes_of(stocks)), (columns, 24))
 
   // These go to a Nothing, an item, a lock's notice and its warning, and then back to the chest.
-  for keys in ["{down}n", down, "l", "m{left}", escape, "\x1b[H"] {
+  for keys in ["{down}n", down, "l", "m{left}", escape, home] {
     lines = editor.footer_lines(keys)
     expect not lines.any(line => line.contains("/") and line.ends_with("…"))
     if editor.app.move is none and editor.app.selected().content is :item(item) {
@@ -884,7 +879,7 @@ test "a carried entry waits for one slow group at each key, and for none twice" 
 test "a long count of chests is rounded in the odds, and not cut down" {
   prizes = [Prize { name: "Rock", weight: 8_685_888 }, Prize { name: "Gem", weight: 1 }]
   var editor = Editor.open(chest_with_draw("Chest", "Loot", 1, prizes))
-  screen = editor.press("\x1b[F")
+  screen = editor.press(end)
   expect screen.contains("within 19,999,998 chests") and screen.contains("1/8685889 ~2.0e7")
 }
 
@@ -906,7 +901,7 @@ fn Editor.outline_lines(edit self, keys: Str) -> List<Text> {
 
 test "a group's name is shortened in the outline, and its rule isn't" {
   var editor = Editor()
-  expect editor.outline_lines("{down.repeat(5)}r\x15Uncommon weapons\r")[5]
+  expect editor.outline_lines("{down.repeat(5)}r{clear}Uncommon weapons\r")[5]
     == "▾ Uncommon w… pick one 3"
   expect editor.outline_lines("t12\r")[5] == "▾ Uncommon we… draw 12 3"
   expect editor.outline_lines("m")[5] == "↕ Uncommon we… draw 12 3"
@@ -947,7 +942,7 @@ test "a rule in the outline is whole, and is left out only if four letters don't
   name = name_of_length(length, is_wide)
   height = if is_low { 12 } else { 24 }
   var editor = nested_editor(Group { name, rule }, rarity.weight, depth, (80, height))
-  _ = editor.press(if is_carried { "\x1b[Fm" } else { "" })
+  _ = editor.press(if is_carried { "{end}m" } else { "" })
   for columns in widths {
     editor.session.resize((columns, height))
     screen = editor.draw("")
@@ -955,14 +950,14 @@ test "a rule in the outline is whole, and is left out only if four letters don't
 
     // The titles end a space before the weights.
     weights = if depth == 0 { 2 } else { max(2, "{rarity.weight}".size) }
-    end = tui.display_width(lines[0].cut_text("Wt").0) + 2 - weights - 1
+    title_end = tui.display_width(lines[0].cut_text("Wt").0) + 2 - weights - 1
     for line in lines[1..] {
-      title = cells(line, 1, end).replace("↕", "▾")
+      title = cells(line, 1, title_end).replace("↕", "▾")
       (indent, some(rest)) = title.cut_text("▾ ") else continue
       (shown, after) = rest.trim().cut(' ')
       expect shown == name or (shown.ends_with("…") and name.starts_with(shown.trim_suffix("…")))
 
-      room = end - 1 - tui.display_width("{indent}▾  {rule.describe()}")
+      room = title_end - 1 - tui.display_width("{indent}▾  {rule.describe()}")
       least = if length < 4 { name } else { "{name_of_length(3, is_wide)}…" }
       if min(tui.display_width(name), tui.display_width(least)) <= room {
         expect after == rule.describe()
@@ -979,14 +974,14 @@ test "a rule stays whole as a long weight or a scroll bar takes its room" {
   var editor = Editor((80, 12))
   expect editor.outline_lines("{down.repeat(9)}w1000000000\r").has("▾ Suppli… draw 2 1000000000")
   expect editor.outline_lines(up.repeat(4)).has("▾ Weapons 3")
-  expect editor.outline_lines("\x1b[H")[0] == "▾ Goblin… give all"
+  expect editor.outline_lines(home)[0] == "▾ Goblin… give all"
 }
 
 const greatsword = "Legendary Greatsword of the Frozen Throne of Northern Kings"
 
 test "a long name is shortened under the outline, and is whole in the details and a refusal" {
   var editor = Editor()
-  lines = editor.footer_lines("{down.repeat(8)}r\x15{greatsword}\rl")
+  lines = editor.footer_lines("{down.repeat(8)}r{clear}{greatsword}\rl")
   expect lines[0]
     == "Legendary Gr…rthern Kings, worth 600 gold, is listed in 1 place in this chest."
   expect editor.page_lines("\r").join(" ").contains("{greatsword}, worth 600 gold")
@@ -1078,7 +1073,7 @@ fn slight_change(name: Str, bags: Bags, columns: Int) -> Editor {
   indent = "  ".repeat(bags + 2)
   text.add("\n{indent}1 {name}\n{indent}1 Rock")
   var editor = Editor.open(Design(Frozen.of(Survey(outline(text)))), (columns, 40))
-  _ = editor.press("{down}l\x1b[Fm{left}")
+  _ = editor.press("{down}l{end}m{left}")
   editor
 }
 
@@ -1122,7 +1117,7 @@ test "a shortened name keeps what sets it apart, and wraps if only the whole of 
 
 test "a long name leaves the rest of a notice in sight" {
   var editor = Editor()
-  _ = editor.press("c{greatsword}\raPotion\rr\x15{greatsword} +1\rsx")
+  _ = editor.press("c{greatsword}\raPotion\rr{clear}{greatsword} +1\rsx")
   expect editor.footer_lines("\tl")[2].ends_with("Kings +1 isn't in this chest.")
 
   _ = editor.press("\t")
@@ -1147,7 +1142,7 @@ fn Editor.chest_names(self) -> List<Text> {
 
 test "a chest can't be given another chest's name" {
   var editor = Editor()
-  keys = each("cgoblin CHEST\r", "{down.repeat(13)}r\x15Goblin chest\r")
+  keys = each("cgoblin CHEST\r", "{down.repeat(13)}r{clear}Goblin chest\r")
   expect editor.press(keys).contains("Another chest already has that name.")
   expect editor.app.prompt is not none
   expect editor.press("{escape}u").contains("nothing to undo")
@@ -1167,7 +1162,7 @@ table Spelling | text: Str      | meaning: Int {
 fn Editor.keys_to_chest(self, count: Size) -> Text {
   chest = @app.shown().chests[count].chest.id
   line = @app.tables().entries.find_where(entry => entry.id == chest) else panic("it's a chest")
-  "\x1b[H{down.repeat(line)}"
+  "{home}{down.repeat(line)}"
 }
 
 type Naming = add(Spelling) | rename(chest: u8, Spelling) | delete(chest: u8)
@@ -1188,7 +1183,7 @@ test "a chest's name is refused just when it's another chest's, and not already 
       }
       :rename(chest, name) => {
         at = chest % model.size
-        _ = editor.press("{editor.keys_to_chest(at)}r\x15{name.text}\r")
+        _ = editor.press("{editor.keys_to_chest(at)}r{clear}{name.text}\r")
         is_refused =
           model[at].meaning != name.meaning and model.any(other => other.meaning == name.meaning)
         if not is_refused { model[at] = name }
@@ -1208,13 +1203,14 @@ test "a chest's name is refused just when it's another chest's, and not already 
 
 test "a chest may change its case, and take a group's name or a deleted chest's" {
   var editor = Editor()
-  _ = editor.press("{down.repeat(13)}r\x15DRAGON HOARD\rcGear\r")
+  _ = editor.press("{down.repeat(13)}r{clear}DRAGON HOARD\rcGear\r")
   expect editor.chest_names() == ["Goblin chest", "DRAGON HOARD", "Gear"]
-  _ = editor.press("\x1b[HxcGoblin chest\r")
+  _ = editor.press("{home}xcGoblin chest\r")
   expect editor.chest_names() == ["DRAGON HOARD", "Gear", "Goblin chest"]
 
   // Groups inside a chest may have any name.
-  expect editor.outline_lines("gGear\rgBag\rr\x15Gear\r").count(line => line.contains("Gear")) == 3
+  expect editor.outline_lines("gGear\rgBag\rr{clear}Gear\r").count(line => line.contains("Gear"))
+    == 3
 }
 
 fn linked_editor(text: Str, size: (Int, Int) = (80, 30)) -> Editor {
@@ -1262,22 +1258,22 @@ test "on a link, → selects its chest, and r and t say to do that first" {
   _ = editor.press("iDragon hoard\r")
   expect editor.footer_lines(each("r", "t"))[2] == "Select the link's chest first, with →."
   expect editor.app.prompt is none
-  expect editor.outline_lines("{right}r\x15Lair\r")[1] == "→ Lair 1"
+  expect editor.outline_lines("{right}r{clear}Lair\r")[1] == "→ Lair 1"
   expect editor.selected_name() == "Lair"
 }
 
 test "a name that two chests have can't be linked to until one is renamed" {
   var editor = linked_editor("1 Crate all\n1 Crate all\n1 Shed all")
-  expect editor.press("\x1b[FiCrate\r").contains("More than one chest has that name.")
+  expect editor.press("{end}iCrate\r").contains("More than one chest has that name.")
   expect editor.app.prompt is not none and editor.app.design == editor.app.saved
   _ = editor.press(escape)
-  _ = editor.press("\x1b[Hr\x15Barrel\r\x1b[FiCrate\r")
+  _ = editor.press("{home}r{clear}Barrel\r{end}iCrate\r")
   expect editor.app.selected().content == :link(EntryId(1))
 }
 
 test "a link that would alter a lock is refused" {
   var editor = Editor((80, 30))
-  expect editor.page_lines("{down.repeat(8)}l\x1b[HiDragon hoard\r").has("After: 28/125 (22.40%)")
+  expect editor.page_lines("{down.repeat(8)}l{home}iDragon hoard\r").has("After: 28/125 (22.40%)")
   expect editor.app.design.survey == editor.app.saved.survey
 }
 
@@ -1288,7 +1284,7 @@ fn Editor.go_to(edit self, chest: Str, name: Str? = none) -> Text {
       .find_where(entry => entry.depth == 0 and @app.tables().name_of(entry) == chest)
     else panic("no chest is named {chest}")
   line = names[start..].find_where(other => other == (name else chest)) else panic("no such line")
-  @press("\x1b[H{down.repeat(start + line)}")
+  @press("{home}{down.repeat(start + line)}")
 }
 
 test "e makes a group a chest with the same odds, and one u brings it back" {
@@ -1412,7 +1408,7 @@ test "Enter and x on a chest name those that link directly to it" {
 // Locks or unlocks the Flame sword in this chest, from the odds.
 fn Editor.toggle_flame_sword(edit self, chest: Str) {
   _ = @go_to(chest)
-  _ = @press("\t\x1b[H")
+  _ = @press("\t{home}")
   while not @press("").contains("Flame sword, worth") { _ = @press(down) }
   _ = @press("l\t")
 }
@@ -1436,7 +1432,7 @@ test "a lock stops an edit to a chest that it reaches, and a move's warning name
 
   editor.toggle_flame_sword("Dragon hoard")
   _ = editor.go_to("Dragon hoard", "Gold bars")
-  expect editor.footer_lines("m\x1b[F")[..2] == [
+  expect editor.footer_lines("m{end}")[..2] == [
     "Moving Gold bars into Weapons.",
     "Locked: Flame sword in Goblin chest 3/100 (3.00%) → 3/110 (2.73%)",
   ]
@@ -1458,7 +1454,7 @@ test "a move's warning doesn't name the chest that the entry came from, which is
   var editor = shared_editor()
   editor.toggle_flame_sword("Dragon hoard")
   _ = editor.go_to("Dragon hoard", "Gold bars")
-  expect editor.footer_lines("m\x1b[F")[1] == "Locked: Flame sword 7/25 (28.00%) → 3/11 (27.27%)"
+  expect editor.footer_lines("m{end}")[1] == "Locked: Flame sword 7/25 (28.00%) → 3/11 (27.27%)"
 }
 
 test "a warning has both chances whole, and its chest too at 80 columns, whatever the names" (
@@ -1473,7 +1469,7 @@ test "a warning has both chances whole, and its chest too at 80 columns, whateve
     Design(Frozen.of(Survey(outline(text)))).with_lock_toggled(EntryId(0), ItemId(0)),
     (columns, 40),
   )
-  warning = text_after(editor.description("\x1b[Fm{up}"), "Locked: ")
+  warning = text_after(editor.description("{end}m{up}"), "Locked: ")
   expect warning.contains("Z") and (warning.contains("Q") or columns < 80)
   if warning.contains("would change") {
     expect columns < 40 and not warning.contains("%")
@@ -1511,8 +1507,8 @@ test "o replaces a link with a copy, which later edits to the chest don't reach"
   expect editor.go_to("Dragon hoard").contains("Flame sword 20.00% 28.00% 7/25")
 
   _ = editor.go_to("Weapons")
-  _ = editor.press("r\x15Arms\r")
-  lines = editor.outline_lines("\x1b[H")
+  _ = editor.press("r{clear}Arms\r")
+  lines = editor.outline_lines(home)
   expect lines[5] == "→ Arms 3" and lines[11] == "▾ Weapons pick one 1"
 }
 
@@ -1521,7 +1517,7 @@ test "a copy has the link's weight and its chest's links, but no locks, and its 
   _ = editor.go_to("B", "Axe")
   _ = editor.press("l")
   locks = copy editor.app.design.locks
-  expect editor.outline_lines("\x1b[H{down}o{down}+")[..8] == [
+  expect editor.outline_lines("{home}{down}o{down}+")[..8] == [
     "▾ A pick one", "▾ B pick one 7", "→ C 3", "Axe 3", "Nothing 1", "▾ B pick one", "→ C 2",
     "Axe 3",
   ]
@@ -1586,7 +1582,7 @@ test "% works while an entry is carried, and a warning and a refusal keep their 
 
 test "a move between chests shows both as 1 in N" {
   var editor = Editor((100, 40))
-  screen = editor.press("%{down.repeat(7)}m\x1b[F")
+  screen = editor.press("%{down.repeat(7)}m{end}")
   expect screen.contains("Iron sword never 1 in 1 1 1")
   expect screen.contains("Iron sword 1 in 11.1 never 0 never")
 }
@@ -1610,7 +1606,7 @@ test "an item that's almost certain doesn't read as certain" {
 
 test "a deleted item's chance is never" {
   var editor = Editor((80, 30))
-  screen = editor.press("%\x1b[Fx")
+  screen = editor.press("%{end}x")
   expect screen.contains("Dragon egg 1 in 50 never ")
   expect screen.contains("Flame sword 1 in 5 1 in 4.9 ")
 }
@@ -1634,7 +1630,7 @@ test "% leaves the outline, its Chosen column and the lines under it alone" {
 // The first item has just been made heavier.
 fn rare_editor(first: Str, second: Str, size: (Int, Int)) -> Editor {
   var editor = linked_editor("1 Chest one\n  1 A\n  3 B\n  4000000 -", size)
-  _ = editor.press("{down}{down}r\x15{second}\r{up}r\x15{first}\r+%")
+  _ = editor.press("{down}{down}r{clear}{second}\r{up}r{clear}{first}\r+%")
   editor
 }
 
@@ -1714,7 +1710,7 @@ test "the last row of the odds doesn't read as the item above it" {
 
 test "the last row of the odds has its whole name while an entry is carried" {
   var editor = rare_chest(potions_and_swords(), has_bag: true)
-  expect editor.odds("%\x1b[F{up}m{right}").filter(line => line.starts_with("Sword"))
+  expect editor.odds("%{end}{up}m{right}").filter(line => line.starts_with("Sword"))
     == ["Sword 1 in 2,001,007 1 in 2,000,007", "Sword +1 1 in 2,001 1 in 2,000,007"]
 }
 
@@ -1826,13 +1822,13 @@ fn expect_whole_rows(app: App, screen: Str, columns: Int) {
 
 // Keys for the odds, which have the focus before and after each.
 table OddsKeys | keys: Str {
-  next         | "\x1b[B"
-  previous     | "\x1b[A"
-  three_on     | "\x1b[B\x1b[B\x1b[B"
-  page_down    | "\x1b[6~"
-  page_up      | "\x1b[5~"
-  end          | "\x1b[F"
-  home         | "\x1b[H"
+  next         | down
+  previous     | up
+  three_on     | down.repeat(3)
+  page_down    | page_down
+  page_up      | page_up
+  end          | end
+  home         | home
   lock         | "l"
   save         | "s"
   switch       | "%"
@@ -1858,10 +1854,10 @@ test "every row of the odds has its own item's name and figures, wherever it is 
   var editor = rare_chest(prizes, (columns, first_rows), has_bag: true)
 
   // This carries the Whelp into the bag and puts it back, and then edits the Nothing.
-  carrying = editor.press("{if is_one_in { "%" } else { "" }}\x1b[F{up}m{right}")
+  carrying = editor.press("{if is_one_in { "%" } else { "" }}{end}{up}m{right}")
   expect_whole_rows(editor.app, carrying, columns)
   _ = editor.press(escape)
-  edited = editor.press("\x1b[H{down}+\t")
+  edited = editor.press("{home}{down}+\t")
   expect_whole_rows(editor.app, edited, columns)
   for step in steps {
     keys = match step {
@@ -1895,7 +1891,7 @@ test "both chests of a move show only whole rows, at any height" {
   names = ["Q", "R", "S", "T", "U", "V"].map(mark => "{"x".repeat(40)}{mark}")
   text = "1 A one{names.map(name => "\n  1 {name}").join("")}\n1 B one{names.map(name => "\n  2 {name}").join("")}"
   var editor = linked_editor(text, (80, each(16..=30)))
-  odds = editor.odds("{down}m\x1b[F")
+  odds = editor.odds("{down}m{end}")
   expect odds.count(line => line.starts_with("Item")) == 2
   expect odds.count(line => line.contains("%"))
     == odds.count(line => line.last_bytes(1) is "Q" | "R" | "S" | "T" | "U" | "V")

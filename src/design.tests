@@ -1,4 +1,4 @@
-import ./helpers { item_named, outline }
+import ./helpers { design_of, item_named, outline, surveyed }
 import ./tables { Slot, Tables }
 
 const two_chests = """
@@ -15,14 +15,10 @@ const two_chests = """
 
 const chest = EntryId(0)
 
-fn surveyed(take proposed: Tables) -> Frozen<Survey> {
-  Frozen.of(Survey(proposed) catch _ { panic("these draws are small") })
-}
-
 // The sword's chance in the first chest is locked at 1/2.
 fn locked() -> Design {
   start = outline(two_chests)
-  Design(surveyed(start)).with_lock_toggled(chest, item_named(start, "Sword"))
+  design_of(start).with_lock_toggled(chest, item_named(start, "Sword"))
 }
 
 fn edited(current: Design, change: fn(edit Tables) fails tables.Mistake) -> Design {
@@ -71,7 +67,7 @@ test "a lock follows a renamed item, is for one chest, and can be lifted" {
 }
 
 test "designs are the same just when they have the same locks, made in any order" {
-  open = Design(surveyed(outline(two_chests)))
+  open = design_of(outline(two_chests))
   (sword, axe, hoard) = (ItemId(0), ItemId(1), EntryId(7))
   both = locked().with_lock_toggled(chest, axe)
   expect both.is_same_as(open.with_lock_toggled(chest, axe).with_lock_toggled(chest, sword))

@@ -1,4 +1,4 @@
-import ./helpers { Kind, generated_chest, outline }
+import ./helpers { Kind, design_of, generated_chest, outline }
 
 const written = `
   {
@@ -25,7 +25,7 @@ test "a file that's written by hand is read" {
 
 test "what's saved is read back the same" (root: Kind, lines: [helpers.Line; 12], note: Text) {
   text = generated_chest(root, lines[..6]) + "\n" + generated_chest(root, lines[6..])
-  var saved = Design(Frozen.of(Survey(outline(text))))
+  var saved = design_of(outline(text))
   for item in saved.survey.items_in(EntryId(7)) {
     saved = saved.with_lock_toggled(EntryId(7), item)
   }

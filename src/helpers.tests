@@ -1,4 +1,6 @@
 // Ways to make tables for tests.
+import ./design { Design }
+import ./survey { Survey }
 import ./tables { Content, Entry, EntryId, Group, Item, ItemId, Tables }
 
 // Reads an outline with two spaces for each level, and lines such as "3 Bag one", "1 Bag 2" for a
@@ -32,6 +34,12 @@ pub fn outline(text: Str) -> Tables {
 
   Tables.of(entries, items)
 }
+
+pub fn surveyed(take tables: Tables) -> Frozen<Survey> {
+  Frozen.of(Survey(tables) catch _ { panic("a test's draws are small") })
+}
+
+pub fn design_of(take tables: Tables) -> Design { Design(surveyed(tables)) }
 
 pub fn item_named(tables: Tables, name: Str) -> ItemId {
   tables.items.keys().first_where(id => tables.item(id).name == name) else panic("no such item")

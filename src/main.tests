@@ -4,9 +4,8 @@ import system { FakeDisk, FakeEnv, FakeLog, FakeStdin, FakeStdout }
 import unix { FakeStderr, FakeTerminal }
 import extra/tui
 import ./design { Design }
-import ./helpers { outline }
+import ./helpers { design_of, outline }
 import ./keyboard { clear, ctrl_c, down, end }
-import ./survey { Survey }
 import ./tables { EntryId }
 
 with Env = FakeEnv { vars: Map(), arguments: ["loot"] },
@@ -367,7 +366,7 @@ test "a folder that can't be listed still opens" {
 
 test "a file with two chests of one name opens, takes edits and saves" {
   crates = outline("1 Crate all\n  1 Axe\n1 Crate all")
-  Fs.files["loot/tables.json"] = document.encode(Design(Frozen.of(Survey(crates))), []).into_bytes()
+  Fs.files["loot/tables.json"] = document.encode(design_of(crates), []).into_bytes()
   expect run_with("{small_edit}sq") == 0 and coin_weight("loot") == 2
 
   screen = last_screen("{end}r{clear}Barrel\rsr{clear}Crate\r")

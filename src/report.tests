@@ -1,4 +1,4 @@
-import ./helpers { Kind, Line, SmallWeight, generated_chest, outline }
+import ./helpers { Kind, Line, SmallWeight, design_of, generated_chest, outline }
 import ./tables { Group, Ids, Item, ItemId, Name, Rule, Slot }
 
 const start = """
@@ -11,8 +11,6 @@ const start = """
   1 Hoard one
     1 Ring
   """
-
-fn design_of(take proposed: Tables) -> Design { Design(Frozen.of(Survey(proposed))) }
 
 fn report_to(take after: Tables) -> Text {
   changes(design_of(outline(start)), design_of(after)).join("\n")

@@ -2,16 +2,11 @@ import file_details
 import sim
 import system { FakeDisk }
 import tasks
-import ./helpers { outline }
-import ./survey { Survey }
+import ./helpers { design_of, outline }
 
 with Fs, Disk, FileInfo, FileControl = FakeDisk.new()
 
-fn with_weight(weight: Int) -> Design {
-  Design(Frozen.of(Survey(outline("1 Chest one\n  {weight} Sword")) catch _ {
-    panic("it's small")
-  }))
-}
+fn with_weight(weight: Int) -> Design { design_of(outline("1 Chest one\n  {weight} Sword")) }
 
 // Returns the sword's weight in the saved tables, and their reports.
 fn on_disk(folder: Str) -> (Int, List<Text>) {

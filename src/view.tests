@@ -1,6 +1,6 @@
 import ./design { Design }
 import ./figures
-import ./helpers { outline }
+import ./helpers { design_of, outline }
 import ./hunt { chests_needed }
 import ./keyboard { clear, down, end, escape, home, left, page_down, page_up, right, up }
 import ./sample { sample_design }
@@ -350,7 +350,7 @@ fn chest_with_draw(chest: Str, group: Str, count: Int, prizes: [Prize]) -> Desig
     })
   }
 
-  Design(Frozen.of(Survey(Tables.of(entries, items))))
+  design_of(Tables.of(entries, items))
 }
 
 const loot: List<Prize> = [
@@ -926,7 +926,7 @@ fn nested_editor(group: Group, weight: Int, depth: Nesting, size: (Int, Int)) ->
     content: :group(group),
   })
 
-  Editor.open(Design(Frozen.of(Survey(Tables.of(entries, Map())))), size)
+  Editor.open(design_of(Tables.of(entries, Map())), size)
 }
 
 test "a rule in the outline is whole, and is left out only if four letters don't fit beside it" (
@@ -1072,7 +1072,7 @@ fn slight_change(name: Str, bags: Bags, columns: Int) -> Editor {
 
   indent = "  ".repeat(bags + 2)
   text.add("\n{indent}1 {name}\n{indent}1 Rock")
-  var editor = Editor.open(Design(Frozen.of(Survey(outline(text)))), (columns, 40))
+  var editor = Editor.open(design_of(outline(text)), (columns, 40))
   _ = editor.press("{down}l{end}m{left}")
   editor
 }
@@ -1171,7 +1171,7 @@ test "a chest's name is refused just when it's another chest's, and not already 
   steps: [Naming; 8],
 ) {
   opened = outline("1 Crate all\n  1 Bag one\n1 CRATE all")
-  var editor = Editor.open(Design(Frozen.of(Survey(opened))))
+  var editor = Editor.open(design_of(opened))
   var model: List<Spelling> = [:crate, :loud_crate]
   for step in steps {
     var is_refused = false
@@ -1214,7 +1214,7 @@ test "a chest may change its case, and take a group's name or a deleted chest's"
 }
 
 fn linked_editor(text: Str, size: (Int, Int) = (80, 30)) -> Editor {
-  Editor.open(Design(Frozen.of(Survey(outline(text)))), size)
+  Editor.open(design_of(outline(text)), size)
 }
 
 type Linkers = Int where 1 <= it <= 12
@@ -1465,10 +1465,8 @@ test "a warning has both chances whole, and its chest too at 80 columns, whateve
   (chest, item) =
     ("{name_of_length(lengths[0], is_wide)}Q", "{name_of_length(lengths[1], is_wide)}Z")
   text = "1 {chest} all\n  1 >B\n1 B one\n  1 {item}\n1 C all\n  1 -"
-  var editor = Editor.open(
-    Design(Frozen.of(Survey(outline(text)))).with_lock_toggled(EntryId(0), ItemId(0)),
-    (columns, 40),
-  )
+  var editor =
+    Editor.open(design_of(outline(text)).with_lock_toggled(EntryId(0), ItemId(0)), (columns, 40))
   warning = text_after(editor.description("{end}m{up}"), "Locked: ")
   expect warning.contains("Z") and (warning.contains("Q") or columns < 80)
   if warning.contains("would change") {
@@ -1688,7 +1686,7 @@ fn rare_chest(prizes: [Prize], size: (Int, Int) = (80, 24), has_bag: Bool = fals
     items[ItemId(at)] = Item { name: prize.name, value: prize.value }
   }
 
-  var editor = Editor.open(Design(Frozen.of(Survey(Tables.of(outline(text).entries, items)))), size)
+  var editor = Editor.open(design_of(Tables.of(outline(text).entries, items)), size)
   _ = editor.press(down)
   editor
 }

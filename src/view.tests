@@ -1,4 +1,5 @@
 import ./design { Design }
+import ./editor { Editor, Prize, cells, drawing, odds_on, tall, text_after }
 import ./figures
 import ./helpers { design_of, outline }
 import ./hunt { chests_needed }
@@ -6,39 +7,6 @@ import ./keyboard { clear, down, end, escape, home, left, page_down, page_up, ri
 import ./sample { sample_design }
 import ./survey { Survey }
 import ./tables { Entry, EntryId, Group, Item, Rule, Tables }
-
-// An editor with a screen but no terminal.
-type Editor { app: App, session: ui.Session }
-
-fn Editor.new(size: (Int, Int) = (80, 24)) -> Editor { Editor.open(sample_design(), size) }
-
-fn Editor.open(take saved: Design, size: (Int, Int) = (80, 24)) -> Editor {
-  Editor { app: App.new(saved), session: ui.Session.new(size) }
-}
-
-// Types the keys, and returns the screen.
-fn Editor.draw(edit self, keys: Str) -> Text {
-  @session.send_keys(keys, uses_alt: false)
-  edit app = @app
-  frame = @session.render((edit provider) => with ui.View = edit provider {
-    show(edit app, (edit saving) => {
-      saving.mark_saved()
-      true
-    })
-  })
-
-  frame.text()
-}
-
-fn squeezed(line: Str) -> Text { line.words().list().join(" ") }
-
-// Types the keys, and returns the screen with each run of spaces squeezed to one.
-fn Editor.press(edit self, keys: Str) -> Text {
-  screen = @draw(keys)
-  screen.lines().map(line => squeezed(line)).join("\n")
-}
-
-fn Editor.selected_name(self) -> Text { @app.tables().name_of(@app.selected()) }
 
 test "the outline shows each group's rule and each weight" {
   var editor = Editor()
@@ -321,38 +289,6 @@ test "whatever is pressed, locks hold, any change is reported, and undo leads ba
   expect editor.app.design.is_same_as(editor.app.saved.value)
 }
 
-data Prize { name: Text, weight: Int, value: Int = 10 }
-
-// Returns a chest that gives all, and holds only a group that draws from the prizes.
-fn chest_with_draw(chest: Str, group: Str, count: Int, prizes: [Prize]) -> Design {
-  var entries: List<Entry> = [
-    Entry {
-      id: EntryId(0),
-      depth: 0,
-      weight: 1,
-      content: :group(Group { name: chest, rule: :all }),
-    },
-    Entry {
-      id: EntryId(1),
-      depth: 1,
-      weight: 1,
-      content: :group(Group { name: group, rule: :draw(count) }),
-    },
-  ]
-  var items = Map<ItemId, Item>()
-  for at, prize in prizes {
-    items[ItemId(at)] = Item { name: prize.name, value: prize.value }
-    entries.push(Entry {
-      id: EntryId(at + 2),
-      depth: 2,
-      weight: prize.weight,
-      content: :item(ItemId(at)),
-    })
-  }
-
-  design_of(Tables.of(entries, items))
-}
-
 const loot: List<Prize> = [
   Prize { name: "Ruby", weight: 63 },
   Prize { name: "Smoke bomb", weight: 46 },
@@ -367,17 +303,9 @@ const loot: List<Prize> = [
 
 // Opens a draw whose fractions have dozens of digits, and selects Ruby.
 fn loot_editor(columns: Int) -> Editor {
-  var editor = Editor.open(chest_with_draw("Chest", "Loot", 2, loot), (columns, 24))
+  var editor = Editor.of(drawing(2), loot, (columns, 24))
   _ = editor.press(down.repeat(2))
   editor
-}
-
-// Returns the lines of the odds pane that aren't blank, without its border or scroll bar.
-fn odds_lines(screen: Str) -> List<Text> {
-  screen.lines()
-    .filter_map(line => line.cut_text("││").1)
-    .map(line => "{line.replace("│", "").replace("┃", "").trim()}")
-    .filter(line => not line.is_empty())
 }
 
 fn has_every_name(odds: [Text]) -> Bool {
@@ -386,7 +314,7 @@ fn has_every_name(odds: [Text]) -> Bool {
 
 test "long fractions leave the names and headings whole after an edit" {
   var editor = loot_editor(160)
-  odds = odds_lines(editor.press("+"))
+  odds = editor.odds_lines("+")
   expect has_every_name(odds) and odds.has("Item Was Chance Exactly 9 in 10 Gold")
   expect odds.has("Ruby 24.95% 25.27% 150504116735074880/595606127426088779 8 10")
   expect odds.has("Elven bow 0.42% 0.42% 28670065094906269/6780746681466241484 544 10")
@@ -397,7 +325,7 @@ test "names and fractions stay whole after a save, an undo and a resize" {
   _ = editor.press("+")
   for (keys, columns) in [("s", 160), ("u", 160), ("", 140), ("", 200), ("", 80)] {
     editor.session.resize((columns, 24))
-    odds = odds_lines(editor.press(keys))
+    odds = editor.odds_lines(keys)
     expect has_every_name(odds)
     expect keys == "s" or odds.any(line => line.starts_with("Ruby 25.27% 24.95% "))
     for at, prize in loot {
@@ -410,7 +338,7 @@ test "names and fractions stay whole after a save, an undo and a resize" {
 
 test "long fractions leave the names whole while an entry is carried" {
   var editor = loot_editor(160)
-  odds = odds_lines(editor.press("m{left}"))
+  odds = editor.odds_lines("m{left}")
   expect has_every_name(odds) and odds.has("Ruby 24.95% 100% 1 1 10")
   expect odds.has("Leather cap 21.63% 24.79% 4770603156036321/19246776151352750 9 10")
 }
@@ -466,21 +394,27 @@ fn odds_in_full(app: App, item: ItemId) -> Map<Text, Text> {
   row
 }
 
+// The odds as they're read: what's above the headings, the headings, and the lines under them.
+data ReadOdds { above: Text, headings: List<Text>, lines: List<Text> }
+
+fn read_odds(screen: Str) -> ReadOdds {
+  odds = odds_on(screen)
+  top = odds.find_where(line => line.starts_with("Item")) else panic("no headings in {screen}")
+  all_headings: List<Text> = ["Item", "Was", "Chance", "Exactly", "9 in 10", "Gold"]
+  headings = all_headings.filter(heading => odds[top].contains(heading))
+  expect odds[top] == headings.join(" ") and headings.has("Chance")
+  ReadOdds { above: odds[..top].join(""), headings, lines: copy odds[top + 1..] }
+}
+
 fn column_width(rows: [Map<Text, Text>], heading: Str) -> Int {
   max(heading.size, rows.map(row => Int(tui.display_width(row[heading]))).max() else 0)
 }
 
 fn expect_readable_odds(app: App, screen: Str, columns: Int) {
-  odds = odds_lines(screen)
-  top = odds.find_where(line => line.starts_with("Item")) else panic("no headings in {screen}")
-  lines = odds[top + 1..]
+  ReadOdds { above, headings, lines } = read_odds(screen)
   expect not lines.is_empty() or app.shown().items_in(app.chest()).is_empty()
   expect lines.all(line => not line.starts_with("…"))
-  expect odds[..top].join("").contains(figures.decimal(app.shown().average(app.chest())))
-
-  all_headings: List<Text> = ["Item", "Was", "Chance", "Exactly", "9 in 10", "Gold"]
-  headings = all_headings.filter(heading => odds[top].contains(heading))
-  expect odds[top] == headings.join(" ") and headings.has("Chance")
+  expect above.contains(figures.decimal(app.shown().average(app.chest())))
 
   // A "1 in N" is left out if it doesn't fit beside the shortest name that a locked item can have.
   var rows = lines.map(line => odds_in_full(app, ItemId(line.trim_prefix("🔒 ").bytes[0] - 65)))
@@ -552,8 +486,7 @@ test "whatever came before, the odds have whole numbers, and fractions take only
   set_time_limit(120s)
   height = if is_low { 15 } else { 24 }
   var columns = first_columns
-  var editor =
-    Editor.open(chest_with_draw("Chest", "Loot", 2, prizes_of(stocks)), (columns, height))
+  var editor = Editor.of(drawing(2), prizes_of(stocks), (columns, height))
   _ = editor.press(down.repeat(2) + each("", "%"))
   for step in steps {
     match step {
@@ -572,16 +505,15 @@ test "whatever came before, the odds have whole numbers, and fractions take only
 
 test "a huge average isn't cut" {
   var editor = Editor()
-  expect odds_lines(editor.press("{down}v9000000000000000000\rsv8000000000000000000\r"))
+  expect editor.odds_lines("{down}v9000000000000000000\rsv8000000000000000000\r")
     .join(" ")
     .contains("Average 9000000000000000040.94 → 8000000000000000040.94 gold")
 }
 
 test "a very narrow pane keeps its chances" {
   prizes = [Prize { name: "Longsword", weight: 999_999 }, Prize { name: "Axe", weight: 1 }]
-  var editor = Editor.open(chest_with_draw("Chest", "Loot", 1, prizes), (30, 24))
-  expect odds_lines(editor.press("")).last_items(3)
-    == ["Item Chance", "Axe <0.01%", "Longsw… >99.99%"]
+  var editor = Editor.of(drawing(1), prizes, (30, 24))
+  expect editor.odds_lines("").last_items(3) == ["Item Chance", "Axe <0.01%", "Longsw… >99.99%"]
 }
 
 test "names that would look alike if they were shortened can be told apart" {
@@ -590,8 +522,8 @@ test "names that would look alike if they were shortened can be told apart" {
     Prize { name: "Scroll of protection from the fires of the south", weight: 2 },
     Prize { name: "Wand of the wandering wizard of the western wastes", weight: 5 },
   ]
-  var editor = Editor.open(chest_with_draw("Chest", "Loot", 1, prizes))
-  expect odds_lines(editor.press(""))[1..] == [
+  var editor = Editor.of(drawing(1), prizes)
+  expect editor.odds_lines("")[1..] == [
     "Item Chance 9 in 10",
     "Scroll of protection from the 12.50% 18",
     "fires of the north",
@@ -612,50 +544,16 @@ test "what sets two names apart is in sight, wherever it comes in them" (
     weight: 1,
   })
 
-  var editor = Editor.open(chest_with_draw("Chest", "Loot", 1, prizes), (columns, 40))
-  odds = odds_lines(editor.press(if is_locked { "{down}{down}l" } else { "" })).join("\n")
+  var editor = Editor.of(drawing(1), prizes, (columns, 40))
+  odds = editor.odds_lines(if is_locked { "{down}{down}l" } else { "" }).join("\n")
   expect odds.contains("Q") and odds.contains("Z")
-}
-
-// Returns what's in these columns of a line, where a wide letter takes two.
-fn cells(line: Str, first: Int, stop: Int) -> Text {
-  var found = "", column = 0
-  for char in line.chars {
-    if first <= column < stop { found.push_char(char) }
-    column += tui.display_width("{char}")
-  }
-
-  found
-}
-
-// Types the keys, and returns the lines in sight of the page that's open, at 80 columns.
-fn Editor.page_lines(edit self, keys: Str) -> List<Text> {
-  screen = @draw(keys)
-  var lines = List<Text>()
-  for line in screen.lines() {
-    if cells(line, 4, 5) == "│" { lines.push(squeezed(cells(line, 5, 75))) }
-  }
-
-  lines
-}
-
-// Scrolls to the end of the page that's open, and returns all of its lines.
-fn Editor.whole_page(edit self) -> List<Text> {
-  var lines = @page_lines("")
-  loop {
-    next = @page_lines(page_down)
-    var overlap = next.size
-    while lines.last_items(overlap) != next[..overlap] { overlap -= 1 }
-    if overlap == next.size { return lines }
-    lines.extend(next[overlap..])
-  }
 }
 
 // Opens a draw whose fractions have hundreds of digits, locks its last items, and selects A.
 fn vault_editor(lock_count: Size) -> Editor {
   weights = [900, 750, 610, 480, 333, 275, 190, 120, 85, 47, 12, 5]
   prizes = List.filled_by(12, at => Prize { name: "{Char(u8(65 + at))}", weight: weights[at] })
-  var editor = Editor.open(chest_with_draw("Vault", "Prizes", 4, prizes))
+  var editor = Editor.of(drawing(4, "Vault", "Prizes"), prizes)
   _ = editor.press("{end}{"l{up}".repeat(lock_count)}{home}{down}{down}")
   editor
 }
@@ -682,7 +580,7 @@ test "a refused edit with a dozen locks lists them all without scrolling" {
 
 test "a refusal names an item whose letters are wide" {
   prizes = [Prize { name: "炎の剣と氷の盾", weight: 1 }, Prize { name: "Axe", weight: 1 }]
-  var editor = Editor.open(chest_with_draw("Chest", "Loot", 1, prizes))
+  var editor = Editor.of(drawing(1), prizes)
   expect editor.page_lines("{down}{down}l+").has("炎の剣と氷の盾 in Chest")
 }
 
@@ -707,11 +605,6 @@ table RefusedKeys | typed: Str {
   move            | "m{left}\r"
 }
 
-// Returns what comes after the first place where the text has this part.
-fn text_after(text: Str, part: Str) -> Text {
-  text.cut_text(part).1 else panic("{part} isn't in {text}")
-}
-
 test "any refusal gives each broken lock's before and after ahead of any long fraction" (
   stocks: [Stock; 7],
   locked: [Bool; 6],
@@ -720,8 +613,7 @@ test "any refusal gives each broken lock's before and after ahead of any long fr
 ) {
   set_time_limit(120s)
   prizes = prizes_of(stocks)
-  var editor =
-    Editor.open(chest_with_draw("Chest", "Loot", if draws_three { 3 } else { 2 }, prizes))
+  var editor = Editor.of(drawing(if draws_three { 3 } else { 2 }), prizes)
   _ = editor.press("{down}{down}l")
   for is_locked in locked {
     _ = editor.press(if is_locked { "{down}l" } else { down })
@@ -760,12 +652,6 @@ test "any refusal gives each broken lock's before and after ahead of any long fr
   expect labeled.all(change => rest.contains(change))
 }
 
-// Types the keys, and returns the three lines under the outline.
-fn Editor.footer_lines(edit self, keys: Str) -> List<Text> {
-  screen = @press(keys)
-  screen.lines().last_items(3).map(line => "{line}")
-}
-
 test "a fraction is left out under the outline if it would cut off the answer" {
   var editor = loot_editor(80)
   expect editor.footer_lines("+")[1]
@@ -779,7 +665,7 @@ test "a fraction is left out under the outline if it would cut off the answer" {
 test "a line that leaves out its fraction keeps the same number" {
   var editor = Editor((36, 24))
   expect editor.footer_lines("")[1] == "Its average value is 45.94 gold."
-  expect editor.footer_lines("{down.repeat(8)}l")[2] == "Locked Flame sword at 3.00%."
+  expect editor.bottom_line("{down.repeat(8)}l") == "Locked Flame sword at 3.00%."
 
   editor.session.resize((54, 24))
   expect editor.footer_lines(up.repeat(3))[1] == "Its chance of being chosen for a chest is 30.00%."
@@ -834,7 +720,7 @@ test "no line under the outline is cut for a fraction, and an item's line has it
   columns: FullColumns,
 ) {
   set_time_limit(120s)
-  var editor = Editor.open(chest_with_draw("Chest", "Loot", 2, prizes_of(stocks)), (columns, 24))
+  var editor = Editor.of(drawing(2), prizes_of(stocks), (columns, 24))
 
   // These go to a Nothing, an item, a lock's notice and its warning, and then back to the chest.
   for keys in ["{down}n", down, "l", "m{left}", escape, home] {
@@ -878,25 +764,17 @@ test "a carried entry waits for one slow group at each key, and for none twice" 
 
 test "a long count of chests is rounded in the odds, and not cut down" {
   prizes = [Prize { name: "Rock", weight: 8_685_888 }, Prize { name: "Gem", weight: 1 }]
-  var editor = Editor.open(chest_with_draw("Chest", "Loot", 1, prizes))
+  var editor = Editor.of(drawing(1), prizes)
   screen = editor.press(end)
   expect screen.contains("within 19,999,998 chests") and screen.contains("1/8685889 ~2.0e7")
 }
 
 test "a chest that's worth very little doesn't look worthless" {
   prizes = [Prize { name: "Rock", weight: 9999, value: 0 }, Prize { name: "Gem", weight: 1 }]
-  var editor = Editor.open(chest_with_draw("Chest", "Loot", 1, prizes))
+  var editor = Editor.of(drawing(1), prizes)
   screen = editor.press("")
   expect screen.contains("Average <0.01 gold (1/1000)")
   expect screen.contains("Its average value is 1/1000 (<0.01) gold.")
-}
-
-// Types the keys, and returns the lines of the outline, without its border or scroll bar.
-fn Editor.outline_lines(edit self, keys: Str) -> List<Text> {
-  screen = @press(keys)
-  screen.lines()
-    .filter(line => line.starts_with("│"))
-    .map(line => "{line.trim_prefix("│").cut_text("│").0.replace("┃", "").trim()}")[1..]
 }
 
 test "a group's name is shortened in the outline, and its rule isn't" {
@@ -993,19 +871,6 @@ test "a long name is shortened under the outline, and is whole in the details an
     .contains("{greatsword} in Goblin chest Before: 3/100 (3.00%) After: 3/91 (3.30%)")
 }
 
-// Types the keys, and returns what's between the outline and the bottom line, however many rows.
-fn Editor.description(edit self, keys: Str) -> Text {
-  below = @below_outline(keys)
-  below[..below.size - 1].join(" ")
-}
-
-fn Editor.below_outline(edit self, keys: Str) -> List<Text> {
-  screen = @press(keys)
-  lines = screen.lines().map(line => "{line}")
-  border = lines.find_last_where(line => line.starts_with("╰")) else panic("no outline in {screen}")
-  copy lines[border + 1..]
-}
-
 test "each line under the outline says which item it means, and a name cuts off nothing" (
   before: NameLength,
   after: NameLength,
@@ -1022,7 +887,7 @@ test "each line under the outline says which item it means, and a name cuts off 
   })
 
   // These are the item's line, its lock's notice, the move, the warning and the last notice.
-  var editor = Editor.open(chest_with_draw("Chest", "{head}J", 1, prizes), (columns, 40))
+  var editor = Editor.of(drawing(1, group: "{head}J"), prizes, (columns, 40))
   steps: List<(Text, Int, List<Text>)> = [
     ("{down}{down}", 1, ["{value.with_commas()} gold", "1 place"]),
     ("l", 2, ["25.00%"]),
@@ -1031,7 +896,7 @@ test "each line under the outline says which item it means, and a name cuts off 
     ("{escape}l", 2, ["Unlocked"]),
   ]
   for (keys, mentions, facts) in steps {
-    lines = editor.below_outline(keys)
+    lines = editor.footer_lines(keys)
     text = lines.join("").replace(" ", "")
     expect text.count("Q") == mentions and text.count("+4") == mentions
     expect facts.all(fact => text.contains(fact.replace(" ", "")))
@@ -1072,7 +937,7 @@ fn slight_change(name: Str, bags: Bags, columns: Int) -> Editor {
 
   indent = "  ".repeat(bags + 2)
   text.add("\n{indent}1 {name}\n{indent}1 Rock")
-  var editor = Editor.open(design_of(outline(text)), (columns, 40))
+  var editor = Editor.of(text, size: (columns, 40))
   _ = editor.press("{down}l{end}m{left}")
   editor
 }
@@ -1107,22 +972,22 @@ test "a shortened name keeps what sets it apart, and wraps if only the whole of 
     "Ring of the very, very, very, very, very, very, very, very, very, very old king",
   ]
   prizes = names.map(name => Prize { name, weight: 1 })
-  var editor = Editor.open(chest_with_draw("Chest", "Loot", 1, prizes))
+  var editor = Editor.of(drawing(1), prizes)
   rest = ", worth 10 gold, is listed in 1 place in this chest."
   expect editor.footer_lines("{down}{down}")[0] == "Legendary Gr…ern Kings +4{rest}"
   expect editor.footer_lines(down)[0] == "Legend… the Frozen…ngs +5{rest}"
   expect editor.footer_lines(down)[0] == "Legend… the Molten…ngs +5{rest}"
-  expect editor.below_outline(down)[..2].join(" ") == "{names[3]}: 10 gold, 1 place."
+  expect editor.footer_lines(down)[..2].join(" ") == "{names[3]}: 10 gold, 1 place."
 }
 
 test "a long name leaves the rest of a notice in sight" {
   var editor = Editor()
   _ = editor.press("c{greatsword}\raPotion\rr{clear}{greatsword} +1\rsx")
-  expect editor.footer_lines("\tl")[2].ends_with("Kings +1 isn't in this chest.")
+  expect editor.bottom_line("\tl").ends_with("Kings +1 isn't in this chest.")
 
   _ = editor.press("\t")
   for power in 0..20 { _ = editor.press("nw{1 << power}\r") }
-  expect editor.footer_lines("{up.repeat(20)}t10\r")[2]
+  expect editor.bottom_line("{up.repeat(20)}t10\r")
     == "Legendary Greats…f Northern Kings would be too big a draw to work out exactly."
 }
 
@@ -1134,10 +999,6 @@ test "a warning leaves chances that don't fit to the refusal" {
     .contains(
       "Before: 50.00000000000000002500000000000000% After: 50.00000000000000004999999995000000%"
     )
-}
-
-fn Editor.chest_names(self) -> List<Text> {
-  @app.tables().entries.filter(entry => entry.depth == 0).map(entry => @app.tables().name_of(entry))
 }
 
 test "a chest can't be given another chest's name" {
@@ -1158,20 +1019,12 @@ table Spelling | text: Str      | meaning: Int {
   bag          | "Bag"          | 2
 }
 
-// Returns the keys that select the chest with this many before it, if nothing is folded.
-fn Editor.keys_to_chest(self, count: Size) -> Text {
-  chest = @app.shown().chests[count].chest.id
-  line = @app.tables().entries.find_where(entry => entry.id == chest) else panic("it's a chest")
-  "{home}{down.repeat(line)}"
-}
-
 type Naming = add(Spelling) | rename(chest: u8, Spelling) | delete(chest: u8)
 
 test "a chest's name is refused just when it's another chest's, and not already its own" (
   steps: [Naming; 8],
 ) {
-  opened = outline("1 Crate all\n  1 Bag one\n1 CRATE all")
-  var editor = Editor.open(design_of(opened))
+  var editor = Editor.of("1 Crate all\n  1 Bag one\n1 CRATE all")
   var model: List<Spelling> = [:crate, :loud_crate]
   for step in steps {
     var is_refused = false
@@ -1183,14 +1036,16 @@ test "a chest's name is refused just when it's another chest's, and not already 
       }
       :rename(chest, name) => {
         at = chest % model.size
-        _ = editor.press("{editor.keys_to_chest(at)}r{clear}{name.text}\r")
+        _ = editor.go_to_line(editor.chest_lines()[at])
+        _ = editor.press("r{clear}{name.text}\r")
         is_refused =
           model[at].meaning != name.meaning and model.any(other => other.meaning == name.meaning)
         if not is_refused { model[at] = name }
       }
       :delete(chest) => {
         at = chest % model.size
-        _ = editor.press("{editor.keys_to_chest(at)}x")
+        _ = editor.go_to_line(editor.chest_lines()[at])
+        _ = editor.press("x")
         if model.size > 1 { _ = model.remove(at) }
       }
     }
@@ -1213,10 +1068,6 @@ test "a chest may change its case, and take a group's name or a deleted chest's"
     == 3
 }
 
-fn linked_editor(text: Str, size: (Int, Int) = (80, 30)) -> Editor {
-  Editor.open(design_of(outline(text)), size)
-}
-
 type Linkers = Int where 1 <= it <= 12
 
 test "the refusal to delete a chest names all that link to it, or else counts them" (
@@ -1227,8 +1078,8 @@ test "the refusal to delete a chest names all that link to it, or else counts th
   name = name_of_length(length, false)
   names = List.filled_by(count, at => "Crate{Char(u8(65 + at))}")
   text = names.map(linking => "\n1 {linking} all\n  1 >{name}\n  1 >{name}").join("")
-  var editor = linked_editor("1 {name} all{text}", (columns, 30))
-  line = editor.footer_lines("x")[2].trim_suffix(".")
+  var editor = Editor.of("1 {name} all{text}", size: (columns, 30))
+  line = editor.bottom_line("x").trim_suffix(".")
   expect editor.app.design == editor.app.saved
   if "Can't delete: linked from {names.join(", ")}".size <= columns - 2 {
     expect line.ends_with(" from {names.join(", ")}")
@@ -1238,7 +1089,7 @@ test "the refusal to delete a chest names all that link to it, or else counts th
 }
 
 test "a link goes where an item would, and is weighted, moved, deleted and undone like one" {
-  var editor = Editor((80, 30))
+  var editor = Editor(tall)
   before = editor.press(down.repeat(2))
   expect editor.outline_lines("i DRAGON hoard\r")[2..4] == ["▾ Gear pick one 1", "→ Dragon hoard 1"]
   expect editor.press("").contains("Dragon egg 0% 0.18% 1/550")
@@ -1254,16 +1105,16 @@ test "a link goes where an item would, and is weighted, moved, deleted and undon
 }
 
 test "on a link, → selects its chest, and r and t say to do that first" {
-  var editor = Editor((80, 30))
+  var editor = Editor(tall)
   _ = editor.press("iDragon hoard\r")
-  expect editor.footer_lines(each("r", "t"))[2] == "Select the link's chest first, with →."
+  expect editor.bottom_line(each("r", "t")) == "Select the link's chest first, with →."
   expect editor.app.prompt is none
   expect editor.outline_lines("{right}r{clear}Lair\r")[1] == "→ Lair 1"
   expect editor.selected_name() == "Lair"
 }
 
 test "a name that two chests have can't be linked to until one is renamed" {
-  var editor = linked_editor("1 Crate all\n1 Crate all\n1 Shed all")
+  var editor = Editor.of("1 Crate all\n1 Crate all\n1 Shed all", size: tall)
   expect editor.press("{end}iCrate\r").contains("More than one chest has that name.")
   expect editor.app.prompt is not none and editor.app.design == editor.app.saved
   _ = editor.press(escape)
@@ -1272,23 +1123,13 @@ test "a name that two chests have can't be linked to until one is renamed" {
 }
 
 test "a link that would alter a lock is refused" {
-  var editor = Editor((80, 30))
+  var editor = Editor(tall)
   expect editor.page_lines("{down.repeat(8)}l{home}iDragon hoard\r").has("After: 28/125 (22.40%)")
   expect editor.app.design.survey == editor.app.saved.survey
 }
 
-// Selects the first line with this name from the chest's own line on, if nothing is folded.
-fn Editor.go_to(edit self, chest: Str, name: Str? = none) -> Text {
-  names = @app.tables().entries.map(entry => @app.tables().name_of(entry))
-  start = @app.tables().entries
-      .find_where(entry => entry.depth == 0 and @app.tables().name_of(entry) == chest)
-    else panic("no chest is named {chest}")
-  line = names[start..].find_where(other => other == (name else chest)) else panic("no such line")
-  @press("{home}{down.repeat(start + line)}")
-}
-
 test "e makes a group a chest with the same odds, and one u brings it back" {
-  var editor = Editor((80, 30))
+  var editor = Editor(tall)
   _ = editor.press("{down.repeat(8)}l")
   before = editor.go_to("Goblin chest", "Weapons")
   screen = editor.press("e")
@@ -1305,7 +1146,7 @@ test "e makes a group a chest with the same odds, and one u brings it back" {
 }
 
 test "e is refused if a chest has the group's name" {
-  var editor = Editor((80, 30))
+  var editor = Editor(tall)
   _ = editor.press("cWEAPONS\r")
   before = copy editor.app.design
   _ = editor.go_to("Goblin chest", "Weapons")
@@ -1314,16 +1155,15 @@ test "e is refused if a chest has the group's name" {
 }
 
 test "e says what to select on a chest, an item, a Nothing or a link" {
-  var editor = linked_editor("1 A all\n  1 Axe\n  1 -\n  1 >B\n1 B all")
-  expect editor.footer_lines("{down.repeat(each(0..4))}e")[2]
-    == "Select a group inside a chest first."
+  var editor = Editor.of("1 A all\n  1 Axe\n  1 -\n  1 >B\n1 B all", size: tall)
+  expect editor.bottom_line("{down.repeat(each(0..4))}e") == "Select a group inside a chest first."
   expect editor.app.design == editor.app.saved
 }
 
 // Returns the sample with Weapons as a chest that both others link to. The hoard's link is
 // selected.
 fn shared_editor() -> Editor {
-  var editor = Editor((80, 30))
+  var editor = Editor(tall)
   _ = editor.press("{down.repeat(5)}e")
   _ = editor.go_to("Dragon hoard")
   _ = editor.press("iweapons\r")
@@ -1391,7 +1231,7 @@ test "Enter and x on a chest name those that link directly to it" {
     "Its average value is 384/5 (76.80) gold.",
     "It's linked from Goblin chest, Dragon hoard.",
   ]
-  expect editor.footer_lines("\rx")[2]
+  expect editor.bottom_line("\rx")
     == "Weapons can't be deleted. It's linked from Goblin chest, Dragon hoard."
 
   for chest in ["Goblin chest", "Dragon hoard"] {
@@ -1479,7 +1319,7 @@ test "a warning has both chances whole, and its chest too at 80 columns, whateve
 test "a carried link's name keeps what sets its chest apart" {
   names = ["Q", "Z"].map(mark => "{"x".repeat(40)}{mark}{"x".repeat(40)}")
   var editor =
-    linked_editor("1 A all\n  1 >{names[0]}\n1 {names[0]} all\n1 {names[1]} all", (50, 30))
+    Editor.of("1 A all\n  1 >{names[0]}\n1 {names[0]} all\n1 {names[1]} all", size: (50, 30))
   line = editor.footer_lines("{down}m")[0]
   expect line.starts_with("Moving → x") and line.contains("Q") and line.ends_with("x into A.")
 }
@@ -1511,7 +1351,8 @@ test "o replaces a link with a copy, which later edits to the chest don't reach"
 }
 
 test "a copy has the link's weight and its chest's links, but no locks, and its edits stay in it" {
-  var editor = linked_editor("1 A one\n  7 >B\n  1 -\n1 B one\n  2 >C\n  3 Axe\n1 C all\n  1 Ring")
+  var editor =
+    Editor.of("1 A one\n  7 >B\n  1 -\n1 B one\n  2 >C\n  3 Axe\n1 C all\n  1 Ring", size: tall)
   _ = editor.go_to("B", "Axe")
   _ = editor.press("l")
   locks = copy editor.app.design.locks
@@ -1524,16 +1365,13 @@ test "a copy has the link's weight and its chest's links, but no locks, and its 
 
 test "o says what to select on a chest, a group, an item or a Nothing" {
   var editor = Editor()
-  expect editor.footer_lines("{down.repeat(each(0..4))}o")[2] == "Select a link first."
+  expect editor.bottom_line("{down.repeat(each(0..4))}o") == "Select a link first."
   expect editor.app.design == editor.app.saved
 }
 
-// Types the keys, and returns the lines of the odds pane.
-fn Editor.odds(edit self, keys: Str) -> List<Text> { odds_lines(@press(keys)) }
-
 test "% switches every chest to 1 in N and back, from either pane, and leaves nothing to save" {
-  var editor = Editor((80, 30))
-  expect editor.odds("%")[1..] == [
+  var editor = Editor(tall)
+  expect editor.odds_lines("%")[1..] == [
     "Item Chance Exactly 9 in 10",
     "Copper coins 1 in 1 1 1",
     "Flame sword 1 in 33.3 3/100 76",
@@ -1555,19 +1393,19 @@ test "% switches every chest to 1 in N and back, from either pane, and leaves no
 }
 
 test "% switches Was too, and is no step of undo or redo" {
-  var editor = Editor((80, 30))
+  var editor = Editor(tall)
   screen = editor.press("{down.repeat(8)}+%")
   expect screen.contains("Flame sword 1 in 33.3 1 in 18.3 ")
   expect screen.contains("Chance 3/55 (5.45%).")
   expect editor.page_lines("d").join(" ").contains("Flame sword: 3/100 (3.00%) → 3/55 (5.45%)")
 
-  expect editor.odds("{escape}u").has("Flame sword 1 in 33.3 3/100 76")
+  expect editor.odds_lines("{escape}u").has("Flame sword 1 in 33.3 3/100 76")
   expect not editor.app.has_changes()
   expect editor.press("%U").contains("Flame sword 3.00% 5.45% ")
 }
 
 test "% works while an entry is carried, and a warning and a refusal keep their percentages" {
-  var editor = Editor((80, 30))
+  var editor = Editor(tall)
   screen = editor.press("{down.repeat(8)}l{up}m{left}%")
   expect screen.contains("Moving Iron sword into Gear.")
   expect screen.contains("Iron sword 1 in 11.1 1 in 4.3 ")
@@ -1586,31 +1424,33 @@ test "a move between chests shows both as 1 in N" {
 }
 
 test "an N that ends in exactly a half goes up" {
-  var editor = linked_editor("1 Chest one\n  2 Ruby\n  60 Opal\n  1939 -")
+  var editor = Editor.of("1 Chest one\n  2 Ruby\n  60 Opal\n  1939 -", size: tall)
   screen = editor.press("%")
   expect screen.contains("Ruby 1 in 1,001 ") and screen.contains("Opal 1 in 33.4 ")
 }
 
 test "a rare item's N has commas, and is shortened when a link makes it rarer still" {
-  var editor = linked_editor("1 Pets one\n  1 Whelp\n  19999 -\n1 Boss one\n  1 >Pets\n  1149 -")
+  var editor =
+    Editor.of("1 Pets one\n  1 Whelp\n  19999 -\n1 Boss one\n  1 >Pets\n  1149 -", size: tall)
   expect editor.press("%").contains("Whelp 1 in 20,000 ")
   expect editor.go_to("Boss").contains("Whelp 1 in ~2.3e7 ")
 }
 
 test "an item that's almost certain doesn't read as certain" {
-  var editor = linked_editor("1 Chest one\n  99 Rock\n  1 Gem")
-  expect editor.odds("%").last_items(2) == ["Gem 1 in 100 1/100 230", "Rock 1 in <1.1 99/100 1"]
+  var editor = Editor.of("1 Chest one\n  99 Rock\n  1 Gem", size: tall)
+  expect editor.odds_lines("%").last_items(2)
+    == ["Gem 1 in 100 1/100 230", "Rock 1 in <1.1 99/100 1"]
 }
 
 test "a deleted item's chance is never" {
-  var editor = Editor((80, 30))
+  var editor = Editor(tall)
   screen = editor.press("%{end}x")
   expect screen.contains("Dragon egg 1 in 50 never ")
   expect screen.contains("Flame sword 1 in 5 1 in 4.9 ")
 }
 
 test "% is a character in a prompt, and does nothing behind a page or a question" {
-  var editor = Editor((80, 30))
+  var editor = Editor(tall)
   screen = editor.press("%a50% off coupon\r5\r")
   expect editor.selected_name() == "50% off coupon"
   expect screen.contains("50% off coupon never 1 in 1 ")
@@ -1627,21 +1467,22 @@ test "% leaves the outline, its Chosen column and the lines under it alone" {
 // Opens a chest that picks one of these two items or a far likelier Nothing, and shows "1 in N".
 // The first item has just been made heavier.
 fn rare_editor(first: Str, second: Str, size: (Int, Int)) -> Editor {
-  var editor = linked_editor("1 Chest one\n  1 A\n  3 B\n  4000000 -", size)
-  _ = editor.press("{down}{down}r{clear}{second}\r{up}r{clear}{first}\r+%")
+  prizes = [Prize { name: first, weight: 1 }, Prize { name: second, weight: 3 }]
+  var editor = Editor.of("1 Chest one\n  *\n  4000000 -", prizes, size)
+  _ = editor.press("{down}+%")
   editor
 }
 
 test "at 80 columns, Was stays beside the longest 1 in N, and so does 9 in 10 if the names fit" {
   var short = rare_editor("Pearl", "Ruby", (80, 24))
-  expect short.odds("")[1..] == [
+  expect short.odds_lines("")[1..] == [
     "Item Was Chance 9 in 10",
     "Pearl 1 in 4,000,004 1 in 2,000,003 4,605,175",
     "Ruby 1 in 1,333,335 1 in 1,333,335 3,070,117",
   ]
 
   var long = rare_editor("Dragon egg", "Ruby", (80, 24))
-  expect long.odds("")[1..] == [
+  expect long.odds_lines("")[1..] == [
     "Item Was Chance",
     "Dragon egg 1 in 4,000,004 1 in 2,000,003",
     "Ruby 1 in 1,333,335 1 in 1,333,335",
@@ -1651,9 +1492,9 @@ test "at 80 columns, Was stays beside the longest 1 in N, and so does 9 in 10 if
 
 test "9 in 10 stays if it leaves the names twelve cells, and not eleven" {
   var twelve = rare_editor("Legendary warglaive", "Ruby", (92, 24))
-  expect twelve.odds("").has("Legendary w… 1 in 4,000,004 1 in 2,000,003 4,605,175")
+  expect twelve.odds_lines("").has("Legendary w… 1 in 4,000,004 1 in 2,000,003 4,605,175")
   var eleven = rare_editor("Legendary warglaive", "Ruby", (91, 24))
-  expect eleven.odds("").has("Legendary warglaive 1 in 4,000,004 1 in 2,000,003")
+  expect eleven.odds_lines("").has("Legendary warglaive 1 in 4,000,004 1 in 2,000,003")
 }
 
 test "names can be told apart in the room that the longest 1 in N leaves them" (
@@ -1664,32 +1505,19 @@ test "names can be told apart in the room that the longest 1 in N leaves them" (
 ) {
   (head, tail) = (name_of_length(shared / 2, is_wide), name_of_length(after / 2, is_wide))
   var editor = rare_editor("{head}Q{tail}", "{head}Z{tail}", (80, 60))
-  odds = editor.odds(if is_locked { "l" } else { "" }).join("\n")
+  odds = editor.odds_lines(if is_locked { "l" } else { "" }).join("\n")
   expect odds.contains("Q") and odds.contains("Z")
   expect odds.contains("1 in 4,000,004 1 in 2,000,003")
 }
 
 test "a very narrow pane keeps each 1 in N that fits, and shows no part of another" {
-  var editor = linked_editor("1 Chest one\n  1 Axe\n  1000 Bow\n  18999 -", (30, 24))
-  expect editor.odds("%").last_items(3) == ["Item Chance", "Axe …", "Bow 1 in 20"]
+  var editor = Editor.of("1 Chest one\n  1 Axe\n  1000 Bow\n  18999 -", size: (30, 24))
+  expect editor.odds_lines("%").last_items(3) == ["Item Chance", "Axe …", "Bow 1 in 20"]
 }
 
-// Opens a chest that picks one of a Nothing of weight 2,000,000, which is selected, and the prizes.
-// Its last entry is an empty group, if it `has_bag`.
-fn rare_chest(prizes: [Prize], size: (Int, Int) = (80, 24), has_bag: Bool = false) -> Editor {
-  var text = "1 Chest one\n  2000000 -"
-  for at, prize in prizes { text.add("\n  {prize.weight} Prize{at}") }
-  if has_bag { text.add("\n  1 Bag one") }
-
-  var items = Map<ItemId, Item>()
-  for at, prize in prizes {
-    items[ItemId(at)] = Item { name: prize.name, value: prize.value }
-  }
-
-  var editor = Editor.open(design_of(Tables.of(outline(text).entries, items)), size)
-  _ = editor.press(down)
-  editor
-}
+// The outline of a chest whose prizes are rare, and of the same with an empty group after them.
+const rare_chest = "1 Chest one\n  2000000 -\n  *"
+const rare_chest_with_bag = "{rare_chest}\n  1 Bag one"
 
 fn prizes_named(start: Str, endings: [Str], weight: Int) -> List<Prize> {
   endings.map(ending => Prize { name: "{start} {ending}", weight })
@@ -1701,40 +1529,40 @@ fn potions_and_swords() -> List<Prize> {
 }
 
 test "the last row of the odds doesn't read as the item above it" {
-  var editor = rare_chest(potions_and_swords())
-  expect editor.odds("%+").filter(line => line.starts_with("Sword"))
+  var editor = Editor.of(rare_chest, potions_and_swords())
+  expect editor.odds_lines("{down}%+").filter(line => line.starts_with("Sword"))
     == ["Sword 1 in 2,001,006 1 in 2,001,007", "Sword +1 1 in 2,001 1 in 2,001"]
 }
 
 test "the last row of the odds has its whole name while an entry is carried" {
-  var editor = rare_chest(potions_and_swords(), has_bag: true)
-  expect editor.odds("%{end}{up}m{right}").filter(line => line.starts_with("Sword"))
+  var editor = Editor.of(rare_chest_with_bag, potions_and_swords())
+  expect editor.odds_lines("%{end}{up}m{right}").filter(line => line.starts_with("Sword"))
     == ["Sword 1 in 2,001,007 1 in 2,000,007", "Sword +1 1 in 2,001 1 in 2,000,007"]
 }
 
 test "no name at the foot of the odds is left as its first line, at any height" {
   kinds: List<Str> = ["fire", "frost", "luck", "mana", "might", "haste", "stone", "storm", "war"]
   prizes = prizes_named("Ancient dragon scale armor of", kinds, 1)
-  var editor = rare_chest(prizes, (80, each(8..=30)))
-  odds = editor.odds("w1000000\r")
+  var editor = Editor.of(rare_chest, prizes, (80, each(8..=30)))
+  odds = editor.odds_lines("{down}w1000000\r")
   expect odds.count(line => line.starts_with("Ancient dragon scale") and not line.contains("…"))
     == odds.count(line => line.starts_with("armor of "))
 }
 
 test "a rare item has its figures, and 9 in 10 gives way to the names until Was goes" {
   potions = prizes_named("Potion of", ["fire", "frost", "haste", "healing", "luck", "mana"], 10_000)
-  var editor = rare_chest(potions + [Prize { name: "Whelp", weight: 1 }])
-  odds = editor.odds("%+")
+  var editor = Editor.of(rare_chest, potions + [Prize { name: "Whelp", weight: 1 }])
+  odds = editor.odds_lines("{down}%+")
   expect odds[odds.size - 1] == "Whelp 1 in 2,060,001 1 in 2,060,002"
   expect odds[1] == "Item Was Chance" and odds.size == 2 + 7
 
-  saved = editor.odds("s")
+  saved = editor.odds_lines("s")
   expect saved[1] == "Item Chance 9 in 10" and saved.has("Whelp 1 in 2,060,002 4,743,329")
 }
 
 test "9 in 10 stays beside a short 1 in N" {
   var editor = Editor()
-  odds = editor.odds("{down.repeat(8)}+%")
+  odds = editor.odds_lines("{down.repeat(8)}+%")
   expect odds[1] == "Item Was Chance 9 in 10" and odds.has("Flame sword 1 in 33.3 1 in 18.3 42")
 }
 
@@ -1775,7 +1603,7 @@ fn read_rows(lines: [Text]) -> List<ReadRow> {
 // Whether the row has this item's figures, and its whole name or else a start of it and "…".
 fn ReadRow.is_of(self, item: Map<Text, Text>, headings: [Text]) -> Bool {
   (shown, whole) = (@name.join("").replace(" ", ""), item["Item"].replace(" ", ""))
-  numbers = headings.map(heading => item[heading]).filter(number => not number.is_empty())
+  numbers = headings[1..].map(heading => item[heading]).filter(number => not number.is_empty())
   (shown == whole or (shown.strip_suffix("…") is some(start) and whole.starts_with(start)))
     and [item["Exactly"], "…"].any(
       exact => @figures
@@ -1784,11 +1612,8 @@ fn ReadRow.is_of(self, item: Map<Text, Text>, headings: [Text]) -> Bool {
 }
 
 fn expect_whole_rows(app: App, screen: Str, columns: Int) {
-  odds = odds_lines(screen)
-  top = odds.find_where(line => line.starts_with("Item")) else panic("no headings in {screen}")
-  all_headings: List<Text> = ["Was", "Chance", "Exactly", "9 in 10", "Gold"]
-  headings = all_headings.filter(heading => odds[top].contains(heading))
-  rows = read_rows(odds[top + 1..])
+  ReadOdds { headings, lines, .. } = read_odds(screen)
+  rows = read_rows(lines)
   expect not rows.is_empty()
 
   // The rows are those of items that follow one another. A move puts those that it affects first.
@@ -1804,7 +1629,7 @@ fn expect_whole_rows(app: App, screen: Str, columns: Int) {
   if columns < 80 { return }
 
   // Lines are left blank only if the next row needs more.
-  blanks = screen.count("││") - odds.size
+  blanks = screen.count("││") - odds_on(screen).size
   if items.get(first + rows.size) is some(next) { expect blanks < next["Item"].words().count() }
 
   // "9 in 10" is left out only for Was, and never makes a name of twelve cells wrap or shorten.
@@ -1849,7 +1674,7 @@ test "every row of the odds has its own item's name and figures, wherever it is 
   })
 
   var columns = 80
-  var editor = rare_chest(prizes, (columns, first_rows), has_bag: true)
+  var editor = Editor.of(rare_chest_with_bag, prizes, (columns, first_rows))
 
   // This carries the Whelp into the bag and puts it back, and then edits the Nothing.
   carrying = editor.press("{if is_one_in { "%" } else { "" }}{end}{up}m{right}")
@@ -1876,20 +1701,20 @@ test "every row of the odds has its own item's name and figures, wherever it is 
 test "a row that doesn't fit is out of sight, unless the pane is too low for it alone" {
   prizes =
     prizes_named("Ancient dragon scale armor of the far north wind and of", ["fire", "ice"], 1)
-  var editor = rare_chest(prizes, (80, 10))
+  var editor = Editor.of(rare_chest, prizes, (80, 10))
   start = "Ancient dragon scale armor <0.01% 4,605,174"
-  expect editor.odds("")[2..] == [start, "of the far north wind and of", "fire"]
-  expect editor.odds("\t{down}")[2..] == [start, "of the far north wind and of", "ice"]
+  expect editor.odds_lines("")[2..] == [start, "of the far north wind and of", "fire"]
+  expect editor.odds_lines("\t{down}")[2..] == [start, "of the far north wind and of", "ice"]
 
   editor.session.resize((80, 9))
-  expect editor.odds("")[2..] == [start, "of the far north wind and o…"]
+  expect editor.odds_lines("")[2..] == [start, "of the far north wind and o…"]
 }
 
 test "both chests of a move show only whole rows, at any height" {
   names = ["Q", "R", "S", "T", "U", "V"].map(mark => "{"x".repeat(40)}{mark}")
   text = "1 A one{names.map(name => "\n  1 {name}").join("")}\n1 B one{names.map(name => "\n  2 {name}").join("")}"
-  var editor = linked_editor(text, (80, each(16..=30)))
-  odds = editor.odds("{down}m{end}")
+  var editor = Editor.of(text, size: (80, each(16..=30)))
+  odds = editor.odds_lines("{down}m{end}")
   expect odds.count(line => line.starts_with("Item")) == 2
   expect odds.count(line => line.contains("%"))
     == odds.count(line => line.last_bytes(1) is "Q" | "R" | "S" | "T" | "U" | "V")

@@ -1,43 +1,17 @@
+// The screen as a whole: its keys, its pages and undo. Each pane's tests are under its own name.
 import ./design { Design }
-import ./editor { Editor, Prize, cells, drawing, odds_on, tall, text_after }
+import ./editor { Editor, Prize, drawing, odds_on, tall, text_after }
 import ./figures
+import ./fixtures {
+  Columns, NameLength, Rarity, Stock, greatsword, loot, loot_editor, name_of_length, nested_editor,
+  prizes_of, shared_editor, vault_editor,
+}
 import ./helpers { design_of, outline }
 import ./hunt { chests_needed }
 import ./keyboard { clear, down, end, escape, home, left, page_down, page_up, right, up }
 import ./sample { sample_design }
 import ./survey { Survey }
-import ./tables { Entry, EntryId, Group, Item, Rule, Tables }
-
-test "the outline shows each group's rule and each weight" {
-  var editor = Editor()
-  screen = editor.press("")
-  expect screen.contains("Goblin chest give all") and screen.contains("Supplies draw 2")
-  expect screen.contains("Weapons pick one 3") and screen.contains("Rusty dagger 6")
-}
-
-test "the outline shows each entry's chance of being chosen, in every chest" {
-  var editor = Editor((120, 30))
-  screen = editor.press("")
-  rows = [
-    "Weapons pick one 3 30.00%",
-    "Iron sword 3 9.00%",
-    "Torch 5 83.93%",
-    "Dragon hoard give all 100%",
-    "Garnet 6 92.38%",
-    "Diamond 1 29.29%",
-    "Nothing 39 78.00%",
-    "Dragon egg 1 2.00%",
-  ]
-  for row in rows { expect screen.contains(row) }
-  expect editor.press("{end}{up}{up}").contains("being chosen for a chest is 39/50 (78.00%).")
-  expect editor.press(up.repeat(7)).contains("Its average value is 56065/42 (1334.88) gold.")
-}
-
-test "the arrows select an entry" {
-  var editor = Editor()
-  _ = editor.press(down.repeat(2))
-  expect editor.selected_name() == "Gear"
-}
+import ./tables { EntryId, Group, Rule }
 
 test "the odds are those of the chest that holds the selected entry" {
   var editor = Editor()
@@ -200,19 +174,6 @@ test "edits, moves and locks are undone and redone, one at a time" {
   expect editor.press("u+U").contains("nothing to redo")
 }
 
-test "a folded group hides its contents until something is put in it" {
-  var editor = Editor()
-
-  // Left goes from the dagger to its group, and then folds that.
-  folded = editor.press("{down.repeat(6)}{left}{left}")
-  expect folded.contains("▸ Weapons") and not folded.contains("Rusty dagger 6")
-  expect editor.press(right).contains("Rusty dagger 6")
-
-  expect editor.press("{left}{up}m{right}").contains("Rusty dagger 6")
-  expect editor.press(right).contains("▸ Weapons")
-  expect editor.press("{left}\r{up.repeat(3)}").contains("Rusty dagger 6")
-}
-
 test "the changes so far can be read, and leave out what was undone" {
   var editor = Editor()
   expect editor.press("{down}+ud").contains("Nothing has changed.")
@@ -289,25 +250,6 @@ test "whatever is pressed, locks hold, any change is reported, and undo leads ba
   expect editor.app.design.is_same_as(editor.app.saved.value)
 }
 
-const loot: List<Prize> = [
-  Prize { name: "Ruby", weight: 63 },
-  Prize { name: "Smoke bomb", weight: 46 },
-  Prize { name: "Leather cap", weight: 54 },
-  Prize { name: "Health potion", weight: 45 },
-  Prize { name: "Elven bow", weight: 1 },
-  Prize { name: "Lockpick", weight: 69 },
-  Prize { name: "Mana potion", weight: 70 },
-  Prize { name: "Silver ring", weight: 80 },
-  Prize { name: "Iron sword", weight: 79 },
-]
-
-// Opens a draw whose fractions have dozens of digits, and selects Ruby.
-fn loot_editor(columns: Int) -> Editor {
-  var editor = Editor.of(drawing(2), loot, (columns, 24))
-  _ = editor.press(down.repeat(2))
-  editor
-}
-
 fn has_every_name(odds: [Text]) -> Bool {
   loot.all(prize => odds.any(line => line.starts_with("{prize.name} ")))
 }
@@ -341,38 +283,6 @@ test "long fractions leave the names whole while an entry is carried" {
   odds = editor.odds_lines("m{left}")
   expect has_every_name(odds) and odds.has("Ruby 24.95% 100% 1 1 10")
   expect odds.has("Leather cap 21.63% 24.79% 4770603156036321/19246776151352750 9 10")
-}
-
-type NameLength = Int where 0 <= it <= 45
-type Columns = Int where 30 <= it <= 240
-
-table Rarity | weight: Int {
-  rare       | 1
-  scarce     | 7
-  common     | 63
-  plentiful  | 900
-  certain    | 999_999_937
-}
-
-// `extra` is added to the rarity's weight.
-data Stock { name_length: NameLength, is_wide: Bool, rarity: Rarity, extra: u8, is_priceless: Bool }
-
-// Each name starts with a letter of its own, and has no spaces.
-fn prizes_of(stocks: [Stock]) -> List<Prize> {
-  List.filled_by(stocks.size, at => {
-    stock = stocks[at]
-    rest = if stock.is_wide {
-      "剣".repeat(stock.name_length / 4)
-    } else {
-      "x".repeat(stock.name_length)
-    }
-
-    Prize {
-      name: "{Char(u8(65 + at))}{rest}",
-      weight: stock.rarity.weight + stock.extra % 50,
-      value: if stock.is_priceless { Int.max_value() } else { 10 },
-    }
-  })
 }
 
 // Returns what an item's row would say under each heading, if it had all the room it needs.
@@ -547,15 +457,6 @@ test "what sets two names apart is in sight, wherever it comes in them" (
   var editor = Editor.of(drawing(1), prizes, (columns, 40))
   odds = editor.odds_lines(if is_locked { "{down}{down}l" } else { "" }).join("\n")
   expect odds.contains("Q") and odds.contains("Z")
-}
-
-// Opens a draw whose fractions have hundreds of digits, locks its last items, and selects A.
-fn vault_editor(lock_count: Size) -> Editor {
-  weights = [900, 750, 610, 480, 333, 275, 190, 120, 85, 47, 12, 5]
-  prizes = List.filled_by(12, at => Prize { name: "{Char(u8(65 + at))}", weight: weights[at] })
-  var editor = Editor.of(drawing(4, "Vault", "Prizes"), prizes)
-  _ = editor.press("{end}{"l{up}".repeat(lock_count)}{home}{down}{down}")
-  editor
 }
 
 test "a refusal opens with each lock's before and after, and scrolls to its long fractions" {
@@ -776,86 +677,6 @@ test "a chest that's worth very little doesn't look worthless" {
   expect screen.contains("Average <0.01 gold (1/1000)")
   expect screen.contains("Its average value is 1/1000 (<0.01) gold.")
 }
-
-test "a group's name is shortened in the outline, and its rule isn't" {
-  var editor = Editor()
-  expect editor.outline_lines("{down.repeat(5)}r{clear}Uncommon weapons\r")[5]
-    == "▾ Uncommon w… pick one 3"
-  expect editor.outline_lines("t12\r")[5] == "▾ Uncommon we… draw 12 3"
-  expect editor.outline_lines("m")[5] == "↕ Uncommon we… draw 12 3"
-
-  editor.session.resize((160, 24))
-  expect editor.outline_lines("")[5] == "↕ Uncommon weapons draw 12 3 30.00%"
-}
-
-type Nesting = Int where 0 <= it <= 9
-
-// A name with no spaces, and no letter that's in a rule.
-fn name_of_length(length: NameLength, is_wide: Bool) -> Text {
-  (if is_wide { "剣" } else { "X" }).repeat(length + 1)
-}
-
-// Opens a chest with groups nested in it, which all have this name, rule and weight.
-fn nested_editor(group: Group, weight: Int, depth: Nesting, size: (Int, Int)) -> Editor {
-  entries = List.filled_by(depth + 1, at => Entry {
-    id: EntryId(at),
-    depth: at,
-    weight,
-    content: :group(group),
-  })
-
-  Editor.open(design_of(Tables.of(entries, Map())), size)
-}
-
-test "a rule in the outline is whole, and is left out only if four letters don't fit beside it" (
-  length: NameLength,
-  is_wide: Bool,
-  rule: Rule,
-  rarity: Rarity,
-  depth: Nesting,
-  widths: [Columns; 3],
-  is_low: Bool,
-  is_carried: Bool,
-) {
-  name = name_of_length(length, is_wide)
-  height = if is_low { 12 } else { 24 }
-  var editor = nested_editor(Group { name, rule }, rarity.weight, depth, (80, height))
-  _ = editor.press(if is_carried { "{end}m" } else { "" })
-  for columns in widths {
-    editor.session.resize((columns, height))
-    screen = editor.draw("")
-    lines = screen.lines().filter(line => line.starts_with("│"))
-
-    // The titles end a space before the weights.
-    weights = if depth == 0 { 2 } else { max(2, "{rarity.weight}".size) }
-    title_end = tui.display_width(lines[0].cut_text("Wt").0) + 2 - weights - 1
-    for line in lines[1..] {
-      title = cells(line, 1, title_end).replace("↕", "▾")
-      (indent, some(rest)) = title.cut_text("▾ ") else continue
-      (shown, after) = rest.trim().cut(' ')
-      expect shown == name or (shown.ends_with("…") and name.starts_with(shown.trim_suffix("…")))
-
-      room = title_end - 1 - tui.display_width("{indent}▾  {rule.describe()}")
-      least = if length < 4 { name } else { "{name_of_length(3, is_wide)}…" }
-      if min(tui.display_width(name), tui.display_width(least)) <= room {
-        expect after == rule.describe()
-        expect shown == name
-          or (tui.display_width(name) > room and tui.display_width(shown) >= room - 1)
-      } else {
-        expect after is none
-      }
-    }
-  }
-}
-
-test "a rule stays whole as a long weight or a scroll bar takes its room" {
-  var editor = Editor((80, 12))
-  expect editor.outline_lines("{down.repeat(9)}w1000000000\r").has("▾ Suppli… draw 2 1000000000")
-  expect editor.outline_lines(up.repeat(4)).has("▾ Weapons 3")
-  expect editor.outline_lines(home)[0] == "▾ Goblin… give all"
-}
-
-const greatsword = "Legendary Greatsword of the Frozen Throne of Northern Kings"
 
 test "a long name is shortened under the outline, and is whole in the details and a refusal" {
   var editor = Editor()
@@ -1158,16 +979,6 @@ test "e says what to select on a chest, an item, a Nothing or a link" {
   var editor = Editor.of("1 A all\n  1 Axe\n  1 -\n  1 >B\n1 B all", size: tall)
   expect editor.bottom_line("{down.repeat(each(0..4))}e") == "Select a group inside a chest first."
   expect editor.app.design == editor.app.saved
-}
-
-// Returns the sample with Weapons as a chest that both others link to. The hoard's link is
-// selected.
-fn shared_editor() -> Editor {
-  var editor = Editor(tall)
-  _ = editor.press("{down.repeat(5)}e")
-  _ = editor.go_to("Dragon hoard")
-  _ = editor.press("iweapons\r")
-  editor
 }
 
 test "two links to one chest are separate children in a draw" {

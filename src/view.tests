@@ -1,25 +1,17 @@
 // The screen as a whole: its keys, its pages and undo. Each pane's tests are under its own name.
 import ./design { Design }
-import ./editor { Editor, Prize, drawing, odds_on, tall, text_after }
+import ./editor { Editor, Prize, drawing, tall, text_after }
 import ./figures
 import ./fixtures {
-  Columns, NameLength, Rarity, Stock, greatsword, loot, loot_editor, name_of_length, nested_editor,
-  prizes_of, shared_editor, vault_editor,
+  Columns, NameLength, Stock, greatsword, loot_editor, name_of_length, nested_editor, prizes_of,
+  shared_editor, vault_editor,
 }
 import ./helpers { design_of, outline }
 import ./hunt { chests_needed }
-import ./keyboard { clear, down, end, escape, home, left, page_down, page_up, right, up }
+import ./keyboard { clear, down, end, escape, home, left, page_down, right, up }
 import ./sample { sample_design }
 import ./survey { Survey }
 import ./tables { EntryId, Group, Rule }
-
-test "the odds are those of the chest that holds the selected entry" {
-  var editor = Editor()
-  screen = editor.press("")
-  expect screen.contains("Potion 64.00% 16/25 3") and screen.contains("Flame sword 3.00% 3/100 76")
-  expect screen.contains("Average 45.94 gold (64321/1400)")
-  expect editor.press(end).contains("Dragon egg 2.00% 1/50 114")
-}
 
 test "the selected item is described, in either pane" {
   var editor = Editor()
@@ -46,23 +38,10 @@ test "the odds follow an entry as it's carried, and change for good when it's dr
   expect editor.app.move is none and editor.selected_name() == "Iron sword"
 }
 
-test "during a move, Was is the chance before it and not at the last save" {
-  var editor = Editor()
-  expect editor.press("{down.repeat(7)}w13\r").contains("Iron sword 9.00% 19.50%")
-  expect editor.press("m{left}").contains("Iron sword 19.50% 56.52%")
-}
-
 test "Esc puts a carried entry back" {
   var editor = Editor()
   before = editor.press(down.repeat(7))
   expect editor.press("m{up}{up}{up}{escape}") == before
-}
-
-test "a move between chests shows both" {
-  var editor = Editor((100, 40))
-  screen = editor.press("{down.repeat(7)}m{end}")
-  expect screen.contains("Iron sword 0% 100% 1 1")
-    and screen.contains("Iron sword 9.00% 0% 0 never")
 }
 
 test "a move that would alter a locked chance is refused, with the before and after" {
@@ -248,215 +227,6 @@ test "whatever is pressed, locks hold, any change is reported, and undo leads ba
   for _ in 0..2 { _ = editor.press(escape) }
   _ = editor.press("u".repeat(30))
   expect editor.app.design.is_same_as(editor.app.saved.value)
-}
-
-fn has_every_name(odds: [Text]) -> Bool {
-  loot.all(prize => odds.any(line => line.starts_with("{prize.name} ")))
-}
-
-test "long fractions leave the names and headings whole after an edit" {
-  var editor = loot_editor(160)
-  odds = editor.odds_lines("+")
-  expect has_every_name(odds) and odds.has("Item Was Chance Exactly 9 in 10 Gold")
-  expect odds.has("Ruby 24.95% 25.27% 150504116735074880/595606127426088779 8 10")
-  expect odds.has("Elven bow 0.42% 0.42% 28670065094906269/6780746681466241484 544 10")
-}
-
-test "names and fractions stay whole after a save, an undo and a resize" {
-  var editor = loot_editor(160)
-  _ = editor.press("+")
-  for (keys, columns) in [("s", 160), ("u", 160), ("", 140), ("", 200), ("", 80)] {
-    editor.session.resize((columns, 24))
-    odds = editor.odds_lines(keys)
-    expect has_every_name(odds)
-    expect keys == "s" or odds.any(line => line.starts_with("Ruby 25.27% 24.95% "))
-    for at, prize in loot {
-      exact = editor.app.shown().chance(EntryId(0), ItemId(at)).exact()
-      shown = if columns == 80 { " … " } else { " {exact} " }
-      expect odds.any(line => line.starts_with(prize.name) and line.contains(shown))
-    }
-  }
-}
-
-test "long fractions leave the names whole while an entry is carried" {
-  var editor = loot_editor(160)
-  odds = editor.odds_lines("m{left}")
-  expect has_every_name(odds) and odds.has("Ruby 24.95% 100% 1 1 10")
-  expect odds.has("Leather cap 21.63% 24.79% 4770603156036321/19246776151352750 9 10")
-}
-
-// Returns what an item's row would say under each heading, if it had all the room it needs.
-fn odds_in_full(app: App, item: ItemId) -> Map<Text, Text> {
-  (was, chance) = (app.baseline().chance(app.chest(), item), app.shown().chance(app.chest(), item))
-  lock = if app.design.is_locked(app.chest(), item) { "🔒 " } else { "" }
-  var row = Map<Text, Text>()
-  row["Item"] = "{lock}{app.tables().item(item).name}"
-  [was_text, chance_text] = [was, chance].map(side => match app.chance_form {
-    :percent => figures.percent(side)
-    :one_in => figures.one_in(side)
-  }) else panic("there are two sides")
-
-  row["Was"] = if was == chance { "" } else { was_text }
-  row["Chance"] = chance_text
-  row["Exactly"] = chance.exact()
-  row["9 in 10"] = chests_needed(chance).map(count => figures.brief_count(count)) else "never"
-  row["Gold"] = app.tables().item(item).value.with_commas()
-  row
-}
-
-// The odds as they're read: what's above the headings, the headings, and the lines under them.
-data ReadOdds { above: Text, headings: List<Text>, lines: List<Text> }
-
-fn read_odds(screen: Str) -> ReadOdds {
-  odds = odds_on(screen)
-  top = odds.find_where(line => line.starts_with("Item")) else panic("no headings in {screen}")
-  all_headings: List<Text> = ["Item", "Was", "Chance", "Exactly", "9 in 10", "Gold"]
-  headings = all_headings.filter(heading => odds[top].contains(heading))
-  expect odds[top] == headings.join(" ") and headings.has("Chance")
-  ReadOdds { above: odds[..top].join(""), headings, lines: copy odds[top + 1..] }
-}
-
-fn column_width(rows: [Map<Text, Text>], heading: Str) -> Int {
-  max(heading.size, rows.map(row => Int(tui.display_width(row[heading]))).max() else 0)
-}
-
-fn expect_readable_odds(app: App, screen: Str, columns: Int) {
-  ReadOdds { above, headings, lines } = read_odds(screen)
-  expect not lines.is_empty() or app.shown().items_in(app.chest()).is_empty()
-  expect lines.all(line => not line.starts_with("…"))
-  expect above.contains(figures.decimal(app.shown().average(app.chest())))
-
-  // A "1 in N" is left out if it doesn't fit beside the shortest name that a locked item can have.
-  var rows = lines.map(line => odds_in_full(app, ItemId(line.trim_prefix("🔒 ").bytes[0] - 65)))
-  for edit row in rows {
-    if app.chance_form is :one_in
-        and tui.display_width("🔒 A… {row["Chance"]}") > columns * 3 / 5 - 3 {
-      row["Chance"] = "…"
-    }
-  }
-
-  // This is the room that's left in the pane with whole names and no fractions.
-  var free = columns * 3 / 5 - 2
-  for heading in headings.filter(heading => heading != "Exactly") {
-    free -= 1 + column_width(rows, heading)
-  }
-
-  // This is what Was, Chance and "9 in 10" together would leave the names.
-  var for_names = columns * 3 / 5 - 3
-  for heading in ["Was", "Chance", "9 in 10"] { for_names -= 1 + column_width(rows, heading) }
-  is_cramped = headings.has("Was") and for_names < min(12, column_width(rows, "Item"))
-  expect not (is_cramped and headings.has("9 in 10"))
-
-  expect headings.has("Exactly") == (free > "Exactly".size)
-  if columns >= 80 {
-    // Beside "1 in N", a huge value may not fit.
-    may_lose_gold = app.chance_form is :one_in and rows.any(row => row["Gold"].size > 12)
-    expect headings.has("9 in 10") or is_cramped
-    expect headings.has("Gold") == (columns >= 107) or (may_lose_gold and 107 <= columns < 130)
-    expect headings.has("Was") or rows.all(row => row["Was"].is_empty())
-  }
-
-  for at, row in rows {
-    numbers = headings[1..]
-      .map(heading => if heading == "Exactly" and row[heading].size >= free {
-        "…"
-      } else {
-        row[heading]
-      })
-      .filter(number => not number.is_empty())
-      .join(" ")
-    expect lines[at].ends_with(" {numbers}")
-    name = lines[at].trim_suffix(" {numbers}")
-    expect name == row["Item"] or (free < 0 and name.ends_with("…"))
-  }
-}
-
-// Keys that change what the odds show.
-table Change | keys: Str {
-  next       | down
-  heavier    | "+"
-  delete     | "x"
-  lock       | "l"
-  carry      | "m{left}"
-  undo       | "u"
-  save       | "s"
-  scroll_on  | "\t{end}\t"
-  scroll_up  | "\t{home}\t"
-  switch     | "%"
-}
-
-type Step = press(Change) | resize(Columns)
-
-test "whatever came before, the odds have whole numbers, and fractions take only spare room" (
-  stocks: [Stock; 9],
-  first_columns: Columns,
-  is_low: Bool,
-  steps: [Step; 6],
-) {
-  set_time_limit(120s)
-  height = if is_low { 15 } else { 24 }
-  var columns = first_columns
-  var editor = Editor.of(drawing(2), prizes_of(stocks), (columns, height))
-  _ = editor.press(down.repeat(2) + each("", "%"))
-  for step in steps {
-    match step {
-      :press(change) => _ = editor.press(change.keys)
-      :resize(width) => {
-        columns = width
-        editor.session.resize((columns, height))
-      }
-    }
-
-    if editor.app.page is not none { _ = editor.press(escape) }
-    screen = editor.press("")
-    expect_readable_odds(editor.app, screen, columns)
-  }
-}
-
-test "a huge average isn't cut" {
-  var editor = Editor()
-  expect editor.odds_lines("{down}v9000000000000000000\rsv8000000000000000000\r")
-    .join(" ")
-    .contains("Average 9000000000000000040.94 → 8000000000000000040.94 gold")
-}
-
-test "a very narrow pane keeps its chances" {
-  prizes = [Prize { name: "Longsword", weight: 999_999 }, Prize { name: "Axe", weight: 1 }]
-  var editor = Editor.of(drawing(1), prizes, (30, 24))
-  expect editor.odds_lines("").last_items(3) == ["Item Chance", "Axe <0.01%", "Longsw… >99.99%"]
-}
-
-test "names that would look alike if they were shortened can be told apart" {
-  prizes = [
-    Prize { name: "Scroll of protection from the fires of the north", weight: 1 },
-    Prize { name: "Scroll of protection from the fires of the south", weight: 2 },
-    Prize { name: "Wand of the wandering wizard of the western wastes", weight: 5 },
-  ]
-  var editor = Editor.of(drawing(1), prizes)
-  expect editor.odds_lines("")[1..] == [
-    "Item Chance 9 in 10",
-    "Scroll of protection from the 12.50% 18",
-    "fires of the north",
-    "Scroll of protection from the 25.00% 9",
-    "fires of the south",
-    "Wand of the wandering wizard … 62.50% 3",
-  ]
-}
-
-test "what sets two names apart is in sight, wherever it comes in them" (
-  shared: NameLength,
-  after: NameLength,
-  columns: Columns,
-  is_locked: Bool,
-) {
-  prizes = ["Q", "Z"].map(mark => Prize {
-    name: "{"x".repeat(shared)}{mark}{"x".repeat(after)}",
-    weight: 1,
-  })
-
-  var editor = Editor.of(drawing(1), prizes, (columns, 40))
-  odds = editor.odds_lines(if is_locked { "{down}{down}l" } else { "" }).join("\n")
-  expect odds.contains("Q") and odds.contains("Z")
 }
 
 test "a refusal opens with each lock's before and after, and scrolls to its long fractions" {
@@ -661,21 +431,6 @@ test "a carried entry waits for one slow group at each key, and for none twice" 
   expect not screen.contains("would take too long") and screen.contains("into Goblin chest.")
   _ = editor.press("\r")
   expect editor.app.move is none and editor.app.design == editor.app.saved
-}
-
-test "a long count of chests is rounded in the odds, and not cut down" {
-  prizes = [Prize { name: "Rock", weight: 8_685_888 }, Prize { name: "Gem", weight: 1 }]
-  var editor = Editor.of(drawing(1), prizes)
-  screen = editor.press(end)
-  expect screen.contains("within 19,999,998 chests") and screen.contains("1/8685889 ~2.0e7")
-}
-
-test "a chest that's worth very little doesn't look worthless" {
-  prizes = [Prize { name: "Rock", weight: 9999, value: 0 }, Prize { name: "Gem", weight: 1 }]
-  var editor = Editor.of(drawing(1), prizes)
-  screen = editor.press("")
-  expect screen.contains("Average <0.01 gold (1/1000)")
-  expect screen.contains("Its average value is 1/1000 (<0.01) gold.")
 }
 
 test "a long name is shortened under the outline, and is whole in the details and a refusal" {
@@ -1180,86 +935,6 @@ test "o says what to select on a chest, a group, an item or a Nothing" {
   expect editor.app.design == editor.app.saved
 }
 
-test "% switches every chest to 1 in N and back, from either pane, and leaves nothing to save" {
-  var editor = Editor(tall)
-  expect editor.odds_lines("%")[1..] == [
-    "Item Chance Exactly 9 in 10",
-    "Copper coins 1 in 1 1 1",
-    "Flame sword 1 in 33.3 3/100 76",
-    "Iron sword 1 in 11.1 9/100 25",
-    "Potion 1 in 1.6 16/25 3",
-    "Rope 1 in 1.5 27/40 3",
-    "Rusty dagger 1 in 5.6 9/50 12",
-    "Torch 1 in 1.2 47/56 2",
-  ]
-
-  hoard = editor.go_to("Dragon hoard")
-  expect hoard.contains("Dragon egg 1 in 50 ") and hoard.contains("Flame sword 1 in 5 ")
-  expect hoard.contains("Diamond 1 in 3.4 ") and not hoard.contains("unsaved")
-
-  back = editor.press("\t%")
-  expect back.contains("Dragon egg 2.00% ") and not back.contains("unsaved")
-  expect editor.press("u").contains("nothing to undo")
-  expect not editor.press("%q").contains("Save your changes")
-}
-
-test "% switches Was too, and is no step of undo or redo" {
-  var editor = Editor(tall)
-  screen = editor.press("{down.repeat(8)}+%")
-  expect screen.contains("Flame sword 1 in 33.3 1 in 18.3 ")
-  expect screen.contains("Chance 3/55 (5.45%).")
-  expect editor.page_lines("d").join(" ").contains("Flame sword: 3/100 (3.00%) → 3/55 (5.45%)")
-
-  expect editor.odds_lines("{escape}u").has("Flame sword 1 in 33.3 3/100 76")
-  expect not editor.app.has_changes()
-  expect editor.press("%U").contains("Flame sword 3.00% 5.45% ")
-}
-
-test "% works while an entry is carried, and a warning and a refusal keep their percentages" {
-  var editor = Editor(tall)
-  screen = editor.press("{down.repeat(8)}l{up}m{left}%")
-  expect screen.contains("Moving Iron sword into Gear.")
-  expect screen.contains("Iron sword 1 in 11.1 1 in 4.3 ")
-  expect screen.contains("Flame sword 1 in 33.3 1 in 30.3 ")
-  expect screen.contains("Locked: Flame sword 3/100 (3.00%) → 3/91 (3.30%)")
-
-  refusal = editor.page_lines("\r")
-  expect refusal.has("Before: 3/100 (3.00%)") and refusal.has("After: 3/91 (3.30%)")
-}
-
-test "a move between chests shows both as 1 in N" {
-  var editor = Editor((100, 40))
-  screen = editor.press("%{down.repeat(7)}m{end}")
-  expect screen.contains("Iron sword never 1 in 1 1 1")
-  expect screen.contains("Iron sword 1 in 11.1 never 0 never")
-}
-
-test "an N that ends in exactly a half goes up" {
-  var editor = Editor.of("1 Chest one\n  2 Ruby\n  60 Opal\n  1939 -", size: tall)
-  screen = editor.press("%")
-  expect screen.contains("Ruby 1 in 1,001 ") and screen.contains("Opal 1 in 33.4 ")
-}
-
-test "a rare item's N has commas, and is shortened when a link makes it rarer still" {
-  var editor =
-    Editor.of("1 Pets one\n  1 Whelp\n  19999 -\n1 Boss one\n  1 >Pets\n  1149 -", size: tall)
-  expect editor.press("%").contains("Whelp 1 in 20,000 ")
-  expect editor.go_to("Boss").contains("Whelp 1 in ~2.3e7 ")
-}
-
-test "an item that's almost certain doesn't read as certain" {
-  var editor = Editor.of("1 Chest one\n  99 Rock\n  1 Gem", size: tall)
-  expect editor.odds_lines("%").last_items(2)
-    == ["Gem 1 in 100 1/100 230", "Rock 1 in <1.1 99/100 1"]
-}
-
-test "a deleted item's chance is never" {
-  var editor = Editor(tall)
-  screen = editor.press("%{end}x")
-  expect screen.contains("Dragon egg 1 in 50 never ")
-  expect screen.contains("Flame sword 1 in 5 1 in 4.9 ")
-}
-
 test "% is a character in a prompt, and does nothing behind a page or a question" {
   var editor = Editor(tall)
   screen = editor.press("%a50% off coupon\r5\r")
@@ -1273,260 +948,4 @@ test "% leaves the outline, its Chosen column and the lines under it alone" {
   keys = each("", down.repeat(5), "{down.repeat(8)}+", "{down.repeat(7)}m{left}")
   before = (editor.outline_lines(keys), editor.footer_lines(""))
   expect (editor.outline_lines("%"), editor.footer_lines("")) == before
-}
-
-// Opens a chest that picks one of these two items or a far likelier Nothing, and shows "1 in N".
-// The first item has just been made heavier.
-fn rare_editor(first: Str, second: Str, size: (Int, Int)) -> Editor {
-  prizes = [Prize { name: first, weight: 1 }, Prize { name: second, weight: 3 }]
-  var editor = Editor.of("1 Chest one\n  *\n  4000000 -", prizes, size)
-  _ = editor.press("{down}+%")
-  editor
-}
-
-test "at 80 columns, Was stays beside the longest 1 in N, and so does 9 in 10 if the names fit" {
-  var short = rare_editor("Pearl", "Ruby", (80, 24))
-  expect short.odds_lines("")[1..] == [
-    "Item Was Chance 9 in 10",
-    "Pearl 1 in 4,000,004 1 in 2,000,003 4,605,175",
-    "Ruby 1 in 1,333,335 1 in 1,333,335 3,070,117",
-  ]
-
-  var long = rare_editor("Dragon egg", "Ruby", (80, 24))
-  expect long.odds_lines("")[1..] == [
-    "Item Was Chance",
-    "Dragon egg 1 in 4,000,004 1 in 2,000,003",
-    "Ruby 1 in 1,333,335 1 in 1,333,335",
-  ]
-  expect long.footer_lines("")[1].ends_with(" within 4,605,175 chests.")
-}
-
-test "9 in 10 stays if it leaves the names twelve cells, and not eleven" {
-  var twelve = rare_editor("Legendary warglaive", "Ruby", (92, 24))
-  expect twelve.odds_lines("").has("Legendary w… 1 in 4,000,004 1 in 2,000,003 4,605,175")
-  var eleven = rare_editor("Legendary warglaive", "Ruby", (91, 24))
-  expect eleven.odds_lines("").has("Legendary warglaive 1 in 4,000,004 1 in 2,000,003")
-}
-
-test "names can be told apart in the room that the longest 1 in N leaves them" (
-  shared: NameLength,
-  after: NameLength,
-  is_wide: Bool,
-  is_locked: Bool,
-) {
-  (head, tail) = (name_of_length(shared / 2, is_wide), name_of_length(after / 2, is_wide))
-  var editor = rare_editor("{head}Q{tail}", "{head}Z{tail}", (80, 60))
-  odds = editor.odds_lines(if is_locked { "l" } else { "" }).join("\n")
-  expect odds.contains("Q") and odds.contains("Z")
-  expect odds.contains("1 in 4,000,004 1 in 2,000,003")
-}
-
-test "a very narrow pane keeps each 1 in N that fits, and shows no part of another" {
-  var editor = Editor.of("1 Chest one\n  1 Axe\n  1000 Bow\n  18999 -", size: (30, 24))
-  expect editor.odds_lines("%").last_items(3) == ["Item Chance", "Axe …", "Bow 1 in 20"]
-}
-
-// The outline of a chest whose prizes are rare, and of the same with an empty group after them.
-const rare_chest = "1 Chest one\n  2000000 -\n  *"
-const rare_chest_with_bag = "{rare_chest}\n  1 Bag one"
-
-fn prizes_named(start: Str, endings: [Str], weight: Int) -> List<Prize> {
-  endings.map(ending => Prize { name: "{start} {ending}", weight })
-}
-
-fn potions_and_swords() -> List<Prize> {
-  prizes_named("Potion of", ["fire", "frost", "luck", "mana", "might"], 1)
-    + [Prize { name: "Sword", weight: 1 }, Prize { name: "Sword +1", weight: 1000 }]
-}
-
-test "the last row of the odds doesn't read as the item above it" {
-  var editor = Editor.of(rare_chest, potions_and_swords())
-  expect editor.odds_lines("{down}%+").filter(line => line.starts_with("Sword"))
-    == ["Sword 1 in 2,001,006 1 in 2,001,007", "Sword +1 1 in 2,001 1 in 2,001"]
-}
-
-test "the last row of the odds has its whole name while an entry is carried" {
-  var editor = Editor.of(rare_chest_with_bag, potions_and_swords())
-  expect editor.odds_lines("%{end}{up}m{right}").filter(line => line.starts_with("Sword"))
-    == ["Sword 1 in 2,001,007 1 in 2,000,007", "Sword +1 1 in 2,001 1 in 2,000,007"]
-}
-
-test "no name at the foot of the odds is left as its first line, at any height" {
-  kinds: List<Str> = ["fire", "frost", "luck", "mana", "might", "haste", "stone", "storm", "war"]
-  prizes = prizes_named("Ancient dragon scale armor of", kinds, 1)
-  var editor = Editor.of(rare_chest, prizes, (80, each(8..=30)))
-  odds = editor.odds_lines("{down}w1000000\r")
-  expect odds.count(line => line.starts_with("Ancient dragon scale") and not line.contains("…"))
-    == odds.count(line => line.starts_with("armor of "))
-}
-
-test "a rare item has its figures, and 9 in 10 gives way to the names until Was goes" {
-  potions = prizes_named("Potion of", ["fire", "frost", "haste", "healing", "luck", "mana"], 10_000)
-  var editor = Editor.of(rare_chest, potions + [Prize { name: "Whelp", weight: 1 }])
-  odds = editor.odds_lines("{down}%+")
-  expect odds[odds.size - 1] == "Whelp 1 in 2,060,001 1 in 2,060,002"
-  expect odds[1] == "Item Was Chance" and odds.size == 2 + 7
-
-  saved = editor.odds_lines("s")
-  expect saved[1] == "Item Chance 9 in 10" and saved.has("Whelp 1 in 2,060,002 4,743,329")
-}
-
-test "9 in 10 stays beside a short 1 in N" {
-  var editor = Editor()
-  odds = editor.odds_lines("{down.repeat(8)}+%")
-  expect odds[1] == "Item Was Chance 9 in 10" and odds.has("Flame sword 1 in 33.3 1 in 18.3 42")
-}
-
-// Names that start alike, so that they wrap, and that start or end with the whole of another.
-// They're in the odds' order, and no word has over five letters.
-const kindred_names: List<Text> = [
-  "Great scale armor",
-  "Great scale armor of the far north wind and the ice of fire",
-  "Great scale armor of the far north wind and the ice of frost",
-  "Iron Sword",
-  "Iron Sword of the old king",
-  "Ring of the old Sword",
-  "Ring of the old Sword of fire",
-  "Sword",
-  "Sword of fire",
-  "Sword of fire and frost",
-  "Sword of frost",
-  "Whelp",
-]
-
-// A row of the odds as it's read: a line that has figures, and the lines under it that have none.
-data ReadRow { name: List<Text>, figures: Text }
-
-fn read_rows(lines: [Text]) -> List<ReadRow> {
-  var rows = List<ReadRow>()
-  for line in lines {
-    if line.find_in(ascii_set("0123456789<>")) is some(at) {
-      rows.push(ReadRow { name: ["{line[..at].trim()}"], figures: line[at..] })
-    } else {
-      expect not rows.is_empty()  // It would be the end of a name, without its start.
-      rows[rows.size - 1].name.push(line)
-    }
-  }
-
-  rows
-}
-
-// Whether the row has this item's figures, and its whole name or else a start of it and "…".
-fn ReadRow.is_of(self, item: Map<Text, Text>, headings: [Text]) -> Bool {
-  (shown, whole) = (@name.join("").replace(" ", ""), item["Item"].replace(" ", ""))
-  numbers = headings[1..].map(heading => item[heading]).filter(number => not number.is_empty())
-  (shown == whole or (shown.strip_suffix("…") is some(start) and whole.starts_with(start)))
-    and [item["Exactly"], "…"].any(
-      exact => @figures
-        == numbers.map(number => if number == item["Exactly"] { exact } else { number }).join(" ")
-    )
-}
-
-fn expect_whole_rows(app: App, screen: Str, columns: Int) {
-  ReadOdds { headings, lines, .. } = read_odds(screen)
-  rows = read_rows(lines)
-  expect not rows.is_empty()
-
-  // The rows are those of items that follow one another. A move puts those that it affects first.
-  var items = List.filled_by(kindred_names.size, at => odds_in_full(app, ItemId(at)))
-  if app.move is not none { items.sort_by(item => item["Was"].is_empty()) }
-  starts = List.filled_by(items.size - rows.size + 1, first => first).filter(first => {
-    List.filled_by(rows.size, at => rows[at].is_of(items[first + at], headings)).all(fits => fits)
-  })
-
-  selected = if app.move is none { Int(app.item else ItemId(0)) } else { 0 }
-  first = starts.last_where(start => start <= selected) else panic("wrong rows in {screen}")
-  expect selected < first + rows.size
-  if columns < 80 { return }
-
-  // Lines are left blank only if the next row needs more.
-  blanks = screen.count("││") - odds_on(screen).size
-  if items.get(first + rows.size) is some(next) { expect blanks < next["Item"].words().count() }
-
-  // "9 in 10" is left out only for Was, and never makes a name of twelve cells wrap or shorten.
-  expect headings.has("Was") or headings.has("9 in 10")
-  for at, row in rows {
-    item = items[first + at]
-    expect headings.has("Was") or item["Was"].is_empty()
-    expect headings.has("Gold")
-      or tui.display_width(item["Item"]) > 12
-      or row.name == [item["Item"]]
-  }
-}
-
-// Keys for the odds, which have the focus before and after each.
-table OddsKeys | keys: Str {
-  next         | down
-  previous     | up
-  three_on     | down.repeat(3)
-  page_down    | page_down
-  page_up      | page_up
-  end          | end
-  home         | home
-  lock         | "l"
-  save         | "s"
-  switch       | "%"
-}
-
-type PaneColumns = Int where 50 <= it <= 120
-type PaneRows = Int where 8 <= it <= 30
-type OddsStep = press(OddsKeys) | resize(PaneColumns, PaneRows)
-
-test "every row of the odds has its own item's name and figures, wherever it is in the pane" (
-  rarities: [Rarity; 12],
-  first_rows: PaneRows,
-  is_one_in: Bool,
-  steps: [OddsStep; 8],
-) {
-  set_time_limit(120s)
-  prizes = List.filled_by(12, at => Prize {
-    name: kindred_names[at],
-    weight: min(rarities[at].weight, 50_000),
-  })
-
-  var columns = 80
-  var editor = Editor.of(rare_chest_with_bag, prizes, (columns, first_rows))
-
-  // This carries the Whelp into the bag and puts it back, and then edits the Nothing.
-  carrying = editor.press("{if is_one_in { "%" } else { "" }}{end}{up}m{right}")
-  expect_whole_rows(editor.app, carrying, columns)
-  _ = editor.press(escape)
-  edited = editor.press("{home}{down}+\t")
-  expect_whole_rows(editor.app, edited, columns)
-  for step in steps {
-    keys = match step {
-      :press(pressed) => pressed.keys
-      :resize(width, height) => {
-        columns = width
-        editor.session.resize((width, height))
-        ""
-      }
-    }
-
-    screen = editor.press(keys)
-    expect_whole_rows(editor.app, screen, columns)
-    expect editor.press("") == screen  // It doesn't flicker.
-  }
-}
-
-test "a row that doesn't fit is out of sight, unless the pane is too low for it alone" {
-  prizes =
-    prizes_named("Ancient dragon scale armor of the far north wind and of", ["fire", "ice"], 1)
-  var editor = Editor.of(rare_chest, prizes, (80, 10))
-  start = "Ancient dragon scale armor <0.01% 4,605,174"
-  expect editor.odds_lines("")[2..] == [start, "of the far north wind and of", "fire"]
-  expect editor.odds_lines("\t{down}")[2..] == [start, "of the far north wind and of", "ice"]
-
-  editor.session.resize((80, 9))
-  expect editor.odds_lines("")[2..] == [start, "of the far north wind and o…"]
-}
-
-test "both chests of a move show only whole rows, at any height" {
-  names = ["Q", "R", "S", "T", "U", "V"].map(mark => "{"x".repeat(40)}{mark}")
-  text = "1 A one{names.map(name => "\n  1 {name}").join("")}\n1 B one{names.map(name => "\n  2 {name}").join("")}"
-  var editor = Editor.of(text, size: (80, each(16..=30)))
-  odds = editor.odds_lines("{down}m{end}")
-  expect odds.count(line => line.starts_with("Item")) == 2
-  expect odds.count(line => line.contains("%"))
-    == odds.count(line => line.last_bytes(1) is "Q" | "R" | "S" | "T" | "U" | "V")
 }

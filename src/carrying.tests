@@ -1,0 +1,35 @@
+// Carrying an entry with the keys.
+import ./editor { Editor }
+import ./keyboard { down, escape, left, right, up }
+
+test "the odds follow an entry as it's carried, and change for good when it's dropped" {
+  var editor = Editor()
+  preview = editor.press("{down.repeat(7)}m{left}")
+  expect preview.contains("Moving Iron sword into Gear.")
+  expect preview.contains("Iron sword 9.00% 23.08% 3/13 9")
+  expect preview.contains("Flame sword 3.00% 3.30% 3/91 69")
+  expect editor.app.design == editor.app.saved
+
+  expect editor.press("\r").contains("Iron sword 9.00% 23.08% 3/13 9")
+  expect editor.app.move is none and editor.selected_name() == "Iron sword"
+}
+
+test "Esc puts a carried entry back" {
+  var editor = Editor()
+  before = editor.press(down.repeat(7))
+  expect editor.press("m{up}{up}{up}{escape}") == before
+}
+
+test "an entry can be carried past a locked group" {
+  var editor = Editor()
+  _ = editor.press("{down.repeat(8)}l{up.repeat(7)}m{right}{right}{right}")
+  expect editor.press("").contains("Moving Copper coins into Supplies.")
+  _ = editor.press("\r")
+  expect editor.app.move is none
+}
+
+test "a chest can't be carried, and a group can't be locked" {
+  var editor = Editor()
+  expect editor.press("m").contains("A chest can't be moved")
+  expect editor.press("l").contains("Select an item first.")
+}

@@ -1,6 +1,6 @@
 // Carrying an entry with the keys.
 import ./editor { Editor }
-import ./keyboard { down, escape, left, right, up }
+import ./keyboard { down, escape, left, page_down, right, up }
 
 test "the odds follow an entry as it's carried, and change for good when it's dropped" {
   var editor = Editor()
@@ -18,6 +18,18 @@ test "Esc puts a carried entry back" {
   var editor = Editor()
   before = editor.press(down.repeat(7))
   expect editor.press("m{up}{up}{up}{escape}") == before
+}
+
+test "Page Down carries an entry ten places, Tab does nothing, and m drops it as Enter does" {
+  var editor = Editor(), usual = Editor()
+  carried = editor.press("{down}m{page_down}")
+  expect carried.contains("Moving Copper coins into Supplies.")
+  expect carried.contains("Copper coins 100% 22.10% 175/792 ")
+  expect editor.outline_lines("")[8..10] == ["▾ Supplies draw 2 1", "↕ Copper coins 1"]
+
+  expect editor.press("\t") == carried
+  expect editor.press("m") == usual.press("{down}m{down.repeat(10)}\r")
+  expect editor.app.move is none and editor.app.has_changes()
 }
 
 test "an entry can be carried past a locked group" {

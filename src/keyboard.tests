@@ -7,6 +7,7 @@ pub const home = "\x1b[H"
 pub const end = "\x1b[F"
 pub const page_up = "\x1b[5~"
 pub const page_down = "\x1b[6~"
+pub const delete = "\x1b[3~"
 pub const escape = "\x1b"
 pub const ctrl_c = "\x03"
 

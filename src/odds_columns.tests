@@ -94,6 +94,13 @@ test "9 in 10 stays if it leaves the names twelve cells, and not eleven" {
   expect eleven.odds_lines("").has("Legendary warglaive 1 in 4,000,004 1 in 2,000,003")
 }
 
+test "below 80 columns too, 9 in 10 gives way to Was, until Was gives way to it" {
+  (columns, headings) =
+    each((62, "Item Was Chance 9 in 10"), (60, "Item Was Chance"), (54, "Item Chance 9 in 10"))
+  var editor = Editor((columns, 24))
+  expect read_odds(editor.press("{down.repeat(8)}+")).headings.join(" ") == headings
+}
+
 test "names can be told apart in the room that the longest 1 in N leaves them" (
   shared: NameLength,
   after: NameLength,

@@ -13,6 +13,32 @@ test "a chest is built from nothing" {
   expect screen.contains("18.25 gold (73/4)")
 }
 
+test "t takes short answers, in any case" {
+  var editor = Editor()
+  _ = editor.go_to("Goblin chest", "Supplies")
+  for (answer, rule, torch) in [
+    ("ALL", "give all", "100% 1"),
+    ("o", "pick one", "50.00% 1/2"),
+    ("a", "give all", "100% 1"),
+    ("1", "pick one", "50.00% 1/2"),
+    ("3", "draw 3", "100% 1"),
+  ] {
+    screen = editor.press("t{answer}\r")
+    expect screen.contains("Supplies {rule} 1") and screen.contains("Torch 83.93% {torch} ")
+  }
+}
+
+test "an item that's added again has its old name and value, even after a save" {
+  var editor = Editor()
+  _ = editor.go_to("Goblin chest", "Rope")
+  _ = editor.press("xs")
+  expect editor.selected_name() == "Potion"
+
+  lines = editor.footer_lines("arope\r")
+  expect editor.app.prompt is none and editor.app.selected().weight == 1
+  expect lines[0].starts_with("Rope, worth 2 gold,") and lines[1].starts_with("Chance 3/8 ")
+}
+
 test "a bad answer is explained, and changes nothing" {
   var editor = Editor()
   (keys, problem): (Text, Text) = each(

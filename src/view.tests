@@ -1,6 +1,6 @@
 // The screen as a whole: its keys, its pages and undo. Each pane's tests are under its own name.
 import ./editor { Editor, tall }
-import ./keyboard { clear, down, end, escape, home, left, page_down, right, up }
+import ./keyboard { clear, delete, down, end, escape, home, left, page_down, right, up }
 import ./survey { Survey }
 
 test "a screen of any size can be drawn" (columns: u8, rows: u8) {
@@ -16,6 +16,40 @@ test "the keys are listed" {
   expect page.has("e make a group a chest o replace a link with a copy")
   expect page.has(`% show chances as percentages or as "1 in N"`)
   expect page.has("q quit") and page[page.size - 1].starts_with(`"9 in 10" is`)
+}
+
+test "= does what + does, and Delete does what x does" {
+  var editor = Editor(), usual = Editor()
+  heavier = editor.press("{down.repeat(8)}=")
+  expect heavier.contains("Chance 3/55 ") and heavier == usual.press("{down.repeat(8)}+")
+
+  deleted = editor.press(delete)
+  expect deleted.contains("Flame sword 3.00% 0% 0 never") and deleted == usual.press("x")
+  expect deleted.contains("Iron sword 9.00% 10.00% 1/10 ")
+}
+
+test "in the odds, the keys for the outline's entry do nothing, but c asks for a chest" {
+  var editor = Editor()
+  screen = editor.press("{down}\t")
+  for key in "magnieowt+-x".chars { expect editor.press("{key}") == screen }
+  expect editor.press("c").contains("Name of the new chest")
+}
+
+test "q closes a page, and only then asks about quitting" {
+  var editor = Editor()
+  edited = editor.press("{down}+")
+  expect editor.press("?q") == edited
+  expect editor.press("q").contains("Save your changes before quitting?")
+  expect editor.press(escape) == edited and edited.contains("Tables (unsaved)")
+  expect not editor.session.has_quit()
+}
+
+test "the last chest can't be deleted" {
+  var editor = Editor()
+  _ = editor.press("x")
+  expect editor.chest_names() == ["Dragon hoard"]
+  expect editor.bottom_line("x") == "The last chest can't be deleted."
+  expect editor.chest_names() == ["Dragon hoard"]
 }
 
 test "a page that's too long for the screen scrolls" {

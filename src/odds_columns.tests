@@ -1,13 +1,8 @@
 // Which columns the odds have, and how wide. The widths are worked out here afresh, and never by
 // the pane's own code.
-import extra/tui
-import ./app { App }
 import ./editor { Editor, Prize, drawing }
-import ./figures
 import ./fixtures { Columns, NameLength, Stock, loot, loot_editor, name_of_length, prizes_of }
 import ./keyboard { down, end, escape, home, left }
-import ./odds_pane { ReadOdds, odds_in_full, prizes_named, rare_chest, read_odds }
-import ./tables { EntryId, ItemId }
 
 fn has_every_name(odds: [Text]) -> Bool {
   loot.all(prize => odds.any(line => line.starts_with("{prize.name} ")))

@@ -132,8 +132,10 @@ test "a deleted item's chance is never" {
   expect screen.contains("Flame sword 1 in 5 1 in 4.9 ")
 }
 
+// The helpers below are for odds_columns.tests and odds_rows.tests.
+
 // Returns what an item's row would say under each heading, if it had all the room it needs.
-pub fn odds_in_full(app: App, item: ItemId) -> Map<Text, Text> {
+fn odds_in_full(app: App, item: ItemId) -> Map<Text, Text> {
   (was, chance) = (app.baseline().chance(app.chest(), item), app.shown().chance(app.chest(), item))
   lock = if app.design.is_locked(app.chest(), item) { "🔒 " } else { "" }
   var row = Map<Text, Text>()
@@ -152,9 +154,9 @@ pub fn odds_in_full(app: App, item: ItemId) -> Map<Text, Text> {
 }
 
 // The odds as they're read: what's above the headings, the headings, and the lines under them.
-pub data ReadOdds { above: Text, headings: List<Text>, lines: List<Text> }
+data ReadOdds { above: Text, headings: List<Text>, lines: List<Text> }
 
-pub fn read_odds(screen: Str) -> ReadOdds {
+fn read_odds(screen: Str) -> ReadOdds {
   odds = odds_on(screen)
   top = odds.find_where(line => line.starts_with("Item")) else panic("no headings in {screen}")
   all_headings: List<Text> = ["Item", "Was", "Chance", "Exactly", "9 in 10", "Gold"]
@@ -164,9 +166,9 @@ pub fn read_odds(screen: Str) -> ReadOdds {
 }
 
 // The outline of a chest whose prizes are rare, and of the same with an empty group after them.
-pub const rare_chest = "1 Chest one\n  2000000 -\n  *"
-pub const rare_chest_with_bag = "{rare_chest}\n  1 Bag one"
+const rare_chest = "1 Chest one\n  2000000 -\n  *"
+const rare_chest_with_bag = "{rare_chest}\n  1 Bag one"
 
-pub fn prizes_named(start: Str, endings: [Str], weight: Int) -> List<Prize> {
+fn prizes_named(start: Str, endings: [Str], weight: Int) -> List<Prize> {
   endings.map(ending => Prize { name: "{start} {ending}", weight })
 }

@@ -1,13 +1,7 @@
 // The rows of the odds: wrapped names, and which rows are in sight.
-import extra/tui
-import ./app { App }
 import ./editor { Editor, Prize, drawing, odds_on }
 import ./fixtures { Columns, NameLength, Rarity }
 import ./keyboard { down, end, escape, home, page_down, page_up, right, up }
-import ./odds_pane {
-  ReadOdds, odds_in_full, prizes_named, rare_chest, rare_chest_with_bag, read_odds,
-}
-import ./tables { ItemId }
 
 test "names that would look alike if they were shortened can be told apart" {
   prizes = [

@@ -12,6 +12,7 @@ import unix { SignalKind }
 import extra/term_ui as ui
 import ./app { App }
 import ./document
+import ./recovered
 import ./sample { sample_design }
 import ./storage { Storage, report_file, tables_file }
 import ./view
@@ -145,7 +146,7 @@ fn run_to_end(edit state: State) -> u8 {
 fn main() -> u8 {
   options = cli.read<Options>("treasure") catch e { return cli.report(e) }
   folder = options.folder.path()
-  rescued = storage.recovered_folders(folder)
+  rescued = recovered.find_all(folder)
   (opened, loaded) = storage.open(folder) catch e {
     code = match e {
       io.Error(failure) => io.report(1, "treasure: {failure}")

@@ -1,4 +1,4 @@
-// Opening and saving the designer's folder. This is the only module that touches files.
+// Opening and saving the designer's folder. This is the only module that writes files.
 import file_changes { Snapshot }
 import io
 import ./design { Design }
@@ -6,7 +6,7 @@ import ./document { Report }
 
 pub const tables_file = "tables.json"
 pub const report_file = "tables-report.txt"
-const recovered_prefix = "recovered-"
+pub const recovered_prefix = "recovered-"
 
 // What this run knows of the folder. The view copies it for each key, so its parts are Frozen.
 pub type Storage {
@@ -96,60 +96,6 @@ pub fn Storage.save_aside(edit self, current: Design, changes: [Text]) {
     self = aside
     return
   }
-}
-
-// Returns the N of recovered-N without any leading zeros. It stays text, so it can be any size.
-fn recovered_number(name: Str) -> Str? {
-  digits = try name.strip_prefix(recovered_prefix)
-  if digits.is_empty() or not digits.bytes.all(byte => byte.is_digit()) { return none }
-  digits[digits.skip(0, "0")..]
-}
-
-// Returns the names in the folder that are recovered-N, in the order of their numbers.
-fn recovered_names(folder: io.Folder) -> List<Text> {
-  names = folder.list_names() catch _ { return [] }
-  var found = List<(Size, Text, Text)>()
-  for name in names {
-    number = recovered_number(name) else continue
-    found.push((number.size, number, name))
-  }
-
-  found.sorted().map(((_, _, name)) => name)
-}
-
-// Whether the recovered folder with this name, at this path from `top`, has tables.
-fn has_tables(top: Path, path: Str, parent: io.Folder, name: Str) -> Bool {
-  // A Folder reaches any depth, but only a Path follows links, as opening the tables would.
-  tables = parent.stat("{name}/{tables_file}") catch _ {
-    linked = top.inside("{path}/{tables_file}") else return false
-    io.stat(linked) catch _ { return false }
-  }
-
-  tables?.kind == :file
-}
-
-// `prefix` is the way from `top` to this folder.
-fn recovered_below(top: Path, prefix: Str, folder: io.Folder) -> List<Text> {
-  var found = List<Text>()
-  for name in recovered_names(folder) {
-    path = "{prefix}{name}"
-    if has_tables(top, path, folder, name) { found.push(path) }
-
-    inner = folder.subfolder(name) catch _ { continue }  // This fails for a link.
-    found.append(recovered_below(top, "{path}/", inner))
-  }
-
-  found
-}
-
-// Returns the path from this folder of each recovered one that has tables, at any depth, with those
-// inside a folder straight after it. Whatever can't be looked at is passed over, so that it can't
-// stop the tables opening.
-pub fn recovered_folders(folder: Path) -> List<Text> {
-  claim never uses files except [files.read]
-
-  opened = io.Folder.open_to_read(folder) catch _ { return [] }
-  recovered_below(folder, "", opened)
 }
 
 // Writes the saved reports out as plain text. It's only a copy, so each save writes it afresh.

@@ -6,6 +6,7 @@ import extra/tui
 import ./design { Design }
 import ./helpers { design_of, outline }
 import ./keyboard { clear, ctrl_c, down, end }
+import ./saving { save }
 import ./tables { EntryId }
 
 with Env = FakeEnv { vars: Map(), arguments: ["loot"] },
@@ -219,7 +220,7 @@ test "whatever fails, a rescue leaves the unsaved tables somewhere, with every r
   state.app.nudge_weight(1)
   expect save(edit state.app, edit state.storage)
   state.app.nudge_weight(1)
-  simulate(only: [:error], () => rescue(edit state))
+  simulate(only: [:error], () => rescue(state.app, edit state.storage))
 
   (kept, reports) = if not Stdout.out.is_empty() {
     printed_document()

@@ -1,5 +1,4 @@
 // These tests run main on a simulated machine, where a signal ends it as a real one would.
-import unix { SignalKind }
 import server/scenarios { HostProcess, becomes_true, main_host, read_file, start_command }
 import ./document
 import ./keyboard { ctrl_c, down }

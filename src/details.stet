@@ -1,84 +1,109 @@
-// Sentences about the selected item or entry.
+// Sentences about the selection, for the lines under the outline and for the page that Enter opens.
+import big { Nat }
 import ./app { App }
 import ./design { breaches }
 import ./figures
 import ./fraction { Fraction }
 import ./hunt { chests_needed }
-import ./tables { ItemId, link_mark }
+import ./tables { Group, Item, ItemId, link_mark }
 import ./wording { Wording, Wordings, in_full, naming, plain }
 
-// With `is_full`, each line's first wording has its fraction, however long that is.
-pub fn of_item(app: App, item: ItemId, is_full: Bool = false) -> List<Wordings> {
-  chest = app.shown().rated(app.chest()) else panic("every chest is rated")
-  about = app.tables().item(item)
-  gold = "{about.value.with_commas()} gold"
-  places = app.tables().listings(app.chest(), item).with_noun("place", "places")
-  [
-    [
-      naming("", about.name, ", worth {gold}, is listed in {places} in this chest."),
-      naming("", about.name, ": {gold}, {places}."),
-    ],
-    of_chance(chest.odds.chance_of(item), is_full).map(text => plain(text)),
-  ]
+// Something to say about the selection, which takes one line.
+type Fact =
+  | listed(Item, places: Size)
+  | chance(Fraction, chests: Nat)
+  | no_chance
+  | nothing
+  | link(chest: Text)
+  | rule(Group)
+  | reach(Fraction)
+  | average(Fraction)
+
+// Returns the lines under the outline. They're about the item, or else the selected entry.
+pub fn footer(app: App, item: ItemId?) -> List<Wordings> {
+  facts_about(app, item).map(fact => [fact.sentence(figures.both_forms)] + fact.briefer())
 }
 
-fn of_chance(chance: Fraction, is_full: Bool) -> List<Text> {
-  rounded = figures.percent(chance)
-  count = chests_needed(chance) else return ["Chance {rounded}. It can't be found here."]
-  hunt = "Nine players in ten find it within {figures.chest_count(count)}."
-  [
-    "Chance {figures.chance(chance, is_full)}. {hunt}",
-    "Chance {rounded}. {hunt}",
-    "Chance {rounded}. 9 in 10: {figures.chest_count(count)}.",
-    "Chance {rounded}. 9 in 10: {figures.brief_count(count)} chests.",
-  ]
+// Returns the page's lines, which have every fraction, and name the chests that link to a chest.
+pub fn page(app: App, item: ItemId?) -> List<Text> {
+  lines = facts_about(app, item).map(fact => in_full(fact.sentence(figures.both_forms_in_full)))
+  if item is not none { return lines }
+  linking = app.tables().names_linking_to(app.selected().id)
+  if linking.is_empty() { lines } else { lines + ["It's linked from {linking.join(", ")}."] }
 }
 
-// With `is_full`, a chest has a third line if others link to it.
-pub fn of_entry(app: App, is_full: Bool = false) -> List<Wordings> {
+fn facts_about(app: App, item: ItemId?) -> List<Fact> {
+  if item is some(id) { return item_facts(app, id) }
+
   entry = app.selected()
-  reach = app.shown().reach(app.cursor)
-  given = [figures.chance(reach, is_full), figures.percent(reach)].map(
-    chance => plain("Its chance of being chosen for a chest is {chance}.")
-  )
-
+  reach: Fact = :reach(app.shown().reach(app.cursor))
   match entry.content {
-    :item(item) => of_item(app, item, is_full)
-    :nothing => [[plain("If this is chosen, the player gets nothing from it.")], given]
-    :link(chest) => {
-      name = app.tables().chest_name(chest)
-      [
-        [
-          naming("This link rolls ", name, " afresh. Press → to select that chest."),
-          naming(link_mark, name, ""),
-        ],
-        given,
-      ]
-    }
-    :group(group) => {
-      action = match group.rule {
-        :one => "picks one child by weight"
-        :all => "gives every child, whatever its weight"
-        :draw(count) => "draws {count.with_noun("child", "children")} by weight, without repeats"
-      }
-
-      rule: Wordings = [
-        naming("", group.name, " {action}."),
-        naming("", group.name, ": {group.rule.describe()}."),
-      ]
-      chest = app.shown().rated(entry.id) else return [rule, given]
-      average = [
-        figures.gold(chest.odds.average, is_full),
-        "{figures.decimal(chest.odds.average)} gold",
-      ]
-      lines: List<Wordings> = [rule, average.map(gold => plain("Its average value is {gold}."))]
-      if not is_full { return lines }
-      linking = app.tables().names_linking_to(entry.id)
-      if linking.is_empty() { return lines }
-      lines + [[plain("It's linked from {linking.join(", ")}.")]]
-    }
+    :item(id) => item_facts(app, id)
+    :nothing => [:nothing, reach]
+    :link(chest) => [:link(app.tables().chest_name(chest)), reach]
+    :group(group) if entry.depth > 0 => [:rule(group), reach]
+    :group(group) => [:rule(group), :average(app.shown().average(entry.id))]
   }
 }
+
+fn item_facts(app: App, item: ItemId) -> List<Fact> {
+  chance = app.shown().chance(app.chest(), item)
+  [
+    :listed(app.tables().item(item), app.tables().listings(app.chest(), item)),
+    if chests_needed(chance) is some(chests) { :chance(chance, chests) } else { :no_chance },
+  ]
+}
+
+// `write` is given a fraction and its rounded form.
+fn Fact.sentence(self, write: fn(Fraction, Str) -> Text) -> Wording {
+  match self {
+    :listed(item, places) => naming(
+      "",
+      item.name,
+      ", worth {item.value.with_commas()} gold, is listed in {place_count(places)} in this chest.",
+    )
+    :chance(chance, chests) => {
+      hunt = "Nine players in ten find it within {figures.chest_count(chests)}."
+      plain("Chance {write(chance, figures.percent(chance))}. {hunt}")
+    }
+    :no_chance => plain("Chance 0%. It can't be found here.")
+    :nothing => plain("If this is chosen, the player gets nothing from it.")
+    :link(chest) => naming("This link rolls ", chest, " afresh. Press → to select that chest.")
+    :rule(group) => naming("", group.name, match group.rule {
+      :one => " picks one child by weight."
+      :all => " gives every child, whatever its weight."
+      :draw(count) => " draws {count.with_noun("child", "children")} by weight, without repeats."
+    })
+    :reach(chance) =>
+      plain("Its chance of being chosen for a chest is {write(chance, figures.percent(chance))}.")
+    :average(gold) => plain("Its average value is {write(gold, figures.decimal(gold))} gold.")
+  }
+}
+
+// Returns the wordings for a screen that has no room for the sentence.
+fn Fact.briefer(self) -> Wordings {
+  match self {
+    :listed(item, places) => [
+      naming("", item.name, ": {item.value.with_commas()} gold, {place_count(places)}."),
+    ]
+    :chance(chance, chests) => {
+      rounded = figures.percent(chance)
+      [
+        @without_fraction(),
+        plain("Chance {rounded}. 9 in 10: {figures.chest_count(chests)}."),
+        plain("Chance {rounded}. 9 in 10: {figures.brief_count(chests)} chests."),
+      ]
+    }
+    :link(chest) => [naming(link_mark, chest, "")]
+    :rule(group) => [naming("", group.name, ": {group.rule.describe()}.")]
+    :reach(_) | :average(_) => [@without_fraction()]
+    :no_chance | :nothing => []
+  }
+}
+
+fn Fact.without_fraction(self) -> Wording { @sentence((_, rounded) => rounded) }
+
+fn place_count(places: Size) -> Text { places.with_noun("place", "places") }
 
 pub fn of_move(app: App) -> Wordings {
   shown = app.tables()

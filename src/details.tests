@@ -7,7 +7,7 @@ import ./fixtures {
 }
 import ./helpers { design_of, outline }
 import ./keyboard { clear, down, end, escape, home, left, right, up }
-import ./tables { EntryId, Group, Rule }
+import ./tables { EntryId, Rule }
 
 test "the selected item is described, in either pane" {
   var editor = Editor()

@@ -2,8 +2,8 @@
 import big { Nat }
 import ./fraction { Fraction, nat }
 
-// A fraction with more bits than this takes over 50 columns.
-const max_short_bits = 160
+// A fraction with more bits than this takes over 50 columns, which is too many for a sentence.
+const max_bits_in_sentence = 160
 
 // A count is shortened from here on, to fit a narrow column.
 const ten_million = 10_000_000
@@ -42,10 +42,6 @@ pub fn percent(chance: Fraction, places: Size = 2) -> Text {
   "{with_point(units, places)}%"
 }
 
-pub fn is_short(number: Fraction) -> Bool {
-  number.top.bit_length() + number.bottom.bit_length() <= max_short_bits
-}
-
 // Returns the fraction if it fits, since a part of one would read as another number.
 pub fn exact_within(number: Fraction, columns: Size) -> Text? {
   claim if result is some(shown) { shown == number.exact() and shown.size <= columns }
@@ -73,19 +69,18 @@ pub fn change(before: Fraction, after: Fraction, rounded: fn(Fraction, Size) -> 
   "{both_forms(before, first)} → {both_forms(after, second)}"
 }
 
-pub fn both_forms(number: Fraction, rounded: Str, is_full: Bool = false) -> Text {
-  if number.bottom == nat(1) { return rounded }
-  if is_full or is_short(number) { "{number.exact()} ({rounded})" } else { rounded }
+// Writes, say, "3/100 (3.00%)", however long the fraction is. A whole number needs just one form.
+pub fn both_forms_in_full(number: Fraction, rounded: Str) -> Text {
+  if number.bottom == nat(1) { rounded } else { "{number.exact()} ({rounded})" }
 }
 
-// With `is_full`, the fraction is written out however long it is.
-pub fn chance(number: Fraction, is_full: Bool = false) -> Text {
-  both_forms(number, percent(number), is_full)
+// Does the same, but leaves out a fraction that's too long for a sentence.
+pub fn both_forms(number: Fraction, rounded: Str) -> Text {
+  bits = number.top.bit_length() + number.bottom.bit_length()
+  if bits <= max_bits_in_sentence { both_forms_in_full(number, rounded) } else { rounded }
 }
 
-pub fn gold(number: Fraction, is_full: Bool = false) -> Text {
-  "{both_forms(number, decimal(number), is_full)} gold"
-}
+pub fn chance(number: Fraction) -> Text { both_forms(number, percent(number)) }
 
 pub fn chest_count(count: Nat) -> Text {
   if count == nat(1) { "1 chest" } else { "{count.decimal().with_commas()} chests" }

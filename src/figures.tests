@@ -25,7 +25,8 @@ test "the two sides of a change never read the same" {
 
 expect brief_count(nat(9_999_999)) == "9,999,999" and brief_count(nat(23_025_850)) == "~2.3e7"
 expect brief_count(nat(99_499_999)) == "~9.9e7" and brief_count(nat(99_500_000)) == "~1.0e8"
-expect gold(Fraction(7, 2)) == "7/2 (3.50) gold" and gold(Fraction(7)) == "7.00 gold"
+expect both_forms(Fraction(7, 2), decimal(Fraction(7, 2))) == "7/2 (3.50)"
+expect both_forms(Fraction(7), decimal(Fraction(7))) == "7.00"
 
 type Count = Int where 1 <= it <= 1_000_000_000
 

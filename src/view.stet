@@ -72,10 +72,7 @@ fn browsing_keys(edit app: App) {
   if ui.is_pressed(:char('d')) { app.show_changes() }
   if ui.is_pressed(:char('c')) { app.ask(:new_chest) }
   if ui.is_pressed(:enter) {
-    app.open_page(
-      "Details",
-      describe_selection(app, is_full: true).map(line => wording.in_full(line[0])),
-    )
+    app.open_page("Details", details.page(app, focused_item(app)))
   }
 
   if ui.is_pressed(:char('?')) { app.open_page("Keys", [all_keys]) }
@@ -134,13 +131,6 @@ fn needed_item(edit app: App) -> ItemId? {
   item
 }
 
-fn describe_selection(app: App, is_full: Bool = false) -> List<Wordings> {
-  match focused_item(app) {
-    some(item) => details.of_item(app, item, is_full)
-    none => details.of_entry(app, is_full)
-  }
-}
-
 // A line that's still too long wraps if it has a name, which can't be any shorter and stay clear.
 fn footer_line(app: App, line: Wordings, columns: Size, style: Style = Style {}) {
   text = wording.fitting(line, columns, app.tables())
@@ -153,7 +143,7 @@ fn footer_line(app: App, line: Wordings, columns: Size, style: Style = Style {})
 
 fn footer(app: App, columns: Size) {
   if app.move is none {
-    for line in describe_selection(app) { footer_line(app, line, columns) }
+    for line in details.footer(app, focused_item(app)) { footer_line(app, line, columns) }
   } else {
     footer_line(app, details.of_move(app), columns)
     warning = details.lock_warning(app) else [wording.plain(" ")]

@@ -116,7 +116,7 @@ pub fn App.open_page(edit self, take title: Text, take lines: List<Text>) {
 }
 
 // Adopts the proposed tables, or else shows the locks that they would break and returns false.
-fn App.propose(edit self, take proposed: Frozen<Survey>, action: Str) -> Bool {
+fn App.propose(edit self, take proposed: Frozen<Survey>, attempt: refusals.Attempt) -> Bool {
   // It refuses just the tables that would alter a locked chance, and never gets by on fewer locks.
   claim result
     == every lock in old @design.locks { proposed.chance(lock.chest, lock.item) == lock.chance }
@@ -128,7 +128,7 @@ fn App.propose(edit self, take proposed: Frozen<Survey>, action: Str) -> Bool {
   claim result or (@page is not none and identical(self, App { ..old self, page: @page }))
 
   revised = @design.revised(proposed) catch refusal {
-    @open_page("Refused", refusals.describe(@design.value, refusal.breaches, action))
+    @open_page("Refused", refusals.describe(@design.value, refusal.breaches, attempt))
     return false
   }
 
@@ -149,7 +149,7 @@ fn App.apply(edit self, take draft: Tables, cursor: Size) {
   }
 
   selects_another = proposed.tables.entries[cursor].id != @selected().id
-  if @propose(proposed, "edit") and selects_another { @select(cursor) }
+  if @propose(proposed, :editing) and selects_another { @select(cursor) }
 }
 
 // Applies an edit that needs no prompt. `change` returns the position to select.

@@ -79,7 +79,7 @@ pub fn App.carry(edit self, direction: Direction, stride: Stride) {
 // If the move is refused, the entry is still being carried, so that it can go somewhere else.
 pub fn App.drop(edit self) {
   move = copy @move else return
-  if @propose(move.preview, "move") {
+  if @propose(move.preview, :moving) {
     @move = none
     @unfold_around_cursor()
   }

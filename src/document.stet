@@ -6,7 +6,7 @@ import unicode
 import ./design { Design }
 import ./survey { Survey }
 import ./tables {
-  Content, Entry, EntryId, Group, Item, ItemId, Malformed, Name, Rule, Tables, Weight,
+  ChestNames, Content, Entry, EntryId, Group, Item, ItemId, Malformed, Name, Rule, Tables, Weight,
 }
 
 pub data Report { saved_at: Moment, lines: List<Text> }
@@ -73,32 +73,14 @@ fn find_item(ids: Map<Text, ItemId>, name: Str) -> ItemId {
   ids.get(unicode.name_key(name)) else fail Invalid { reason: "{name} isn't among the items" }
 }
 
-// Returns the chests that have each name, in any case. A file may have several with one name.
-fn chests_by_name(outline: [Line]) -> Map<Text, List<EntryId>> {
-  var chests = Map<Text, List<EntryId>>()
-  for at, line in outline {
-    if line is :chest(chest) {
-      chests.get_or_insert(unicode.name_key(chest.name), []).push(EntryId(at))
-    }
-  }
-
-  chests
+fn find_chest(chests: ChestNames, name: Str) -> EntryId {
+  found = chests.find(name)
+  if found is [only] { return only }
+  owners = if found.is_empty() { "no chest has" } else { "{found.size} chests have" }
+  fail Invalid { reason: "there's a link to {name}, but {owners} that name" }
 }
 
-fn find_chest(chests: Map<Text, List<EntryId>>, name: Str) -> EntryId {
-  found = chests.get(unicode.name_key(name))
-    else fail Invalid { reason: "there's a link to {name}, but no chest has that name" }
-  [only] = found
-    else fail Invalid { reason: "there's a link to {name}, but {found.size} chests have that name" }
-  only
-}
-
-fn entry_of(
-  line: Line,
-  id: EntryId,
-  ids: Map<Text, ItemId>,
-  chests: Map<Text, List<EntryId>>,
-) -> Entry {
+fn entry_of(line: Line, id: EntryId, ids: Map<Text, ItemId>, chests: ChestNames) -> Entry {
   (depth, weight, content): (Size, Weight, Content) = match line {
     :chest(chest) => (0, 1, :group(Group { name: chest.name, rule: chest.rule }))
     :group(group) =>
@@ -157,7 +139,12 @@ pub fn decode(bytes: [u8]) -> (Design, List<Report>) {
     items[ItemId(at)] = item
   }
 
-  chests = chests_by_name(whole.outline)
+  // A link may come before its chest.
+  var chests = ChestNames()
+  for at, line in whole.outline {
+    if line is :chest(chest) { chests.add(chest.name, EntryId(at)) }
+  }
+
   var entries = List<Entry>()
   for at, line in whole.outline { entries.push(entry_of(line, EntryId(at), ids, chests)) }
 

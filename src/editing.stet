@@ -50,13 +50,6 @@ pub fn Tables.add(edit self, near: Size, take content: Content, edit ids: Ids) -
   near + 1
 }
 
-// Whether this line is a chest with this name, in any case.
-spec fn is_chest_named(entry: Entry, name: Str) -> Bool {
-  entry.depth == 0
-    and entry.content is :group(group)
-    and unicode.name_key(group.name) == unicode.name_key(name)
-}
-
 spec fn are_namesakes(a: Entry, b: Entry) -> Bool {
   a.depth == 0 and a.content is :group(group) and is_chest_named(b, group.name)
 }
@@ -70,15 +63,6 @@ spec fn has_no_new_namesakes(before: [Entry], after: [Entry]) -> Bool {
       }
     }
   }
-}
-
-fn Tables.has_chest_named(self, name: Str) -> Bool {
-  key = unicode.name_key(name)
-  @entries.any(
-    entry => entry.depth == 0
-      and entry.content is :group(chest)
-      and unicode.name_key(chest.name) == key
-  )
 }
 
 // Adds an empty chest at the end, and returns its position.

@@ -57,12 +57,11 @@ fn Tables.chests_inside(self, at: Size) -> Set<EntryId> {
 pub fn Tables.add_link(edit self, near: Size, name: Str, edit ids: Ids) -> Size {
   require near < @entries.size
 
-  key = unicode.name_key(name)
-  named = @entries.filter(entry => entry.depth == 0 and unicode.name_key(@name_of(entry)) == key)
+  named = @chests_named(name)
   if named.is_empty() { fail Mistake.no_such_chest }
   [chest] = named else fail Mistake.several_chests
-  if @reached_from([chest.id]).has(@chest_of(near)) { fail Mistake.looping_link }
-  @add(near, :link(chest.id), edit ids)
+  if @reached_from([chest]).has(@chest_of(near)) { fail Mistake.looping_link }
+  @add(near, :link(chest), edit ids)
 }
 
 // Makes the group at this position a chest at the end, and puts a link to that in its place.

@@ -1,6 +1,6 @@
 // The treasure tables, as an outline of chests, groups and items. This module knows nothing about
 // chances.
-part editing, linking, moving
+part chest_names, editing, linking, moving
 
 import graph
 import unicode

@@ -9,8 +9,8 @@ import ./refusals
 import ./report
 import ./survey { Survey }
 import ./tables {
-  DrawCount, Entry, EntryId, Gold, Group, Ids, Item, ItemId, Mistake, Name, Place, Rule, Tables,
-  Weight, max_weight,
+  DrawCount, Entry, EntryId, Gold, Group, Ids, Item, ItemId, LinkedFrom, Mistake, Name, Place, Rule,
+  Tables, Weight, max_weight,
 }
 import ./timed { TooSlow, survey_within }
 import ./wording { Wordings, naming, plain }
@@ -182,7 +182,7 @@ pub fn App.copy_linked_chest(edit self) {
 }
 
 // Says that these chests link to the selected one, so it can't be deleted.
-fn App.refuse_deletion(edit self, linking: [Text]) {
+fn App.explain_links(edit self, linking: [Text]) {
   name = @tables().name_of(@selected())
   (names, count) = (linking.join(", "), linking.size.with_noun("chest", "chests"))
   @notice = [
@@ -194,14 +194,16 @@ fn App.refuse_deletion(edit self, linking: [Text]) {
 }
 
 pub fn App.delete(edit self) {
-  linking = @tables().names_linking_to(@selected().id)
-  if not linking.is_empty() { return @refuse_deletion(linking) }
+  var draft = copy @tables()
+  draft.delete(@cursor) catch e {
+    return match e {
+      LinkedFrom(linked) => @explain_links(linked.chests)
+      Mistake(mistake) => @notify(mistake.message)
+    }
+  }
 
-  at = @cursor
-  @try_edit((edit draft, edit _ids) => {
-    draft.delete(at)
-    Size(min(at, draft.entries.size - 1))
-  })
+  cursor = Size(min(@cursor, draft.entries.size - 1))
+  @apply(draft, cursor)
 }
 
 pub fn App.nudge_weight(edit self, step: Int) {

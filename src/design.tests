@@ -1,5 +1,5 @@
 import ./helpers { design_of, item_named, outline, surveyed }
-import ./tables { Slot, Tables }
+import ./tables { LinkedFrom, Mistake, Slot, Tables }
 
 const two_chests = """
   1 Chest all
@@ -21,9 +21,9 @@ fn locked() -> Design {
   design_of(start).with_lock_toggled(chest, item_named(start, "Sword"))
 }
 
-fn edited(current: Design, change: fn(edit Tables) fails tables.Mistake) -> Design {
+fn edited(current: Design, change: fn(edit Tables) fails LinkedFrom | Mistake) -> Design {
   var draft = copy current.survey.tables
-  change(edit draft) catch mistake { panic("{mistake.message}") }
+  change(edit draft) catch e { panic("{e}") }
   current.revised(surveyed(draft))
 }
 

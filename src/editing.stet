@@ -3,7 +3,6 @@ part of tables
 
 pub table Mistake  | message: Str {
   last_chest       | "The last chest can't be deleted."
-  linked_chest     | "A chest that others link to can't be deleted."
   name_taken       | "Another item already has that name."
   chest_name_taken | "Another chest already has that name."
   not_a_group      | "Select a group first."
@@ -77,9 +76,13 @@ pub fn Tables.add_chest(edit self, take name: Name, edit ids: Ids) -> Size {
   @entries.size - 1
 }
 
+// A chest can't be deleted, since the chests with these names link to it.
+pub data LinkedFrom { chests: List<Text> }
+
 // Deletes the entry and its contents. Its items stay in the catalog, with their values.
 pub fn Tables.delete(edit self, at: Size) {
-  if @entries.any(entry => entry.content == :link(@entries[at].id)) { fail Mistake.linked_chest }
+  linking = @names_linking_to(@entries[at].id)
+  if not linking.is_empty() { fail LinkedFrom { chests: linking } }
   rest = @lines_without(at)
   if rest.is_empty() { fail Mistake.last_chest }
   @entries = rest

@@ -1,7 +1,7 @@
 import ./design { Design }
 import ./document
 import ./helpers { Kind, Line, SmallWeight, generated_chest, item_named, outline }
-import ./tables { Entry, Ids }
+import ./tables { Entry, Ids, LinkedFrom }
 
 test "each chest has its own odds, and a changed one isn't taken from before" {
   before = Survey(outline("1 A one\n  1 Axe\n  1 -\n1 B one\n  1 Axe\n  2 -"))
@@ -143,7 +143,7 @@ fn try_change(edit draft: Tables, at: Size, change: Change, edit ids: Ids) {
     :delete => if chests.any(
       chest => chest.id != entry.id and entry.depth == 0 and has_inside(draft, chest.id, entry.id)
     ) {
-      expect draft.delete(at) fails :linked_chest
+      expect draft.delete(at) fails LinkedFrom { .. }
     } else if entry.depth > 0 or chests.size > 1 {
       draft.delete(at)
     }

@@ -124,7 +124,8 @@ test "only a group has a rule, and a chest has no weight" {
 test "a chest that's linked to stays until its links are gone" {
   var edited = outline("1 A all\n  1 Bag one\n    1 >C\n    1 >C\n1 B all\n  1 >A\n1 C all")
   expect edited.names_linking_to(EntryId(6)) == ["A"]
-  expect edited.delete(each(0, 6)) fails :linked_chest
+  expect edited.delete(0) fails LinkedFrom { chests: ["B"] }
+  expect edited.delete(6) fails LinkedFrom { chests: ["A"] }
   edited.delete(1)
   edited.delete(3)
   expect shape(edited) == "A( ) B( → A )"

@@ -97,9 +97,8 @@ fn explain(problem: Malformed) -> Text {
   match problem {
     :no_chest => "it has no chest"
     :misplaced(at) => "outline[{at}] is too deep for the line before it"
-    :unknown_item(at) => "outline[{at}] isn't among the items"
-    :unknown_chest(at) => "outline[{at}] links to no chest"
     :looped(chests) => "its links make a loop: {chests.join(" → ")} → {chests[0]}"
+    :unknown_item(_) | :unknown_chest(_) => panic("find_item and find_chest give only known ids")
   }
 }
 

@@ -45,6 +45,12 @@ pub fn item_named(tables: Tables, name: Str) -> ItemId {
   tables.items.keys().first_where(id => tables.item(id).name == name) else panic("no such item")
 }
 
+// Returns the weight of the first line that has this name.
+pub fn weight_of(tables: Tables, name: Str) -> Int {
+  line = tables.entries.first_where(entry => tables.name_of(entry) == name) else panic("no {name}")
+  line.weight
+}
+
 // With few items and small weights, generated branches often share them.
 pub table Kind | words: Str {
   one          | "Bag one"

@@ -4,7 +4,7 @@ import system { FakeDisk, FakeEnv, FakeLog, FakeStdin, FakeStdout }
 import unix { FakeStderr, FakeTerminal }
 import extra/tui
 import ./design { Design }
-import ./helpers { design_of, outline }
+import ./helpers { design_of, item_named, outline, weight_of }
 import ./keyboard { clear, ctrl_c, down, end }
 import ./saving { save }
 import ./tables { EntryId }
@@ -29,9 +29,27 @@ fn run_with(keys: Str) -> u8 {
 
 fn errors() -> Text { "{Log.lines.join("\n")}\n{Stderr.bytes.utf8_lossy()}" }
 
-fn coin_weight(folder: Str) -> Int {
-  document.decode(Fs.files["{folder}/tables.json"]).0.survey.tables.entries[1].weight
+// Opens the sample in "loot", as main would.
+fn opened_sample() -> State {
+  State { app: App.new(sample_design()), storage: storage.open("loot").0 }
 }
+
+// Does the same, and adds to the weight of the copper coins. It saves first if `is_saved_before`.
+fn edited_sample(step: Int = 1, is_saved_before: Bool = false) -> State {
+  var state = opened_sample()
+  if is_saved_before { expect state.save() }
+  state.app.select(1)
+  state.app.nudge_weight(step)
+  state
+}
+
+fn State.save(edit self) -> Bool { save(edit @app, edit @storage) }
+
+fn saved_in(folder: Str) -> (Design, List<document.Report>) {
+  document.decode(Fs.files["{folder}/tables.json"])
+}
+
+fn coin_weight(folder: Str) -> Int { weight_of(saved_in(folder).0.survey.tables, "Copper coins") }
 
 // Returns the changes of weight in a folder's copy of the reports, with the newest first.
 fn reported_weights(folder: Str) -> List<Text> {
@@ -107,55 +125,45 @@ test "rescued changes are reported, after the earlier saves' reports" {
 }
 
 test "the report after a failed save still has that save's changes" {
-  var editor = App.new(sample_design()), folder = storage.open("loot").0
-  editor.select(1)
-  editor.nudge_weight(1)
+  var state = edited_sample()
   room = Fs.free_bytes
   Fs.free_bytes = 0
-  expect not save(edit editor, edit folder) and editor.has_changes()
+  expect not state.save() and state.app.has_changes()
 
   Fs.free_bytes = room
-  editor.nudge_weight(1)
-  expect save(edit editor, edit folder) and not editor.has_changes()
+  state.app.nudge_weight(1)
+  expect state.save() and not state.app.has_changes()
   expect reported_weights("loot") == ["1 → 3"]
 }
 
 test "an edit that's undone after a failed save doesn't stay in the file unnoticed" {
-  var editor = App.new(sample_design()), folder = storage.open("loot").0
-  expect save(edit editor, edit folder)
-  editor.select(1)
-  editor.nudge_weight(1)
+  var state = edited_sample(is_saved_before: true)
 
   // This fails the sync of the folder, after the file has been renamed.
   Fs.syncs_before_failure = 2
-  expect not save(edit editor, edit folder) and coin_weight("loot") == 2
-  expect editor.page is some(page) and page.title == "Not saved"
+  expect not state.save() and coin_weight("loot") == 2
+  expect state.app.page is some(page) and page.title == "Not saved"
 
-  editor.undo()
-  expect editor.has_changes()
+  state.app.undo()
+  expect state.app.has_changes()
 }
 
 test "whatever fails, the editor shows nothing unsaved only if the file has its tables" {
-  var editor = App.new(sample_design()), folder = storage.open("loot").0
-  expect save(edit editor, edit folder)
-  editor.select(1)
-  editor.nudge_weight(1)
-  _ = simulate(only: [:error], () => save(edit editor, edit folder))
-  if each(false, true) { editor.undo() }
+  var state = edited_sample(is_saved_before: true)
+  _ = simulate(only: [:error], () => state.save())
+  if each(false, true) { state.app.undo() }
 
-  weight = editor.tables().entries[1].weight
-  expect editor.has_changes() or coin_weight("loot") == weight
-  expect save(edit editor, edit folder) and not editor.has_changes()
+  weight = weight_of(state.app.tables(), "Copper coins")
+  expect state.app.has_changes() or coin_weight("loot") == weight
+  expect state.save() and not state.app.has_changes()
   expect coin_weight("loot") == weight
 }
 
 test "a save that had to go elsewhere says so, and doesn't let the editor quit" {
-  var editor = App.new(sample_design()), folder = storage.open("loot").0
-  editor.select(1)
-  editor.nudge_weight(5)
+  var state = edited_sample(5)
   expect run_with("{small_edit}sq") == 0
-  expect not save(edit editor, edit folder) and not editor.has_changes()
-  expect editor.page is some(page) and page.lines[0].contains("loot/recovered-1")
+  expect not state.save() and not state.app.has_changes()
+  expect state.app.page is some(page) and page.lines[0].contains("loot/recovered-1")
   expect reported_weights("loot") == ["1 → 2"] and reported_weights("loot/recovered-1") == ["1 → 6"]
 }
 
@@ -174,9 +182,7 @@ test "after SIGTERM, changes are kept and the terminal is put back" {
 }
 
 test "changes are kept if the terminal fails" {
-  var state = State { app: App.new(sample_design()), storage: storage.open("loot").0 }
-  state.app.select(1)
-  state.app.nudge_weight(1)
+  var state = edited_sample()
   Terminal.attached = false
   expect run_to_end(edit state) == 1 and coin_weight("loot/recovered-1") == 2
   expect Log.lines.any(line => line.contains("can't use the terminal"))
@@ -198,7 +204,7 @@ test "a failed save doesn't quit, and tables that can't be kept are printed" {
   Stdin.after(2s, ctrl_c)
   expect run_with("{small_edit}qy") == 130
   expect Stdout.out.contains("Not saved") and Stdout.out.contains(`"name": "Copper coins"`)
-  expect printed_document().0.survey.tables.entries[1].weight == 2
+  expect weight_of(printed_document().0.survey.tables, "Copper coins") == 2
 }
 
 // Returns the tables and reports that a rescue printed.
@@ -215,17 +221,15 @@ test "tables that are printed have their reports" {
 }
 
 test "whatever fails, a rescue leaves the unsaved tables somewhere, with every report" {
-  var state = State { app: App.new(sample_design()), storage: storage.open("loot").0 }
-  state.app.select(1)
-  state.app.nudge_weight(1)
-  expect save(edit state.app, edit state.storage)
+  var state = edited_sample()
+  expect state.save()
   state.app.nudge_weight(1)
   simulate(only: [:error], () => rescue(state.app, edit state.storage))
 
   (kept, reports) = if not Stdout.out.is_empty() {
     printed_document()
   } else {
-    document.decode(Fs.files["{state.storage.place()}/tables.json"])
+    saved_in(state.storage.place())
   }
 
   expect kept.is_same_as(state.app.design.value) and coin_weight("loot") == 2
@@ -342,7 +346,7 @@ test "the error for tables that can't be opened names all rescued work, if there
 }
 
 test "opening a folder mentions work that was rescued from a recovered folder" {
-  var second = State { app: App.new(sample_design()), storage: storage.open("loot").0 }
+  var second = opened_sample()
   expect run_with("{small_edit}sq") == 0
 
   Stdin.after(1s, "{small_edit}+s\r+")
@@ -368,26 +372,26 @@ test "a folder that can't be listed still opens" {
 test "a file with two chests of one name opens, takes edits and saves" {
   crates = outline("1 Crate all\n  1 Axe\n1 Crate all")
   Fs.files["loot/tables.json"] = document.encode(design_of(crates), []).into_bytes()
-  expect run_with("{small_edit}sq") == 0 and coin_weight("loot") == 2
+  expect run_with("{small_edit}sq") == 0
+  expect weight_of(saved_in("loot").0.survey.tables, "Axe") == 2
 
   screen = last_screen("{end}r{clear}Barrel\rsr{clear}Crate\r")
   expect screen.any(line => line.contains("Another chest already has that name."))
-  expect document.decode(Fs.files["loot/tables.json"]).0.survey.tables.chest_name(EntryId(2))
-    == "Barrel"
+  expect saved_in("loot").0.survey.tables.chest_name(EntryId(2)) == "Barrel"
 }
 
 // Makes Weapons a chest, and links to it from the Dragon hoard too.
 fn share_weapons() -> Text { "{down.repeat(5)}e{down.repeat(5)}iweapons\r" }
 
 fn flame_sword_chances(folder: Str) -> List<Text> {
-  saved = document.decode(Fs.files["{folder}/tables.json"]).0.survey
-  sword = helpers.item_named(saved.tables, "Flame sword")
+  saved = saved_in(folder).0.survey
+  sword = item_named(saved.tables, "Flame sword")
   saved.chests.map(rated => rated.odds.chance_of(sword).exact())
 }
 
 test "an edit to a shared chest is reported once with the odds of all three, and links are kept" {
   expect run_with("{share_weapons()}s{end}w3\rsq") == 0
-  report = document.decode(Fs.files["loot/tables.json"]).1[1].lines
+  report = saved_in("loot").1[1].lines
   expect report[..3]
     == ["Entries", "  Weight of Weapons > Flame sword: 1 → 3", "Odds in Goblin chest"]
   expect report.filter(line => not line.starts_with(" "))[1..]

@@ -1,6 +1,7 @@
 // These tests run main on a simulated machine, where a signal ends it as a real one would.
 import server/scenarios { HostProcess, becomes_true, main_host, read_file, start_command }
 import ./document
+import ./helpers { weight_of }
 import ./keyboard { ctrl_c, down }
 import ./main
 
@@ -20,7 +21,7 @@ fn hold_disk(is_held: Bool) {
 fn expect_rescued(program: HostProcess) {
   expect program.wait_for_exit(1s) is not none
   tables = read_file("loot/recovered-1/tables.json") else panic("the work is lost")
-  expect document.decode(tables).0.survey.tables.entries[1].weight == 2
+  expect weight_of(document.decode(tables).0.survey.tables, "Copper coins") == 2
   report = read_file("loot/recovered-1/tables-report.txt") else panic("the report is lost")
   expect report.contains("Copper coins: 1 → 2")
 }

@@ -54,7 +54,7 @@ test "a link is a fresh roll of its chest, as that is now" {
   expect Survey(edited, before.chests).average(c) == Fraction(10)
 }
 
-// The model below follows the ticket's words, by putting a copy of its chest in each link's place.
+// The model below knows nothing of rolls. It puts a copy of its chest in each link's place.
 
 fn lines_of(whole: Tables, chest: EntryId) -> List<Entry> {
   start = whole.entries.find_where(entry => entry.id == chest) else panic("a link has no chest")

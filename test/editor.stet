@@ -8,6 +8,10 @@ import extra/tui
 pub const down = "\x1b[B"
 pub const left = "\x1b[D"
 pub const right = "\x1b[C"
+pub const home = "\x1b[H"
+pub const end = "\x1b[F"
+pub const escape = "\x1b"
+pub const ctrl_c = "\x03"
 
 const patience = 60s
 

@@ -1,28 +1,28 @@
 // The built program opens, edits and saves 10,000 items in draws, and a chest that's 1,000 deep.
 import io
-import ./editor { Editor, down, right }
-import ./lines { document, line }
+import ./editor { Editor, down, end, right }
+import ./lines { pick_one }
 
 fn large_tables() -> Text {
-  var items: List<Text> = [`{"name": "Grail", "value": 1}`]
-  var outline: List<Text> = [`{"type": "chest", "name": "Wide", "rule": "one"}`]
+  var items: List<Text> = [lines.worth("Grail", 1)]
+  var outline: List<Text> = [lines.chest("Wide", pick_one)]
   for group in 0..100 {
-    outline.push(line("group", 1, "Group {group}", `{"draw": 3}`))
+    outline.push(lines.group(1, "Group {group}", lines.draw(3)))
     for child in 0..100 {
-      items.push("\{\"name\": \"Item {group}-{child}\", \"value\": 7}")
-      outline.push(line("item", 2, "Item {group}-{child}"))
+      items.push(lines.worth("Item {group}-{child}", 7))
+      outline.push(lines.item(2, "Item {group}-{child}"))
     }
   }
 
   // Each level halves the chance of going on.
-  outline.push(`{"type": "chest", "name": "Deep", "rule": "one"}`)
+  outline.push(lines.chest("Deep", pick_one))
   for depth in 1..=1000 {
-    outline.push("\{\"type\": \"nothing\", \"depth\": {depth}, \"weight\": 1}")
-    outline.push(line("group", depth, "Level", `"one"`))
+    outline.push(lines.nothing(depth))
+    outline.push(lines.group(depth, "Level", pick_one))
   }
 
-  outline.push(line("item", 1001, "Grail"))
-  document(items, outline)
+  outline.push(lines.item(1001, "Grail"))
+  lines.document(items, outline)
 }
 
 fn main() {
@@ -36,7 +36,7 @@ fn main() {
   large.press("", "1 in 3,367")
 
   // 2^1000 × ln 10 is about 2.467e301.
-  large.press("\x1b[F", "1001: Grail")
+  large.press(end, "1001: Grail")
   large.press("", "~2.5e301")
   large.press("", "1 in ~1.1e301")
   large.press("%", "<0.01%")

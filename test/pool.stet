@@ -1,24 +1,24 @@
 // Large tables that take a while to rescue, for the scripts that stop the built program.
 import io
 import ./editor { Editor, down }
-import ./lines { document, line }
+import ./lines { pick_one }
 
 // Saves a Pool of so many items, and chests that each link to it.
 pub fn save_pool(items: Size, chests: Size) {
-  var outline: List<Text> = [`{"type": "chest", "name": "Pool", "rule": "one"}`]
+  var outline: List<Text> = [lines.chest("Pool", pick_one)]
   for at in 0..items {
-    outline.push(line("item", 1, "Item {at}", weight: at % 1000 + 1))
+    outline.push(lines.item(1, "Item {at}", weight: at % 1000 + 1))
   }
 
   for at in 0..chests {
-    outline.push("\{\"type\": \"chest\", \"name\": \"Chest {at}\", \"rule\": \"one\"}")
-    outline.push(line("link", 1, "Pool"))
-    outline.push(`{"type": "nothing", "depth": 1, "weight": 50}`)
+    outline.push(lines.chest("Chest {at}", pick_one))
+    outline.push(lines.link(1, "Pool"))
+    outline.push(lines.nothing(1, weight: 50))
   }
 
-  values = List.filled_by(items, at => "\{\"name\": \"Item {at}\", \"value\": 10}")
+  values = List.filled_by(items, at => lines.worth("Item {at}", 10))
   io.make_folders("loot")
-  io.save("loot/tables.json", document(values, outline))
+  io.save("loot/tables.json", lines.document(values, outline))
 }
 
 // Adds one to Item 0's weight, and has `stop` end the program. Returns what's left on the screen.

@@ -1,30 +1,30 @@
 // An edit whose odds would take many minutes neither freezes the built program nor loses work.
 import io
-import ./editor { Editor }
-import ./lines { document, line }
+import ./editor { Editor, home }
+import ./lines { give_all }
 
 // The chest gives all of 30 children, two of which draw 10 from the same 30 items.
 fn nested_draws() -> Text {
   weights = List.filled_by(30, at => 1 + at * at * 37 % 1000)
-  var outline: List<Text> = [`{"type": "chest", "name": "Vault", "rule": "all"}`]
+  var outline: List<Text> = [lines.chest("Vault", give_all)]
   for child, weight in weights {
     if child < 2 {
-      outline.push(line("group", 1, "Shelf", `{"draw": 10}`, weight))
+      outline.push(lines.group(1, "Shelf", lines.draw(10), weight))
       for at, share in weights {
-        outline.push(line("item", 2, "Gem {at}", weight: share + child))
+        outline.push(lines.item(2, "Gem {at}", weight: share + child))
       }
     } else {
-      outline.push(line("item", 1, "Gem {child}", weight: weight))
+      outline.push(lines.item(1, "Gem {child}", weight: weight))
     }
   }
 
-  document(List.filled_by(30, at => "\{\"name\": \"Gem {at}\", \"value\": 7}"), outline)
+  lines.document(List.filled_by(30, at => lines.worth("Gem {at}", 7)), outline)
 }
 
 // Adds a chest without saving it, and then types all but the Enter that has the vault draw 10.
 fn prepare(edit editor: Editor, chest: Str) {
   editor.press("c{chest}\r", "{chest} gives every child")
-  editor.press("\x1b[Ht10", "Vault gives: one, all")
+  editor.press("{home}t10", "Vault gives: one, all")
 }
 
 fn main() {

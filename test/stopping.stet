@@ -1,9 +1,7 @@
 // The built program finishes a rescue, even if it's stopped again meanwhile.
 import tasks
-import ./editor { Editor }
+import ./editor { Editor, ctrl_c }
 import ./pool { expect_rescue, save_pool }
-
-const ctrl_c = "\x03"
 
 fn start_rescue(edit editor: Editor) {
   editor.press(ctrl_c, "")

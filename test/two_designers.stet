@@ -1,6 +1,6 @@
 // Two designers open the same folder in the built program, and both save.
 import io
-import ./editor { Editor, down, left }
+import ./editor { Editor, down, escape, left }
 
 fn expect_in(file: Path, text: Str) {
   if not io.read_text(file).contains(text) { panic("the report doesn't have {text}") }
@@ -10,7 +10,7 @@ fn main() {
   var first = Editor(), second = Editor()
   first.press("{down.repeat(8)}l", "Locked Flame sword")
   first.press("m{left}\r", "Before: 3/100")
-  first.press("\r\x1b", "q quit")
+  first.press("\r{escape}", "q quit")
   first.press("lm{left}\rs", "Saved.")
   first.quit()
 

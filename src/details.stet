@@ -8,16 +8,22 @@ import ./hunt { chests_needed }
 import ./tables { Group, Item, ItemId, link_mark }
 import ./wording { Wording, Wordings, in_full, naming, plain }
 
+data Figure { exact: Fraction, rounded: Text }
+
+fn as_percent(take chance: Fraction) -> Figure {
+  Figure { rounded: figures.percent(chance), exact: chance }
+}
+
 // Something to say about the selection, which takes one line.
 type Fact =
   | listed(Item, places: Size)
-  | chance(Fraction, chests: Nat)
+  | chance(Figure, chests: Nat)
   | no_chance
   | nothing
   | link(chest: Text)
   | rule(Group)
-  | reach(Fraction)
-  | average(Fraction)
+  | reach(Figure)
+  | average(Figure)
 
 // Returns the lines under the outline. They're about the item, or else the selected entry.
 pub fn footer(app: App, item: ItemId?) -> List<Wordings> {
@@ -36,13 +42,16 @@ fn facts_about(app: App, item: ItemId?) -> List<Fact> {
   if item is some(id) { return item_facts(app, id) }
 
   entry = app.selected()
-  reach: Fact = :reach(app.shown().reach(app.cursor))
+  reach: Fact = :reach(as_percent(app.shown().reach(app.cursor)))
   match entry.content {
     :item(id) => item_facts(app, id)
     :nothing => [:nothing, reach]
     :link(chest) => [:link(app.tables().chest_name(chest)), reach]
     :group(group) if entry.depth > 0 => [:rule(group), reach]
-    :group(group) => [:rule(group), :average(app.shown().average(entry.id))]
+    :group(group) => {
+      gold = app.shown().average(entry.id)
+      [:rule(group), :average(Figure { rounded: figures.decimal(gold), exact: gold })]
+    }
   }
 }
 
@@ -50,7 +59,11 @@ fn item_facts(app: App, item: ItemId) -> List<Fact> {
   chance = app.shown().chance(app.chest(), item)
   [
     :listed(app.tables().item(item), app.tables().listings(app.chest(), item)),
-    if chests_needed(chance) is some(chests) { :chance(chance, chests) } else { :no_chance },
+    if chests_needed(chance) is some(chests) {
+      :chance(as_percent(chance), chests)
+    } else {
+      :no_chance
+    },
   ]
 }
 
@@ -64,7 +77,7 @@ fn Fact.sentence(self, write: fn(Fraction, Str) -> Text) -> Wording {
     )
     :chance(chance, chests) => {
       hunt = "Nine players in ten find it within {figures.chest_count(chests)}."
-      plain("Chance {write(chance, figures.percent(chance))}. {hunt}")
+      plain("Chance {write(chance.exact, chance.rounded)}. {hunt}")
     }
     :no_chance => plain("Chance 0%. It can't be found here.")
     :nothing => plain("If this is chosen, the player gets nothing from it.")
@@ -75,8 +88,8 @@ fn Fact.sentence(self, write: fn(Fraction, Str) -> Text) -> Wording {
       :draw(count) => " draws {count.with_noun("child", "children")} by weight, without repeats."
     })
     :reach(chance) =>
-      plain("Its chance of being chosen for a chest is {write(chance, figures.percent(chance))}.")
-    :average(gold) => plain("Its average value is {write(gold, figures.decimal(gold))} gold.")
+      plain("Its chance of being chosen for a chest is {write(chance.exact, chance.rounded)}.")
+    :average(gold) => plain("Its average value is {write(gold.exact, gold.rounded)} gold.")
   }
 }
 
@@ -86,14 +99,11 @@ fn Fact.briefer(self) -> Wordings {
     :listed(item, places) => [
       naming("", item.name, ": {item.value.with_commas()} gold, {place_count(places)}."),
     ]
-    :chance(chance, chests) => {
-      rounded = figures.percent(chance)
-      [
-        @without_fraction(),
-        plain("Chance {rounded}. 9 in 10: {figures.chest_count(chests)}."),
-        plain("Chance {rounded}. 9 in 10: {figures.brief_count(chests)} chests."),
-      ]
-    }
+    :chance(chance, chests) => [
+      @without_fraction(),
+      plain("Chance {chance.rounded}. 9 in 10: {figures.chest_count(chests)}."),
+      plain("Chance {chance.rounded}. 9 in 10: {figures.brief_count(chests)} chests."),
+    ]
     :link(chest) => [naming(link_mark, chest, "")]
     :rule(group) => [naming("", group.name, ": {group.rule.describe()}.")]
     :reach(_) | :average(_) => [@without_fraction()]

@@ -40,7 +40,7 @@ fn Shares.offer(edit self, take cells: Cells, leaving: Size) {
 // it, and to the cells that it has to leave the names.
 fn Sheet.columns_for(self, rows: [Row]) -> Map<Column, Cells> {
   var shares = Shares { left: max(0, @width - margins) }
-  names = @cells(rows, :item)
+  names = @cells(rows, :item, shares.left)
 
   // What a column may have to leave the names, which is never more than they need.
   (whole, readable, short) = (names.width, min(names.width, 12), min(names.width, 8))
@@ -49,9 +49,9 @@ fn Sheet.columns_for(self, rows: [Row]) -> Map<Column, Cells> {
   initial = if @app.chance_form is :one_in { 5 } else { Column.item.title.size }
   shares.offer(@cells(rows, :chance, shares.room(initial)), leaving: initial)
 
-  chests = @cells(rows, :chests)
+  chests = @cells(rows, :chests, shares.room(short))
   if @has_was {
-    was = @cells(rows, :was)
+    was = @cells(rows, :was, shares.room(short))
     if @width >= usual_width or was.width + 1 + chests.width <= shares.room(short) {
       shares.offer(was, leaving: short)
       shares.offer(chests, leaving: readable)
@@ -64,7 +64,10 @@ fn Sheet.columns_for(self, rows: [Row]) -> Map<Column, Cells> {
     shares.offer(chests, leaving: short)
   }
 
-  if @width >= wide { shares.offer(@cells(rows, :value), leaving: short) }
+  if @width >= wide {
+    shares.offer(@cells(rows, :value, shares.room(short)), leaving: short)
+  }
+
   shares.offer(@cells(rows, :exact, shares.room(whole)), leaving: whole)
 
   shares.columns[:item] = Cells { ..names, width: shares.left }
@@ -72,7 +75,10 @@ fn Sheet.columns_for(self, rows: [Row]) -> Map<Column, Cells> {
 }
 
 // A fraction, or a "1 in N" under Chance, is "…" if it needs more than `room`.
-fn Sheet.cells(self, rows: [Row], column: Column, room: Size = Size.largest()) -> Cells {
+fn Sheet.cells(self, rows: [Row], column: Column, room: Size) -> Cells {
+  // If even the heading is too wide, the figures aren't worth working out.
+  if column.title.size > room { return Cells { column, texts: [], width: column.title.size } }
+
   texts = rows.map(row => match column {
     :item => @label(row)
     :was => if row.was == row.chance { "" } else { @chance_text(row.was) }

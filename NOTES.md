@@ -86,7 +86,7 @@ There are none.
 ### The odds
 - The Was column compares with the last save, or during a move, with the odds before it.
 - The columns get their room in this order. One is left out if its figures or its heading would leave
-  the names less than is given here. After Chance, names that need less are left just what they need.
+  the names fewer cells than are given here. No column but Chance leaves them more than they need.
   1. Chance leaves four cells, or five as "1 in N". A "1 in N" that doesn't fit is "…".
   2. Was leaves eight, so from 80 columns it always fits.
   3. "9 in 10" leaves twelve beside Was, at any width, and otherwise eight. Below 80 columns it goes

@@ -29,6 +29,8 @@ proof fn factor_comes_out(factors: [Factor], at: Int, count: Int, reading: Readi
   }
 
   prove others[..rest.size] == rest.with_item_at(at, no_factor()) and others.last() == last
+
+  // The two factors can come out in either order.
   prove reading.less(last.weight).less(factor.weight)
     == reading.less(factor.weight).less(last.weight)
   factor_comes_out(rest, at, count, reading)
@@ -169,7 +171,6 @@ proof fn formula_gains_a_factor(
   claim after.is_formula_of(factors) and after.rows.size == before.rows.size
 
   unfold scaled.is_product(before, factors[at])
-  unfold after.is_sum(scaled, product, factors[at].hits * factors[at].weight)
   unfold product.is_product_of(factors.with_item_at(at, no_factor()))
   prove every d in 0..after.rows.size {
     every reading: Reading { after.read(d, reading) == formula_row(factors, d, reading) }

@@ -90,6 +90,8 @@ proof fn chance_of_one_holder(weights: [Weight], child: Int, chance: Ratio, coun
 
   others = empty.with_item_at(child, no_factor())
   ratio_of_terms(chance)
+
+  // The factors and the children have the same total weight, which the formula's reading needs.
   weights_agree(factors, only_in(weights, child, chance), weights)
   formula_is_the_chance(factors, only_in(weights, child, chance), count, reading)
   factor_comes_out(factors, child, count, reading)

@@ -226,10 +226,7 @@ proof fn formula_is_the_chance(factors: [Factor], children: [Child], count: Int,
 
   scale_is_positive(factors)
   whole = reading.unit * scale_of(factors)
-  if count <= 0 or factors.is_empty() {
-    same_ratio(0, 1, 0, whole)
-    return
-  }
+  if count <= 0 or factors.is_empty() { return }
 
   terms_are_chances(factors, children, count, reading, factors.size)
   formula_splits(factors, count, reading)
